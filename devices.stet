@@ -1,0 +1,66 @@
+// The devices that a volume lies on, and the sets of them that rules name.
+
+pub module
+
+// A rule is saved as one bit for each device, in a 64-bit word.
+pub const max_devices = 64
+
+pub type Device = Int where 0 <= it < max_devices
+
+pub data DeviceFailure { device: Device }
+
+DeviceFailure is Shown {
+  fn text(self) -> Text { "device {@device} failed" }
+}
+
+// Each device is a row of bytes. If the power fails, each byte that has changed since its device's
+// last flush may be left with any of the values that it has had since then.
+pub port Devices {
+  // The size of each device, in bytes. A device's number is its position in this list.
+  sizes() readonly -> List<Size>
+
+  read(device: Device, offset: Size, edit into: [u8]) fails DeviceFailure
+  write(device: Device, offset: Size, bytes: [u8]) fails DeviceFailure
+
+  // Sets a range to zeros, and leaves no copy of what was there.
+  wipe(device: Device, offset: Size, size: Size) fails DeviceFailure
+
+  // Makes all of the device's earlier writes and wipes durable.
+  flush(device: Device) fails DeviceFailure
+}
+
+pub data DeviceSet { bits: u64 = 0 }
+
+DeviceSet is Shown {
+  fn text(self) -> Text { "{@list()}" }
+}
+
+pub fn DeviceSet.of(devices: [Device]) -> DeviceSet {
+  var set = DeviceSet {}
+  for device in devices { set.add(device) }
+  set
+}
+
+pub fn DeviceSet.add(edit self, device: Device) { @bits |= u64(1) << device }
+
+pub fn DeviceSet.has(self, device: Device) -> Bool { ((@bits >> device) & 1) == 1 }
+
+pub fn DeviceSet.has_all(self, other: DeviceSet) -> Bool { (other.bits & ~@bits) == 0 }
+
+pub fn DeviceSet.is_empty(self) -> Bool { @bits == 0 }
+
+pub fn DeviceSet.count(self) -> Int { @bits.count_ones() }
+
+pub fn DeviceSet.intersection(self, other: DeviceSet) -> DeviceSet {
+  DeviceSet { bits: @bits & other.bits }
+}
+
+// Returns the devices in rising order.
+pub fn DeviceSet.list(self) -> List<Device> {
+  var devices = List<Device>()
+  for device in 0..@bits.bit_width() {
+    if @has(device) { devices.push(device) }
+  }
+
+  devices
+}

@@ -1,0 +1,44 @@
+test "a device gives back what was written, and zeros where it was wiped" {
+  var rack = Rack.new([4, 6]), seen = [u8(9); 5]
+  with Devices = edit rack {
+    expect Devices.sizes() == [4, 6]
+    Devices.write(1, 1, "abcd")
+    Devices.wipe(1, 2, 2)
+    Devices.read(1, 1, edit seen)
+  }
+
+  expect seen == ['a', 0, 0, 'd', 0]
+  expect rack.bytes_written(0) == 0 and rack.bytes_written(1) == 4
+  expect Rack.from_images([copy rack.image(1)]).image(0) == rack.image(1)
+}
+
+test "a power cut keeps what was flushed, and may keep, lose or tear the rest" {
+  var outcomes = Set<Text>()
+  for seed in 0..100 {
+    var rack = Rack.new([4])
+    with Devices = edit rack {
+      Devices.write(0, 0, "aaaa")
+      Devices.flush(0)
+      Devices.write(0, 2, "bb")
+    }
+
+    rack.cut_power(seed)
+    outcomes.add(rack.image(0).utf8_lossy())
+  }
+
+  expect outcomes == Set<Text>.of(["aaaa", "aaab", "aaba", "aabb"])
+}
+
+test "calls fail from the chosen one on, until the rack is reconnected" {
+  var rack = Rack.new([1])
+  rack.fail_after(1)
+  with Devices = edit rack {
+    Devices.write(0, 0, "a")
+    expect Devices.write(0, 0, "b") fails DeviceFailure { device: 0 }
+    expect Devices.flush(0) fails DeviceFailure { device: 0 }
+  }
+
+  rack.reconnect()
+  with Devices = edit rack { Devices.flush(0) }
+  expect rack.image(0) == "a".bytes
+}
