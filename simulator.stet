@@ -4,6 +4,7 @@ pub module
 
 import random
 import ./devices { Device, DeviceFailure, Devices }
+import ./disk/records { is_blank }
 
 // A change that hasn't been flushed, so that a power cut may still undo it. `before` is what it
 // replaced, or none if that was all zeros.
@@ -95,11 +96,4 @@ fn Drive.remember(edit self, offset: Size, size: Size) {
   bytes = @bytes[offset..offset + size]
   before = if is_blank(bytes) { none } else { some(copy bytes) }
   @unflushed.push(Unflushed { offset, size, before })
-}
-
-// There's no early exit, so that the loop is vectorized.
-simd fn is_blank(bytes: [u8]) -> Bool {
-  var seen: u8 = 0
-  for byte in bytes { seen |= byte }
-  seen == 0
 }
