@@ -1,0 +1,171 @@
+// The blocks of all the devices. Each has a tag, which says whose it is, and a seal, which says
+// that it's whole. Whenever the power fails, two things are true of every block:
+//
+//   If its tag is blank, the block is blank. So no copy of anything is ever lost track of.
+//   If it's sealed, its tag and its bytes are complete.
+//
+// That's why a block is filled in the order tag, bytes, seal, and emptied in the opposite order,
+// with a flush after each step. A seal is one byte, so it can't be torn.
+
+import ../devices { Device, DeviceSet, Devices }
+import ../errors { Damage }
+import ./allocator { Address, Allocator, Run, runs_of }
+import ./layout { Layout, block_size, tag_size }
+import ./records
+
+const sealed: u8 = 0xff
+
+// Says that a block is the one at `index` in a file or a directory, as of a version of that file.
+pub data Tag { owner: u64, index: u64, version: u64 }
+
+pub data Found { address: Address, tag: Tag }
+
+// What the tags say. `scraps` are the blocks that were being filled or emptied.
+pub data Survey { whole: List<Found> = [], scraps: List<Address> = [] }
+
+pub type Store { layouts: List<Layout>, allocator: Allocator }
+
+// Takes every block to be free, until `survey` finds otherwise.
+pub fn Store.new(take layouts: List<Layout>) -> Store {
+  Store { allocator: Allocator.new(layouts), layouts }
+}
+
+pub fn Store.room(self, permitted: DeviceSet) -> Size { @allocator.room(permitted) }
+
+pub fn Store.offset_of(self, address: Address) -> Size {
+  @layouts[address.device].block_offset(address.block)
+}
+
+// Stores bytes in new blocks. `first` is the first block's tag, and the indexes count up from it.
+pub fn Store.put(edit self, permitted: DeviceSet, first: Tag, bytes: [u8]) -> List<Address> {
+  count = bytes.size.ceil_div(block_size)
+  var tags = List.filled(count * tag_size, u8(0))
+  for at in 0..count {
+    edit tag = tags.chunk(at, tag_size)
+    tag.store_le64(0, first.owner)
+    tag.store_le64(8, first.index + u64(at))
+    tag.store_le64(16, first.version)
+    tag.store_le32(24, records.checksum(bytes.chunk_up_to(at, block_size)))
+    records.stamp(edit tag)
+  }
+
+  @fill(permitted, tags, bytes)
+}
+
+// Reads back what was `put` in these blocks, and checks it. The last of them may be partly used.
+pub fn Store.get(self, addresses: [Address], size: Size) -> List<u8> {
+  require addresses.size == size.ceil_div(block_size)
+
+  (tags, bytes) = @read_unchecked(addresses, size)
+  for at, address in addresses {
+    if records.checksum(bytes.chunk_up_to(at, block_size)) != tags.load_le32(at * tag_size + 24) {
+      fail Damage.bad_bytes(address.device, @offset_of(address))
+    }
+  }
+
+  bytes
+}
+
+// Wipes blocks, and frees them. This never writes, so it's safe on a device that's forbidden.
+pub fn Store.release(edit self, addresses: [Address]) {
+  runs = runs_of(addresses)
+  for run in runs {
+    Devices.wipe(run.device, @layouts[run.device].seal_offset(run.first), run.count)
+  }
+
+  flush(runs)
+  for run in runs {
+    Devices.wipe(run.device, @layouts[run.device].block_offset(run.first), run.count * block_size)
+  }
+
+  flush(runs)
+  for run in runs {
+    Devices.wipe(run.device, @layouts[run.device].tag_offset(run.first), run.count * tag_size)
+  }
+
+  flush(runs)
+  for address in addresses { @allocator.mark_free(address) }
+}
+
+// Reads every tag, and marks the blocks that have one as used.
+pub fn Store.survey(edit self) -> Survey {
+  var survey = Survey {}
+  for device in 0..@layouts.size { @survey_device(device, edit survey) }
+  survey
+}
+
+fn Store.survey_device(edit self, device: Device, edit survey: Survey) {
+  layout = @layouts[device]
+  var seals = List.filled(layout.block_count, u8(0))
+  var tags = List.filled(layout.block_count * tag_size, u8(0))
+  Devices.read(device, layout.seal_offset(0), edit seals)
+  Devices.read(device, layout.tag_offset(0), edit tags)
+
+  for block, seal in seals {
+    bytes = tags.chunk(block, tag_size)
+    if seal == 0 and records.is_blank(bytes) { continue }
+
+    address = Address { device, block: u32(block) }
+    @allocator.mark_used(address)
+    if seal == 0 {
+      survey.scraps.push(address)
+    } else if seal == sealed and records.is_intact(bytes) {
+      tag = Tag {
+        owner: bytes.load_le64(0),
+        index: bytes.load_le64(8),
+        version: bytes.load_le64(16),
+      }
+
+      survey.whole.push(Found { address, tag })
+    } else {
+      fail Damage.bad_bytes(device, layout.tag_offset(address.block))
+    }
+  }
+}
+
+fn Store.fill(edit self, permitted: DeviceSet, tags: [u8], bytes: [u8]) -> List<Address> {
+  addresses = @allocator.allocate(permitted, tags.size / tag_size)
+  runs = runs_of(addresses)
+  for run in runs {
+    part = tags[run.position * tag_size..][..run.count * tag_size]
+    Devices.write(run.device, @layouts[run.device].tag_offset(run.first), part)
+  }
+
+  flush(runs)
+  for run in runs {
+    part = bytes[run.position * block_size..].first_items(run.count * block_size)
+    Devices.write(run.device, @layouts[run.device].block_offset(run.first), part)
+  }
+
+  flush(runs)
+  seals = List.filled(addresses.size, sealed)
+  for run in runs {
+    Devices.write(run.device, @layouts[run.device].seal_offset(run.first), seals[..run.count])
+  }
+
+  flush(runs)
+  addresses
+}
+
+// Returns the blocks' tags, and their first `size` bytes.
+fn Store.read_unchecked(self, addresses: [Address], size: Size) -> (List<u8>, List<u8>) {
+  var tags = List.filled(addresses.size * tag_size, u8(0)), bytes = List.filled(size, u8(0))
+  for run in runs_of(addresses) {
+    layout = @layouts[run.device]
+    edit run_tags = tags[run.position * tag_size..][..run.count * tag_size]
+    Devices.read(run.device, layout.tag_offset(run.first), edit run_tags)
+    edit run_bytes = bytes[run.position * block_size..].first_items(run.count * block_size)
+    Devices.read(run.device, layout.block_offset(run.first), edit run_bytes)
+  }
+
+  (tags, bytes)
+}
+
+// Flushes each device that the runs are on, once.
+fn flush(runs: [Run]) {
+  var flushed = DeviceSet {}
+  for run in runs {
+    if not flushed.has(run.device) { Devices.flush(run.device) }
+    flushed.add(run.device)
+  }
+}

@@ -1,0 +1,62 @@
+import random
+import ../devices { DeviceFailure }
+import ../simulator { Rack }
+
+const both = DeviceSet.of([0, 1])
+const first_tag = Tag { owner: 7, index: 2, version: 5 }
+const sample = random.new(1).bytes(2 * block_size + 100)
+
+fn new_rack() -> Rack { Rack.new([layout.device_size(2), layout.device_size(2)]) }
+
+test "bytes are spread over the devices, read back and found again" with Devices = new_rack() {
+  var store = Store.new(layout.measure())
+  addresses = store.put(both, first_tag, sample)
+  expect store.get(addresses, sample.size) == sample
+
+  var reopened = Store.new(layout.measure())
+  survey = reopened.survey()
+  expect survey.whole.map(found => found.address) == addresses and survey.scraps.is_empty()
+  expect survey.whole[2].tag == Tag { owner: 7, index: 4, version: 5 }
+  expect reopened.room(both) == 1
+}
+
+test "releasing blocks leaves no trace of them" with Devices = new_rack() {
+  var store = Store.new(layout.measure())
+  store.release(store.put(both, first_tag, sample))
+  expect records.is_blank(Devices.image(0)) and records.is_blank(Devices.image(1))
+  expect store.room(both) == 4
+}
+
+test "damage to a block, a tag or a seal is reported" with Devices = new_rack() {
+  var store = Store.new(layout.measure()), reopened = Store.new(layout.measure())
+  addresses = store.put(both, first_tag, sample)
+  place = layout.measure()[0]
+  Devices.write(0, place.block_offset(1) + 9, "oops")
+  expect store.get(addresses, sample.size) fails Damage.bad_bytes(0, place.block_offset(1))
+
+  Devices.write(0, each(place.tag_offset(1), place.seal_offset(1)), "!")
+  expect reopened.survey() fails Damage.bad_bytes(0, place.tag_offset(1))
+}
+
+test "after a power cut, sealed blocks are whole and every stray byte is in a scrap" {
+  var rack = new_rack()
+  rack.fail_after(each(0..24))
+  with Devices = edit rack {
+    var store = Store.new(layout.measure())
+    store.release(store.put(both, first_tag, sample)) catch DeviceFailure(_) {}
+  }
+
+  rack.cut_power(each(0..6))
+  with Devices = edit rack {
+    var store = Store.new(layout.measure())
+    survey = store.survey()
+    for found in survey.whole {
+      expected = sample.chunk_up_to(Int(found.tag.index - first_tag.index), block_size)
+      expect store.get([found.address], expected.size) == expected
+    }
+
+    store.release(survey.scraps + survey.whole.map(found => found.address))
+  }
+
+  expect records.is_blank(rack.image(0)) and records.is_blank(rack.image(1))
+}
