@@ -1,0 +1,48 @@
+import ../devices { DeviceFailure }
+import ../simulator { Rack }
+
+const old_slot = Slot { device: 0, offset: 5000 }
+const new_slot = Slot { device: 1, offset: 6000 }
+const old_bytes = [u8('o'); slot_size]
+const new_bytes = [u8('n'); slot_size]
+
+fn rack_with(slot: Slot, bytes: [u8]) -> Rack {
+  var images = List.filled(2, List.filled(layout.device_size(1), u8(0)))
+  images[slot.device][slot.offset..slot.offset + slot_size].copy_from(bytes)
+  Rack.from_images(images)
+}
+
+fn are_same(a: Rack, b: Rack) -> Bool { a.image(0) == b.image(0) and a.image(1) == b.image(1) }
+
+test "an entry moves wholly or not at all, and the device that it leaves is never written" {
+  var rack = rack_with(old_slot, old_bytes), has_returned = false
+  rack.fail_after(each(0..=8))
+  with Devices = edit rack {
+    {
+      fill(DeviceSet.of([1]), new_slot, new_bytes, old_slot)
+      has_returned = true
+    } catch DeviceFailure(_) {}
+  }
+
+  rack.cut_power(each(0..8))
+  with Devices = edit rack { recover(layout.measure()) }
+  expect are_same(rack, rack_with(new_slot, new_bytes))
+    or (not has_returned and are_same(rack, rack_with(old_slot, old_bytes)))
+  expect rack.bytes_written(0) == 0
+}
+
+test "emptying a slot on a forbidden device uses a permitted one's journal" {
+  var rack = rack_with(old_slot, old_bytes)
+  with Devices = edit rack { empty(DeviceSet.of([1]), old_slot) }
+  expect records.is_blank(rack.image(0)) and records.is_blank(rack.image(1))
+  expect rack.bytes_written(0) == 0
+}
+
+test "an entry that points outside the devices is damage"
+    with Devices = rack_with(old_slot, old_bytes) {
+  var record =
+    new_record(each(Slot { device: 2, offset: 5000 }, Slot { device: 1, offset: 1 << 40 }))
+  records.stamp(edit record)
+  Devices.write(0, journal_offset, record)
+  expect recover(layout.measure()) fails Damage.bad_bytes(0, journal_offset)
+}
