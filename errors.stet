@@ -2,6 +2,24 @@
 
 import ./devices { Device }
 
+// Why a call was refused. Such a call has changed nothing.
+pub table Refusal | message: Str {
+  bad_path        | "a path starts with /, and its names have at most 255 bytes and aren't . or .."
+  not_found       | "there's no such file or folder"
+  already_exists  | "that name is taken"
+  not_a_folder    | "that isn't a folder"
+  not_empty       | "the folder isn't empty"
+  is_root         | "the root can't be created, replaced, moved or removed"
+  unknown_device  | "the rule names a device that the volume doesn't have"
+  no_device_left  | "a folder would be permitted no device at all"
+  no_space        | "the permitted devices are full"
+  needs_mount     | "a change was interrupted, so the volume has to be mounted again"
+}
+
+Refusal is Shown {
+  fn text(self) -> Text { @message }
+}
+
 // The devices hold something that neither a volume nor a power cut would have left there.
 pub type Damage = bad_bytes(Device, Size) | inconsistent
 

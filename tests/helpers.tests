@@ -1,0 +1,25 @@
+import homefs { device_size }
+import ../devices { Device, DeviceSet, Devices }
+import ../simulator { Rack }
+
+// Devices with room for these numbers of blocks.
+pub fn rack_of(blocks: [Int]) -> Rack { Rack.new(blocks.map(count => device_size(count))) }
+
+pub fn only(devices: [Device]) -> DeviceSet { DeviceSet.of(devices) }
+
+// Every byte of a device, read without the volume's help.
+pub fn raw_bytes(device: Device) -> List<u8> {
+  var bytes = List.filled(Devices.sizes()[device], u8(0))
+  Devices.read(device, 0, edit bytes)
+  bytes
+}
+
+// The devices that have this text anywhere among their raw bytes.
+pub fn holders(text: Str) -> List<Device> {
+  var found = List<Device>()
+  for device in 0..Devices.sizes().size {
+    if raw_bytes(device).contains(text) { found.push(device) }
+  }
+
+  found
+}

@@ -1,0 +1,113 @@
+// Making a volume, and loading one from its devices.
+
+part of homefs
+
+// Wipes all the devices, and makes an empty volume on them. Give each volume its own `id`, so that
+// a device from another one is refused.
+pub fn Volume.format(id: u64) -> Volume fails DeviceFailure | Damage | BadDevices uses Devices {
+  layouts = layout.measure()
+  layout.erase(layouts)
+  root_entry = Entry { id: root, name: "", body: :folder(none) }
+  journal.fill(first_devices(layouts.size), root_slot, root_entry.encode())
+  layout.write_labels(id, layouts)
+  Volume.mount()
+}
+
+// Loads the volume. If a change was interrupted, it's finished or undone, and its leftovers wiped.
+pub fn Volume.mount() -> Volume fails DeviceFailure | Damage | BadDevices uses Devices {
+  layouts = layout.measure()
+  layout.check_labels(layouts)
+
+  // If a device failed while the power stayed on, what's read here might not be durable yet.
+  for device in 0..layouts.size { Devices.flush(device) }
+  journal.recover(layouts)
+
+  var volume = Volume { devices: first_devices(layouts.size), store: Store.new(layouts) }
+  survey = volume.store.survey()
+  var loader = Loader { unclaimed: survey.whole.group_by(found => found.tag.owner) }
+  volume.load_tree(edit loader)
+
+  // An interrupted change strands the blocks of one owner at most. If there are more, a directory
+  // has been lost, and wiping them would destroy what could still be rescued.
+  if loader.unclaimed.size > 1 { fail Damage.inconsistent }
+  for _, stranded in loader.unclaimed { loader.stale.append(stranded.map(found => found.address)) }
+  volume.store.release(survey.scraps + loader.stale)
+  volume
+}
+
+fn first_devices(count: Size) -> DeviceSet {
+  var all = DeviceSet {}
+  for device in 0..count { all.add(device) }
+  all
+}
+
+type Loader {
+  unclaimed: Map<u64, List<Found>>,  // The blocks of each owner that hasn't been reached yet.
+  unread: List<u64> = [],            // The folders whose directories are still to be read.
+  stale: List<Address> = [],
+}
+
+fn Volume.load_tree(edit self, edit loader: Loader) {
+  var bytes = [u8(0); slot_size]
+  Devices.read(root_slot.device, root_slot.offset, edit bytes)
+  root_entry = decode(root_slot, bytes)
+  if root_entry.id != root or root_entry.body is :file(_) { fail Damage.inconsistent }
+
+  @load_node(root_entry, none, @devices, edit loader)
+  while loader.unread.pop() is some(folder) { @load_directory(folder, edit loader) }
+}
+
+fn Volume.load_directory(edit self, folder: u64, edit loader: Loader) {
+  permitted = @tree.nodes[folder].permitted
+  var block = [u8(0); block_size]
+  for index in reverse 0..@tree.nodes[folder].blocks.size {
+    start = @slot_at(Place { folder, position: index * slots_per_block })
+    Devices.read(start.device, start.offset, edit block)
+    for at in reverse 0..slots_per_block {
+      place = Place { folder, position: index * slots_per_block + at }
+      bytes = block.chunk(at, slot_size)
+      if records.is_blank(bytes) {
+        @tree.nodes[folder].vacant.push(place.position)
+        continue
+      }
+
+      child = decode(Slot { ..start, offset: start.offset + at * slot_size }, bytes)
+      is_repeated = @tree.nodes[folder].children.put(copy child.name, child.id) is not none
+      if is_repeated or not entry.is_valid_name(child.name) { fail Damage.inconsistent }
+      @load_node(child, place, permitted, edit loader)
+    }
+  }
+}
+
+fn decode(slot: Slot, bytes: [u8]) -> Entry {
+  Entry.decode(bytes) else fail Damage.bad_bytes(slot.device, slot.offset)
+}
+
+fn Volume.load_node(
+  edit self,
+  take loaded: Entry,
+  place: Place?,
+  outer: DeviceSet,
+  edit loader: Loader,
+) {
+  id = loaded.id
+  permitted = narrow(outer, loaded.body)
+  if permitted.is_empty() or @tree.nodes.has(id) { fail Damage.inconsistent }
+  @tree.next_id = max(@tree.next_id, id.checked_add(1) else fail Damage.inconsistent)
+
+  if loaded.body is :folder(_) { loader.unread.push(id) }
+  blocks = loader.claim_blocks(id)
+  @tree.nodes.put(id, Node { entry: loaded, place, permitted, blocks })
+}
+
+// Puts an owner's blocks in order.
+fn Loader.claim_blocks(edit self, owner: u64) -> List<Address> {
+  candidates = @unclaimed.swap_remove(owner) else []
+  var chosen = List<Found?>.filled(candidates.size, none)
+  for found in candidates {
+    if found.tag.index >= chosen.size { fail Damage.inconsistent }
+    chosen[Int(found.tag.index)] = found
+  }
+
+  chosen.map(found => found?.address else fail Damage.inconsistent)
+}

@@ -1,0 +1,52 @@
+// Writing entries to directories. Every change to the tree takes effect in one of these.
+
+part of homefs
+
+const root_slot = Slot { device: 0, offset: layout.root_offset }
+
+fn Volume.slot_at(self, place: Place) -> Slot {
+  address = @tree.nodes[place.folder].blocks[place.position / slots_per_block]
+  offset = @store.offset_of(address) + place.position % slots_per_block * slot_size
+  Slot { device: address.device, offset }
+}
+
+fn Volume.next_place(self, folder: u64) -> Place {
+  Place { folder, position: @tree.nodes[folder].next_position() }
+}
+
+// Refuses unless a folder's devices have room for an entry at this place, and for some more blocks.
+// A change calls this before it writes anything, so it never runs out of space halfway.
+fn Volume.check_room(self, place: Place, more: Size = 0) {
+  folder = @tree.nodes[place.folder]
+  is_ready = place.position / slots_per_block < folder.blocks.size
+  if more + Int(not is_ready) > @store.room(folder.permitted) { fail Refusal.no_space }
+}
+
+fn Volume.write_entry(edit self, place: Place, written: Entry) {
+  index = place.position / slots_per_block
+  edit folder = @tree.nodes[place.folder]
+  permitted = folder.permitted
+  if index == folder.blocks.size {
+    tag = Tag { owner: place.folder, index: u64(index), version: 0 }
+    folder.add_directory_block(@store.put(permitted, tag, [u8(0); block_size])[0])
+  }
+
+  journal.fill(permitted, @slot_at(place), written.encode())
+}
+
+// Adds a file or a folder, with these contents.
+fn Volume.create(edit self, folder: u64, name: Str, body: Body, contents: [u8]) {
+  place = @next_place(folder)
+  @check_room(place, contents.size.ceil_div(block_size))
+
+  @is_changing = true
+  id = @tree.next_id
+  @tree.next_id += 1
+  permitted = narrow(@tree.nodes[folder].permitted, body)
+  blocks = @store.put(permitted, Tag { owner: id, index: 0, version: 0 }, contents)
+  node = Node { entry: Entry { id, name, body }, place, permitted, blocks }
+  @write_entry(place, node.entry)
+  @tree.nodes.put(id, node)
+  @tree.link(id, folder)
+  @is_changing = false
+}

@@ -1,0 +1,92 @@
+// The files and folders of a mounted volume, in memory.
+
+import ../devices { DeviceSet }
+import ../disk/allocator { Address }
+import ../disk/entry { Body, Entry, is_valid_name, slots_per_block }
+import ../errors { Refusal }
+
+pub const root: u64 = 0
+
+// A slot in a folder's directory.
+pub data Place { folder: u64, position: Size }
+
+pub data Node {
+  entry: Entry,
+  place: Place?,  // The root is in no folder.
+
+  // The devices that every rule from the root down to here names. It's brought up to date when a
+  // rule changes or something moves, so that allocating never has to look at the folders above.
+  permitted: DeviceSet,
+
+  blocks: List<Address> = [],
+  children: Map<Text, u64> = Map(),
+  vacant: List<Size> = [],  // The positions of the directory's blank slots.
+}
+
+// What's permitted to a file or a folder, in a folder that's permitted `outer`.
+pub fn narrow(outer: DeviceSet, body: Body) -> DeviceSet {
+  if body is :folder(some(rule)) { outer.intersection(rule) } else { outer }
+}
+
+// The slot that the folder's next entry will take. It's past the last block if they're all full.
+pub fn Node.next_position(self) -> Size { @vacant.last() else (@blocks.size * slots_per_block) }
+
+pub fn Node.add_directory_block(edit self, address: Address) {
+  first = @blocks.size * slots_per_block
+  for position in reverse first..first + slots_per_block { @vacant.push(position) }
+  @blocks.push(address)
+}
+
+pub data Tree { nodes: Map<u64, Node> = Map(), next_id: u64 = root + 1 }
+
+pub fn Tree.find(self, path: Str) -> u64 {
+  if not path.starts_with("/") { fail Refusal.bad_path }
+
+  var id = root
+  for name in path.split('/') {
+    if name.is_empty() { continue }
+    if not is_valid_name(name) { fail Refusal.bad_path }
+    id = @folder(id).children.get(name) else fail Refusal.not_found
+  }
+
+  id
+}
+
+// Returns the folder that the path's last name is in, or would be in, and that name.
+pub fn Tree.find_parent(self, path: Str) -> (u64, Str) {
+  from path
+
+  if not path.starts_with("/") { fail Refusal.bad_path }
+
+  var end = path.size
+  while end > 0 and path[end - 1] == '/' { end -= 1 }
+  slash = path[..end].find_last('/') else fail Refusal.is_root
+  name = path[slash + 1..end]
+  if not is_valid_name(name) { fail Refusal.bad_path }
+
+  id = @find(path[..slash + 1])
+  _ = @folder(id)
+  (id, name)
+}
+
+pub fn Tree.folder(self, id: u64) -> read Node {
+  if @nodes[id].entry.body is not :folder(_) { fail Refusal.not_a_folder }
+  @nodes[id]
+}
+
+// Puts a node in a folder's next slot.
+pub fn Tree.link(edit self, id: u64, folder: u64) {
+  position = @nodes[folder].vacant.pop() else panic("the entry has been written to a vacant slot")
+  name = copy @nodes[id].entry.name
+  @nodes[folder].children.put(name, id)
+  @nodes[id].place = Place { folder, position }
+}
+
+// Takes a node out of its folder.
+pub fn Tree.unlink(edit self, id: u64) {
+  place = @nodes[id].place else panic("the root is never unlinked")
+  name = copy @nodes[id].entry.name
+  edit folder = @nodes[place.folder]
+  folder.children.swap_remove(name)
+  folder.vacant.push(place.position)
+}
