@@ -8,6 +8,7 @@ pub table Refusal | message: Str {
   not_found       | "there's no such file or folder"
   already_exists  | "that name is taken"
   not_a_folder    | "that isn't a folder"
+  not_a_file      | "that isn't a file"
   not_empty       | "the folder isn't empty"
   is_root         | "the root can't be created, replaced, moved or removed"
   unknown_device  | "the rule names a device that the volume doesn't have"

@@ -2,11 +2,11 @@
 
 pub module
 
-part volume/folders, volume/mount, volume/slots
+part volume/files, volume/folders, volume/mount, volume/slots
 
 import ./devices { DeviceFailure, DeviceSet, Devices }
 import ./disk/allocator { Address }
-import ./disk/entry { Body, Entry, slot_size, slots_per_block }
+import ./disk/entry { Body, Entry, FileState, slot_size, slots_per_block }
 import ./disk/journal { Slot }
 import ./disk/layout
 import ./disk/records

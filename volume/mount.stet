@@ -96,17 +96,33 @@ fn Volume.load_node(
   @tree.next_id = max(@tree.next_id, id.checked_add(1) else fail Damage.inconsistent)
 
   if loaded.body is :folder(_) { loader.unread.push(id) }
-  blocks = loader.claim_blocks(id)
+  blocks = loader.claim_blocks(loaded)
   @tree.nodes.put(id, Node { entry: loaded, place, permitted, blocks })
 }
 
-// Puts an owner's blocks in order.
-fn Loader.claim_blocks(edit self, owner: u64) -> List<Address> {
-  candidates = @unclaimed.swap_remove(owner) else []
-  var chosen = List<Found?>.filled(candidates.size, none)
+// Chooses the blocks that make up a file or a directory. Its other blocks are stale: drafts that
+// were never committed, and blocks that had been replaced or cut off, but not yet wiped.
+fn Loader.claim_blocks(edit self, owner: Entry) -> List<Address> {
+  candidates = @unclaimed.swap_remove(owner.id) else []
+  (count, version) = match owner.body {
+    :file(file) => (file.size.ceil_div(block_size), file.version)
+    :folder(_) => (candidates.size, u64(0))
+  }
+
+  if count > candidates.size { fail Damage.inconsistent }
+  var chosen = List<Found?>.filled(count, none)
   for found in candidates {
-    if found.tag.index >= chosen.size { fail Damage.inconsistent }
-    chosen[Int(found.tag.index)] = found
+    if found.tag.index >= count or found.tag.version > version {
+      @stale.push(found.address)
+      continue
+    }
+
+    edit best = chosen[Int(found.tag.index)]
+    if best is some(rival) and rival.tag.version > found.tag.version {
+      @stale.push(found.address)
+    } else if replace(edit best, found) is some(rival) {
+      @stale.push(rival.address)
+    }
   }
 
   chosen.map(found => found?.address else fail Damage.inconsistent)

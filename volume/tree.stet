@@ -2,7 +2,7 @@
 
 import ../devices { DeviceSet }
 import ../disk/allocator { Address }
-import ../disk/entry { Body, Entry, is_valid_name, slots_per_block }
+import ../disk/entry { Body, Entry, FileState, is_valid_name, slots_per_block }
 import ../errors { Refusal }
 
 pub const root: u64 = 0
@@ -74,6 +74,13 @@ pub fn Tree.folder(self, id: u64) -> read Node {
   @nodes[id]
 }
 
+pub fn Tree.file(self, id: u64) -> FileState {
+  :file(state) = @nodes[id].entry.body else fail Refusal.not_a_file
+  state
+}
+
+pub fn Tree.place_of(self, id: u64) -> Place { @nodes[id].place else panic("it isn't the root") }
+
 // Puts a node in a folder's next slot.
 pub fn Tree.link(edit self, id: u64, folder: u64) {
   position = @nodes[folder].vacant.pop() else panic("the entry has been written to a vacant slot")
@@ -84,7 +91,7 @@ pub fn Tree.link(edit self, id: u64, folder: u64) {
 
 // Takes a node out of its folder.
 pub fn Tree.unlink(edit self, id: u64) {
-  place = @nodes[id].place else panic("the root is never unlinked")
+  place = @place_of(id)
   name = copy @nodes[id].entry.name
   edit folder = @nodes[place.folder]
   folder.children.swap_remove(name)

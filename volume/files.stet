@@ -1,0 +1,103 @@
+// Reading and writing files. A block is never changed in place. Its new version is stored first,
+// on a permitted device, and the old one is wiped once the file's entry has been updated.
+
+part of homefs
+
+// Creates a file, or replaces all of one. The old contents take up room until the new are stored.
+pub fn Volume.save(edit self, path: Str, contents: [u8]) fails DeviceFailure | Damage | Refusal
+    uses Devices {
+  (folder, name) = @find_parent(path)
+  if @tree.nodes[folder].children.get(name) is some(id) {
+    @splice(id, 0, contents, contents.size)
+  } else {
+    @create(folder, name, :file(FileState { size: contents.size }), contents)
+  }
+}
+
+// Writes into a file that exists. If `offset` is past the end, the gap is filled with zeros.
+pub fn Volume.write_at(edit self, path: Str, offset: Size, bytes: [u8])
+    fails DeviceFailure | Damage | Refusal uses Devices {
+  id = @find(path)
+  size = @tree.file(id).size
+  if not bytes.is_empty() { @splice(id, offset, bytes, max(size, offset + bytes.size)) }
+}
+
+pub fn Volume.append(edit self, path: Str, bytes: [u8]) fails DeviceFailure | Damage | Refusal
+    uses Devices {
+  @write_at(path, @tree.file(@find(path)).size, bytes)
+}
+
+// Cuts a file short, or pads it with zeros.
+pub fn Volume.resize(edit self, path: Str, size: Size) fails DeviceFailure | Damage | Refusal
+    uses Devices {
+  id = @find(path)
+  if size != @tree.file(id).size { @splice(id, size, [], size) }
+}
+
+pub fn Volume.read(self, path: Str) -> List<u8> fails DeviceFailure | Damage | Refusal
+    uses Devices {
+  id = @find(path)
+  @read_range(id, 0, @tree.file(id).size)
+}
+
+// Returns `size` bytes, or fewer if the file ends first.
+pub fn Volume.read_at(self, path: Str, offset: Size, size: Size) -> List<u8>
+    fails DeviceFailure | Damage | Refusal uses Devices {
+  id = @find(path)
+  @read_range(id, offset, min(offset + size, @tree.file(id).size))
+}
+
+fn Volume.read_range(self, id: u64, start: Int, end: Int) -> List<u8> {
+  if start >= end { return [] }
+
+  // Blocks are read whole, since that's what their checksums cover.
+  first = start / block_size
+  past = end.ceil_div(block_size)
+  size = min(past * block_size, @tree.file(id).size) - first * block_size
+  var bytes = @store.get(@tree.nodes[id].blocks[first..past], size)
+  bytes.truncate(end - first * block_size)
+  bytes.remove_range(0, start % block_size)
+  bytes
+}
+
+// Puts `bytes` at `offset`, and gives the file a new size.
+fn Volume.splice(edit self, id: u64, offset: Size, bytes: [u8], size: Int) {
+  // The change is widened to whole blocks, from `start` to `stop`.
+  kept = min(offset, @tree.file(id).size)
+  start = kept - kept % block_size
+  end = offset + bytes.size
+  stop = min(end.round_up(block_size), size)
+  @check_room(@tree.place_of(id), (stop - start).ceil_div(block_size))
+  if start == offset and stop == end { return @replace_blocks(id, start / block_size, bytes, size) }
+
+  var widened = @read_range(id, start, kept)
+  widened.grow_to(offset - start, 0)
+  widened.extend(bytes)
+  widened.append(@read_range(id, end, stop))
+  @replace_blocks(id, start / block_size, widened, size)
+}
+
+// Replaces the blocks from `first` on that `bytes` covers, and drops those past the new size.
+fn Volume.replace_blocks(edit self, id: u64, first: Size, bytes: [u8], size: Size) {
+  @is_changing = true
+  version = @tree.file(id).version + 1
+  fresh =
+    @store.put(@tree.nodes[id].permitted, Tag { owner: id, index: u64(first), version }, bytes)
+  changed = Entry { ..@tree.nodes[id].entry, body: :file(FileState { size, version }) }
+  @write_entry(@tree.place_of(id), changed)
+
+  edit node = @tree.nodes[id]
+  node.entry = changed
+  var stale = List<Address>()
+  for at, address in fresh {
+    if first + at < node.blocks.size {
+      stale.push(replace(edit node.blocks[first + at], address))
+    } else {
+      node.blocks.push(address)
+    }
+  }
+
+  stale.append(node.blocks.split_off(size.ceil_div(block_size)))
+  @store.release(stale)
+  @is_changing = false
+}
