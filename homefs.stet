@@ -2,7 +2,7 @@
 
 pub module
 
-part volume/files, volume/folders, volume/mount, volume/slots
+part volume/files, volume/folders, volume/mount, volume/relocation, volume/slots
 
 import ./devices { DeviceFailure, DeviceSet, Devices }
 import ./disk/allocator { Address }
@@ -12,6 +12,7 @@ import ./disk/layout
 import ./disk/records
 import ./disk/store { Found, Store, Tag }
 import ./errors
+import ./volume/backlog { Backlog, Stray }
 import ./volume/tree { Node, Place, Tree, narrow, root }
 
 pub type BlockCount = layout.BlockCount
@@ -30,6 +31,7 @@ pub fn device_size(blocks: BlockCount) -> Size { layout.device_size(blocks) }
 pub unique type Volume {
   store: Store,
   tree: Tree = Tree {},
+  backlog: Backlog = Backlog.new(),
   pub readonly devices: DeviceSet,
 
   // This is set for the length of each change. If a device fails in the middle of one it stays set,

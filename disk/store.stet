@@ -66,6 +66,12 @@ pub fn Store.get(self, addresses: [Address], size: Size) -> List<u8> {
   bytes
 }
 
+// Copies blocks and their tags. A damaged block is copied as it is, so it can't hold up the rest.
+pub fn Store.duplicate(edit self, permitted: DeviceSet, addresses: [Address]) -> List<Address> {
+  (tags, bytes) = @read_unchecked(addresses, addresses.size * block_size)
+  @fill(permitted, tags, bytes)
+}
+
 // Wipes blocks, and frees them. This never writes, so it's safe on a device that's forbidden.
 pub fn Store.release(edit self, addresses: [Address]) {
   runs = runs_of(addresses)

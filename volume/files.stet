@@ -98,6 +98,6 @@ fn Volume.replace_blocks(edit self, id: u64, first: Size, bytes: [u8], size: Siz
   }
 
   stale.append(node.blocks.split_off(size.ceil_div(block_size)))
-  @store.release(stale)
+  @release(@tree.nodes[id].permitted, stale)
   @is_changing = false
 }

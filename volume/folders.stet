@@ -38,7 +38,7 @@ pub fn Volume.remove(edit self, path: Str) fails DeviceFailure | Refusal uses De
   journal.empty(@tree.nodes[place.folder].permitted, @slot_at(place))
   @tree.unlink(id)
   node = @tree.nodes.swap_remove(id) else panic("the node was just found")
-  @store.release(node.blocks)
+  @release(node.permitted, node.blocks)
   @is_changing = false
 }
 

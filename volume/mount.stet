@@ -96,17 +96,18 @@ fn Volume.load_node(
   @tree.next_id = max(@tree.next_id, id.checked_add(1) else fail Damage.inconsistent)
 
   if loaded.body is :folder(_) { loader.unread.push(id) }
-  blocks = loader.claim_blocks(loaded)
+  blocks = loader.claim_blocks(loaded, permitted)
+  @backlog.add(permitted, id, blocks)
   @tree.nodes.put(id, Node { entry: loaded, place, permitted, blocks })
 }
 
 // Chooses the blocks that make up a file or a directory. Its other blocks are stale: drafts that
-// were never committed, and blocks that had been replaced or cut off, but not yet wiped.
-fn Loader.claim_blocks(edit self, owner: Entry) -> List<Address> {
+// were never committed, and blocks that had been replaced, cut off or relocated, but not yet wiped.
+fn Loader.claim_blocks(edit self, owner: Entry, permitted: DeviceSet) -> List<Address> {
   candidates = @unclaimed.swap_remove(owner.id) else []
   (count, version) = match owner.body {
     :file(file) => (file.size.ceil_div(block_size), file.version)
-    :folder(_) => (candidates.size, u64(0))
+    :folder(_) => (Set.of(candidates.map(found => found.tag.index)).size, u64(0))
   }
 
   if count > candidates.size { fail Damage.inconsistent }
@@ -118,7 +119,7 @@ fn Loader.claim_blocks(edit self, owner: Entry) -> List<Address> {
     }
 
     edit best = chosen[Int(found.tag.index)]
-    if best is some(rival) and rival.tag.version > found.tag.version {
+    if best is some(rival) and rank(rival, permitted) > rank(found, permitted) {
       @stale.push(found.address)
     } else if replace(edit best, found) is some(rival) {
       @stale.push(rival.address)
@@ -126,4 +127,9 @@ fn Loader.claim_blocks(edit self, owner: Entry) -> List<Address> {
   }
 
   chosen.map(found => found?.address else fail Damage.inconsistent)
+}
+
+// The latest version wins, and of two copies of it, the one that has been relocated.
+fn rank(found: Found, permitted: DeviceSet) -> (u64, Bool) {
+  (found.tag.version, permitted.has(found.address.device))
 }

@@ -18,7 +18,8 @@ fn Volume.next_place(self, folder: u64) -> Place {
 // A change calls this before it writes anything, so it never runs out of space halfway.
 fn Volume.check_room(self, place: Place, more: Size = 0) {
   folder = @tree.nodes[place.folder]
-  is_ready = place.position / slots_per_block < folder.blocks.size
+  is_ready = folder.blocks.get(place.position / slots_per_block) is some(address)
+    and folder.permitted.has(address.device)
   if more + Int(not is_ready) > @store.room(folder.permitted) { fail Refusal.no_space }
 }
 
@@ -29,6 +30,9 @@ fn Volume.write_entry(edit self, place: Place, written: Entry) {
   if index == folder.blocks.size {
     tag = Tag { owner: place.folder, index: u64(index), version: 0 }
     folder.add_directory_block(@store.put(permitted, tag, [u8(0); block_size])[0])
+  } else if not permitted.has(folder.blocks[index].device) {
+    // This block is waiting to be relocated, and can't be written where it is.
+    @move_blocks(permitted, [Stray { owner: place.folder, index }])
   }
 
   journal.fill(permitted, @slot_at(place), written.encode())

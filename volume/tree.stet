@@ -81,6 +81,23 @@ pub fn Tree.file(self, id: u64) -> FileState {
 
 pub fn Tree.place_of(self, id: u64) -> Place { @nodes[id].place else panic("it isn't the root") }
 
+// Works out what would be permitted at and below a node, if the node itself were permitted these
+// devices. The result has only the nodes that would change.
+pub fn Tree.plan(self, id: u64, permitted: DeviceSet) -> List<(u64, DeviceSet)> {
+  var plan = List<(u64, DeviceSet)>(), unvisited: List<(u64, DeviceSet)> = [(id, permitted)]
+  while unvisited.pop() is some((next, narrowed)) {
+    if narrowed.is_empty() { fail Refusal.no_device_left }
+    if narrowed == @nodes[next].permitted { continue }
+
+    plan.push((next, narrowed))
+    for _, child in @nodes[next].children {
+      unvisited.push((child, narrow(narrowed, @nodes[child].entry.body)))
+    }
+  }
+
+  plan
+}
+
 // Puts a node in a folder's next slot.
 pub fn Tree.link(edit self, id: u64, folder: u64) {
   position = @nodes[folder].vacant.pop() else panic("the entry has been written to a vacant slot")

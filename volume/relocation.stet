@@ -1,0 +1,89 @@
+// Changing a rule, and moving the blocks that then break it.
+
+part of homefs
+
+// How many blocks are copied at a time. It bounds the memory used, and the work that a crash loses.
+const batch_size = 256
+
+// The number is how many blocks are still on a device that's forbidden to them. It's `stalled` if
+// the devices that they may go to are all full, until space is freed or a rule is widened.
+pub type Progress = done | pending(Size) | stalled(Size)
+
+// Gives a folder a new rule, or with none, just that of the folder around it. The rule binds every
+// write from now on. Blocks that already break it stay readable until `relocate` moves them.
+pub fn Volume.set_rule(edit self, path: Str, rule: DeviceSet?) -> Progress
+    fails DeviceFailure | Refusal uses Devices {
+  id = @find(path)
+  changed = Entry { ..@tree.folder(id).entry, body: :folder(rule) }
+  @check_devices(rule)
+  place = @tree.nodes[id].place
+  outer = if place is some(inside) { @tree.nodes[inside.folder].permitted } else { @devices }
+  plan = @tree.plan(id, narrow(outer, changed.body))
+  if place is some(inside) { @check_room(inside) }
+
+  @is_changing = true
+  if place is some(inside) {
+    @write_entry(inside, changed)
+  } else {
+    journal.fill(@devices, root_slot, changed.encode())
+  }
+
+  @tree.nodes[id].entry = changed
+  @adopt(plan)
+  @is_changing = false
+  @progress()
+}
+
+// Moves up to `max_blocks` of the blocks that break a rule, and wipes their old copies. It can be
+// called in small steps between other calls, and carries on after a mount.
+pub fn Volume.relocate(edit self, max_blocks: Size = 1 << 56) -> Progress
+    fails DeviceFailure | Refusal uses Devices {
+  @check_mounted()
+
+  @is_changing = true
+  var allowance = max_blocks
+  while allowance > 0 and @next_group() is some(permitted) {
+    strays = @backlog.peek(permitted, min(min(allowance, batch_size), @store.room(permitted)))
+    @move_blocks(permitted, strays)
+    allowance -= strays.size
+  }
+
+  @is_changing = false
+  @progress()
+}
+
+// How relocation stands in the whole volume.
+pub fn Volume.progress(self) -> Progress fails Refusal {
+  @check_mounted()
+  left = @backlog.size()
+  if left == 0 { :done } else if @next_group() is none { :stalled(left) } else { :pending(left) }
+}
+
+fn Volume.next_group(self) -> DeviceSet? {
+  @backlog.next_group(permitted => @store.room(permitted) > 0)
+}
+
+// Gives each node in a plan its new devices.
+fn Volume.adopt(edit self, plan: [(u64, DeviceSet)]) {
+  for (id, permitted) in plan {
+    edit node = @tree.nodes[id]
+    @backlog.remove(node.permitted, node.blocks)
+    node.permitted = permitted
+    @backlog.add(permitted, id, node.blocks)
+  }
+}
+
+// A block's tag goes with it, and nothing on the devices points to a block, so no other block has
+// to change. A crash may leave both copies, and then the mount keeps the permitted one.
+fn Volume.move_blocks(edit self, permitted: DeviceSet, strays: [Stray]) {
+  sources = strays.map(stray => @tree.nodes[stray.owner].blocks[stray.index])
+  copies = @store.duplicate(permitted, sources)
+  for at, stray in strays { @tree.nodes[stray.owner].blocks[stray.index] = copies[at] }
+  @release(permitted, sources)
+}
+
+// A block only stops counting as misplaced once it has been wiped.
+fn Volume.release(edit self, permitted: DeviceSet, blocks: [Address]) {
+  @store.release(blocks)
+  @backlog.remove(permitted, blocks)
+}
