@@ -1,4 +1,4 @@
-// Changing a rule, and moving the blocks that then break it.
+// Changing a rule or moving a folder, and relocating the blocks that then break a rule.
 
 part of homefs
 
@@ -29,6 +29,32 @@ pub fn Volume.set_rule(edit self, path: Str, rule: DeviceSet?) -> Progress
   }
 
   @tree.nodes[id].entry = changed
+  @adopt(plan)
+  @is_changing = false
+  @progress()
+}
+
+// Moves or renames a file or a folder, to a path that isn't taken. A folder keeps its own rule, and
+// trades those above its old place for those above the new. The old name is wiped at once, and
+// blocks that now break a rule wait for `relocate`.
+pub fn Volume.move(edit self, from_path: Str, to_path: Str) -> Progress
+    fails DeviceFailure | Refusal uses Devices {
+  id = @find(from_path)
+  source = @tree.nodes[id].place else fail Refusal.is_root
+  (folder, name) = @find_parent(to_path)
+  if @tree.nodes[folder].children.has(name) { fail Refusal.already_exists }
+  if @tree.is_within(folder, id) { fail Refusal.inside_itself }
+
+  changed = Entry { ..@tree.nodes[id].entry, name }
+  plan = @tree.plan(id, narrow(@tree.nodes[folder].permitted, changed.body))
+  target = if folder == source.folder { source } else { @next_place(folder) }
+  @check_room(target)
+
+  @is_changing = true
+  @write_entry(target, changed, vacated: if target == source { none } else { @slot_at(source) })
+  @tree.unlink(id)
+  @tree.nodes[id].entry = changed
+  @tree.link(id, folder)
   @adopt(plan)
   @is_changing = false
   @progress()

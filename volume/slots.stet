@@ -23,7 +23,7 @@ fn Volume.check_room(self, place: Place, more: Size = 0) {
   if more + Int(not is_ready) > @store.room(folder.permitted) { fail Refusal.no_space }
 }
 
-fn Volume.write_entry(edit self, place: Place, written: Entry) {
+fn Volume.write_entry(edit self, place: Place, written: Entry, vacated: Slot? = none) {
   index = place.position / slots_per_block
   edit folder = @tree.nodes[place.folder]
   permitted = folder.permitted
@@ -35,7 +35,7 @@ fn Volume.write_entry(edit self, place: Place, written: Entry) {
     @move_blocks(permitted, [Stray { owner: place.folder, index }])
   }
 
-  journal.fill(permitted, @slot_at(place), written.encode())
+  journal.fill(permitted, @slot_at(place), written.encode(), vacated)
 }
 
 // Adds a file or a folder, with these contents.

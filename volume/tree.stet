@@ -81,6 +81,17 @@ pub fn Tree.file(self, id: u64) -> FileState {
 
 pub fn Tree.place_of(self, id: u64) -> Place { @nodes[id].place else panic("it isn't the root") }
 
+// Whether a node is this ancestor, or is somewhere below it.
+pub fn Tree.is_within(self, id: u64, ancestor: u64) -> Bool {
+  var next = id
+  while next != ancestor {
+    place = @nodes[next].place else return false
+    next = place.folder
+  }
+
+  true
+}
+
 // Works out what would be permitted at and below a node, if the node itself were permitted these
 // devices. The result has only the nodes that would change.
 pub fn Tree.plan(self, id: u64, permitted: DeviceSet) -> List<(u64, DeviceSet)> {
