@@ -2,10 +2,10 @@
 
 pub module
 
-part volume/files, volume/folders, volume/mount, volume/relocation, volume/slots
+part volume/audit, volume/files, volume/folders, volume/mount, volume/relocation, volume/slots
 
-import ./devices { DeviceFailure, DeviceSet, Devices }
-import ./disk/allocator { Address }
+import ./devices { Device, DeviceFailure, DeviceSet, Devices }
+import ./disk/allocator { Address, runs_of }
 import ./disk/entry { Body, Entry, FileState, slot_size, slots_per_block }
 import ./disk/journal { Slot }
 import ./disk/layout

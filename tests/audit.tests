@@ -1,0 +1,49 @@
+import homefs { Volume, block_size }
+import ../devices { Devices }
+import ./helpers { only, rack_of, raw_bytes }
+
+with Devices = rack_of([8, 8, 8])
+
+fn sample_volume() -> Volume {
+  var volume = Volume.format(1)
+  volume.make_folder("/iwi", only([1]))
+  volume.save("/iwi/songs", "waiata")
+  volume.save("/iwi/stories", "pūrākau")
+  volume.make_folder("/iwi/whānau")
+  volume.make_folder("/iwi/hapū")
+  volume
+}
+
+test "the audit points at the very bytes" {
+  [report, _, _] = sample_volume().audit("//iwi/") else panic("there are three folders")
+  expect report.path == "/iwi" and report.devices() == only([1])
+  expect report.extents.map(extent => extent.holding) == [:contents, :directory, :contents]
+
+  image = raw_bytes(1)
+  for at, text in ["waiata", "stories", "pūrākau"] {
+    extent = report.extents[at]
+    expect extent.size == block_size and image[extent.offset..][..extent.size].contains(text)
+  }
+
+  expect sample_volume().audit("/iwi/songs") fails :not_a_folder
+}
+
+test "the audit shows what a relocation has left to do" {
+  var volume = sample_volume()
+  _ = volume.set_rule("/iwi", only([2]))
+  _ = volume.relocate(1)
+  expect volume.audit().map(report => "{report}") == [
+    "/ may be on [0, 1, 2], 1 block on 0",
+    "/iwi may be on [2], 2 blocks on 1 (misplaced), 1 block on 2",
+    "/iwi/hapū may be on [2]",
+    "/iwi/whānau may be on [2]",
+  ]
+
+  expect volume.audit().map(report => report.misplaced_blocks()) == [0, 2, 0, 0]
+}
+
+test "blocks that touch are listed as one extent" {
+  var volume = sample_volume()
+  volume.save("/iwi/more", "x")
+  expect volume.audit("/iwi")[0].extents.map(extent => extent.size / block_size) == [1, 1, 2]
+}
