@@ -1,0 +1,250 @@
+// Random histories on small devices, which often fill up. Every name and every piece of contents
+// has a unique mark, so that the raw bytes of the devices, and of each write, show whose they are.
+
+import homefs { FolderReport, Refusal, Volume, block_size }
+import random { Rng }
+import ../devices { Device, DeviceFailure, DeviceSet, Devices }
+import ./helpers { rack_of, raw_bytes }
+import ./model { Item, Model, Rule, Step, device_count, parent_of }
+
+const capacities = [5, 6, 8, 9]
+const mark_size = 10
+const piece_size = 1024
+
+with Devices = rack_of(capacities)
+
+test "a volume agrees with the model, and keeps every rule" (seed: u32) {
+  set_time_limit(120s)
+  var author = Author { rng: random.new(seed) }, model = Model {}, volume = Volume.format(1)
+  for _ in 0..80 {
+    step = author.next_step(model)
+    before = volume.audit()
+    first_write = Devices.write.calls.size
+    first_wipe = Devices.wipe.calls.size
+    if try_step(edit volume, step) is some(refusal) {
+      expect Devices.write.calls.size == first_write and Devices.wipe.calls.size == first_wipe
+      if model.after(step) is not none {
+        expect refusal == :no_space and room(volume, model, step) < most_blocks_needed(step)
+      }
+    } else {
+      model = model.after(step) else panic("{step} should have been refused")
+    }
+
+    check_writes(model, step, first_write)
+    if step is :relocate(limit) { check_relocation(volume, before, limit, first_write) }
+    if author.rng.chance(0.2) {
+      Devices.cut_power(author.rng.below(1000))
+      volume = Volume.mount()
+    }
+
+    expect contents_of(volume) == model
+    check_devices(volume, model)
+  }
+}
+
+// Making up steps
+
+type Author { rng: Rng, marks: Int = 0 }
+
+fn Author.next_step(edit self, model: Model) -> Step {
+  path = @pick(model, _ => true)
+  file = @pick(model, item => item is :file(bytes) and not bytes.is_empty())
+  folder = @pick(model, item => item is :folder(_))
+  fresh = if @rng.chance(0.05) { copy path } else { "{folder}/{@mark()}" }
+
+  // Empty files in the root come first, so that its directory soon needs a second block.
+  if model.items.size < 12 { return :save("/{@mark()}", []) }
+  match @rng.below(14) {
+    0 | 1 => :make_folder(fresh, @rule())
+    2 | 3 => :save(fresh, @pieces())
+    4 => :save(file, @pieces())
+    5 => :write_at(file, @rng.below(10) * piece_size, @pieces())
+    6 => :resize(file, @rng.below(10) * piece_size)
+    7 => :remove(if @rng.chance(0.5) { path } else { file })
+    8 => :move(if @rng.chance(0.5) { path } else { file }, fresh)
+    9 => :move(@pick(model, item => item is :folder(_)), fresh)
+    10 | 11 => :set_rule(folder, @rule())
+    else => :relocate(if @rng.chance(0.5) { @rng.below(4) } else { 100 })
+  }
+}
+
+fn Author.pick(edit self, model: Model, is_wanted: fn(Item) -> Bool) -> Text {
+  paths = model.items.filter_map((path, item) => if is_wanted(item) { copy path } else { none })
+  @rng.choice(paths) else "/missing"
+}
+
+fn Author.mark(edit self) -> Text {
+  @marks += 1
+  "<mark{@marks.zero_pad(4)}>"
+}
+
+fn Author.pieces(edit self) -> List<u8> {
+  var bytes = List<u8>()
+  for _ in 0..@rng.below(11) { bytes.extend(@mark().pad_end(piece_size)) }
+  bytes
+}
+
+fn Author.rule(edit self) -> Rule? {
+  if @rng.chance(0.2) { return none }
+  count = @rng.between(1, device_count - 1)
+  Rule { devices: @rng.sample([0, 1, 2, 3], count).sorted() }
+}
+
+// Running them
+
+fn try_step(edit volume: Volume, step: Step) -> Refusal? {
+  {
+    match step {
+      :make_folder(path, rule) => volume.make_folder("/{path}", set_of(rule))
+      :save(path, bytes) => volume.save("/{path}", bytes)
+      :write_at(path, offset, bytes) => volume.write_at("/{path}", offset, bytes)
+      :resize(path, size) => volume.resize("/{path}", size)
+      :remove(path) => volume.remove("/{path}")
+      :move(source, target) => { _ = volume.move("/{source}", "/{target}") }
+      :set_rule(path, rule) => { _ = volume.set_rule("/{path}", set_of(rule)) }
+      :relocate(limit) => { _ = volume.relocate(limit) }
+    }
+  } catch Refusal(refusal) {
+    return refusal
+  }
+
+  none
+}
+
+fn set_of(rule: Rule?) -> DeviceSet? {
+  var set = DeviceSet {}
+  for device in (try rule).devices { set.add(device) }
+  set
+}
+
+fn contents_of(volume: Volume) -> Model {
+  var items = Map<Text, Item>(), unvisited: List<Text> = [""]
+  while unvisited.pop() is some(path) {
+    items[path] = match volume.info("/{path}").kind {
+      :file(_) => :file(volume.read(path))
+      :folder(rule) => {
+        for info in volume.list("/{path}") { unvisited.push("{path}/{info.name}") }
+        :folder(rule.map(set => Rule { devices: set.list().map(device => Int(device)) }))
+      }
+    }
+  }
+
+  Model { items }
+}
+
+// The folder whose directory a step changes. The root's rule is in no folder's.
+fn changed_folder(step: Step) -> Text? {
+  match step {
+    :relocate(_) | :set_rule("", _) => none
+    :make_folder(path, _) | :set_rule(path, _) | :save(path, _) | :write_at(path, _, _) =>
+      copy parent_of(path)
+    :resize(path, _) | :remove(path) | :move(_, path) => copy parent_of(path)
+  }
+}
+
+fn room(volume: Volume, model: Model, step: Step) -> Size {
+  folder = changed_folder(step) else panic("{step} needs no space")
+  model.permitted(folder).sum(device => volume.free_blocks(DeviceSet.of([device])))
+}
+
+// Any step but a removal may need one block for its directory.
+fn most_blocks_needed(step: Step) -> Size {
+  match step {
+    :remove(_) | :relocate(_) => 0
+    :make_folder(_, _) | :move(_, _) | :set_rule(_, _) => 1
+    :save(_, bytes) => 1 + bytes.size.ceil_div(block_size)
+    :write_at(_, offset, bytes) => 1 + (offset + bytes.size).ceil_div(block_size)
+    :resize(_, size) => 1 + size.ceil_div(block_size)
+  }
+}
+
+// Checking the rules
+
+fn marks_in(bytes: [u8]) -> List<(Size, Text)> {
+  bytes.find_all_bytes("<mark").map(at => (Size(at), bytes[at..at + mark_size].utf8_lossy()))
+}
+
+// The folder that each mark belongs to.
+fn owners(model: Model) -> Map<Text, Text> {
+  var folders = Map<Text, Text>()
+  for path, item in model.items {
+    (folder, name) = path.cut_last('/')
+    if name is some(mark) and mark.starts_with("<mark") { folders[mark] = folder }
+    if item is :file(bytes) {
+      for (_, mark) in marks_in(bytes) { folders[mark] = folder }
+    }
+  }
+
+  folders
+}
+
+// A change to a folder writes nothing at all to a device that it forbids, and no write carries
+// anyone's mark to a device that they forbid.
+fn check_writes(model: Model, step: Step, first_write: Size) {
+  folders = owners(model)
+  for call in Devices.write.calls[first_write..] {
+    if changed_folder(step) is some(folder) { expect model.permits(folder, call.args.device) }
+    for (_, mark) in marks_in(call.args.bytes) {
+      // A name that's being replaced may be copied with its directory block, under the check above.
+      if folders.get(mark) is some(folder) {
+        expect model.permits(folder, call.args.device)
+      } else {
+        expect step is :move(_, _)
+      }
+    }
+  }
+}
+
+// Each of a report's blocks, as its device and offset.
+fn blocks_of(report: FolderReport) -> List<(Device, Int)> {
+  report.extents.flat_map(extent => {
+    List.filled_by(extent.size / block_size, at => (extent.device, extent.offset + at * block_size))
+  })
+}
+
+// Blocks that kept the rule are where they were, and one block was written for each that didn't.
+fn check_relocation(volume: Volume, before: [FolderReport], limit: Size, first_write: Size) {
+  var moved = 0
+  for at, report in volume.audit() {
+    for block in blocks_of(before[at]) {
+      if blocks_of(report).has(block) { continue }
+      expect not report.permitted.has(block.0)
+      moved += 1
+    }
+
+    if volume.progress() is :stalled(_) and report.misplaced_blocks() > 0 {
+      expect volume.free_blocks(report.permitted) == 0
+    }
+  }
+
+  expect moved == Devices.write.calls[first_write..].sum(call => call.args.bytes.size / block_size)
+  expect moved <= limit and (moved == limit or volume.progress() is not :pending(_))
+}
+
+// Every mark on a device is in use, appears once, and lies where the audit says that its folder
+// does. The relocation is done exactly when nothing lies on a device that the model forbids.
+fn check_devices(volume: Volume, model: Model) {
+  reports = Map.of(volume.audit(), report => (copy report.path.trim_suffix("/"), copy report))
+  var unseen = owners(model), misplaced = 0
+  for device in 0..device_count {
+    for (offset, mark) in marks_in(raw_bytes(device)) {
+      folder = unseen.swap_remove(mark) else panic("{mark} was left on device {device}")
+      expect reports[folder].extents.any(extent => {
+        extent.device == device and extent.offset <= offset < extent.offset + extent.size
+      })
+    }
+
+    used = reports.values().sum(report => report.blocks_on(device))
+    expect used + volume.free_blocks(DeviceSet.of([device])) == capacities[device]
+    for folder, report in reports {
+      expect report.permitted.has(device) == model.permits(folder, device)
+      if not model.permits(folder, device) { misplaced += report.blocks_on(device) }
+    }
+  }
+
+  expect unseen.is_empty()
+  match volume.progress() {
+    :done => { expect misplaced == 0 }
+    :pending(left) | :stalled(left) => { expect left == misplaced and left > 0 }
+  }
+}

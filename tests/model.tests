@@ -1,0 +1,115 @@
+// A plain version of the file system, written from the spec. It keeps whole paths in a Map, and
+// works out what's permitted by looking at every folder above.
+
+pub data Rule { devices: List<Int> }
+pub type Item = file(List<u8>) | folder(Rule?)
+
+pub type Step =
+  | make_folder(Text, Rule?)
+  | save(Text, List<u8>)
+  | write_at(Text, Size, List<u8>)
+  | resize(Text, Size)
+  | remove(Text)
+  | move(Text, Text)
+  | set_rule(Text, Rule?)
+  | relocate(Size)
+
+pub const device_count = 4
+
+// The root's path is "".
+pub data Model { items: Map<Text, Item> = Map.of_pairs([("", Item.folder(none))]) }
+
+pub fn parent_of(path: Str) -> Str { path.cut_last('/').0 }
+
+fn is_at_or_below(path: Str, top: Str) -> Bool { path == top or path.starts_with("{top}/") }
+
+pub fn Model.permits(self, path: Str, device: Int) -> Bool {
+  @items.all((above, item) => {
+    item is not :folder(some(_))
+      or not is_at_or_below(path, above)
+      or (item is :folder(some(rule)) and rule.devices.has(device))
+  })
+}
+
+pub fn Model.permitted(self, path: Str) -> List<Int> {
+  List.filled_by(device_count, device => device).filter(device => @permits(path, device))
+}
+
+// Returns the state after a step, or none if the step has to be refused. It knows nothing of space.
+pub fn Model.after(self, step: Step) -> Model? {
+  var items = copy @items
+  match step {
+    :make_folder(path, rule) => {
+      if not @is_free(path) { return none }
+      items[path] = :folder(rule)
+    }
+    :save(path, bytes) => {
+      if not @is_free(path) and items.get(path) is not some(:file(_)) { return none }
+      items[path] = :file(bytes)
+    }
+    :write_at(path, offset, bytes) => {
+      var contents = try @contents(path)
+      if not bytes.is_empty() {
+        contents.grow_to(offset + bytes.size, 0)
+        contents[offset..offset + bytes.size].copy_from(bytes)
+      }
+
+      items[path] = :file(contents)
+    }
+    :resize(path, size) => {
+      var contents = try @contents(path)
+      contents.grow_to(size, 0)
+      contents.truncate(size)
+      items[path] = :file(contents)
+    }
+    :remove(path) => {
+      if path == "" or items.count((other, _) => is_at_or_below(other, path)) != 1 { return none }
+      items.swap_remove(path)
+    }
+    :move(source, target) => {
+      if not items.has(source) or not @is_free(target) or is_at_or_below(target, source) {
+        return none
+      }
+
+      items.clear()
+      for path, item in @items {
+        items[if is_at_or_below(path, source) { target + path[source.size..] } else { copy path }] =
+          item
+      }
+    }
+    :set_rule(path, rule) => {
+      if items.get(path) is not some(:folder(_)) { return none }
+      items[path] = :folder(rule)
+    }
+    :relocate(_) => {}
+  }
+
+  next = Model { items }
+  if next.items.any((path, item) => item is :folder(_) and next.permitted(path).is_empty()) {
+    return none
+  }
+
+  next
+}
+
+fn Model.contents(self, path: Str) -> List<u8>? {
+  if @items.get(path) is some(:file(bytes)) { copy bytes } else { none }
+}
+
+fn Model.is_free(self, path: Str) -> Bool {
+  not @items.has(path) and @items.get(parent_of(path)) is some(:folder(_))
+}
+
+test "the model narrows rules, and carries them along in a move" {
+  var model = Model {}
+  steps: List<Step> = [
+    :make_folder("/a", Rule { devices: [0, 1] }),
+    :make_folder("/b", Rule { devices: [1, 2] }),
+    :save("/b/file", []),
+    :move("/b", "/a/b"),
+  ]
+
+  for step in steps { model = model.after(step) else panic("each step is allowed") }
+  expect model.permitted("/a/b/file") == [1] and model.permitted("") == [0, 1, 2, 3]
+  expect model.after(:set_rule("/a", Rule { devices: [0] })) is none
+}
