@@ -42,6 +42,41 @@ test "a volume agrees with the model, and keeps every rule" (seed: u32) {
   }
 }
 
+test "a failure at any point leaves the state before the step or after it" (seed: u32) {
+  set_time_limit(120s)
+  var author = Author { rng: random.new(seed) }, model = Model {}, volume = Volume.format(1)
+  for _ in 0..80 {
+    step = author.next_step(model)
+    first_write = Devices.write.calls.size
+    Devices.fail_after(author.rng.below(40))
+    refusal = try_step(edit volume, step) catch DeviceFailure(_) {
+      // The power may or may not have failed too, and the mount itself may be interrupted.
+      loop {
+        if author.rng.chance(0.7) { Devices.cut_power(author.rng.below(1000)) }
+        Devices.fail_after(author.rng.below(60))
+        volume = Volume.mount() catch DeviceFailure(_) { continue }
+        break
+      }
+
+      // This shows whether the mount left anything that wasn't durable.
+      Devices.cut_power(author.rng.below(1000))
+      intended = model.after(step) else panic("{step} should have been refused")
+      check_writes(intended, step, first_write)
+      if contents_of(volume) == intended { model = intended }
+      expect contents_of(volume) == model
+      check_devices(volume, model)
+      continue
+    }
+
+    Devices.reconnect()
+    if refusal is none {
+      model = model.after(step) else panic("{step} should have been refused")
+    }
+
+    check_writes(model, step, first_write)
+  }
+}
+
 // Making up steps
 
 type Author { rng: Rng, marks: Int = 0 }
