@@ -20,9 +20,10 @@ test "bytes are spread over the devices, read back and found again" with Devices
   expect reopened.room(both) == 1
 }
 
-test "releasing blocks leaves no trace of them" with Devices = new_rack() {
+test "releasing blocks leaves no trace of them, even after a power cut" with Devices = new_rack() {
   var store = Store.new(layout.measure())
   store.release(store.put(both, first_tag, sample))
+  Devices.cut_power(each(0..4))
   expect records.is_blank(Devices.image(0)) and records.is_blank(Devices.image(1))
   expect store.room(both) == 4
 }
