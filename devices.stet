@@ -36,12 +36,18 @@ DeviceSet is Shown {
 }
 
 pub fn DeviceSet.of(devices: [Device]) -> DeviceSet {
+  claim every device: Device { result.has(device) == devices.has(device) }
+
   var set = DeviceSet {}
   for device in devices { set.add(device) }
   set
 }
 
-pub fn DeviceSet.add(edit self, device: Device) { @bits |= u64(1) << device }
+pub fn DeviceSet.add(edit self, device: Device) {
+  claim every other: Device { @has(other) == (other == device or (old self).has(other)) }
+
+  @bits |= u64(1) << device
+}
 
 pub fn DeviceSet.has(self, device: Device) -> Bool { ((@bits >> device) & 1) == 1 }
 
@@ -52,11 +58,15 @@ pub fn DeviceSet.is_empty(self) -> Bool { @bits == 0 }
 pub fn DeviceSet.count(self) -> Int { @bits.count_ones() }
 
 pub fn DeviceSet.intersection(self, other: DeviceSet) -> DeviceSet {
+  claim every device: Device { result.has(device) == (@has(device) and other.has(device)) }
+
   DeviceSet { bits: @bits & other.bits }
 }
 
 // Returns the devices in rising order.
 pub fn DeviceSet.list(self) -> List<Device> {
+  claim every device in result { @has(device) }
+
   var devices = List<Device>()
   for device in 0..@bits.bit_width() {
     if @has(device) { devices.push(device) }

@@ -15,6 +15,17 @@ import ./errors
 import ./volume/backlog { Backlog, Stray }
 import ./volume/tree { Node, Place, Tree, narrow, root }
 
+// Apart from formatting and replaying the journal, these are the only ways to write to a device.
+// Each is given the permitted devices, and claims to keep to them.
+claim never uses Devices.write except [
+  Store.put,
+  Store.duplicate,
+  journal.fill,
+  journal.empty,
+  journal.recover,
+  layout.write_labels,
+]
+
 pub type BlockCount = layout.BlockCount
 
 pub type Refusal = errors.Refusal
@@ -59,4 +70,9 @@ fn Volume.find_parent(self, path: Str) -> (u64, Str) {
 
   @check_mounted()
   @tree.find_parent(path)
+}
+
+// Whether the volume has it on record that a file or a folder may use a device.
+spec fn Volume.permits(self, id: u64, device: Device) -> Bool {
+  @tree.nodes.get(id) is some(node) and node.permitted.has(device)
 }

@@ -35,6 +35,8 @@ pub fn Allocator.room(self, permitted: DeviceSet) -> Size {
 // Takes blocks from the permitted device that has the most free, and from the next if it fills up.
 pub fn Allocator.allocate(edit self, permitted: DeviceSet, count: Size) -> List<Address> {
   require count <= @room(permitted)
+  claim result.size == count
+  claim every address in result { permitted.has(address.device) }
 
   var addresses = List<Address>()
   addresses.reserve(count)
@@ -62,6 +64,8 @@ pub fn Allocator.mark_free(edit self, address: Address) {
 }
 
 fn Allocator.roomiest(self, permitted: DeviceSet) -> Device? {
+  claim if result is some(device) { permitted.has(device) }
+
   var best: Device? = none, most = 0
   for device, free in @devices {
     if permitted.has(device) and free.count > most { (best, most) = (device, free.count) }
@@ -82,6 +86,16 @@ fn FreeBlocks.take_next(edit self) -> u32 {
 pub data Run { position: Size, device: Device, first: u32, count: Size }
 
 pub fn runs_of(addresses: [Address]) -> List<Run> {
+  claim every run in result {
+    run.position < addresses.size and run.device == addresses[run.position].device
+  }
+
+  claim every address in addresses {
+    any run in result {
+      run.device == address.device and run.first <= address.block < run.first + run.count
+    }
+  }
+
   var runs = List<Run>(), position = 0
   while position < addresses.size {
     start = addresses[position]

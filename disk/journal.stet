@@ -23,6 +23,7 @@ pub data Slot { device: Device, offset: Size }
 // Fills a slot, and in the same step empties the one that the entry has left, if any.
 pub fn fill(permitted: DeviceSet, slot: Slot, bytes: [u8; slot_size], vacated: Slot? = none) {
   require permitted.has(slot.device)
+  claim before Devices.write(device, _, _) { permitted.has(device) }
 
   var record = new_record(vacated)
   record.store_le64(fill_at, u64(slot.offset))
@@ -33,6 +34,7 @@ pub fn fill(permitted: DeviceSet, slot: Slot, bytes: [u8; slot_size], vacated: S
 // The slot may be on a device that's now forbidden, since it's only wiped.
 pub fn empty(permitted: DeviceSet, slot: Slot) {
   require not permitted.is_empty()
+  claim before Devices.write(device, _, _) { permitted.has(device) }
 
   var record = new_record(slot)
   commit(if permitted.has(slot.device) { slot.device } else { permitted.list()[0] }, edit record)

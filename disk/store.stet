@@ -38,6 +38,11 @@ pub fn Store.offset_of(self, address: Address) -> Size {
 
 // Stores bytes in new blocks. `first` is the first block's tag, and the indexes count up from it.
 pub fn Store.put(edit self, permitted: DeviceSet, first: Tag, bytes: [u8]) -> List<Address> {
+  claim before Devices.write(device, _, _) { permitted.has(device) }
+  claim if succeeds {
+    every address in result { permitted.has(address.device) }
+  }
+
   count = bytes.size.ceil_div(block_size)
   var tags = List.filled(count * tag_size, u8(0))
   for at in 0..count {
@@ -68,29 +73,70 @@ pub fn Store.get(self, addresses: [Address], size: Size) -> List<u8> {
 
 // Copies blocks and their tags. A damaged block is copied as it is, so it can't hold up the rest.
 pub fn Store.duplicate(edit self, permitted: DeviceSet, addresses: [Address]) -> List<Address> {
+  claim before Devices.write(device, _, _) { permitted.has(device) }
+  claim if succeeds {
+    every address in result { permitted.has(address.device) }
+  }
+
   (tags, bytes) = @read_unchecked(addresses, addresses.size * block_size)
   @fill(permitted, tags, bytes)
 }
 
 // Wipes blocks, and frees them. This never writes, so it's safe on a device that's forbidden.
 pub fn Store.release(edit self, addresses: [Address]) {
+  claim Devices.write never called
+  claim if succeeds { Store.wipe_bytes(addresses: addresses) returned _ }
+
   runs = runs_of(addresses)
   for run in runs {
     Devices.wipe(run.device, @layouts[run.device].seal_offset(run.first), run.count)
   }
 
   flush(runs)
-  for run in runs {
-    Devices.wipe(run.device, @layouts[run.device].block_offset(run.first), run.count * block_size)
-  }
-
-  flush(runs)
+  @wipe_bytes(addresses)
   for run in runs {
     Devices.wipe(run.device, @layouts[run.device].tag_offset(run.first), run.count * tag_size)
   }
 
   flush(runs)
   for address in addresses { @allocator.mark_free(address) }
+}
+
+fn Store.wipe_bytes(self, addresses: [Address]) {
+  claim if succeeds {
+    every address in addresses {
+      any Devices.wipe(device, offset, size) returned _ {
+        device == address.device and offset <= @offset_of(address) <= offset + size - block_size
+      }
+    }
+  }
+
+  claim if succeeds {
+    after Devices.wipe(device, _, _) returned _ {
+      any flush(flushed) returned _ {
+        any run in flushed { run.device == device }
+      }
+    }
+  }
+
+  runs = runs_of(addresses)
+  for at, run in runs {
+    invariant every Devices.wipe(device, _, _) returned _ {
+      any done in runs { done.device == device }
+    }
+
+    invariant every done in runs[..at] {
+      Devices.wipe(
+        done.device,
+        @layouts[done.device].block_offset(done.first),
+        done.count * block_size,
+      ) returned _
+    }
+
+    Devices.wipe(run.device, @layouts[run.device].block_offset(run.first), run.count * block_size)
+  }
+
+  flush(runs)
 }
 
 // Reads every tag, and marks the blocks that have one as used.
@@ -130,6 +176,11 @@ fn Store.survey_device(edit self, device: Device, edit survey: Survey) {
 }
 
 fn Store.fill(edit self, permitted: DeviceSet, tags: [u8], bytes: [u8]) -> List<Address> {
+  claim before Devices.write(device, _, _) { permitted.has(device) }
+  claim if succeeds {
+    every address in result { permitted.has(address.device) }
+  }
+
   addresses = @allocator.allocate(permitted, tags.size / tag_size)
   runs = runs_of(addresses)
   for run in runs {
@@ -169,6 +220,10 @@ fn Store.read_unchecked(self, addresses: [Address], size: Size) -> (List<u8>, Li
 
 // Flushes each device that the runs are on, once.
 fn flush(runs: [Run]) {
+  claim if succeeds {
+    every run in runs { Devices.flush(run.device) returned _ }
+  }
+
   var flushed = DeviceSet {}
   for run in runs {
     if not flushed.has(run.device) { Devices.flush(run.device) }

@@ -79,6 +79,11 @@ fn Volume.splice(edit self, id: u64, offset: Size, bytes: [u8], size: Int) {
 
 // Replaces the blocks from `first` on that `bytes` covers, and drops those past the new size.
 fn Volume.replace_blocks(edit self, id: u64, first: Size, bytes: [u8], size: Size) {
+  claim before Devices.write(device, _, _) {
+    (old self).permits(id, device)
+      or (old self).permits((old self).tree.place_of(id).folder, device)
+  }
+
   @is_changing = true
   version = @tree.file(id).version + 1
   fresh =

@@ -30,6 +30,12 @@ pub fn Volume.list(self, path: Str) -> List<Info> fails Refusal {
 
 // Removes a file or an empty folder, and wipes its name and its blocks. This needs no free space.
 pub fn Volume.remove(edit self, path: Str) fails DeviceFailure | Refusal uses Devices {
+  claim before Devices.write(device, _, _) {
+    any Volume.find(_, _) returned found {
+      (old self).permits((old self).tree.place_of(found).folder, device)
+    }
+  }
+
   id = @find(path)
   place = @tree.nodes[id].place else fail Refusal.is_root
   if not @tree.nodes[id].children.is_empty() { fail Refusal.not_empty }

@@ -39,6 +39,10 @@ pub fn Volume.set_rule(edit self, path: Str, rule: DeviceSet?) -> Progress
 // blocks that now break a rule wait for `relocate`.
 pub fn Volume.move(edit self, from_path: Str, to_path: Str) -> Progress
     fails DeviceFailure | Refusal uses Devices {
+  claim before Devices.write(device, _, _) {
+    any Volume.find_parent(_, _) returned target { (old self).permits(target.0, device) }
+  }
+
   id = @find(from_path)
   source = @tree.nodes[id].place else fail Refusal.is_root
   (folder, name) = @find_parent(to_path)
@@ -102,6 +106,8 @@ fn Volume.adopt(edit self, plan: [(u64, DeviceSet)]) {
 // A block's tag goes with it, and nothing on the devices points to a block, so no other block has
 // to change. A crash may leave both copies, and then the mount keeps the permitted one.
 fn Volume.move_blocks(edit self, permitted: DeviceSet, strays: [Stray]) {
+  claim before Devices.write(device, _, _) { permitted.has(device) }
+
   sources = strays.map(stray => @tree.nodes[stray.owner].blocks[stray.index])
   copies = @store.duplicate(permitted, sources)
   for at, stray in strays { @tree.nodes[stray.owner].blocks[stray.index] = copies[at] }
@@ -110,6 +116,8 @@ fn Volume.move_blocks(edit self, permitted: DeviceSet, strays: [Stray]) {
 
 // A block only stops counting as misplaced once it has been wiped.
 fn Volume.release(edit self, permitted: DeviceSet, blocks: [Address]) {
+  claim before Backlog.remove(_, _, forgotten) { Store.release(addresses: forgotten) returned _ }
+
   @store.release(blocks)
   @backlog.remove(permitted, blocks)
 }

@@ -24,6 +24,8 @@ fn Volume.check_room(self, place: Place, more: Size = 0) {
 }
 
 fn Volume.write_entry(edit self, place: Place, written: Entry, vacated: Slot? = none) {
+  claim before Devices.write(device, _, _) { (old self).permits(place.folder, device) }
+
   index = place.position / slots_per_block
   edit folder = @tree.nodes[place.folder]
   permitted = folder.permitted
@@ -40,6 +42,8 @@ fn Volume.write_entry(edit self, place: Place, written: Entry, vacated: Slot? = 
 
 // Adds a file or a folder, with these contents.
 fn Volume.create(edit self, folder: u64, name: Str, body: Body, contents: [u8]) {
+  claim before Devices.write(device, _, _) { (old self).permits(folder, device) }
+
   place = @next_place(folder)
   @check_room(place, contents.size.ceil_div(block_size))
 

@@ -1,6 +1,6 @@
 // The files and folders of a mounted volume, in memory.
 
-import ../devices { DeviceSet }
+import ../devices { Device, DeviceSet }
 import ../disk/allocator { Address }
 import ../disk/entry { Body, Entry, FileState, is_valid_name, slots_per_block }
 import ../errors { Refusal }
@@ -25,6 +25,11 @@ pub data Node {
 
 // What's permitted to a file or a folder, in a folder that's permitted `outer`.
 pub fn narrow(outer: DeviceSet, body: Body) -> DeviceSet {
+  claim every device: Device {
+    result.has(device)
+      == (outer.has(device) and if body is :folder(some(rule)) { rule.has(device) } else { true })
+  }
+
   if body is :folder(some(rule)) { outer.intersection(rule) } else { outer }
 }
 
