@@ -118,3 +118,11 @@ test "a relocation survives a power cut at any point" {
   expect holders("waiata") == [1] and holders("songs") == [1]
   expect volume.free_blocks(only([0, 1])) == 15 and Devices.bytes_written(0) == written
 }
+
+test "the last of 64 devices can be named" with Devices = rack_of(List.filled(64, 5)) {
+  var volume = volume_with_songs()
+  expect volume.set_rule("/iwi", only([63])) == :pending(4)
+
+  volume = Volume.mount()
+  expect volume.relocate() == :done and holders("waiata") == [63]
+}
