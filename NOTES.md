@@ -12,3 +12,17 @@
 4. A power cut never loses or garbles our material. A change that returned is kept, one that was interrupted happens wholly or not at all, and a relocation carries on from where it stopped.
 5. The audit tells us every place where our bytes lie.
 6. A change that's refused changes nothing.
+
+## Other rules
+- A folder's own name and rule are an entry in the folder around it, and lie on that one's devices. The root's rule is always on device 0.
+- A new name belongs to the folder that it's given in, from the moment that the move is tried.
+- A rule or a move that would leave any folder no device is refused.
+- A rule or a move is accepted even if there's no room to relocate into. The relocation then stalls, and goes on when space is freed or the rule is widened. It never moves a well-placed block to make room.
+- A change in a folder is refused for lack of space if the directory block that it needs is misplaced and can't move yet. That includes changing an inner folder's rule.
+- Progress is for the whole volume. One folder's relocation is finished when its audit has no misplaced blocks.
+- Changing a file needs room for the new blocks beside the old ones, even to cut it short in the middle of a block. Files have no holes, and a directory keeps its blocks until it's removed.
+- A move never replaces what's at its destination.
+- Paths start with `/`, and can't use `.` or `..`. Names are compared byte for byte, so two ways of encoding a macron make two names.
+- The devices are fixed at formatting. A mount needs all of them, in the same order.
+- A damaged block fails the reads that touch it. A damaged tag or directory fails the mount, and there's no repair tool.
+- No error holds a name or a path, since logs may be kept anywhere.
