@@ -1,5 +1,7 @@
 import homefs { device_size }
 import ../devices { Device, DeviceSet, Devices }
+import ../disk/layout
+import ../disk/store { Store }
 import ../simulator { Rack }
 
 // Devices with room for these numbers of blocks.
@@ -22,4 +24,10 @@ pub fn holders(text: Str) -> List<Device> {
   }
 
   found
+}
+
+// How many whole blocks a device holds, going by its tags alone. This repairs nothing.
+pub fn whole_blocks_on(device: Device) -> Size {
+  var unmounted = Store.new(layout.measure())
+  unmounted.survey().whole.count(found => found.address.device == device)
 }

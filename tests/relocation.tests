@@ -1,6 +1,6 @@
 import homefs { Volume, block_size }
 import ../devices { DeviceFailure, Devices }
-import ./helpers { holders, only, rack_of, raw_bytes }
+import ./helpers { holders, only, rack_of, raw_bytes, whole_blocks_on }
 
 with Devices = rack_of([10, 10, 10])
 
@@ -117,6 +117,23 @@ test "a relocation survives a power cut at any point" {
   expect volume.read("/iwi/songs") == blocks_of("waiata", 3).bytes
   expect holders("waiata") == [1] and holders("songs") == [1]
   expect volume.free_blocks(only([0, 1])) == 15 and Devices.bytes_written(0) == written
+}
+
+test "a mount keeps every block that an interrupted relocation had copied" {
+  // A mount meets the lower device's copy first, so the blocks go in both directions.
+  (source, target) = each((1, 2), (2, 1))
+  var volume = Volume.format(1)
+  volume.make_folder("/iwi", only([source]))
+  volume.save("/iwi/songs", blocks_of("waiata", 3))
+  _ = volume.set_rule("/iwi", only([target]))
+  Devices.fail_after(each(0..26))
+  _ = volume.relocate() catch DeviceFailure(_) { :done }
+  if each(true, false) { Devices.cut_power(each(0..3)) } else { Devices.reconnect() }
+
+  copied = whole_blocks_on(target)
+  volume = Volume.mount()
+  expect volume.progress() == if copied == 4 { :done } else { :pending(4 - copied) }
+  expect whole_blocks_on(target) == copied and whole_blocks_on(source) == 4 - copied
 }
 
 test "the last of 64 devices can be named" with Devices = rack_of(List.filled(64, 5)) {
