@@ -1,0 +1,98 @@
+// Each kind of change, with a device failing at each of its calls.
+
+import homefs { Volume }
+import ../devices { DeviceFailure, Devices }
+import ./helpers { only, rack_of }
+
+with Devices = rack_of([8, 8, 8])
+
+type Change =
+  | make_folder
+  | create
+  | overwrite
+  | write_at
+  | append
+  | resize
+  | remove
+  | rename
+  | move
+  | set_rule
+  | set_root_rule
+  | relocate
+
+// The directory and the file in /iwi are waiting to be relocated.
+fn volume_in_mid_relocation() -> Volume {
+  var volume = Volume.format(1)
+  volume.make_folder("/iwi", only([0]))
+  volume.make_folder("/iwi/hapū")
+  volume.save("/iwi/songs", "waiata")
+  _ = volume.set_rule("/iwi", only([1, 2]))
+  volume
+}
+
+fn make(edit volume: Volume, change: Change) {
+  match change {
+    :make_folder => volume.make_folder("/iwi/whānau")
+    :create => volume.save("/iwi/stories", "pūrākau")
+    :overwrite => volume.save("/iwi/songs", "haka")
+    :write_at => volume.write_at("/iwi/songs", 1, "haka")
+    :append => volume.append("/iwi/songs", "haka")
+    :resize => volume.resize("/iwi/songs", 3)
+    :remove => volume.remove("/iwi/songs")
+    :rename => { _ = volume.move("/iwi/songs", "/iwi/chants") }
+    :move => { _ = volume.move("/iwi/songs", "/iwi/hapū/songs") }
+    :set_rule => { _ = volume.set_rule("/iwi/hapū", only([2])) }
+    :set_root_rule => { _ = volume.set_rule("/", only([2])) }
+    :relocate => { _ = volume.relocate() }
+  }
+}
+
+fn calls_that_change_devices() -> Size {
+  Devices.write.calls.size + Devices.wipe.calls.size + Devices.flush.calls.size
+}
+
+fn expect_every_call_refused(edit volume: Volume) {
+  calls = calls_that_change_devices()
+  for change in Change.all { expect make(edit volume, change) fails :needs_mount }
+  expect volume.read("/iwi/songs") fails :needs_mount
+  expect volume.read_at("/iwi/songs", 0, 1) fails :needs_mount
+  expect volume.list("/") fails :needs_mount
+  expect volume.info("/") fails :needs_mount
+  expect volume.audit() fails :needs_mount
+  expect volume.progress() fails :needs_mount
+  expect volume.free_blocks(volume.devices) fails :needs_mount
+  expect calls_that_change_devices() == calls
+}
+
+test "once a change has failed on a device, every call is refused until the next mount" {
+  change = each(Change.all)
+  for working_calls in 0..1000 {
+    var volume = volume_in_mid_relocation()
+    calls = calls_that_change_devices()
+    Devices.fail_after(working_calls)
+    make(edit volume, change) catch DeviceFailure(_) {
+      Devices.reconnect()
+
+      // A failure while the change was still only reading needs no mount.
+      if calls_that_change_devices() > calls { expect_every_call_refused(edit volume) }
+      expect Volume.mount().relocate() == :done
+      continue
+    }
+
+    expect working_calls > 0 and volume.progress() succeeds
+    return
+  }
+
+  panic("{change} should have finished by now")
+}
+
+test "a failure that only a read meets leaves the volume usable" {
+  var volume = volume_in_mid_relocation()
+  Devices.fail_after(0)
+  expect volume.read("/iwi/songs") fails DeviceFailure(_)
+  expect volume.append("/iwi/songs", "!") fails DeviceFailure(_)
+
+  Devices.reconnect()
+  volume.append("/iwi/songs", "!")
+  expect volume.read("/iwi/songs") == "waiata!".bytes
+}
