@@ -1,7 +1,7 @@
 // Each kind of change, with a device failing at each of its calls.
 
 import homefs { Volume }
-import ../devices { DeviceFailure, Devices }
+import ../devices { Device, DeviceFailure, Devices }
 import ./helpers { only, rack_of }
 
 with Devices = rack_of([8, 8, 8])
@@ -95,4 +95,69 @@ test "a failure that only a read meets leaves the volume usable" {
   Devices.reconnect()
   volume.append("/iwi/songs", "!")
   expect volume.read("/iwi/songs") == "waiata!".bytes
+}
+
+// A Rack fails every call from some point on, which would hide a failure that's ignored. This wraps
+// one, and fails a single call, which may have taken effect anyway.
+type Glitch { working_calls: Int, takes_effect: Bool }
+
+fn Glitch.call(edit self, device: Device, work: fn() fails DeviceFailure) {
+  is_failing = @working_calls == 0
+  @working_calls -= 1
+  if @takes_effect or not is_failing { work() }
+  if is_failing { fail DeviceFailure { device } }
+}
+
+Glitch is Devices {
+  forward sizes
+
+  fn read(edit self, device: Device, offset: Size, edit into: [u8]) {
+    @call(device, () => Devices.read(device, offset, edit into))
+  }
+
+  fn write(edit self, device: Device, offset: Size, bytes: [u8]) {
+    @call(device, () => Devices.write(device, offset, bytes))
+  }
+
+  fn wipe(edit self, device: Device, offset: Size, size: Size) {
+    @call(device, () => Devices.wipe(device, offset, size))
+  }
+
+  fn flush(edit self, device: Device) { @call(device, () => Devices.flush(device)) }
+}
+
+// Every name, rule and file below a folder.
+fn describe(volume: Volume, path: Str = "") -> List<Text> {
+  var lines = List<Text>()
+  for info in volume.list("/{path}") {
+    inner = "{path}/{info.name}"
+    lines.push("{inner} may be on {info.permitted}")
+    match info.kind {
+      :file(_) => lines.push(volume.read(inner).utf8_lossy())
+      :folder(_) => lines.append(describe(volume, inner))
+    }
+  }
+
+  lines
+}
+
+test "a single call that fails is reported, and the change is made wholly or not at all" {
+  change = each(Change.all)
+  takes_effect = each(false, true)
+  var volume = volume_in_mid_relocation()
+  before = describe(volume)
+  first_call = calls_that_change_devices() + Devices.read.calls.size
+  make(edit volume, change)
+  call_count = calls_that_change_devices() + Devices.read.calls.size - first_call
+  after = describe(volume)
+
+  for working_calls in 0..call_count {
+    volume = volume_in_mid_relocation()
+    with Devices = Glitch { working_calls, takes_effect } {
+      expect make(edit volume, change) fails DeviceFailure(_)
+    }
+
+    recovered = describe(Volume.mount())
+    expect recovered == before or recovered == after
+  }
 }
