@@ -13,6 +13,13 @@ test "the longest name fits, and a change to any byte is noticed" {
   }
 }
 
+test "an entry of an unknown kind isn't taken for a file or a folder" {
+  var slot = Entry { id: 1, name: "a", body: :folder(none) }.encode()
+  slot[0] = each(0, 3)
+  records.stamp(edit slot)
+  expect Entry.decode(slot) is none
+}
+
 expect Entry.decode([u8(0); slot_size]) is none
 expect is_valid_name("Ngāti Awa") and is_valid_name("...") and is_valid_name("a".repeat(255))
 expect not is_valid_name(each("", ".", "..", "a/b", "a".repeat(256)))

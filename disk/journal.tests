@@ -46,3 +46,12 @@ test "an entry that points outside the devices is damage"
   Devices.write(0, journal_offset, record)
   expect recover(layout.measure()) fails Damage.bad_bytes(0, journal_offset)
 }
+
+test "an entry that would fill a slot past the device's end is damage"
+    with Devices = rack_with(old_slot, old_bytes) {
+  var record = new_record(none)
+  record.store_le64(fill_at, u64(layout.device_size(1) - slot_size + 1))
+  records.stamp(edit record)
+  Devices.write(0, journal_offset, record)
+  expect recover(layout.measure()) fails Damage.bad_bytes(0, journal_offset)
+}

@@ -1,6 +1,7 @@
-import homefs { BadDevices, Damage, Volume }
+import homefs { BadDevices, Damage, Volume, block_size }
 import ../devices { Devices }
-import ../disk/entry { slot_size }
+import ../disk/entry { Entry, FileState, slot_size }
+import ../disk/layout { root_offset }
 import ./helpers { holders, only, rack_of, raw_bytes }
 
 with Devices = rack_of([8])
@@ -59,4 +60,53 @@ test "a damaged block doesn't hold up a relocation, and is still known to be dam
   _ = volume.set_rule("/iwi", only([1]))
   expect volume.relocate() == :done and holders("Waiata") == [1]
   expect volume.read("/iwi/songs") fails Damage.bad_bytes(1, _)
+}
+
+// Entries whose checksums are right, but which no volume would have written.
+type Forgery =
+  | repeated_name
+  | bad_name
+  | repeated_id
+  | last_id
+  | no_device_left
+  | huge_file
+  | root_with_another_id
+  | root_as_a_file
+
+test "a mount refuses entries that don't make a tree, and changes nothing"
+    with Devices = rack_of([8, 8]) {
+  make_sample()
+  beside_songs = offset_of("songs") - 26 + slot_size
+  fair = Entry { id: 9, name: "hapū", body: :folder(none) }
+  Devices.write(0, beside_songs, fair.encode())
+  expect Volume.mount().list("/iwi").size == 2
+
+  (offset, forged): (Int, Entry) = match each(Forgery.all) {
+    :repeated_name => (beside_songs, Entry { ..fair, name: "songs" })
+    :bad_name => (beside_songs, Entry { ..fair, name: each("", "..", "a/b") })
+    :repeated_id => (beside_songs, Entry { ..fair, id: each(0, 1) })
+    :last_id => (beside_songs, Entry { ..fair, id: u64.max_value() })
+    :no_device_left => (beside_songs, Entry { ..fair, body: :folder(only([1])) })
+    :huge_file => (beside_songs, Entry { ..fair, body: :file(FileState { size: 1 << 56 }) })
+    :root_with_another_id => (root_offset, Entry { ..fair, id: 10 })
+    :root_as_a_file => (root_offset, Entry { id: 0, name: "", body: :file(FileState {}) })
+  }
+
+  Devices.write(0, offset, forged.encode())
+  images = [raw_bytes(0), raw_bytes(1)]
+  expect Volume.mount() fails Damage.inconsistent
+  expect [raw_bytes(0), raw_bytes(1)] == images
+}
+
+test "a mount refuses a file whose entry is older than one of its blocks, and has no other" {
+  make_sample()
+  var volume = Volume.mount()
+  volume.resize("/iwi/songs", 2 * block_size)
+  slot = offset_of("songs") - 26
+  earlier = copy raw_bytes(0)[slot..][..slot_size]
+  volume.write_at("/iwi/songs", block_size, "haka")
+
+  Devices.write(0, slot, earlier)
+  expect Volume.mount() fails Damage.inconsistent
+  expect holders("waiata") == [0] and holders("haka") == [0]
 }
