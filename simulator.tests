@@ -29,6 +29,18 @@ test "a power cut keeps what was flushed, and may keep, lose or tear the rest" {
   expect outcomes == Set<Text>.of(["aaaa", "aaab", "aaba", "aabb"])
 }
 
+test "a power cut may undo a wipe that wasn't flushed" {
+  var outcomes = Set<List<u8>>()
+  for seed in 0..100 {
+    var rack = Rack.from_images([['a', 'a']])
+    with Devices = edit rack { Devices.wipe(0, 0, 2) }
+    rack.cut_power(seed)
+    outcomes.add(copy rack.image(0))
+  }
+
+  expect outcomes == Set<List<u8>>.of([['a', 'a'], ['a', 0], [0, 'a'], [0, 0]])
+}
+
 test "calls fail from the chosen one on, until the rack is reconnected" {
   var rack = Rack.new([1])
   rack.fail_after(1)

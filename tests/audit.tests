@@ -42,6 +42,22 @@ test "the audit shows what a relocation has left to do" {
   expect volume.audit().map(report => report.misplaced_blocks()) == [0, 2, 0, 0]
 }
 
+test "blocks on two devices aren't joined, even if their offsets touch" {
+  var volume = Volume.format(1)
+  volume.make_folder("/iwi", only([1]))
+  volume.make_folder("/other", only([2]))
+  volume.save("/iwi/empty", "")
+  volume.save("/iwi/songs", "waiata")
+  volume.save("/other/notes", "kōrero")
+  volume.save("/other/stories", "pūrākau")
+  _ = volume.set_rule("/iwi", only([1, 2]))
+  _ = volume.move("/other/stories", "/iwi/stories")
+
+  [_, songs, stories] = volume.audit("/iwi")[0].extents else panic("there are three blocks")
+  expect songs.offset + songs.size == stories.offset and songs.holding == stories.holding
+  expect songs.device == 1 and stories.device == 2
+}
+
 test "blocks that touch are listed as one extent" {
   var volume = sample_volume()
   volume.save("/iwi/more", "x")

@@ -51,6 +51,21 @@ test "when the permitted devices are full, nothing spills onto the others" {
   expect Devices.bytes_written(0) == written
 }
 
+test "a change needs room only for the blocks that it touches" {
+  var volume = Volume.format(1)
+  volume.make_folder("/iwi", only([1]))
+  volume.save("/iwi/songs", "waiata..".repeat(8 * block_size / 8))
+  expect volume.write_at("/iwi/songs", 7 * block_size - 1, "xx") fails :no_space
+
+  volume.write_at("/iwi/songs", 7 * block_size, "xx")
+  volume.append("/iwi/songs", "x")
+  expect volume.free_blocks(only([1])) == 0
+  expect volume.resize("/iwi/songs", block_size + 1) fails :no_space
+
+  volume.resize("/iwi/songs", block_size)
+  expect volume.free_blocks(only([1])) == 8
+}
+
 test "what's overwritten, cut off or removed is wiped" {
   var volume = Volume.format(1)
   volume.save("/file", "first")

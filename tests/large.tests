@@ -71,6 +71,12 @@ test "a rule is refused if it leaves no device to any one folder of many" {
   expect volume.audit() == before
 }
 
+test "a folder can't be moved into itself, however far down" {
+  var volume = Volume.format(1)
+  folders = grow_tree(edit volume, :deep)
+  expect volume.move("/iwi", "/iwi{folders[150]}/in") fails :inside_itself
+}
+
 test "a relocation of several batches is done only when its last block has gone" {
   count = each(batch - 1, batch, batch + 1, 2 * batch, 700)
   contents = numbered_blocks(count - 1)
