@@ -49,6 +49,23 @@ pub unique type Volume {
   // since memory may no longer agree with the devices.
   is_changing: Bool = false,
 }
+  // A change that's refused has changed nothing.
+  claim every pub method {
+    if fails Refusal(_) { @is_untouched_since(old self) }
+  }
+
+  // Nor has one that fails in any other way, unless it leaves the volume needing a mount.
+  claim every pub method {
+    if fails { @is_changing or @is_untouched_since(old self) }
+  }
+  claim every pub method {
+    if succeeds { not @is_changing }
+  }
+
+  // A volume that needs a mount refuses every change.
+  claim every pub method {
+    if old @is_changing { fails Refusal.needs_mount }
+  }
 
 // How many blocks are free on these devices.
 pub fn Volume.free_blocks(self, devices: DeviceSet) -> Size fails Refusal {
@@ -75,4 +92,9 @@ fn Volume.find_parent(self, path: Str) -> (u64, Str) {
 // Whether the volume has it on record that a file or a folder may use a device.
 spec fn Volume.permits(self, id: u64, device: Device) -> Bool {
   @tree.nodes.get(id) is some(node) and node.permitted.has(device)
+}
+
+// Whether the call so far has left both memory and the devices as they were.
+spec fn Volume.is_untouched_since(self, before: Volume) -> Bool {
+  identical(self, before) and Devices.write never called and Devices.wipe never called
 }

@@ -62,6 +62,10 @@ fn Volume.read_range(self, id: u64, start: Int, end: Int) -> List<u8> {
 
 // Puts `bytes` at `offset`, and gives the file a new size.
 fn Volume.splice(edit self, id: u64, offset: Size, bytes: [u8], size: Int) {
+  claim if succeeds { not @is_changing }
+  claim if fails Refusal(_) { @is_untouched_since(old self) }
+  claim if fails { @is_changing or @is_untouched_since(old self) }
+
   // The change is widened to whole blocks, from `start` to `stop`.
   kept = min(offset, @tree.file(id).size)
   start = kept - kept % block_size
@@ -83,6 +87,9 @@ fn Volume.replace_blocks(edit self, id: u64, first: Size, bytes: [u8], size: Siz
     (old self).permits(id, device)
       or (old self).permits((old self).tree.place_of(id).folder, device)
   }
+
+  claim @is_changing == fails
+  claim if (old @tree).file(id) succeeds { never fails Refusal(_) }
 
   @is_changing = true
   version = @tree.file(id).version + 1

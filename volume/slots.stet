@@ -25,6 +25,7 @@ fn Volume.check_room(self, place: Place, more: Size = 0) {
 
 fn Volume.write_entry(edit self, place: Place, written: Entry, vacated: Slot? = none) {
   claim before Devices.write(device, _, _) { (old self).permits(place.folder, device) }
+  claim @is_changing == old @is_changing
 
   index = place.position / slots_per_block
   edit folder = @tree.nodes[place.folder]
@@ -43,6 +44,9 @@ fn Volume.write_entry(edit self, place: Place, written: Entry, vacated: Slot? = 
 // Adds a file or a folder, with these contents.
 fn Volume.create(edit self, folder: u64, name: Str, body: Body, contents: [u8]) {
   claim before Devices.write(device, _, _) { (old self).permits(folder, device) }
+  claim if succeeds { not @is_changing }
+  claim if fails Refusal(_) { @is_untouched_since(old self) }
+  claim if fails { @is_changing or @is_untouched_since(old self) }
 
   place = @next_place(folder)
   @check_room(place, contents.size.ceil_div(block_size))
