@@ -49,6 +49,9 @@ pub unique type Volume {
   // since memory may no longer agree with the devices.
   is_changing: Bool = false,
 }
+  // Every file and folder can be reached from the root, by one path.
+  claim @is_changing or @tree.is_linked()
+
   // A change that's refused has changed nothing.
   claim every pub method {
     if fails Refusal(_) { @is_untouched_since(old self) }

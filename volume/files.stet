@@ -62,6 +62,7 @@ fn Volume.read_range(self, id: u64, start: Int, end: Int) -> List<u8> {
 
 // Puts `bytes` at `offset`, and gives the file a new size.
 fn Volume.splice(edit self, id: u64, offset: Size, bytes: [u8], size: Int) {
+  proved require not @is_changing
   claim if succeeds { not @is_changing }
   claim if fails Refusal(_) { @is_untouched_since(old self) }
   claim if fails { @is_changing or @is_untouched_since(old self) }
@@ -83,6 +84,7 @@ fn Volume.splice(edit self, id: u64, offset: Size, bytes: [u8], size: Int) {
 
 // Replaces the blocks from `first` on that `bytes` covers, and drops those past the new size.
 fn Volume.replace_blocks(edit self, id: u64, first: Size, bytes: [u8], size: Size) {
+  proved require not @is_changing
   claim before Devices.write(device, _, _) {
     (old self).permits(id, device)
       or (old self).permits((old self).tree.place_of(id).folder, device)
@@ -101,7 +103,10 @@ fn Volume.replace_blocks(edit self, id: u64, first: Size, bytes: [u8], size: Siz
   edit node = @tree.nodes[id]
   node.entry = changed
   var stale = List<Address>()
+  spec unspliced = node
   for at, address in fresh {
+    invariant identical(node, Node { ..unspliced, blocks: node.blocks })
+
     if first + at < node.blocks.size {
       stale.push(replace(edit node.blocks[first + at], address))
     } else {
@@ -111,5 +116,6 @@ fn Volume.replace_blocks(edit self, id: u64, first: Size, bytes: [u8], size: Siz
 
   stale.append(node.blocks.split_off(size.ceil_div(block_size)))
   @release(@tree.nodes[id].permitted, stale)
+  proof tree.same_shape_is_linked(old @tree, @tree)
   @is_changing = false
 }

@@ -22,7 +22,12 @@ pub fn Volume.mount() -> Volume fails DeviceFailure | Damage | BadDevices uses D
   for device in 0..layouts.size { Devices.flush(device) }
   journal.recover(layouts)
 
-  var volume = Volume { devices: first_devices(layouts.size), store: Store.new(layouts) }
+  var volume = Volume {
+    devices: first_devices(layouts.size),
+    store: Store.new(layouts),
+    is_changing: true,
+  }
+
   survey = volume.store.survey()
   var loader = Loader { unclaimed: survey.whole.group_by(found => found.tag.owner) }
   volume.load_tree(edit loader)
@@ -32,6 +37,7 @@ pub fn Volume.mount() -> Volume fails DeviceFailure | Damage | BadDevices uses D
   if loader.unclaimed.size > 1 { fail Damage.inconsistent }
   for _, stranded in loader.unclaimed { loader.stale.append(stranded.map(found => found.address)) }
   volume.store.release(survey.scraps + loader.stale)
+  volume.is_changing = false
   volume
 }
 
@@ -48,22 +54,36 @@ type Loader {
 }
 
 fn Volume.load_tree(edit self, edit loader: Loader) {
+  proved require @is_changing and @tree.nodes.is_empty()
+  claim if succeeds { @tree.is_linked() }
+
   var bytes = [u8(0); slot_size]
   Devices.read(root_slot.device, root_slot.offset, edit bytes)
   root_entry = decode(root_slot, bytes)
   if root_entry.id != root or root_entry.body is :file(_) { fail Damage.inconsistent }
 
   @load_node(root_entry, none, @devices, edit loader)
-  while loader.unread.pop() is some(folder) { @load_directory(folder, edit loader) }
+  while loader.unread.pop() is some(folder) {
+    invariant @tree.is_linked()
+
+    @load_directory(folder, edit loader)
+  }
 }
 
 fn Volume.load_directory(edit self, folder: u64, edit loader: Loader) {
+  proved require @is_changing and @tree.is_linked()
+  claim if succeeds { @tree.is_linked() }
+
   permitted = @tree.nodes[folder].permitted
   var block = [u8(0); block_size]
   for index in reverse 0..@tree.nodes[folder].blocks.size {
+    invariant @tree.is_linked()
+
     start = @slot_at(Place { folder, position: index * slots_per_block })
     Devices.read(start.device, start.offset, edit block)
     for at in reverse 0..slots_per_block {
+      invariant @tree.is_linked()
+
       place = Place { folder, position: index * slots_per_block + at }
       bytes = block.chunk(at, slot_size)
       if records.is_blank(bytes) {
@@ -74,6 +94,7 @@ fn Volume.load_directory(edit self, folder: u64, edit loader: Loader) {
       child = decode(Slot { ..start, offset: start.offset + at * slot_size }, bytes)
       is_repeated = @tree.nodes[folder].children.put(copy child.name, child.id) is not none
       if is_repeated or not entry.is_valid_name(child.name) { fail Damage.inconsistent }
+      @tree.depths = proof_only(@tree.depths_with(child.id, folder))
       @load_node(child, place, permitted, edit loader)
     }
   }
@@ -90,6 +111,8 @@ fn Volume.load_node(
   outer: DeviceSet,
   edit loader: Loader,
 ) {
+  proved require @is_changing
+
   id = loaded.id
   permitted = narrow(outer, loaded.body)
   if permitted.is_empty() or @tree.nodes.has(id) { fail Damage.inconsistent }

@@ -56,9 +56,9 @@ pub fn Volume.move(edit self, from_path: Str, to_path: Str) -> Progress
 
   @is_changing = true
   @write_entry(target, changed, vacated: if target == source { none } else { @slot_at(source) })
-  @tree.unlink(id)
-  @tree.nodes[id].entry = changed
-  @tree.link(id, folder)
+  proof tree.same_shape_is_linked(old @tree, @tree)
+  proof tree.same_shape_lies_within(old @tree, @tree, folder, id)
+  @tree.relink(id, changed, folder)
   @adopt(plan)
   @is_changing = false
   @progress()
@@ -73,11 +73,14 @@ pub fn Volume.relocate(edit self, max_blocks: Size = 1 << 56) -> Progress
   @is_changing = true
   var allowance = max_blocks
   while allowance > 0 and @next_group() is some(permitted) {
+    invariant @tree.has_shape_of(old @tree)
+
     strays = @backlog.peek(permitted, min(min(allowance, batch_size), @store.room(permitted)))
     @move_blocks(permitted, strays)
     allowance -= strays.size
   }
 
+  proof tree.same_shape_is_linked(old @tree, @tree)
   @is_changing = false
   @progress()
 }
@@ -95,7 +98,12 @@ fn Volume.next_group(self) -> DeviceSet? {
 
 // Gives each node in a plan its new devices.
 fn Volume.adopt(edit self, plan: [(u64, DeviceSet)]) {
+  proved require @is_changing and @tree.is_linked()
+  claim @tree.is_linked()
+
   for (id, permitted) in plan {
+    invariant @tree.is_linked()
+
     edit node = @tree.nodes[id]
     @backlog.remove(node.permitted, node.blocks)
     node.permitted = permitted
@@ -106,16 +114,24 @@ fn Volume.adopt(edit self, plan: [(u64, DeviceSet)]) {
 // A block's tag goes with it, and nothing on the devices points to a block, so no other block has
 // to change. A crash may leave both copies, and then the mount keeps the permitted one.
 fn Volume.move_blocks(edit self, permitted: DeviceSet, strays: [Stray]) {
+  proved require @is_changing
   claim before Devices.write(device, _, _) { permitted.has(device) }
+  claim @tree.has_shape_of(old @tree)
 
   sources = strays.map(stray => @tree.nodes[stray.owner].blocks[stray.index])
   copies = @store.duplicate(permitted, sources)
-  for at, stray in strays { @tree.nodes[stray.owner].blocks[stray.index] = copies[at] }
+  for at, stray in strays {
+    invariant @tree.has_shape_of(old @tree)
+
+    @tree.nodes[stray.owner].blocks[stray.index] = copies[at]
+  }
+
   @release(permitted, sources)
 }
 
 // A block only stops counting as misplaced once it has been wiped.
 fn Volume.release(edit self, permitted: DeviceSet, blocks: [Address]) {
+  proved require @is_changing
   claim before Backlog.remove(_, _, forgotten) { Store.release(addresses: forgotten) returned _ }
 
   @store.release(blocks)

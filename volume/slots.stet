@@ -24,8 +24,10 @@ fn Volume.check_room(self, place: Place, more: Size = 0) {
 }
 
 fn Volume.write_entry(edit self, place: Place, written: Entry, vacated: Slot? = none) {
+  proved require @is_changing
   claim before Devices.write(device, _, _) { (old self).permits(place.folder, device) }
-  claim @is_changing == old @is_changing
+  claim @is_changing
+  claim @tree.has_shape_of(old @tree)
 
   index = place.position / slots_per_block
   edit folder = @tree.nodes[place.folder]
@@ -43,6 +45,8 @@ fn Volume.write_entry(edit self, place: Place, written: Entry, vacated: Slot? = 
 
 // Adds a file or a folder, with these contents.
 fn Volume.create(edit self, folder: u64, name: Str, body: Body, contents: [u8]) {
+  proved require not @is_changing and @tree.nodes.has(folder)
+  proved require not @tree.nodes[folder].children.has(name)
   claim before Devices.write(device, _, _) { (old self).permits(folder, device) }
   claim if succeeds { not @is_changing }
   claim if fails Refusal(_) { @is_untouched_since(old self) }
@@ -60,5 +64,6 @@ fn Volume.create(edit self, folder: u64, name: Str, body: Body, contents: [u8]) 
   @write_entry(place, node.entry)
   @tree.nodes.put(id, node)
   @tree.link(id, folder)
+  @tree.depths = proof_only(@tree.depths_with(id, folder))
   @is_changing = false
 }

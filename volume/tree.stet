@@ -1,5 +1,7 @@
 // The files and folders of a mounted volume, in memory.
 
+part proofs/tree
+
 import ../devices { Device, DeviceSet }
 import ../disk/allocator { Address }
 import ../disk/entry { Body, Entry, FileState, is_valid_name, slots_per_block }
@@ -33,6 +35,11 @@ pub fn narrow(outer: DeviceSet, body: Body) -> DeviceSet {
   if body is :folder(some(rule)) { outer.intersection(rule) } else { outer }
 }
 
+// A folder's own rule, if it has one.
+pub spec fn Node.rule(self) -> DeviceSet? {
+  if @entry.body is :folder(rule) { rule } else { none }
+}
+
 // The slot that the folder's next entry will take. It's past the last block if they're all full.
 pub fn Node.next_position(self) -> Size { @vacant.last() else (@blocks.size * slots_per_block) }
 
@@ -42,7 +49,77 @@ pub fn Node.add_directory_block(edit self, address: Address) {
   @blocks.push(address)
 }
 
-pub data Tree { nodes: Map<u64, Node> = Map(), next_id: u64 = root + 1 }
+pub data Tree {
+  nodes: Map<u64, Node> = Map(),
+  next_id: u64 = root + 1,
+
+  // Each node is deeper than its folder, which is how a proof knows that no folder is in itself.
+  depths: ProofOnly<SpecMap<u64, Depth>> = proof_only(SpecMap<u64, Depth>()),
+}
+
+pub spec data Depth { value: Int }
+
+pub spec fn Tree.depth(self, id: u64) -> Int {
+  claim result >= 0
+
+  if @depths.get(id) is some(depth) { max(depth.value, 0) } else { 0 }
+}
+
+// Whether the nodes make one tree. Each but the root is in a folder that lists it, under its name,
+// and a folder lists nothing else.
+pub spec fn Tree.is_linked(self) -> Bool {
+  @nodes.get(root) is some(top)
+    and top.place is none
+    and every id, node in @nodes { id < @next_id and (id == root or @is_listed(id, node)) }
+    and every id, node in @nodes {
+      every name, child in node.children {
+        @nodes.get(child) is some(inner)
+          and inner.entry.name == name
+          and inner.place is some(place)
+          and place.folder == id
+      }
+    }
+}
+
+spec fn Tree.is_listed(self, id: u64, node: Node) -> Bool {
+  node.place is some(place)
+    and @nodes.get(place.folder) is some(folder)
+    and folder.children.get(node.entry.name) == id
+    and @depth(place.folder) < @depth(id)
+}
+
+// Whether two trees differ only in their blocks, their slots and the sizes of their files.
+pub spec fn Tree.has_shape_of(self, other: Tree) -> Bool {
+  @next_id == other.next_id
+    and identical(@depths, other.depths)
+    and every id: u64 { @nodes.has(id) == other.nodes.has(id) }
+    and every id, node in @nodes {
+      other.nodes.get(id) is some(same)
+        and node.entry.name == same.entry.name
+        and node.rule() == same.rule()
+        and node.place == same.place
+        and node.permitted == same.permitted
+        and identical(node.children, same.children)
+    }
+}
+
+// Whether a node is `top`, or is somewhere below it.
+pub spec fn Tree.lies_within(self, id: u64, top: u64) -> Bool {
+  decreases @depth(id)
+
+  id == top or (@folder_above(id) is some(folder) and @lies_within(folder, top))
+}
+
+// The folder that a node is in. In a linked tree, the test of its depth always passes.
+pub spec fn Tree.folder_above(self, id: u64) -> u64? {
+  if @nodes.get(id) is some(node)
+      and node.place is some(place)
+      and @depth(place.folder) < @depth(id) {
+    place.folder
+  } else {
+    none
+  }
+}
 
 pub fn Tree.find(self, path: Str) -> u64 {
   if not path.starts_with("/") { fail Refusal.bad_path }
@@ -88,8 +165,12 @@ pub fn Tree.place_of(self, id: u64) -> Place { @nodes[id].place else panic("it i
 
 // Whether a node is this ancestor, or is somewhere below it.
 pub fn Tree.is_within(self, id: u64, ancestor: u64) -> Bool {
+  claim if @is_linked() { result == @lies_within(id, ancestor) }
+
   var next = id
   while next != ancestor {
+    invariant if @is_linked() { @lies_within(next, ancestor) == @lies_within(id, ancestor) }
+
     place = @nodes[next].place else return false
     next = place.folder
   }
@@ -129,4 +210,20 @@ pub fn Tree.unlink(edit self, id: u64) {
   edit folder = @nodes[place.folder]
   folder.children.swap_remove(name)
   folder.vacant.push(place.position)
+}
+
+// Moves a node to a folder's next slot, with a new entry.
+pub fn Tree.relink(edit self, id: u64, take changed: Entry, folder: u64) {
+  proved require @is_linked() and @nodes.has(id) and changed.body == @nodes[id].entry.body
+  proved require @nodes.get(folder) is some(target) and not target.children.has(changed.name)
+  proved require not @lies_within(folder, id)
+  claim @is_linked()
+  claim (old self).moves(id, folder, changed.name, self)
+
+  spec name = changed.name
+  @unlink(id)
+  @nodes[id].entry = changed
+  @link(id, folder)
+  @depths = proof_only((old self).depths_after_move(id, folder, (old @nodes).keys()))
+  proof move_is_linked(old self, id, folder, name, self)
 }
