@@ -49,8 +49,8 @@ pub unique type Volume {
   // since memory may no longer agree with the devices.
   is_changing: Bool = false,
 }
-  // Every file and folder can be reached from the root, by one path.
-  claim @is_changing or @tree.is_linked()
+  // The files and folders make one tree, and the devices on record for each match the rules above.
+  claim @is_changing or @tree.is_sound(@devices)
 
   // A change that's refused has changed nothing.
   claim every pub method {

@@ -116,6 +116,6 @@ fn Volume.replace_blocks(edit self, id: u64, first: Size, bytes: [u8], size: Siz
 
   stale.append(node.blocks.split_off(size.ceil_div(block_size)))
   @release(@tree.nodes[id].permitted, stale)
-  proof tree.same_shape_is_linked(old @tree, @tree)
+  proof tree.same_shape_is_sound(old @tree, @devices, @tree)
   @is_changing = false
 }

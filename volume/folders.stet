@@ -44,7 +44,7 @@ pub fn Volume.remove(edit self, path: Str) fails DeviceFailure | Refusal uses De
   journal.empty(@tree.nodes[place.folder].permitted, @slot_at(place))
   @tree.unlink(id)
   node = @tree.nodes.swap_remove(id) else panic("the node was just found")
-  proof tree.removal_is_linked(old @tree, id, @tree)
+  proof tree.removal_is_sound(old @tree, @devices, id, @tree)
   @release(node.permitted, node.blocks)
   @is_changing = false
 }

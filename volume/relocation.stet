@@ -28,8 +28,13 @@ pub fn Volume.set_rule(edit self, path: Str, rule: DeviceSet?) -> Progress
     journal.fill(@devices, root_slot, changed.encode())
   }
 
+  spec permitted = narrow(outer, changed.body)
   @tree.nodes[id].entry = changed
+  proof tree.same_links_are_linked(old @tree, @tree)
+  spec unadopted = @tree
   @adopt(plan)
+  proof if place is some(inside) { tree.inner_is_deeper(old @tree, inside.folder, id) }
+  proof tree.adoption_follows_rules(old @tree, @devices, plan, id, permitted, unadopted, @tree)
   @is_changing = false
   @progress()
 }
@@ -56,10 +61,13 @@ pub fn Volume.move(edit self, from_path: Str, to_path: Str) -> Progress
 
   @is_changing = true
   @write_entry(target, changed, vacated: if target == source { none } else { @slot_at(source) })
-  proof tree.same_shape_is_linked(old @tree, @tree)
+  proof tree.same_shape_is_sound(old @tree, @devices, @tree)
   proof tree.same_shape_lies_within(old @tree, @tree, folder, id)
+  spec permitted = narrow((old @tree).nodes[folder].permitted, changed.body)
   @tree.relink(id, changed, folder)
+  spec unadopted = @tree
   @adopt(plan)
+  proof tree.adoption_follows_rules(old @tree, @devices, plan, id, permitted, unadopted, @tree)
   @is_changing = false
   @progress()
 }
@@ -80,7 +88,7 @@ pub fn Volume.relocate(edit self, max_blocks: Size = 1 << 56) -> Progress
     allowance -= strays.size
   }
 
-  proof tree.same_shape_is_linked(old @tree, @tree)
+  proof tree.same_shape_is_sound(old @tree, @devices, @tree)
   @is_changing = false
   @progress()
 }
@@ -98,11 +106,11 @@ fn Volume.next_group(self) -> DeviceSet? {
 
 // Gives each node in a plan its new devices.
 fn Volume.adopt(edit self, plan: [(u64, DeviceSet)]) {
-  proved require @is_changing and @tree.is_linked()
-  claim @tree.is_linked()
+  proved require @is_changing
+  claim (old @tree).adopts(plan, @tree)
 
-  for (id, permitted) in plan {
-    invariant @tree.is_linked()
+  for at, (id, permitted) in plan {
+    invariant (old @tree).adopts(plan[..at], @tree)
 
     edit node = @tree.nodes[id]
     @backlog.remove(node.permitted, node.blocks)

@@ -47,6 +47,7 @@ fn Volume.write_entry(edit self, place: Place, written: Entry, vacated: Slot? = 
 fn Volume.create(edit self, folder: u64, name: Str, body: Body, contents: [u8]) {
   proved require not @is_changing and @tree.nodes.has(folder)
   proved require not @tree.nodes[folder].children.has(name)
+  proved require not narrow(@tree.nodes[folder].permitted, body).is_empty()
   claim before Devices.write(device, _, _) { (old self).permits(folder, device) }
   claim if succeeds { not @is_changing }
   claim if fails Refusal(_) { @is_untouched_since(old self) }
@@ -65,5 +66,6 @@ fn Volume.create(edit self, folder: u64, name: Str, body: Body, contents: [u8]) 
   @tree.nodes.put(id, node)
   @tree.link(id, folder)
   @tree.depths = proof_only(@tree.depths_with(id, folder))
+  proof tree.addition_is_sound(old @tree, @devices, id, folder, @tree)
   @is_changing = false
 }

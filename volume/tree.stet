@@ -65,20 +65,28 @@ pub spec fn Tree.depth(self, id: u64) -> Int {
   if @depths.get(id) is some(depth) { max(depth.value, 0) } else { 0 }
 }
 
+pub spec fn Tree.is_sound(self, devices: DeviceSet) -> Bool {
+  @is_linked() and @follows_rules(devices)
+}
+
 // Whether the nodes make one tree. Each but the root is in a folder that lists it, under its name,
 // and a folder lists nothing else.
 pub spec fn Tree.is_linked(self) -> Bool {
+  opaque
+
   @nodes.get(root) is some(top)
     and top.place is none
     and every id, node in @nodes { id < @next_id and (id == root or @is_listed(id, node)) }
     and every id, node in @nodes {
-      every name, child in node.children {
-        @nodes.get(child) is some(inner)
-          and inner.entry.name == name
-          and inner.place is some(place)
-          and place.folder == id
-      }
+      every name, child in node.children { @is_called(child, name, id) }
     }
+}
+
+spec fn Tree.is_called(self, id: u64, name: Text, folder: u64) -> Bool {
+  @nodes.get(id) is some(node)
+    and node.entry.name == name
+    and node.place is some(place)
+    and place.folder == folder
 }
 
 spec fn Tree.is_listed(self, id: u64, node: Node) -> Bool {
@@ -88,19 +96,55 @@ spec fn Tree.is_listed(self, id: u64, node: Node) -> Bool {
     and @depth(place.folder) < @depth(id)
 }
 
-// Whether two trees differ only in their blocks, their slots and the sizes of their files.
-pub spec fn Tree.has_shape_of(self, other: Tree) -> Bool {
+// Whether each node's devices are what its own rule leaves of its folder's, and are never none.
+pub spec fn Tree.follows_rules(self, devices: DeviceSet) -> Bool {
+  opaque
+
+  every _, node in @nodes {
+    node.permitted == narrow(@around(node.place, devices), node.entry.body)
+      and not node.permitted.is_empty()
+  }
+}
+
+// What's permitted to the folder that a place is in. Around the root, it's all of the devices.
+pub spec fn Tree.around(self, place: Place?, devices: DeviceSet) -> DeviceSet {
+  if place is some(inside) and @nodes.get(inside.folder) is some(folder) {
+    folder.permitted
+  } else {
+    devices
+  }
+}
+
+// What a node would be permitted, if `top` were permitted these devices.
+pub spec fn Tree.would_permit(self, id: u64, top: u64, permitted: DeviceSet) -> DeviceSet {
+  decreases @depth(id)
+
+  if id == top { return permitted }
+  node = @nodes.get(id) else return DeviceSet {}
+  folder = @folder_above(id) else return node.permitted
+  narrow(@would_permit(folder, top, permitted), node.entry.body)
+}
+
+// Whether two trees have the same nodes, with the same names and in the same places.
+pub spec fn Tree.has_links_of(self, other: Tree) -> Bool {
   @next_id == other.next_id
     and identical(@depths, other.depths)
     and every id: u64 { @nodes.has(id) == other.nodes.has(id) }
     and every id, node in @nodes {
       other.nodes.get(id) is some(same)
         and node.entry.name == same.entry.name
-        and node.rule() == same.rule()
         and node.place == same.place
-        and node.permitted == same.permitted
         and identical(node.children, same.children)
     }
+}
+
+// Whether two trees differ only in their blocks, their slots and the state of their files.
+pub spec fn Tree.has_shape_of(self, other: Tree) -> Bool {
+  @has_links_of(other) and every id, node in @nodes {
+    other.nodes.get(id) is some(same)
+      and node.rule() == same.rule()
+      and node.permitted == same.permitted
+  }
 }
 
 // Whether a node is `top`, or is somewhere below it.
@@ -181,18 +225,66 @@ pub fn Tree.is_within(self, id: u64, ancestor: u64) -> Bool {
 // Works out what would be permitted at and below a node, if the node itself were permitted these
 // devices. The result has only the nodes that would change.
 pub fn Tree.plan(self, id: u64, permitted: DeviceSet) -> List<(u64, DeviceSet)> {
+  proved require @is_linked() and @nodes.has(id)
+  claim if succeeds { @is_plan(result, id, permitted) }
+
   var plan = List<(u64, DeviceSet)>(), unvisited: List<(u64, DeviceSet)> = [(id, permitted)]
   while unvisited.pop() is some((next, narrowed)) {
+    invariant every step in plan { @is_step(step, id, permitted) and not step.1.is_empty() }
+    invariant every step in unvisited {
+      @is_step(step, id, permitted) and @depth(step.0) >= @depth(id)
+    }
+
+    invariant @is_covered(id, plan, id, permitted) or unvisited.has((id, permitted))
+    invariant every step in plan {
+      every _, child in @nodes[step.0].children {
+        @is_covered(child, plan, id, permitted)
+          or unvisited.has((child, @would_permit(child, id, permitted)))
+      }
+    }
+
     if narrowed.is_empty() { fail Refusal.no_device_left }
     if narrowed == @nodes[next].permitted { continue }
 
     plan.push((next, narrowed))
-    for _, child in @nodes[next].children {
+    children = @nodes[next].children
+    spec waiting = unvisited
+    for _, child in children {
+      invariant every step in waiting { unvisited.has(step) }
+      invariant every name, done in children {
+        _rest.has(name) or unvisited.has((done, @would_permit(done, id, permitted)))
+      }
+
       unvisited.push((child, narrow(narrowed, @nodes[child].entry.body)))
     }
   }
 
   plan
+}
+
+// Whether these steps give `top` its new devices, and leave out no node below it that they change.
+pub spec fn Tree.is_plan(self, plan: [(u64, DeviceSet)], top: u64, permitted: DeviceSet) -> Bool {
+  every step in plan { @is_step(step, top, permitted) and not step.1.is_empty() }
+    and @is_covered(top, plan, top, permitted)
+    and every step in plan {
+      every _, child in @nodes[step.0].children { @is_covered(child, plan, top, permitted) }
+    }
+}
+
+spec fn Tree.is_step(self, step: (u64, DeviceSet), top: u64, permitted: DeviceSet) -> Bool {
+  @nodes.has(step.0) and step.1 == @would_permit(step.0, top, permitted)
+}
+
+// Whether a node is in a plan, or has no need to be.
+spec fn Tree.is_covered(
+  self,
+  id: u64,
+  plan: [(u64, DeviceSet)],
+  top: u64,
+  permitted: DeviceSet,
+) -> Bool {
+  wanted = @would_permit(id, top, permitted)
+  plan.has((id, wanted)) or (@nodes.get(id) is some(node) and node.permitted == wanted)
 }
 
 // Puts a node in a folder's next slot.

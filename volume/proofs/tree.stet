@@ -19,9 +19,16 @@ pub spec fn Tree.depths_after_move(self, top: u64, folder: u64, ids: [u64]) -> S
   @depths_after_move(top, folder, ids[..ids.size - 1]).with_entry(id, Depth { value })
 }
 
-pub proof fn same_shape_is_linked(before: Tree, after: Tree) {
-  require before.is_linked(), after.has_shape_of(before)
+pub proof fn same_links_are_linked(before: Tree, after: Tree) {
+  require before.is_linked(), after.has_links_of(before)
   claim after.is_linked()
+}
+
+pub proof fn same_shape_is_sound(before: Tree, devices: DeviceSet, after: Tree) {
+  require before.is_sound(devices), after.has_shape_of(before)
+  claim after.is_sound(devices)
+
+  same_links_are_linked(before, after)
 }
 
 pub proof fn same_shape_lies_within(before: Tree, after: Tree, id: u64, top: u64) {
@@ -32,9 +39,75 @@ pub proof fn same_shape_lies_within(before: Tree, after: Tree, id: u64, top: u64
   if before.folder_above(id) is some(folder) { same_shape_lies_within(before, after, folder, top) }
 }
 
+// Whether `after` is this tree with a new node in a folder, under a name that was free.
+pub spec fn Tree.gains(self, id: u64, folder: u64, after: Tree) -> Bool {
+  after.nodes.get(id) is some(new)
+    and @nodes.get(folder) is some(outer)
+    and not @nodes.has(id)
+    and not outer.children.has(new.entry.name)
+    and new.place is some(place)
+    and place.folder == folder
+    and new.children.is_empty()
+    and new.permitted == narrow(outer.permitted, new.entry.body)
+    and not new.permitted.is_empty()
+    and after.next_id >= max(@next_id, id + 1)
+    and identical(after.depths, @depths_with(id, folder))
+    and every other: u64 { after.nodes.has(other) == (@nodes.has(other) or other == id) }
+    and every other, was in @nodes {
+      after.nodes.get(other) is some(node)
+        and node.entry.name == was.entry.name
+        and node.rule() == was.rule()
+        and node.place == was.place
+        and node.permitted == was.permitted
+        and (other == folder or identical(node.children, was.children))
+    }
+    and after.nodes[folder].children.get(new.entry.name) == id
+    and every name: Text {
+      name == new.entry.name or after.nodes[folder].children.get(name) == outer.children.get(name)
+    }
+}
+
+pub proof fn addition_is_sound(
+  before: Tree,
+  devices: DeviceSet,
+  id: u64,
+  folder: u64,
+  after: Tree,
+) {
+  require before.is_sound(devices), before.gains(id, folder, after)
+  claim after.is_sound(devices)
+
+  prove every other, node in after.nodes { other == root or after.is_listed(other, node) } by {
+    if other != id and before.nodes[other].place is some(place) {
+      prove before.nodes.has(place.folder)
+    }
+  }
+
+  prove every other, node in after.nodes {
+    every name, child in node.children { after.is_called(child, name, other) }
+  } by {
+    if other != id and child != id {
+      prove before.nodes.get(other) is some(was) and was.children.get(name) == child
+      prove before.is_called(child, name, other)
+    }
+  }
+
+  prove every other, node in after.nodes {
+    node.permitted == narrow(after.around(node.place, devices), node.entry.body)
+      and not node.permitted.is_empty()
+  } by {
+    if other != id and before.nodes[other].place is some(place) {
+      prove before.nodes.has(place.folder)
+    }
+  }
+}
+
 // Whether `after` is this tree without a node, and without its name.
 pub spec fn Tree.loses(self, id: u64, after: Tree) -> Bool {
-  after.next_id == @next_id
+  @nodes.get(id) is some(gone)
+    and gone.place is some(place)
+    and gone.children.is_empty()
+    and after.next_id == @next_id
     and identical(after.depths, @depths)
     and every other: u64 {
       after.nodes.has(other) == (@nodes.has(other) and other != id)
@@ -44,17 +117,19 @@ pub spec fn Tree.loses(self, id: u64, after: Tree) -> Bool {
         and node.entry == was.entry
         and node.place == was.place
         and node.permitted == was.permitted
-        and every name: Text {
-          node.children.get(name)
-            == if was.children.get(name) == id { none } else { was.children.get(name) }
+        and if other == place.folder {
+          not node.children.has(gone.entry.name) and every name: Text {
+            name == gone.entry.name or node.children.get(name) == was.children.get(name)
+          }
+        } else {
+          identical(node.children, was.children)
         }
     }
 }
 
-pub proof fn removal_is_linked(before: Tree, id: u64, after: Tree) {
-  require before.is_linked(), before.loses(id, after)
-  require before.nodes.get(id) is some(node) and node.place is not none and node.children.is_empty()
-  claim after.is_linked()
+pub proof fn removal_is_sound(before: Tree, devices: DeviceSet, id: u64, after: Tree) {
+  require before.is_sound(devices), before.loses(id, after)
+  claim after.is_sound(devices)
 }
 
 // Whether `after` is this tree with a node in another folder, or under another name.
@@ -90,4 +165,113 @@ proof fn move_is_linked(before: Tree, id: u64, folder: u64, name: Text, after: T
   require before.nodes.has(id), id != root, not before.lies_within(folder, id)
   require before.nodes.get(folder) is some(target) and not target.children.has(name)
   claim after.is_linked()
+}
+
+// A plan only looks below the nodes that change, and yet it misses none.
+proof fn plan_covers(
+  tree: Tree,
+  devices: DeviceSet,
+  plan: [(u64, DeviceSet)],
+  top: u64,
+  permitted: DeviceSet,
+  id: u64,
+) {
+  require tree.is_sound(devices), tree.is_plan(plan, top, permitted)
+  require tree.nodes.has(id)
+  decreases tree.depth(id)
+  claim tree.is_covered(id, plan, top, permitted)
+
+  if tree.folder_above(id) is some(folder) {
+    plan_covers(tree, devices, plan, top, permitted, folder)
+  }
+}
+
+proof fn outside_is_unchanged(
+  tree: Tree,
+  devices: DeviceSet,
+  top: u64,
+  permitted: DeviceSet,
+  id: u64,
+) {
+  require tree.is_linked(),
+    tree.follows_rules(devices),
+    tree.nodes.has(id),
+    not tree.lies_within(id, top)
+  decreases tree.depth(id)
+  claim tree.would_permit(id, top, permitted) == tree.nodes[id].permitted
+
+  if tree.folder_above(id) is some(folder) {
+    outside_is_unchanged(tree, devices, top, permitted, folder)
+  }
+}
+
+pub proof fn inner_is_deeper(tree: Tree, id: u64, top: u64) {
+  decreases tree.depth(id)
+  claim if tree.lies_within(id, top) { tree.depth(id) >= tree.depth(top) }
+
+  if tree.folder_above(id) is some(folder) { inner_is_deeper(tree, folder, top) }
+}
+
+// Whether `after` is this tree with another place or another rule for `top`, and for nothing else.
+pub spec fn Tree.changes_only(self, top: u64, after: Tree) -> Bool {
+  every id: u64 { after.nodes.has(id) == @nodes.has(id) } and every id, node in after.nodes {
+    @nodes.get(id) is some(was)
+      and node.permitted == was.permitted
+      and (id == top or (node.rule() == was.rule() and node.place == was.place))
+  }
+}
+
+// Whether `after` is this tree with the devices that a plan gives.
+pub spec fn Tree.adopts(self, plan: [(u64, DeviceSet)], after: Tree) -> Bool {
+  after.next_id == @next_id
+    and identical(after.depths, @depths)
+    and every id: u64 { after.nodes.has(id) == @nodes.has(id) }
+    and every id, node in after.nodes {
+      @nodes.get(id) is some(was)
+        and identical(node, Node { ..was, permitted: node.permitted })
+        and (plan.has((id, node.permitted))
+          or (node.permitted == was.permitted and every step in plan { step.0 != id }))
+    }
+}
+
+// A plan is made for `before`. Then `top` gets its new place or rule, and the plan is adopted.
+pub proof fn adoption_follows_rules(
+  before: Tree,
+  devices: DeviceSet,
+  plan: [(u64, DeviceSet)],
+  top: u64,
+  permitted: DeviceSet,
+  changed: Tree,
+  after: Tree,
+) {
+  require before.is_sound(devices), before.is_plan(plan, top, permitted)
+  require before.changes_only(top, changed), changed.is_linked(), changed.adopts(plan, after)
+  require changed.nodes.get(top) is some(node)
+    and permitted == narrow(before.around(node.place, devices), node.entry.body)
+    and if node.place is some(place) { not before.lies_within(place.folder, top) }
+  claim after.is_sound(devices)
+
+  same_links_are_linked(changed, after)
+  prove every id, node in after.nodes {
+    node.permitted == before.would_permit(id, top, permitted) and not node.permitted.is_empty()
+  } by {
+    plan_covers(before, devices, plan, top, permitted, id)
+  }
+
+  if changed.nodes[top].place is some(place) {
+    outside_is_unchanged(before, devices, top, permitted, place.folder)
+  }
+
+  prove every id, node in after.nodes {
+    node.permitted == narrow(after.around(node.place, devices), node.entry.body)
+  } by {
+    prove changed.nodes.has(id) and before.nodes.has(id)
+    if node.place is some(place) {
+      prove changed.nodes.has(place.folder)
+      prove after.nodes[place.folder].permitted == before.would_permit(place.folder, top, permitted)
+      prove id == top or before.folder_above(id) == place.folder
+    }
+
+    cases id == top
+  }
 }
