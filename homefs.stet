@@ -97,6 +97,30 @@ spec fn Volume.permits(self, id: u64, device: Device) -> Bool {
   @tree.nodes.get(id) is some(node) and node.permitted.has(device)
 }
 
+// So each claim about the devices on record is also one about the rules themselves.
+pub proof fn record_matches_rules(volume: Volume, id: u64, device: Device) {
+  require not volume.is_changing
+  claim volume.permits(id, device)
+    == (volume.devices.has(device) and volume.tree.rules_allow(id, device))
+
+  if volume.tree.nodes.has(id) {
+    tree.record_matches_rules(volume.tree, volume.devices, id, device)
+  }
+}
+
+// Whether a device is permitted to the folder that holds what a path leads to.
+spec fn Volume.permits_holder(self, path: Str, device: Device) -> Bool {
+  @tree.find(path) returns id
+    and @tree.nodes.get(id) is some(node)
+    and node.place is some(place)
+    and @permits(place.folder, device)
+}
+
+// Whether a device is permitted to the folder that a path's last name would go in.
+spec fn Volume.permits_parent(self, path: Str, device: Device) -> Bool {
+  @tree.find_parent(path) returns found and @permits(found.0, device)
+}
+
 // Whether the call so far has left both memory and the devices as they were.
 spec fn Volume.is_untouched_since(self, before: Volume) -> Bool {
   identical(self, before) and Devices.write never called and Devices.wipe never called

@@ -6,6 +6,8 @@ part of homefs
 // Creates a file, or replaces all of one. The old contents take up room until the new are stored.
 pub fn Volume.save(edit self, path: Str, contents: [u8]) fails DeviceFailure | Damage | Refusal
     uses Devices {
+  claim before Devices.write(device, _, _) { (old self).permits_parent(path, device) }
+
   (folder, name) = @find_parent(path)
   if @tree.nodes[folder].children.get(name) is some(id) {
     @splice(id, 0, contents, contents.size)
@@ -17,6 +19,8 @@ pub fn Volume.save(edit self, path: Str, contents: [u8]) fails DeviceFailure | D
 // Writes into a file that exists. If `offset` is past the end, the gap is filled with zeros.
 pub fn Volume.write_at(edit self, path: Str, offset: Size, bytes: [u8])
     fails DeviceFailure | Damage | Refusal uses Devices {
+  claim before Devices.write(device, _, _) { (old self).permits_holder(path, device) }
+
   id = @find(path)
   size = @tree.file(id).size
   if not bytes.is_empty() { @splice(id, offset, bytes, max(size, offset + bytes.size)) }
@@ -24,12 +28,16 @@ pub fn Volume.write_at(edit self, path: Str, offset: Size, bytes: [u8])
 
 pub fn Volume.append(edit self, path: Str, bytes: [u8]) fails DeviceFailure | Damage | Refusal
     uses Devices {
+  claim before Devices.write(device, _, _) { (old self).permits_holder(path, device) }
+
   @write_at(path, @tree.file(@find(path)).size, bytes)
 }
 
 // Cuts a file short, or pads it with zeros.
 pub fn Volume.resize(edit self, path: Str, size: Size) fails DeviceFailure | Damage | Refusal
     uses Devices {
+  claim before Devices.write(device, _, _) { (old self).permits_holder(path, device) }
+
   id = @find(path)
   if size != @tree.file(id).size { @splice(id, size, [], size) }
 }
@@ -63,6 +71,12 @@ fn Volume.read_range(self, id: u64, start: Int, end: Int) -> List<u8> {
 // Puts `bytes` at `offset`, and gives the file a new size.
 fn Volume.splice(edit self, id: u64, offset: Size, bytes: [u8], size: Int) {
   proved require not @is_changing
+  claim before Devices.write(device, _, _) {
+    (old @tree).nodes.get(id) is some(file)
+      and file.place is some(place)
+      and (old self).permits(place.folder, device)
+  }
+
   claim if succeeds { not @is_changing }
   claim if fails Refusal(_) { @is_untouched_since(old self) }
   claim if fails { @is_changing or @is_untouched_since(old self) }
@@ -84,10 +98,11 @@ fn Volume.splice(edit self, id: u64, offset: Size, bytes: [u8], size: Int) {
 
 // Replaces the blocks from `first` on that `bytes` covers, and drops those past the new size.
 fn Volume.replace_blocks(edit self, id: u64, first: Size, bytes: [u8], size: Size) {
-  proved require not @is_changing
+  proved require not @is_changing and id != root
   claim before Devices.write(device, _, _) {
-    (old self).permits(id, device)
-      or (old self).permits((old self).tree.place_of(id).folder, device)
+    (old @tree).nodes.get(id) is some(file)
+      and file.place is some(place)
+      and (old self).permits(place.folder, device)
   }
 
   claim @is_changing == fails

@@ -12,6 +12,8 @@ pub data Info { name: Text, kind: Kind, permitted: DeviceSet }
 // it permit. Its own name belongs to the folder around it.
 pub fn Volume.make_folder(edit self, path: Str, rule: DeviceSet? = none)
     fails DeviceFailure | Refusal uses Devices {
+  claim before Devices.write(device, _, _) { (old self).permits_parent(path, device) }
+
   (folder, name) = @find_parent(path)
   if @tree.nodes[folder].children.has(name) { fail Refusal.already_exists }
   @check_devices(rule)
@@ -30,11 +32,7 @@ pub fn Volume.list(self, path: Str) -> List<Info> fails Refusal {
 
 // Removes a file or an empty folder, and wipes its name and its blocks. This needs no free space.
 pub fn Volume.remove(edit self, path: Str) fails DeviceFailure | Refusal uses Devices {
-  claim before Devices.write(device, _, _) {
-    any Volume.find(_, _) returned found {
-      (old self).permits((old self).tree.place_of(found).folder, device)
-    }
-  }
+  claim before Devices.write(device, _, _) { (old self).permits_holder(path, device) }
 
   id = @find(path)
   place = @tree.nodes[id].place else fail Refusal.is_root

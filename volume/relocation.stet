@@ -13,6 +13,12 @@ pub type Progress = done | pending(Size) | stalled(Size)
 // write from now on. Blocks that already break it stay readable until `relocate` moves them.
 pub fn Volume.set_rule(edit self, path: Str, rule: DeviceSet?) -> Progress
     fails DeviceFailure | Refusal uses Devices {
+  // A folder's rule is in the folder around it, and the root's is on device 0.
+  claim before Devices.write(device, _, _) {
+    (old self).permits_holder(path, device)
+      or (device == 0 and (old @tree).find(path) returns id and id == root)
+  }
+
   id = @find(path)
   changed = Entry { ..@tree.folder(id).entry, body: :folder(rule) }
   @check_devices(rule)
@@ -44,9 +50,7 @@ pub fn Volume.set_rule(edit self, path: Str, rule: DeviceSet?) -> Progress
 // blocks that now break a rule wait for `relocate`.
 pub fn Volume.move(edit self, from_path: Str, to_path: Str) -> Progress
     fails DeviceFailure | Refusal uses Devices {
-  claim before Devices.write(device, _, _) {
-    any Volume.find_parent(_, _) returned target { (old self).permits(target.0, device) }
-  }
+  claim before Devices.write(device, _, _) { (old self).permits_parent(to_path, device) }
 
   id = @find(from_path)
   source = @tree.nodes[id].place else fail Refusal.is_root

@@ -115,6 +115,16 @@ pub spec fn Tree.around(self, place: Place?, devices: DeviceSet) -> DeviceSet {
   }
 }
 
+// Whether a device is named by every rule from a node up to the root. This is what the rules mean,
+// and it takes no notice of the devices on record.
+pub spec fn Tree.rules_allow(self, id: u64, device: Device) -> Bool {
+  decreases @depth(id)
+
+  node = @nodes.get(id) else return false
+  if node.rule() is some(rule) and not rule.has(device) { return false }
+  if @folder_above(id) is some(folder) { @rules_allow(folder, device) } else { id == root }
+}
+
 // What a node would be permitted, if `top` were permitted these devices.
 pub spec fn Tree.would_permit(self, id: u64, top: u64, permitted: DeviceSet) -> DeviceSet {
   decreases @depth(id)

@@ -275,3 +275,12 @@ pub proof fn adoption_follows_rules(
     cases id == top
   }
 }
+
+pub proof fn record_matches_rules(tree: Tree, devices: DeviceSet, id: u64, device: Device) {
+  require tree.is_sound(devices), tree.nodes.has(id)
+  decreases tree.depth(id)
+  claim tree.nodes[id].permitted.has(device)
+    == (devices.has(device) and tree.rules_allow(id, device))
+
+  if tree.folder_above(id) is some(folder) { record_matches_rules(tree, devices, folder, device) }
+}
