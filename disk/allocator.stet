@@ -12,6 +12,10 @@ type FreeBlocks { blocks: BitSet, count: Size, next: Size = 0 }
 
 pub type Allocator { devices: List<FreeBlocks> }
 
+pub spec fn Allocator.is_free(self, address: Address) -> Bool {
+  @devices.get(address.device) is some(free) and free.blocks.has(address.block)
+}
+
 // Starts with every block free.
 pub fn Allocator.new(layouts: [Layout]) -> Allocator {
   Allocator {
@@ -38,12 +42,19 @@ pub fn Allocator.allocate(edit self, permitted: DeviceSet, count: Size) -> List<
   claim result.size == count
   claim every address in result { permitted.has(address.device) }
 
+  // No block is handed out twice.
+  claim (old self).hands_out(result, self)
+
   var addresses = List<Address>()
   addresses.reserve(count)
   while addresses.size < count {
+    invariant (old self).hands_out(addresses, self)
+
     device = @roomiest(permitted) else panic("there's room for every block")
     edit free = @devices[device]
     for _ in 0..min(count - addresses.size, free.count) {
+      invariant (old self).hands_out(addresses, self)
+
       addresses.push(Address { device, block: free.take_next() })
     }
   }
@@ -51,13 +62,37 @@ pub fn Allocator.allocate(edit self, permitted: DeviceSet, count: Size) -> List<
   addresses
 }
 
+// Whether these blocks are all different, and are just those that stop being free.
+pub spec fn Allocator.hands_out(self, addresses: [Address], after: Allocator) -> Bool {
+  every address in addresses { @is_free(address) }
+    and every address: Address {
+      after.is_free(address) == (@is_free(address) and not addresses.has(address))
+    }
+    and are_distinct(addresses)
+}
+
+pub spec fn are_distinct(addresses: [Address]) -> Bool {
+  every j in 0..addresses.size {
+    every i in 0..j { addresses[i] != addresses[j] }
+  }
+}
+
 pub fn Allocator.mark_used(edit self, address: Address) {
+  claim (old self).is_free(address)
+  claim every other: Address {
+    @is_free(other) == ((old self).is_free(other) and other != address)
+  }
+
   edit free = @devices[address.device]
   if not free.blocks.remove(address.block) { panic("a block has one owner") }
   free.count -= 1
 }
 
 pub fn Allocator.mark_free(edit self, address: Address) {
+  claim every other: Address {
+    @is_free(other) == ((old self).is_free(other) or other == address)
+  }
+
   edit free = @devices[address.device]
   if not free.blocks.add(address.block) { panic("a block is only freed once") }
   free.count += 1
@@ -75,6 +110,11 @@ fn Allocator.roomiest(self, permitted: DeviceSet) -> Device? {
 }
 
 fn FreeBlocks.take_next(edit self) -> u32 {
+  claim (old @blocks).has(result)
+  claim every other: u32 {
+    @blocks.has(other) == ((old @blocks).has(other) and other != result)
+  }
+
   block = @blocks.first_from(@next) else @blocks.first_from(0) else panic("a block is free")
   @blocks.remove(block)
   @count -= 1

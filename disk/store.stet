@@ -7,9 +7,11 @@
 // That's why a block is filled in the order tag, bytes, seal, and emptied in the opposite order,
 // with a flush after each step. A seal is one byte, so it can't be torn.
 
+part proofs/store
+
 import ../devices { Device, DeviceSet, Devices }
 import ../errors { Damage }
-import ./allocator { Address, Allocator, Run, runs_of }
+import ./allocator { Address, Allocator, Run, are_distinct, runs_of }
 import ./layout { Layout, block_size, tag_size }
 import ./records
 
@@ -23,10 +25,28 @@ pub data Found { address: Address, tag: Tag }
 // What the tags say. `scraps` are the blocks that were being filled or emptied.
 pub data Survey { whole: List<Found> = [], scraps: List<Address> = [] }
 
-pub type Store { layouts: List<Layout>, allocator: Allocator }
+pub type Store {
+  layouts: List<Layout>,
+  allocator: Allocator,
+
+  // For proofs, the tag of each block that has been stored whole and hasn't been wiped since.
+  pub readonly tags: ProofOnly<SpecMap<Address, Tag>> = proof_only(SpecMap<Address, Tag>()),
+}
+  // So none of those can be handed out again.
+  claim every address, _ in @tags { not @allocator.is_free(address) }
+
+// Whether `after` has all of these tags, and new ones for these blocks alone.
+pub spec fn Store.grows_by(self, addresses: [Address], after: Store) -> Bool {
+  every address in addresses { not @tags.has(address) and after.tags.has(address) }
+    and every address: Address {
+      addresses.has(address) or after.tags.get(address) == @tags.get(address)
+    }
+}
 
 // Takes every block to be free, until `survey` finds otherwise.
 pub fn Store.new(take layouts: List<Layout>) -> Store {
+  claim result.tags.is_empty()
+
   Store { allocator: Allocator.new(layouts), layouts }
 }
 
@@ -43,6 +63,16 @@ pub fn Store.put(edit self, permitted: DeviceSet, first: Tag, bytes: [u8]) -> Li
     every address in result { permitted.has(address.device) }
   }
 
+  claim if succeeds {
+    result.size == bytes.size.ceil_div(block_size) and (old self).grows_by(result, self)
+  }
+
+  claim if succeeds {
+    every at, address in result {
+      @tags.get(address) is some(tag) and tag.owner == first.owner and tag.index == first.index + at
+    }
+  }
+
   count = bytes.size.ceil_div(block_size)
   var tags = List.filled(count * tag_size, u8(0))
   for at in 0..count {
@@ -54,7 +84,9 @@ pub fn Store.put(edit self, permitted: DeviceSet, first: Tag, bytes: [u8]) -> Li
     records.stamp(edit tag)
   }
 
-  @fill(permitted, tags, bytes)
+  addresses = @fill(permitted, tags, bytes)
+  @tags = proof_only(with_tags(@tags, addresses, counting_from(first, count)))
+  addresses
 }
 
 // Reads back what was `put` in these blocks, and checks it. The last of them may be partly used.
@@ -78,14 +110,32 @@ pub fn Store.duplicate(edit self, permitted: DeviceSet, addresses: [Address]) ->
     every address in result { permitted.has(address.device) }
   }
 
+  claim if succeeds {
+    result.size == addresses.size and (old self).grows_by(result, self)
+  }
+
+  claim if succeeds { are_distinct(result) }
+  claim if succeeds {
+    every at, address in result {
+      if (old @tags).get(addresses[at]) is some(tag) { @tags.get(address) == tag }
+    }
+  }
+
   (tags, bytes) = @read_unchecked(addresses, addresses.size * block_size)
-  @fill(permitted, tags, bytes)
+  copies = @fill(permitted, tags, bytes)
+  @tags = proof_only(with_tags(@tags, copies, @tags_of(addresses)))
+  copies
 }
 
 // Wipes blocks, and frees them. This never writes, so it's safe on a device that's forbidden.
 pub fn Store.release(edit self, addresses: [Address]) {
   claim Devices.write never called
   claim if succeeds { Store.wipe_bytes(addresses: addresses) returned _ }
+  claim if succeeds {
+    every address: Address {
+      @tags.get(address) == if addresses.has(address) { none } else { (old @tags).get(address) }
+    }
+  }
 
   runs = runs_of(addresses)
   for run in runs {
@@ -99,6 +149,7 @@ pub fn Store.release(edit self, addresses: [Address]) {
   }
 
   flush(runs)
+  @tags = proof_only(@tags.filter((address, _) => not addresses.has(address)))
   for address in addresses { @allocator.mark_free(address) }
 }
 
@@ -141,12 +192,37 @@ fn Store.wipe_bytes(self, addresses: [Address]) {
 
 // Reads every tag, and marks the blocks that have one as used.
 pub fn Store.survey(edit self) -> Survey {
+  claim if succeeds and (old @tags).is_empty() { @is_described_by(result) }
+
   var survey = Survey {}
-  for device in 0..@layouts.size { @survey_device(device, edit survey) }
+  for device in 0..@layouts.size {
+    invariant if (old @tags).is_empty() { @is_described_by(survey) }
+
+    @survey_device(device, edit survey)
+  }
+
   survey
 }
 
+// Whether a survey lists each tagged block once, and has none of them among its scraps.
+pub spec fn Store.is_described_by(self, survey: Survey) -> Bool {
+  every found in survey.whole { @tags.get(found.address) == found.tag }
+    and every address, tag in @tags { survey.whole.has(Found { address, tag }) }
+    and lists_each_once(survey.whole)
+    and every address in survey.scraps {
+      not @tags.has(address) and not @allocator.is_free(address)
+    }
+}
+
+pub spec fn lists_each_once(blocks: [Found]) -> Bool {
+  every j in 0..blocks.size {
+    every i in 0..j { blocks[i].address != blocks[j].address }
+  }
+}
+
 fn Store.survey_device(edit self, device: Device, edit survey: Survey) {
+  claim if succeeds and (old self).is_described_by(old survey) { @is_described_by(survey) }
+
   layout = @layouts[device]
   var seals = List.filled(layout.block_count, u8(0))
   var tags = List.filled(layout.block_count * tag_size, u8(0))
@@ -154,6 +230,8 @@ fn Store.survey_device(edit self, device: Device, edit survey: Survey) {
   Devices.read(device, layout.tag_offset(0), edit tags)
 
   for block, seal in seals {
+    invariant if (old self).is_described_by(old survey) { @is_described_by(survey) }
+
     bytes = tags.chunk(block, tag_size)
     if seal == 0 and records.is_blank(bytes) { continue }
 
@@ -169,6 +247,7 @@ fn Store.survey_device(edit self, device: Device, edit survey: Survey) {
       }
 
       survey.whole.push(Found { address, tag })
+      @tags = proof_only(@tags.with_entry(address, tag))
     } else {
       fail Damage.bad_bytes(device, layout.tag_offset(address.block))
     }
@@ -179,6 +258,11 @@ fn Store.fill(edit self, permitted: DeviceSet, tags: [u8], bytes: [u8]) -> List<
   claim before Devices.write(device, _, _) { permitted.has(device) }
   claim if succeeds {
     every address in result { permitted.has(address.device) }
+  }
+
+  claim identical(@tags, old @tags)
+  claim if succeeds {
+    result.size == tags.size / tag_size and (old @allocator).hands_out(result, @allocator)
   }
 
   addresses = @allocator.allocate(permitted, tags.size / tag_size)
