@@ -2,7 +2,14 @@
 
 pub module
 
-part volume/audit, volume/files, volume/folders, volume/mount, volume/relocation, volume/slots
+part volume/accounts
+part volume/proofs/accounts
+part volume/audit
+part volume/files
+part volume/folders
+part volume/mount
+part volume/relocation
+part volume/slots
 
 import ./devices { Device, DeviceFailure, DeviceSet, Devices }
 import ./disk/allocator { Address, runs_of }
@@ -51,6 +58,10 @@ pub unique type Volume {
 }
   // The files and folders make one tree, and the devices on record for each match the rules above.
   claim @is_changing or @tree.is_sound(@devices)
+
+  // Each stored block is part of exactly one file or directory, and is in the backlog just if it's
+  // misplaced.
+  claim @is_changing or (@is_accounted_for() and @has_no_spares())
 
   // A change that's refused has changed nothing.
   claim every pub method {

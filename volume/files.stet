@@ -99,6 +99,7 @@ fn Volume.splice(edit self, id: u64, offset: Size, bytes: [u8], size: Int) {
 // Replaces the blocks from `first` on that `bytes` covers, and drops those past the new size.
 fn Volume.replace_blocks(edit self, id: u64, first: Size, bytes: [u8], size: Size) {
   proved require not @is_changing and id != root
+  proved require @tree.nodes.get(id) is some(file) and first * block_size <= file.file_size()
   claim before Devices.write(device, _, _) {
     (old @tree).nodes.get(id) is some(file)
       and file.place is some(place)
@@ -113,24 +114,26 @@ fn Volume.replace_blocks(edit self, id: u64, first: Size, bytes: [u8], size: Siz
   fresh =
     @store.put(@tree.nodes[id].permitted, Tag { owner: id, index: u64(first), version }, bytes)
   changed = Entry { ..@tree.nodes[id].entry, body: :file(FileState { size, version }) }
+  proof same_blocks_are_accounted_for(old self, self)
+  prove every address: Address { @is_spare(address) == fresh.has(address) }
   @write_entry(@tree.place_of(id), changed)
 
+  spec written = self
   edit node = @tree.nodes[id]
   node.entry = changed
-  var stale = List<Address>()
-  spec unspliced = node
-  for at, address in fresh {
-    invariant identical(node, Node { ..unspliced, blocks: node.blocks })
-
-    if first + at < node.blocks.size {
-      stale.push(replace(edit node.blocks[first + at], address))
-    } else {
-      node.blocks.push(address)
+  stale = node.splice_blocks(first, fresh, size.ceil_div(block_size))
+  @release(@tree.nodes[id].permitted, stale)
+  prove @is_tagged()
+  prove @has_whole_files()
+  prove every address: Address { not @is_spare(address) } by {
+    if @store.tags.get(address) is some(tag) {
+      prove written.store.tags.get(address) == tag and not stale.has(address)
+      prove written.is_spare(address) == fresh.has(address)
+      cases fresh.has(address)
     }
   }
 
-  stale.append(node.blocks.split_off(size.ceil_div(block_size)))
-  @release(@tree.nodes[id].permitted, stale)
+  proof trade_keeps_backlog(written, @tree.nodes[id].permitted, stale, self)
   proof tree.same_shape_is_sound(old @tree, @devices, @tree)
   @is_changing = false
 }

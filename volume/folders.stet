@@ -44,6 +44,7 @@ pub fn Volume.remove(edit self, path: Str) fails DeviceFailure | Refusal uses De
   node = @tree.nodes.swap_remove(id) else panic("the node was just found")
   proof tree.removal_is_sound(old @tree, @devices, id, @tree)
   @release(node.permitted, node.blocks)
+  proof removal_is_accounted_for(old self, id, self)
   @is_changing = false
 }
 

@@ -35,7 +35,9 @@ pub fn Volume.set_rule(edit self, path: Str, rule: DeviceSet?) -> Progress
   }
 
   spec permitted = narrow(outer, changed.body)
+  spec written = self
   @tree.nodes[id].entry = changed
+  proof same_blocks_are_accounted_for(written, self)
   proof tree.same_links_are_linked(old @tree, @tree)
   spec unadopted = @tree
   @adopt(plan)
@@ -68,7 +70,9 @@ pub fn Volume.move(edit self, from_path: Str, to_path: Str) -> Progress
   proof tree.same_shape_is_sound(old @tree, @devices, @tree)
   proof tree.same_shape_lies_within(old @tree, @tree, folder, id)
   spec permitted = narrow((old @tree).nodes[folder].permitted, changed.body)
+  spec written = self
   @tree.relink(id, changed, folder)
+  proof same_blocks_are_accounted_for(written, self)
   spec unadopted = @tree
   @adopt(plan)
   proof tree.adoption_follows_rules(old @tree, @devices, plan, id, permitted, unadopted, @tree)
@@ -80,12 +84,17 @@ pub fn Volume.move(edit self, from_path: Str, to_path: Str) -> Progress
 // called in small steps between other calls, and carries on after a mount.
 pub fn Volume.relocate(edit self, max_blocks: Size = 1 << 56) -> Progress
     fails DeviceFailure | Refusal uses Devices {
+  // A block that keeps its rule stays where it is.
+  claim if succeeds { (old @tree).relocates(@tree) }
+  claim if succeeds { (result == :done) == @is_all_home() }
+
   @check_mounted()
 
   @is_changing = true
   var allowance = max_blocks
   while allowance > 0 and @next_group() is some(permitted) {
-    invariant @tree.has_shape_of(old @tree)
+    invariant @tree.has_shape_of(old @tree) and (old @tree).relocates(@tree)
+    invariant @is_accounted_for() and @has_no_spares()
 
     strays = @backlog.peek(permitted, min(min(allowance, batch_size), @store.room(permitted)))
     @move_blocks(permitted, strays)
@@ -99,6 +108,9 @@ pub fn Volume.relocate(edit self, max_blocks: Size = 1 << 56) -> Progress
 
 // How relocation stands in the whole volume.
 pub fn Volume.progress(self) -> Progress fails Refusal {
+  claim fails == @is_changing
+  claim if succeeds { (result == :done) == @is_all_home() }
+
   @check_mounted()
   left = @backlog.size()
   if left == 0 { :done } else if @next_group() is none { :stalled(left) } else { :pending(left) }
@@ -110,23 +122,35 @@ fn Volume.next_group(self) -> DeviceSet? {
 
 // Gives each node in a plan its new devices.
 fn Volume.adopt(edit self, plan: [(u64, DeviceSet)]) {
-  proved require @is_changing
+  proved require @is_changing and @is_accounted_for() and @has_no_spares()
   claim (old @tree).adopts(plan, @tree)
+  claim @is_accounted_for() and @has_no_spares()
 
   for at, (id, permitted) in plan {
     invariant (old @tree).adopts(plan[..at], @tree)
+    invariant @is_accounted_for() and @has_no_spares()
 
+    spec before = self
     edit node = @tree.nodes[id]
     @backlog.remove(node.permitted, node.blocks)
+    spec emptied = @backlog
     node.permitted = permitted
     @backlog.add(permitted, id, node.blocks)
+    proof new_devices_are_accounted_for(before, id, permitted, emptied, self)
   }
 }
 
 // A block's tag goes with it, and nothing on the devices points to a block, so no other block has
 // to change. A crash may leave both copies, and then the mount keeps the permitted one.
 fn Volume.move_blocks(edit self, permitted: DeviceSet, strays: [Stray]) {
-  proved require @is_changing
+  proved require @is_changing and @is_accounted_for()
+  proved require every stray in strays { @is_misplaced(stray, permitted) }
+  proved require every j in 0..strays.size {
+    every i in 0..j { strays[i] != strays[j] }
+  }
+
+  claim if succeeds { @is_accounted_for() and @has_spares_of(old self) }
+  claim if succeeds { (old @tree).relocates(@tree) }
   claim before Devices.write(device, _, _) { permitted.has(device) }
   claim @tree.has_shape_of(old @tree)
 
@@ -134,17 +158,31 @@ fn Volume.move_blocks(edit self, permitted: DeviceSet, strays: [Stray]) {
   copies = @store.duplicate(permitted, sources)
   for at, stray in strays {
     invariant @tree.has_shape_of(old @tree)
+    invariant every id, was in (old @tree).nodes {
+      @tree.nodes.get(id) is some(node)
+        and node.entry == was.entry
+        and node.blocks.size == was.blocks.size
+        and every index in 0..was.blocks.size {
+          node.blocks[index] == was.blocks[index]
+            or any k in 0..at { strays[k].owner == id and strays[k].index == index }
+        }
+    }
+
+    invariant every k in 0..at { @tree.block(strays[k].owner, strays[k].index) == copies[k] }
 
     @tree.nodes[stray.owner].blocks[stray.index] = copies[at]
   }
 
   @release(permitted, sources)
+  prove @is_tagged()
+  proof trade_keeps_backlog(old self, permitted, sources, self)
 }
 
 // A block only stops counting as misplaced once it has been wiped.
 fn Volume.release(edit self, permitted: DeviceSet, blocks: [Address]) {
   proved require @is_changing
   claim before Backlog.remove(_, _, forgotten) { Store.release(addresses: forgotten) returned _ }
+  claim if succeeds { (old self).releases(permitted, blocks, self) }
 
   @store.release(blocks)
   @backlog.remove(permitted, blocks)

@@ -24,10 +24,14 @@ fn Volume.check_room(self, place: Place, more: Size = 0) {
 }
 
 fn Volume.write_entry(edit self, place: Place, written: Entry, vacated: Slot? = none) {
-  proved require @is_changing
+  proved require @is_changing and @is_accounted_for()
   claim before Devices.write(device, _, _) { (old self).permits(place.folder, device) }
   claim @is_changing
   claim @tree.has_shape_of(old @tree)
+  claim if succeeds { @is_accounted_for() and @has_spares_of(old self) }
+  claim if succeeds {
+    every id, node in @tree.nodes { node.entry == (old @tree).nodes[id].entry }
+  }
 
   index = place.position / slots_per_block
   edit folder = @tree.nodes[place.folder]
@@ -35,6 +39,7 @@ fn Volume.write_entry(edit self, place: Place, written: Entry, vacated: Slot? = 
   if index == folder.blocks.size {
     tag = Tag { owner: place.folder, index: u64(index), version: 0 }
     folder.add_directory_block(@store.put(permitted, tag, [u8(0); block_size])[0])
+    proof trade_keeps_backlog(old self, permitted, [], self)
   } else if not permitted.has(folder.blocks[index].device) {
     // This block is waiting to be relocated, and can't be written where it is.
     @move_blocks(permitted, [Stray { owner: place.folder, index }])
@@ -48,6 +53,7 @@ fn Volume.create(edit self, folder: u64, name: Str, body: Body, contents: [u8]) 
   proved require not @is_changing and @tree.nodes.has(folder)
   proved require not @tree.nodes[folder].children.has(name)
   proved require not narrow(@tree.nodes[folder].permitted, body).is_empty()
+  proved require if body is :file(file) { file.size == contents.size }
   claim before Devices.write(device, _, _) { (old self).permits(folder, device) }
   claim if succeeds { not @is_changing }
   claim if fails Refusal(_) { @is_untouched_since(old self) }
@@ -62,10 +68,15 @@ fn Volume.create(edit self, folder: u64, name: Str, body: Body, contents: [u8]) 
   permitted = narrow(@tree.nodes[folder].permitted, body)
   blocks = @store.put(permitted, Tag { owner: id, index: 0, version: 0 }, contents)
   node = Node { entry: Entry { id, name, body }, place, permitted, blocks }
+  proof same_blocks_are_accounted_for(old self, self)
+  prove every address: Address { @is_spare(address) == node.blocks.has(address) }
   @write_entry(place, node.entry)
+  spec written = self
   @tree.nodes.put(id, node)
   @tree.link(id, folder)
   @tree.depths = proof_only(@tree.depths_with(id, folder))
   proof tree.addition_is_sound(old @tree, @devices, id, folder, @tree)
+  prove @is_tagged() and @has_whole_files() and @has_no_spares()
+  proof trade_keeps_backlog(written, permitted, [], self)
   @is_changing = false
 }

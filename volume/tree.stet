@@ -40,6 +40,10 @@ pub spec fn Node.rule(self) -> DeviceSet? {
   if @entry.body is :folder(rule) { rule } else { none }
 }
 
+pub spec fn Node.file_size(self) -> Size {
+  if @entry.body is :file(file) { file.size } else { 0 }
+}
+
 // The slot that the folder's next entry will take. It's past the last block if they're all full.
 pub fn Node.next_position(self) -> Size { @vacant.last() else (@blocks.size * slots_per_block) }
 
@@ -47,6 +51,34 @@ pub fn Node.add_directory_block(edit self, address: Address) {
   first = @blocks.size * slots_per_block
   for position in reverse first..first + slots_per_block { @vacant.push(position) }
   @blocks.push(address)
+}
+
+// Puts fresh blocks in from `first` on, and keeps `count` in all. Returns the blocks that it drops.
+pub fn Node.splice_blocks(edit self, first: Size, fresh: [Address], count: Size) -> List<Address> {
+  proved require first <= @blocks.size
+  spec end = min(first + fresh.size, old @blocks.size)
+  spec spliced = (old @blocks)[..first] + fresh + (old @blocks)[end..]
+
+  claim count <= spliced.size and @blocks == spliced[..count]
+  claim result == (old @blocks)[first..end] + spliced[count..]
+  claim every index, address in old @blocks { @blocks.get(index) == address or result.has(address) }
+  claim every at, address in fresh { @blocks.get(first + at) == address or result.has(address) }
+
+  var stale = List<Address>()
+  for at, address in fresh {
+    invariant @blocks
+      == (old @blocks)[..first] + fresh[..at] + (old @blocks)[min(first + at, end)..]
+    invariant stale == (old @blocks)[first..min(first + at, end)]
+
+    if first + at < @blocks.size {
+      stale.push(replace(edit @blocks[first + at], address))
+    } else {
+      @blocks.push(address)
+    }
+  }
+
+  stale.append(@blocks.split_off(count))
+  stale
 }
 
 pub data Tree {
@@ -154,6 +186,15 @@ pub spec fn Tree.has_shape_of(self, other: Tree) -> Bool {
     other.nodes.get(id) is some(same)
       and node.rule() == same.rule()
       and node.permitted == same.permitted
+  }
+}
+
+// Where the block at an index of a file or a directory lies.
+pub spec fn Tree.block(self, id: u64, index: Int) -> Address? {
+  if @nodes.get(id) is some(node) and 0 <= index < node.blocks.size {
+    node.blocks[index]
+  } else {
+    none
   }
 }
 
@@ -328,4 +369,18 @@ pub fn Tree.relink(edit self, id: u64, take changed: Entry, folder: u64) {
   @link(id, folder)
   @depths = proof_only((old self).depths_after_move(id, folder, (old @nodes).keys()))
   proof move_is_linked(old self, id, folder, name, self)
+}
+
+// Whether `after` differs only in where its misplaced blocks lie.
+pub spec fn Tree.relocates(self, after: Tree) -> Bool {
+  every id, was in @nodes {
+    after.nodes.get(id) is some(node)
+      and node.entry == was.entry
+      and node.blocks.size == was.blocks.size
+      and every index, address in was.blocks {
+        node.blocks[index] == address
+          or (not was.permitted.has(address.device)
+            and was.permitted.has(node.blocks[index].device))
+      }
+  }
 }

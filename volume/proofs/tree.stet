@@ -115,6 +115,7 @@ pub spec fn Tree.loses(self, id: u64, after: Tree) -> Bool {
     and every other, node in after.nodes {
       @nodes.get(other) is some(was)
         and node.entry == was.entry
+        and node.blocks == was.blocks
         and node.place == was.place
         and node.permitted == was.permitted
         and if other == place.folder {
@@ -138,7 +139,8 @@ pub spec fn Tree.moves(self, id: u64, folder: u64, new_name: Text, after: Tree) 
     and every other: u64 { after.nodes.has(other) == @nodes.has(other) }
     and every other, node in after.nodes {
       @nodes.get(other) is some(was)
-        and node.rule() == was.rule()
+        and node.entry.body == was.entry.body
+        and node.blocks == was.blocks
         and node.permitted == was.permitted
         and after.depth(other)
           == @depth(other) + if @lies_within(other, id) { @depth(folder) + 1 } else { 0 }
