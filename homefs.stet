@@ -33,6 +33,13 @@ claim never uses Devices.write except [
   layout.write_labels,
 ]
 
+// And these are the only functions that choose the devices. Each claims that they're the right
+// ones.
+claim never uses Store.put except [Volume.create, Volume.replace_blocks, Volume.write_entry]
+claim never uses Store.duplicate except [Volume.move_blocks]
+claim never uses journal.fill except [Volume.write_entry, Volume.set_rule, Volume.format]
+claim never uses journal.empty except [Volume.remove]
+
 pub type BlockCount = layout.BlockCount
 
 pub type Refusal = errors.Refusal

@@ -35,6 +35,11 @@ pub type Store {
   // So none of those can be handed out again.
   claim every address, _ in @tags { not @allocator.is_free(address) }
 
+  // The only way for a block to lose its tag is `release`, which wipes it.
+  claim every pub method except [release] {
+    every address, _ in old @tags { @tags.has(address) }
+  }
+
 // Whether `after` has all of these tags, and new ones for these blocks alone.
 pub spec fn Store.grows_by(self, addresses: [Address], after: Store) -> Bool {
   every address in addresses { not @tags.has(address) and after.tags.has(address) }

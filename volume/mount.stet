@@ -192,6 +192,19 @@ fn Loader.claim_blocks(edit self, owner: Entry, permitted: DeviceSet) -> List<Ad
     }
   }
 
+  // A block that has been relocated is never given up for a copy on a forbidden device.
+  claim if succeeds {
+    every copied in offered {
+      every kept in offered {
+        if kept.tag == copied.tag
+            and result.has(kept.address)
+            and permitted.has(copied.address.device) {
+          permitted.has(kept.address.device)
+        }
+      }
+    }
+  }
+
   candidates = @unclaimed.swap_remove(owner.id) else []
   (count, version) = match owner.body {
     :file(file) => (file.size.ceil_div(block_size), file.version)
@@ -202,6 +215,16 @@ fn Loader.claim_blocks(edit self, owner: Entry, permitted: DeviceSet) -> List<Ad
   var chosen = List<Found?>.filled(count, none)
   for at, found in candidates {
     invariant chosen.size == count
+    invariant every choice in chosen {
+      if choice is some(kept) { kept.tag.version <= version }
+    }
+
+    invariant every seen in candidates[..at] {
+      if seen.tag.index < count and seen.tag.version <= version {
+        chosen[seen.tag.index] is some(kept) and not rank(seen, permitted) > rank(kept, permitted)
+      }
+    }
+
     invariant every index, choice in chosen {
       if choice is some(kept) { candidates[..at].has(kept) and kept.tag.index == index }
     }

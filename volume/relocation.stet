@@ -19,6 +19,16 @@ pub fn Volume.set_rule(edit self, path: Str, rule: DeviceSet?) -> Progress
       or (device == 0 and (old @tree).find(path) returns id and id == root)
   }
 
+  claim if succeeds { (result == :done) == @is_all_home() }
+
+  // It changes this folder's rule, and no other.
+  claim if succeeds {
+    (old @tree).find(path) returns id
+      and @tree.nodes.get(id) is some(node)
+      and node.rule() == rule
+      and (old @tree).keeps_other_rules(id, @tree)
+  }
+
   id = @find(path)
   changed = Entry { ..@tree.folder(id).entry, body: :folder(rule) }
   @check_devices(rule)
@@ -54,6 +64,17 @@ pub fn Volume.move(edit self, from_path: Str, to_path: Str) -> Progress
     fails DeviceFailure | Refusal uses Devices {
   claim before Devices.write(device, _, _) { (old self).permits_parent(to_path, device) }
 
+  claim if succeeds { (result == :done) == @is_all_home() }
+
+  // What moves keeps its own rule and comes under the new folder, and nothing else changes places.
+  claim if succeeds {
+    (old @tree).find(from_path) returns id
+      and (old @tree).find_parent(to_path) returns target
+      and @tree.folder_above(id) == target.0
+      and @tree.nodes[id].rule() == (old @tree).nodes[id].rule()
+      and (old @tree).keeps_other_rules(id, @tree)
+  }
+
   id = @find(from_path)
   source = @tree.nodes[id].place else fail Refusal.is_root
   (folder, name) = @find_parent(to_path)
@@ -72,6 +93,7 @@ pub fn Volume.move(edit self, from_path: Str, to_path: Str) -> Progress
   spec permitted = narrow((old @tree).nodes[folder].permitted, changed.body)
   spec written = self
   @tree.relink(id, changed, folder)
+  prove (old @tree).keeps_other_rules(id, @tree)
   proof same_blocks_are_accounted_for(written, self)
   spec unadopted = @tree
   @adopt(plan)

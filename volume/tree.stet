@@ -189,6 +189,14 @@ pub spec fn Tree.has_shape_of(self, other: Tree) -> Bool {
   }
 }
 
+// Whether every node but this one has the same rule and the same place in `after`.
+pub spec fn Tree.keeps_other_rules(self, id: u64, after: Tree) -> Bool {
+  every other, was in @nodes {
+    after.nodes.get(other) is some(node)
+      and (other == id or (node.rule() == was.rule() and node.place == was.place))
+  }
+}
+
 // Where the block at an index of a file or a directory lies.
 pub spec fn Tree.block(self, id: u64, index: Int) -> Address? {
   if @nodes.get(id) is some(node) and 0 <= index < node.blocks.size {
