@@ -1,0 +1,69 @@
+// Takes a tree of 22,000 folders and 20,000 files through a relocation and a power cut, and then
+// searches the raw devices. It's too large for an ordinary test, which records every call.
+
+import homefs { Volume, block_size, device_size }
+import ../devices { DeviceSet, Devices }
+import ../simulator { Rack }
+
+const capacity = 50_000
+const width = 20_000
+const depth = 2000
+const home = DeviceSet.of([1])
+
+fn check(is_true: Bool, what: Str) {
+  if not is_true { panic("expected that {what}") }
+}
+
+fn grow_tree(edit volume: Volume) {
+  volume.make_folder("/iwi", DeviceSet.of([0]))
+  for n in 0..width {
+    volume.make_folder("/iwi/hapū {n}")
+    volume.save("/iwi/hapū {n}/songs", "waiata {n}")
+  }
+
+  var path = "/iwi"
+  for _ in 0..depth {
+    path.add("/hapū")
+    volume.make_folder(path)
+  }
+}
+
+// Returns how many blocks the audit finds misplaced, once it's known to list them all.
+fn audit(volume: Volume) -> Size {
+  reports = volume.audit("/iwi")
+  check(reports.size == 1 + width + depth, "the audit has every folder")
+  check(reports.all(report => report.permitted == home), "the rule has reached every folder")
+
+  // The one block that it leaves out is the root's directory.
+  listed = reports.sum(report => report.extents.sum(extent => extent.size)) / block_size
+  check(listed + 1 + volume.free_blocks(volume.devices) == 2 * capacity, "it has every block")
+  reports.sum(report => report.misplaced_blocks())
+}
+
+fn main() {
+  var rack = Rack.new([device_size(capacity), device_size(capacity)]), left = 0
+  with Devices = edit rack {
+    var volume = Volume.format(1)
+    grow_tree(edit volume)
+    progress = volume.set_rule("/iwi", home)
+    check(progress == :pending(audit(volume)), "every misplaced block is waiting")
+    left = audit(volume) - 10_000
+    check(volume.relocate(10_000) == :pending(left), "a step moves as many blocks as it may")
+  }
+
+  written = rack.bytes_written(0)
+  rack.cut_power(seed: 1)
+  with Devices = edit rack {
+    var volume = Volume.mount()
+    check(volume.progress() == :pending(left), "the relocation resumes where it stopped")
+    check(volume.relocate() == :done and audit(volume) == 0, "the relocation finishes")
+    for n in 0..width {
+      check(volume.read("/iwi/hapū {n}/songs") == "waiata {n}".bytes, "file {n} is unchanged")
+    }
+  }
+
+  check(rack.bytes_written(0) == written, "nothing is written to the forbidden device")
+  for text in ["hapū", "songs", "waiata"] {
+    check(not rack.image(0).contains(text), "the forbidden device has no trace of {text}")
+  }
+}
