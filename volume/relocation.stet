@@ -93,7 +93,6 @@ pub fn Volume.move(edit self, from_path: Str, to_path: Str) -> Progress
   spec permitted = narrow((old @tree).nodes[folder].permitted, changed.body)
   spec written = self
   @tree.relink(id, changed, folder)
-  prove (old @tree).keeps_other_rules(id, @tree)
   proof same_blocks_are_accounted_for(written, self)
   spec unadopted = @tree
   @adopt(plan)

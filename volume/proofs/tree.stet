@@ -252,6 +252,7 @@ pub proof fn adoption_follows_rules(
     and permitted == narrow(before.around(node.place, devices), node.entry.body)
     and if node.place is some(place) { not before.lies_within(place.folder, top) }
   claim after.is_sound(devices)
+  claim before.keeps_other_rules(top, after)
 
   same_links_are_linked(changed, after)
   prove every id, node in after.nodes {
