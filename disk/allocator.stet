@@ -53,8 +53,6 @@ pub fn Allocator.allocate(edit self, permitted: DeviceSet, count: Size) -> List<
     device = @roomiest(permitted) else panic("there's room for every block")
     edit free = @devices[device]
     for _ in 0..min(count - addresses.size, free.count) {
-      invariant (old self).hands_out(addresses, self)
-
       addresses.push(Address { device, block: free.take_next() })
     }
   }

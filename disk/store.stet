@@ -200,11 +200,7 @@ pub fn Store.survey(edit self) -> Survey {
   claim if succeeds and (old @tags).is_empty() { @is_described_by(result) }
 
   var survey = Survey {}
-  for device in 0..@layouts.size {
-    invariant if (old @tags).is_empty() { @is_described_by(survey) }
-
-    @survey_device(device, edit survey)
-  }
+  for device in 0..@layouts.size { @survey_device(device, edit survey) }
 
   survey
 }

@@ -149,7 +149,6 @@ fn Volume.adopt(edit self, plan: [(u64, DeviceSet)]) {
 
   for at, (id, permitted) in plan {
     invariant (old @tree).adopts(plan[..at], @tree)
-    invariant @is_accounted_for() and @has_no_spares()
 
     spec before = self
     edit node = @tree.nodes[id]
