@@ -2,14 +2,8 @@
 
 pub module
 
-part volume/accounts
-part volume/proofs/accounts
-part volume/audit
-part volume/files
-part volume/folders
-part volume/mount
-part volume/relocation
-part volume/slots
+part volume/audit, volume/files, volume/folders, volume/mount, volume/relocation, volume/slots
+part volume/accounts, volume/proofs/accounts
 
 import ./devices { Device, DeviceFailure, DeviceSet, Devices }
 import ./disk/allocator { Address, runs_of }
@@ -33,8 +27,7 @@ claim never uses Devices.write except [
   layout.write_labels,
 ]
 
-// And these are the only functions that choose the devices. Each claims that they're the right
-// ones.
+// These are the only functions that choose which devices to give them.
 claim never uses Store.put except [Volume.create, Volume.replace_blocks, Volume.write_entry]
 claim never uses Store.duplicate except [Volume.move_blocks]
 claim never uses journal.fill except [Volume.write_entry, Volume.set_rule, Volume.format]
@@ -59,8 +52,8 @@ pub unique type Volume {
   backlog: Backlog = Backlog.new(),
   pub readonly devices: DeviceSet,
 
-  // This is set for the length of each change. If a device fails in the middle of one it stays set,
-  // since memory may no longer agree with the devices.
+  // This is set for the length of a mount or a change. If a device fails in the middle of a change
+  // it stays set, since memory may no longer agree with the devices.
   is_changing: Bool = false,
 }
   // The files and folders make one tree, and the devices on record for each match the rules above.
@@ -79,6 +72,8 @@ pub unique type Volume {
   claim every pub method {
     if fails { @is_changing or @is_untouched_since(old self) }
   }
+
+  // One that succeeds never leaves it so.
   claim every pub method {
     if succeeds { not @is_changing }
   }

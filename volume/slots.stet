@@ -71,11 +71,12 @@ fn Volume.create(edit self, folder: u64, name: Str, body: Body, contents: [u8]) 
   proof same_blocks_are_accounted_for(old self, self)
   prove every address: Address { @is_spare(address) == node.blocks.has(address) }
   @write_entry(place, node.entry)
+  proof tree.same_shape_is_sound(old @tree, @devices, @tree)
   spec written = self
   @tree.nodes.put(id, node)
   @tree.link(id, folder)
   @tree.depths = proof_only(@tree.depths_with(id, folder))
-  proof tree.addition_is_sound(old @tree, @devices, id, folder, @tree)
+  proof tree.addition_is_sound(written.tree, @devices, id, folder, @tree)
   prove @is_tagged() and @has_whole_files() and @has_no_spares()
   proof trade_keeps_backlog(written, permitted, [], self)
   @is_changing = false

@@ -1,6 +1,6 @@
 // The files and folders of a mounted volume, in memory.
 
-part proofs/tree
+part tree_terms, proofs/tree
 
 import ../devices { Device, DeviceSet }
 import ../disk/allocator { Address }
@@ -33,15 +33,6 @@ pub fn narrow(outer: DeviceSet, body: Body) -> DeviceSet {
   }
 
   if body is :folder(some(rule)) { outer.intersection(rule) } else { outer }
-}
-
-// A folder's own rule, if it has one.
-pub spec fn Node.rule(self) -> DeviceSet? {
-  if @entry.body is :folder(rule) { rule } else { none }
-}
-
-pub spec fn Node.file_size(self) -> Size {
-  if @entry.body is :file(file) { file.size } else { 0 }
 }
 
 // The slot that the folder's next entry will take. It's past the last block if they're all full.
@@ -87,141 +78,6 @@ pub data Tree {
 
   // Each node is deeper than its folder, which is how a proof knows that no folder is in itself.
   depths: ProofOnly<SpecMap<u64, Depth>> = proof_only(SpecMap<u64, Depth>()),
-}
-
-pub spec data Depth { value: Int }
-
-pub spec fn Tree.depth(self, id: u64) -> Int {
-  claim result >= 0
-
-  if @depths.get(id) is some(depth) { max(depth.value, 0) } else { 0 }
-}
-
-pub spec fn Tree.is_sound(self, devices: DeviceSet) -> Bool {
-  @is_linked() and @follows_rules(devices)
-}
-
-// Whether the nodes make one tree. Each but the root is in a folder that lists it, under its name,
-// and a folder lists nothing else.
-pub spec fn Tree.is_linked(self) -> Bool {
-  opaque
-
-  @nodes.get(root) is some(top)
-    and top.place is none
-    and every id, node in @nodes { id < @next_id and (id == root or @is_listed(id, node)) }
-    and every id, node in @nodes {
-      every name, child in node.children { @is_called(child, name, id) }
-    }
-}
-
-spec fn Tree.is_called(self, id: u64, name: Text, folder: u64) -> Bool {
-  @nodes.get(id) is some(node)
-    and node.entry.name == name
-    and node.place is some(place)
-    and place.folder == folder
-}
-
-spec fn Tree.is_listed(self, id: u64, node: Node) -> Bool {
-  node.place is some(place)
-    and @nodes.get(place.folder) is some(folder)
-    and folder.children.get(node.entry.name) == id
-    and @depth(place.folder) < @depth(id)
-}
-
-// Whether each node's devices are what its own rule leaves of its folder's, and are never none.
-pub spec fn Tree.follows_rules(self, devices: DeviceSet) -> Bool {
-  opaque
-
-  every _, node in @nodes {
-    node.permitted == narrow(@around(node.place, devices), node.entry.body)
-      and not node.permitted.is_empty()
-  }
-}
-
-// What's permitted to the folder that a place is in. Around the root, it's all of the devices.
-pub spec fn Tree.around(self, place: Place?, devices: DeviceSet) -> DeviceSet {
-  if place is some(inside) and @nodes.get(inside.folder) is some(folder) {
-    folder.permitted
-  } else {
-    devices
-  }
-}
-
-// Whether a device is named by every rule from a node up to the root. This is what the rules mean,
-// and it takes no notice of the devices on record.
-pub spec fn Tree.rules_allow(self, id: u64, device: Device) -> Bool {
-  decreases @depth(id)
-
-  node = @nodes.get(id) else return false
-  if node.rule() is some(rule) and not rule.has(device) { return false }
-  if @folder_above(id) is some(folder) { @rules_allow(folder, device) } else { id == root }
-}
-
-// What a node would be permitted, if `top` were permitted these devices.
-pub spec fn Tree.would_permit(self, id: u64, top: u64, permitted: DeviceSet) -> DeviceSet {
-  decreases @depth(id)
-
-  if id == top { return permitted }
-  node = @nodes.get(id) else return DeviceSet {}
-  folder = @folder_above(id) else return node.permitted
-  narrow(@would_permit(folder, top, permitted), node.entry.body)
-}
-
-// Whether two trees have the same nodes, with the same names and in the same places.
-pub spec fn Tree.has_links_of(self, other: Tree) -> Bool {
-  @next_id == other.next_id
-    and identical(@depths, other.depths)
-    and every id: u64 { @nodes.has(id) == other.nodes.has(id) }
-    and every id, node in @nodes {
-      other.nodes.get(id) is some(same)
-        and node.entry.name == same.entry.name
-        and node.place == same.place
-        and identical(node.children, same.children)
-    }
-}
-
-// Whether two trees differ only in their blocks, their slots and the state of their files.
-pub spec fn Tree.has_shape_of(self, other: Tree) -> Bool {
-  @has_links_of(other) and every id, node in @nodes {
-    other.nodes.get(id) is some(same)
-      and node.rule() == same.rule()
-      and node.permitted == same.permitted
-  }
-}
-
-// Whether every node but this one has the same rule and the same place in `after`.
-pub spec fn Tree.keeps_other_rules(self, id: u64, after: Tree) -> Bool {
-  every other, was in @nodes {
-    after.nodes.get(other) is some(node)
-      and (other == id or (node.rule() == was.rule() and node.place == was.place))
-  }
-}
-
-// Where the block at an index of a file or a directory lies.
-pub spec fn Tree.block(self, id: u64, index: Int) -> Address? {
-  if @nodes.get(id) is some(node) and 0 <= index < node.blocks.size {
-    node.blocks[index]
-  } else {
-    none
-  }
-}
-
-// Whether a node is `top`, or is somewhere below it.
-pub spec fn Tree.lies_within(self, id: u64, top: u64) -> Bool {
-  decreases @depth(id)
-
-  id == top or (@folder_above(id) is some(folder) and @lies_within(folder, top))
-}
-
-// The folder that a node is in. In a linked tree, the test of its depth always passes.
-pub spec fn Tree.folder_above(self, id: u64) -> u64? {
-  if @nodes.get(id) is some(node)
-      and node.place is some(place)
-      and @depth(place.folder) < @depth(id) {
-    place.folder
-  } else {
-    none
-  }
 }
 
 pub fn Tree.find(self, path: Str) -> u64 {
@@ -309,6 +165,11 @@ pub fn Tree.plan(self, id: u64, permitted: DeviceSet) -> List<(u64, DeviceSet)> 
     children = @nodes[next].children
     spec waiting = unvisited
     for _, child in children {
+      // The prover can find this one, but slowly.
+      invariant every step in unvisited {
+        @is_step(step, id, permitted) and @depth(step.0) >= @depth(id)
+      }
+
       invariant every step in waiting { unvisited.has(step) }
       invariant every name, done in children {
         _rest.has(name) or unvisited.has((done, @would_permit(done, id, permitted)))
@@ -319,31 +180,6 @@ pub fn Tree.plan(self, id: u64, permitted: DeviceSet) -> List<(u64, DeviceSet)> 
   }
 
   plan
-}
-
-// Whether these steps give `top` its new devices, and leave out no node below it that they change.
-pub spec fn Tree.is_plan(self, plan: [(u64, DeviceSet)], top: u64, permitted: DeviceSet) -> Bool {
-  every step in plan { @is_step(step, top, permitted) and not step.1.is_empty() }
-    and @is_covered(top, plan, top, permitted)
-    and every step in plan {
-      every _, child in @nodes[step.0].children { @is_covered(child, plan, top, permitted) }
-    }
-}
-
-spec fn Tree.is_step(self, step: (u64, DeviceSet), top: u64, permitted: DeviceSet) -> Bool {
-  @nodes.has(step.0) and step.1 == @would_permit(step.0, top, permitted)
-}
-
-// Whether a node is in a plan, or has no need to be.
-spec fn Tree.is_covered(
-  self,
-  id: u64,
-  plan: [(u64, DeviceSet)],
-  top: u64,
-  permitted: DeviceSet,
-) -> Bool {
-  wanted = @would_permit(id, top, permitted)
-  plan.has((id, wanted)) or (@nodes.get(id) is some(node) and node.permitted == wanted)
 }
 
 // Puts a node in a folder's next slot.
@@ -377,18 +213,4 @@ pub fn Tree.relink(edit self, id: u64, take changed: Entry, folder: u64) {
   @link(id, folder)
   @depths = proof_only((old self).depths_after_move(id, folder, (old @nodes).keys()))
   proof move_is_linked(old self, id, folder, name, self)
-}
-
-// Whether `after` differs only in where its misplaced blocks lie.
-pub spec fn Tree.relocates(self, after: Tree) -> Bool {
-  every id, was in @nodes {
-    after.nodes.get(id) is some(node)
-      and node.entry == was.entry
-      and node.blocks.size == was.blocks.size
-      and every index, address in was.blocks {
-        node.blocks[index] == address
-          or (not was.permitted.has(address.device)
-            and was.permitted.has(node.blocks[index].device))
-      }
-  }
 }

@@ -1,4 +1,4 @@
-// Lemmas about the tree.
+// Lemmas which show that each kind of change keeps the tree sound.
 
 part of tree
 
@@ -17,6 +17,28 @@ pub spec fn Tree.depths_after_move(self, top: u64, folder: u64, ids: [u64]) -> S
   id = ids.last() else return SpecMap<u64, Depth>()
   value = @depth(id) + if @lies_within(id, top) { @depth(folder) + 1 } else { 0 }
   @depths_after_move(top, folder, ids[..ids.size - 1]).with_entry(id, Depth { value })
+}
+
+// Whether two trees have the same nodes, with the same names and in the same places.
+pub spec fn Tree.has_links_of(self, other: Tree) -> Bool {
+  @next_id >= other.next_id
+    and identical(@depths, other.depths)
+    and every id: u64 { @nodes.has(id) == other.nodes.has(id) }
+    and every id, node in @nodes {
+      other.nodes.get(id) is some(same)
+        and node.entry.name == same.entry.name
+        and node.place == same.place
+        and identical(node.children, same.children)
+    }
+}
+
+// Whether two trees differ only in their blocks, their slots and the state of their files.
+pub spec fn Tree.has_shape_of(self, other: Tree) -> Bool {
+  @has_links_of(other) and every id, node in @nodes {
+    other.nodes.get(id) is some(same)
+      and node.rule() == same.rule()
+      and node.permitted == same.permitted
+  }
 }
 
 pub proof fn same_links_are_linked(before: Tree, after: Tree) {
@@ -169,6 +191,41 @@ proof fn move_is_linked(before: Tree, id: u64, folder: u64, name: Text, after: T
   claim after.is_linked()
 }
 
+// What a node would be permitted, if `top` were permitted these devices.
+pub spec fn Tree.would_permit(self, id: u64, top: u64, permitted: DeviceSet) -> DeviceSet {
+  decreases @depth(id)
+
+  if id == top { return permitted }
+  node = @nodes.get(id) else return DeviceSet {}
+  folder = @folder_above(id) else return node.permitted
+  narrow(@would_permit(folder, top, permitted), node.entry.body)
+}
+
+// Whether these steps give `top` its new devices, and leave out no node below it that they change.
+pub spec fn Tree.is_plan(self, plan: [(u64, DeviceSet)], top: u64, permitted: DeviceSet) -> Bool {
+  every step in plan { @is_step(step, top, permitted) and not step.1.is_empty() }
+    and @is_covered(top, plan, top, permitted)
+    and every step in plan {
+      every _, child in @nodes[step.0].children { @is_covered(child, plan, top, permitted) }
+    }
+}
+
+spec fn Tree.is_step(self, step: (u64, DeviceSet), top: u64, permitted: DeviceSet) -> Bool {
+  @nodes.has(step.0) and step.1 == @would_permit(step.0, top, permitted)
+}
+
+// Whether a node is in a plan, or has no need to be.
+spec fn Tree.is_covered(
+  self,
+  id: u64,
+  plan: [(u64, DeviceSet)],
+  top: u64,
+  permitted: DeviceSet,
+) -> Bool {
+  wanted = @would_permit(id, top, permitted)
+  plan.has((id, wanted)) or (@nodes.get(id) is some(node) and node.permitted == wanted)
+}
+
 // A plan only looks below the nodes that change, and yet it misses none.
 proof fn plan_covers(
   tree: Tree,
@@ -195,10 +252,7 @@ proof fn outside_is_unchanged(
   permitted: DeviceSet,
   id: u64,
 ) {
-  require tree.is_linked(),
-    tree.follows_rules(devices),
-    tree.nodes.has(id),
-    not tree.lies_within(id, top)
+  require tree.is_sound(devices), tree.nodes.has(id), not tree.lies_within(id, top)
   decreases tree.depth(id)
   claim tree.would_permit(id, top, permitted) == tree.nodes[id].permitted
 
