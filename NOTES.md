@@ -24,5 +24,6 @@
 - A move never replaces what's at its destination.
 - Paths start with `/`, and can't use `.` or `..`. Names are compared byte for byte, so two ways of encoding a macron make two names.
 - The devices are fixed at formatting. A mount needs all of them, in the same order.
+- A format that's interrupted leaves the old volume whole, an empty one, or devices that can't be mounted. Those may still hold old material until they're formatted again.
 - A damaged block fails the reads that touch it. A damaged tag or directory fails the mount, and there's no repair tool.
 - No error holds a name or a path, since logs may be kept anywhere.
