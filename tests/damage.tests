@@ -63,15 +63,7 @@ test "a damaged block doesn't hold up a relocation, and is still known to be dam
 }
 
 // Entries whose checksums are right, but which no volume would have written.
-type Forgery =
-  | repeated_name
-  | bad_name
-  | repeated_id
-  | last_id
-  | no_device_left
-  | huge_file
-  | root_with_another_id
-  | root_as_a_file
+type Forgery = repeated_name | bad_name | repeated_id | last_id | no_device_left | huge_file
 
 test "a mount refuses entries that don't make a tree, and changes nothing"
     with Devices = rack_of([8, 8]) {
@@ -81,21 +73,34 @@ test "a mount refuses entries that don't make a tree, and changes nothing"
   Devices.write(0, beside_songs, fair.encode())
   expect Volume.mount().list("/iwi").size == 2
 
-  (offset, forged): (Int, Entry) = match each(Forgery.all) {
-    :repeated_name => (beside_songs, Entry { ..fair, name: "songs" })
-    :bad_name => (beside_songs, Entry { ..fair, name: each("", "..", "a/b") })
-    :repeated_id => (beside_songs, Entry { ..fair, id: each(0, 1) })
-    :last_id => (beside_songs, Entry { ..fair, id: u64.max_value() })
-    :no_device_left => (beside_songs, Entry { ..fair, body: :folder(only([1])) })
-    :huge_file => (beside_songs, Entry { ..fair, body: :file(FileState { size: 1 << 56 }) })
-    :root_with_another_id => (root_offset, Entry { ..fair, id: 10 })
-    :root_as_a_file => (root_offset, Entry { id: 0, name: "", body: :file(FileState {}) })
+  forged = match each(Forgery.all) {
+    :repeated_name => Entry { ..fair, name: "songs" }
+    :bad_name => Entry { ..fair, name: each("", "..", "a/b") }
+    :repeated_id => Entry { ..fair, id: each(0, 1) }
+    :last_id => Entry { ..fair, id: u64.max_value() }
+    :no_device_left => Entry { ..fair, body: :folder(only([1])) }
+    :huge_file => Entry { ..fair, body: :file(FileState { size: 1 << 56 }) }
   }
 
-  Devices.write(0, offset, forged.encode())
+  Devices.write(0, beside_songs, forged.encode())
   images = [raw_bytes(0), raw_bytes(1)]
   expect Volume.mount() fails Damage.inconsistent
   expect [raw_bytes(0), raw_bytes(1)] == images
+}
+
+test "a mount refuses a root that has another id, or is a file" {
+  // With one owner of blocks, nothing else looks wrong, and the root's directory would be wiped.
+  var volume = Volume.format(1)
+  volume.make_folder("/iwi")
+  if each(true, false) { make_sample() }
+  forged = each(
+    Entry { id: 10, name: "", body: :folder(none) },
+    Entry { id: 0, name: "", body: :file(FileState {}) },
+  )
+  Devices.write(0, root_offset, forged.encode())
+  original = raw_bytes(0)
+  expect Volume.mount() fails Damage.inconsistent
+  expect raw_bytes(0) == original
 }
 
 test "a mount refuses a file whose entry is older than one of its blocks, and has no other" {
