@@ -33,6 +33,14 @@ test "a mount refuses a damaged or lost entry, and doesn't wipe what it led to" 
   expect holders("waiata") == [0]
 }
 
+test "a mount refuses a device whose seals have been zeroed, and doesn't wipe its blocks" {
+  make_sample()
+  Devices.wipe(0, layout.measure()[0].seal_offset(0), 8)
+  damaged = raw_bytes(0)
+  expect Volume.mount() fails Damage.inconsistent
+  expect raw_bytes(0) == damaged
+}
+
 test "no flipped bit makes a mount give wrong answers or destroy anything" {
   make_sample()
   original = raw_bytes(0)
