@@ -1,0 +1,83 @@
+// Damage that leaves zeros, as a lost sector does. A crash leaves zeros too, and a mount wipes what
+// a crash leaves, so it mustn't take the one for the other.
+
+import homefs { Damage, Volume }
+import random { Rng }
+import ../devices { Devices }
+import ../disk/layout
+import ./helpers { only, rack_of, raw_bytes }
+
+const capacity = 40
+
+with Devices = rack_of([capacity, capacity])
+
+// Makes a tree. Returns the texts in each directory and each file, by its path. No text repeats.
+fn grow_tree(edit rng: Rng) -> Map<Text, List<Text>> {
+  var volume = Volume.format(1), folders: List<Text> = [""], texts = Map<Text, List<Text>>()
+  if rng.chance(0.5) { _ = volume.set_rule("/", only([0])) }
+  for n in 0..rng.between(1, 35) {
+    folder = copy folders[if rng.chance(0.6) { 0 } else { rng.below(folders.size) }]
+    path = "{folder}/<name {n}>"
+    texts.get_or_insert("{folder}/", []).push("<name {n}>")
+    if rng.chance(0.2) {
+      volume.make_folder(path)
+      folders.push(path)
+    } else if rng.chance(0.5) {
+      volume.save(path, "")
+    } else {
+      volume.save(path, "<contents {n}>")
+      texts[path] = ["<contents {n}>"]
+    }
+  }
+
+  texts
+}
+
+// Mounts the volume, or returns none if that's refused, which has to change nothing.
+fn try_mount() -> Volume? {
+  images = [raw_bytes(0), raw_bytes(1)]
+  Volume.mount() catch Damage(_) {
+    expect [raw_bytes(0), raw_bytes(1)] == images
+    return none
+  }
+}
+
+test "whichever seals are lost, a mount finds everything or is refused" (seed: u32) {
+  var rng = random.new(seed)
+  _ = grow_tree(edit rng)
+  before = Volume.mount().audit()
+  chance_of_loss = [0.05, 0.3, 1.0][rng.below(3)]
+  for device, place in layout.measure() {
+    for block in 0..capacity {
+      if rng.chance(chance_of_loss) { Devices.wipe(device, place.seal_offset(u32(block)), 1) }
+    }
+  }
+
+  if try_mount() is some(volume) { expect volume.audit() == before }
+}
+
+// The blocks of one file or directory that has no entry look just like an interrupted removal.
+test "whichever range is lost, a mount wipes no more than one file or directory" (seed: u32) {
+  var rng = random.new(seed)
+  texts = grow_tree(edit rng)
+  originals = [raw_bytes(0), raw_bytes(1)]
+  place = layout.measure()[0]
+
+  // A range starts and ends among the seals, the first tags, all the tags or the first blocks.
+  spans = [1, capacity, 8 * capacity, 33 * capacity, 20_000]
+  for start_span in spans {
+    for size_span in spans[1..] {
+      for device, image in originals { Devices.write(device, 0, image) }
+      Devices.wipe(0, place.seal_offset(0) + rng.below(start_span), rng.below(size_span))
+      damaged = raw_bytes(0) + raw_bytes(1)
+      if try_mount() is none { continue }
+
+      mounted = raw_bytes(0) + raw_bytes(1)
+      expect texts.count((_, held) => held.any(text => was_wiped(text, damaged, mounted))) <= 1
+    }
+  }
+}
+
+fn was_wiped(text: Str, before: [u8], after: [u8]) -> Bool {
+  before.contains(text) and not after.contains(text)
+}
