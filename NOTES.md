@@ -4,6 +4,7 @@
 - **May an inner folder use a device that the folder around it forbids?** The spec doesn't say. We take an inner folder to be part of the outer one's contents, so its rule can only narrow. A folder is permitted the devices that its own rule and every rule above it name.
 - **Does a restriction follow material that is moved out?** A folder's own rule moves with it. What it inherited doesn't, and a file has no rule of its own, so moving it to a more open folder opens it up.
 - **Who may change a rule?** The package has no users, so the program that imports it has to decide.
+- **Must damage that leaves only zeros always be noticed?** Two kinds look like a sound volume. If entries are zeroed, and only one of them had blocks, the mount takes it for an interrupted removal and wipes those. If the tags and seals of a directory's last blocks are zeroed along with those of what it led to, the mount takes those blocks to be free, so neither the audit nor a relocation knows of what's still in them. Noticing would take a new disk format, or a mount that reads every free block.
 
 ## Rules that must always hold
 1. Nothing of ours is ever written to a device that we forbid: no contents, inner names, journal entries or temporary copies. That holds when our devices are full, and in the middle of a relocation.
@@ -25,5 +26,5 @@
 - Paths start with `/`, and can't use `.` or `..`. Names are compared byte for byte, so two ways of encoding a macron make two names.
 - The devices are fixed at formatting. A mount needs all of them, in the same order.
 - A format that's interrupted leaves the old volume whole, an empty one, or devices that can't be mounted. Those may still hold old material until they're formatted again.
-- A damaged block fails the reads that touch it. A damaged tag or directory fails the mount, and there's no repair tool.
+- A damaged block fails the reads that touch it. A damaged seal, tag or directory fails the mount, which then wipes no block, and there's no repair tool. The exceptions are in the open question on zeros.
 - No error holds a name or a path, since logs may be kept anywhere.

@@ -22,8 +22,12 @@ pub data Tag { owner: u64, index: u64, version: u64 }
 
 pub data Found { address: Address, tag: Tag }
 
-// What the tags say. `scraps` are the blocks that were being filled or emptied.
-pub data Survey { whole: List<Found> = [], scraps: List<Address> = [] }
+// What the tags say.
+pub data Survey {
+  whole: List<Found> = [],
+  scraps: List<Address> = [],  // These were being filled or emptied, or else have lost their seals.
+  at_stake: List<Tag> = [],    // The tags of the scraps that aren't blank.
+}
 
 pub type Store {
   layouts: List<Layout>,
@@ -240,19 +244,31 @@ fn Store.survey_device(edit self, device: Device, edit survey: Survey) {
     @allocator.mark_used(address)
     if seal == 0 {
       survey.scraps.push(address)
-    } else if seal == sealed and records.is_intact(bytes) {
-      tag = Tag {
-        owner: bytes.load_le64(0),
-        index: bytes.load_le64(8),
-        version: bytes.load_le64(16),
-      }
 
+      // A tag is complete for as long as its block holds anything.
+      if not @is_blank(address) { survey.at_stake.push(@decode_tag(address, bytes)) }
+    } else if seal == sealed {
+      tag = @decode_tag(address, bytes)
       survey.whole.push(Found { address, tag })
       @tags = proof_only(@tags.with_entry(address, tag))
     } else {
       fail Damage.bad_bytes(device, layout.tag_offset(address.block))
     }
   }
+}
+
+fn Store.decode_tag(self, address: Address, bytes: [u8]) -> Tag {
+  if not records.is_intact(bytes) {
+    fail Damage.bad_bytes(address.device, @layouts[address.device].tag_offset(address.block))
+  }
+
+  Tag { owner: bytes.load_le64(0), index: bytes.load_le64(8), version: bytes.load_le64(16) }
+}
+
+fn Store.is_blank(self, address: Address) -> Bool {
+  var bytes = [u8(0); block_size]
+  Devices.read(address.device, @offset_of(address), edit bytes)
+  records.is_blank(bytes)
 }
 
 fn Store.fill(edit self, permitted: DeviceSet, tags: [u8], bytes: [u8]) -> List<Address> {

@@ -32,10 +32,8 @@ pub fn Volume.mount() -> Volume fails DeviceFailure | Damage | BadDevices uses D
   var loader = Loader { unclaimed: survey.whole.group_by(found => found.tag.owner) }
   prove loader.agrees_with(volume)
   volume.load_tree(edit loader)
+  volume.check_leftovers(loader.unclaimed.keys(), survey.at_stake)
 
-  // An interrupted change strands the blocks of one owner at most. If there are more, a directory
-  // has been lost, and wiping them would destroy what could still be rescued.
-  if loader.unclaimed.size > 1 { fail Damage.inconsistent }
   spec loaded = loader
   for _, stranded in loader.unclaimed {
     invariant every address in loader.stale { volume.is_spare(address) }
@@ -52,6 +50,25 @@ pub fn Volume.mount() -> Volume fails DeviceFailure | Damage | BadDevices uses D
   prove volume.is_accounted_for() and volume.has_no_spares()
   volume.is_changing = false
   volume
+}
+
+// Fails unless an interrupted change could have left what the mount is about to wipe. Otherwise a
+// directory has been lost, and wiping would destroy what could still be rescued.
+fn Volume.check_leftovers(self, unclaimed_owners: [u64], unsealed: [Tag]) {
+  var stranded = Set.of(unclaimed_owners)
+  for tag in unsealed {
+    if @tree.nodes.get(tag.owner) is some(owner) {
+      // A directory never shrinks, and a block is blank when it's added to one.
+      if owner.entry.body is :folder(_) and tag.index >= owner.blocks.size {
+        fail Damage.inconsistent
+      }
+    } else {
+      stranded.add(tag.owner)
+    }
+  }
+
+  // A change creates or removes one owner at most.
+  if stranded.size > 1 { fail Damage.inconsistent }
 }
 
 fn first_devices(count: Size) -> DeviceSet {
