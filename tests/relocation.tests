@@ -91,6 +91,19 @@ test "the folder with the fewest devices to choose from gets the room first" {
   expect volume.relocate() == :done
 }
 
+test "a folder that has a choice of devices leaves the room that another one needs"
+    with Devices = rack_of([30, 10, 11, 1]) {
+  var volume = Volume.format(1)
+  for path in ["/first", "/second"] {
+    volume.make_folder(path, only([0]))
+    volume.save("{path}/songs", blocks_of("waiata", 9))
+  }
+
+  _ = volume.set_rule("/first", only([1, 2]))
+  _ = volume.set_rule("/second", only([2, 3]))
+  expect volume.relocate() == :done
+}
+
 test "a rule reaches inner folders, and can be taken back before anything moves" {
   var volume = volume_with_songs()
   _ = volume.set_rule("/iwi", none)
