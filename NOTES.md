@@ -19,6 +19,7 @@
 - A new name belongs to the folder that it's given in, from the moment that the move is tried.
 - A rule or a move that would leave any folder no device is refused.
 - A rule or a move is accepted even if there's no room to relocate into. The relocation then stalls, and goes on when space is freed or the rule is widened. It never moves a well-placed block to make room.
+- A relocation finishes if all the misplaced blocks fit in the room that's free. It also counts on the room that they'll leave, but folders that have to trade places on full devices can stall. No room is held back for it from other changes.
 - A change in a folder is refused for lack of space if the directory block that it needs is misplaced and can't move yet. That includes changing an inner folder's rule.
 - Progress is for the whole volume. One folder's relocation is finished when its audit has no misplaced blocks.
 - Changing a file needs room for the new blocks beside the old ones, even to cut it short in the middle of a block. Files have no holes, and a directory keeps its blocks until it's removed.

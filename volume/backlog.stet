@@ -1,15 +1,20 @@
 // The blocks that lie on a device which their rule forbids. This is never saved: a mount works it
 // out again from the rules and the tags, which is what lets a relocation resume.
 
-import ../devices { DeviceSet }
+import ../devices { DeviceSet, max_devices }
 import ../disk/allocator { Address, are_distinct }
+import ./packing { Need, Share }
 
 // The block at `index` in a file or a directory.
 pub data Stray { owner: u64, index: Size }
 
-// The blocks are grouped by where they may go, so that those whose devices are full can be passed
-// over all at once. No group is empty.
-pub type Backlog { groups: Map<DeviceSet, Map<Address, Stray>> = Map() }
+pub type Backlog {
+  // The blocks are grouped by where they may go, so that room is found for a group at a time. No
+  // group is empty.
+  groups: Map<DeviceSet, Map<Address, Stray>> = Map(),
+
+  leaving: [Size; max_devices] = [0; max_devices],  // How many of them lie on each device.
+}
 
 pub fn Backlog.new() -> Backlog {
   claim result.is_empty()
@@ -45,6 +50,7 @@ pub fn Backlog.add(edit self, permitted: DeviceSet, owner: u64, blocks: [Address
 
     if not permitted.has(address.device) {
       @groups.get_or_insert_by(permitted, () => Map()).put(address, Stray { owner, index })
+      @leaving[address.device] += 1
     }
   }
 }
@@ -78,7 +84,7 @@ pub fn Backlog.remove(edit self, permitted: DeviceSet, blocks: [Address]) {
       group.get(other) == if blocks[..at].has(other) { none } else { before.get(other) }
     }
 
-    group.swap_remove(address)
+    if group.swap_remove(address) is not none { @leaving[address.device] -= 1 }
   }
 
   if group.is_empty() { @groups.swap_remove(permitted) }
@@ -91,10 +97,20 @@ pub spec fn Backlog.loses(self, permitted: DeviceSet, blocks: [Address], after: 
   }
 }
 
-// Chooses the group to move next. Those with the fewest devices go first, so that others don't take
-// the only room that they could use.
-pub fn Backlog.next_group(self, has_room: fn(DeviceSet) -> Bool) -> DeviceSet? {
-  try @groups.keys().filter(has_room).min_by(permitted => permitted.count())
+// The devices that any of the blocks may go to.
+pub fn Backlog.destinations(self) -> DeviceSet {
+  var all = DeviceSet {}
+  for permitted, _ in @groups { all.bits |= permitted.bits }
+  all
+}
+
+// Works out where the blocks should go, given how many blocks are free on each device.
+pub fn Backlog.shares(self, free: [Size]) -> List<Share> {
+  packing.pack(
+    @groups.map((permitted, group) => Need { permitted, blocks: group.size }),
+    free,
+    @leaving,
+  )
 }
 
 // Returns up to `limit` of a group's blocks. They come from its end, where removing them doesn't

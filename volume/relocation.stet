@@ -113,13 +113,23 @@ pub fn Volume.relocate(edit self, max_blocks: Size = 1 << 56) -> Progress
 
   @is_changing = true
   var allowance = max_blocks
-  while allowance > 0 and @next_group() is some(permitted) {
+  while allowance > 0 and @can_relocate() {
     invariant @tree.has_shape_of(old @tree) and (old @tree).relocates(@tree)
     invariant @is_accounted_for() and @has_no_spares()
 
-    strays = @backlog.peek(permitted, min(min(allowance, batch_size), @store.room(permitted)))
-    @move_blocks(permitted, strays)
-    allowance -= strays.size
+    // Each share gets one batch, and then the room is shared out again, which spreads the blocks.
+    free = @devices.list().map(device => @store.room(DeviceSet.of([device])))
+    for share in @backlog.shares(free) {
+      invariant @tree.has_shape_of(old @tree) and (old @tree).relocates(@tree)
+      invariant @is_accounted_for() and @has_no_spares()
+
+      target = DeviceSet.of([share.device])
+      count = min(min(allowance, batch_size), min(share.blocks, @store.room(target)))
+      if count == 0 { continue }
+
+      @move_blocks(share.permitted, @backlog.peek(share.permitted, count), target)
+      allowance -= count
+    }
   }
 
   proof tree.same_shape_is_sound(old @tree, @devices, @tree)
@@ -134,12 +144,10 @@ pub fn Volume.progress(self) -> Progress fails Refusal {
 
   @check_mounted()
   left = @backlog.size()
-  if left == 0 { :done } else if @next_group() is none { :stalled(left) } else { :pending(left) }
+  if left == 0 { :done } else if @can_relocate() { :pending(left) } else { :stalled(left) }
 }
 
-fn Volume.next_group(self) -> DeviceSet? {
-  @backlog.next_group(permitted => @store.room(permitted) > 0)
-}
+fn Volume.can_relocate(self) -> Bool { @store.room(@backlog.destinations()) > 0 }
 
 // Gives each node in a plan its new devices.
 fn Volume.adopt(edit self, plan: [(u64, DeviceSet)]) {
@@ -160,9 +168,10 @@ fn Volume.adopt(edit self, plan: [(u64, DeviceSet)]) {
   }
 }
 
-// A block's tag goes with it, and nothing on the devices points to a block, so no other block has
-// to change. A crash may leave both copies, and then the mount keeps the permitted one.
-fn Volume.move_blocks(edit self, permitted: DeviceSet, strays: [Stray]) {
+// Moves blocks to devices that are both permitted to them and among the `targets`. A block's tag
+// goes with it, and nothing on the devices points to a block, so no other block has to change. A
+// crash may leave both copies, and then the mount keeps the permitted one.
+fn Volume.move_blocks(edit self, permitted: DeviceSet, strays: [Stray], targets: DeviceSet) {
   proved require @is_changing and @is_accounted_for()
   proved require every stray in strays { @is_misplaced(stray, permitted) }
   proved require every j in 0..strays.size {
@@ -175,7 +184,7 @@ fn Volume.move_blocks(edit self, permitted: DeviceSet, strays: [Stray]) {
   claim @tree.has_shape_of(old @tree)
 
   sources = strays.map(stray => @tree.nodes[stray.owner].blocks[stray.index])
-  copies = @store.duplicate(permitted, sources)
+  copies = @store.duplicate(permitted.intersection(targets), sources)
   for at, stray in strays {
     invariant @tree.has_shape_of(old @tree)
     invariant every id, was in (old @tree).nodes {

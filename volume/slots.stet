@@ -42,7 +42,7 @@ fn Volume.write_entry(edit self, place: Place, written: Entry, vacated: Slot? = 
     proof trade_keeps_backlog(old self, permitted, [], self)
   } else if not permitted.has(folder.blocks[index].device) {
     // This block is waiting to be relocated, and can't be written where it is.
-    @move_blocks(permitted, [Stray { owner: place.folder, index }])
+    @move_blocks(permitted, [Stray { owner: place.folder, index }], @devices)
   }
 
   journal.fill(permitted, @slot_at(place), written.encode(), vacated)
