@@ -2,6 +2,7 @@
 // memory all at once, so these tests watch for the largest.
 
 import homefs { Volume, block_size, device_size }
+import random
 import ../devices { Device, Devices }
 
 const mebibyte = 1 << 20
@@ -61,4 +62,35 @@ test "padding a file doesn't hold its zeros in memory" with Devices = sparse_dev
   volume.save("/songs", "waiata")
   volume.resize("/songs", 16 * mebibyte)
   expect Devices.largest_transfer <= mebibyte
+}
+
+test "small changes move little at a time, however far apart and on any device" (seed: u32) {
+  set_time_limit(120s)
+  var rng = random.new(seed), model = List<u8>()
+  with Devices = sparse_device(rng.between(8, 512) * mebibyte) {
+    var volume = Volume.format(1)
+    volume.save("/songs", "")
+    for _ in 0..3 {
+      // Some of these are at the edge of a block, and some just beside it.
+      offset = rng.between(1, 700) * block_size + [-1, 0, 1, 2000][rng.below(4)]
+      if rng.chance(0.5) {
+        volume.resize("/songs", offset)
+        model.grow_to(offset, 0)
+        model.truncate(offset)
+      } else {
+        bytes = rng.bytes(rng.between(1, 2 * block_size))
+        volume.write_at("/songs", offset, bytes)
+        model.grow_to(offset + bytes.size, 0)
+        model[offset..][..bytes.size].copy_from(bytes)
+      }
+    }
+
+    volume = Volume.mount()
+    expect volume.info("/songs").kind == :file(model.size)
+    for at in 0..model.size by mebibyte {
+      expect volume.read_at("/songs", at, mebibyte) == model[at..].first_items(mebibyte)
+    }
+
+    expect Devices.largest_transfer <= mebibyte
+  }
 }
