@@ -11,7 +11,7 @@ import ./disk/entry { Body, Entry, FileState, slot_size, slots_per_block }
 import ./disk/journal { Slot }
 import ./disk/layout
 import ./disk/records
-import ./disk/store { Found, Store, Tag }
+import ./disk/store { Found, Gap, Store, Tag }
 import ./errors
 import ./volume/backlog { Backlog, Stray }
 import ./volume/tree { Node, Place, Tree, narrow, root }

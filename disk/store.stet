@@ -16,11 +16,19 @@ import ./layout { Layout, block_size, tag_size }
 import ./records
 
 const sealed: u8 = 0xff
+const blank_checksum = records.checksum([u8(0); block_size])
+
+// How many blocks' seals and tags are read at a time, since a device's may not fit in memory.
+const survey_size = 4096
 
 // Says that a block is the one at `index` in a file or a directory, as of a version of that file.
 pub data Tag { owner: u64, index: u64, version: u64 }
 
 pub data Found { address: Address, tag: Tag }
+
+// Blocks of zeros that go among some bytes, ahead of the block at `position`. They're wiped instead
+// of written, so that their zeros needn't be in memory.
+pub data Gap { position: Size = 0, count: Size = 0 }
 
 // What the tags say.
 pub data Survey {
@@ -66,14 +74,20 @@ pub fn Store.offset_of(self, address: Address) -> Size {
 }
 
 // Stores bytes in new blocks. `first` is the first block's tag, and the indexes count up from it.
-pub fn Store.put(edit self, permitted: DeviceSet, first: Tag, bytes: [u8]) -> List<Address> {
+pub fn Store.put(
+  edit self,
+  permitted: DeviceSet,
+  first: Tag,
+  bytes: [u8],
+  gap: Gap = Gap {},
+) -> List<Address> {
   claim before Devices.write(device, _, _) { permitted.has(device) }
   claim if succeeds {
     every address in result { permitted.has(address.device) }
   }
 
   claim if succeeds {
-    result.size == bytes.size.ceil_div(block_size) and (old self).grows_by(result, self)
+    result.size == bytes.size.ceil_div(block_size) + gap.count and (old self).grows_by(result, self)
   }
 
   claim if succeeds {
@@ -82,20 +96,27 @@ pub fn Store.put(edit self, permitted: DeviceSet, first: Tag, bytes: [u8]) -> Li
     }
   }
 
-  count = bytes.size.ceil_div(block_size)
+  count = bytes.size.ceil_div(block_size) + gap.count
   var tags = List.filled(count * tag_size, u8(0))
   for at in 0..count {
     edit tag = tags.chunk(at, tag_size)
     tag.store_le64(0, first.owner)
     tag.store_le64(8, first.index + u64(at))
     tag.store_le64(16, first.version)
-    tag.store_le32(24, records.checksum(bytes.chunk_up_to(at, block_size)))
+    tag.store_le32(24, block_checksum(bytes, gap, at))
     records.stamp(edit tag)
   }
 
-  addresses = @fill(permitted, tags, bytes)
+  addresses = @fill(permitted, tags, bytes, gap)
   @tags = proof_only(with_tags(@tags, addresses, counting_from(first, count)))
   addresses
+}
+
+fn block_checksum(bytes: [u8], gap: Gap, at: Size) -> u32 {
+  if gap.position <= at < gap.position + gap.count { return blank_checksum }
+  records.checksum(
+    bytes.chunk_up_to(if at < gap.position { at } else { at - gap.count }, block_size)
+  )
 }
 
 // Reads back what was `put` in these blocks, and checks it. The last of them may be partly used.
@@ -131,7 +152,7 @@ pub fn Store.duplicate(edit self, permitted: DeviceSet, addresses: [Address]) ->
   }
 
   (tags, bytes) = @read_unchecked(addresses, addresses.size * block_size)
-  copies = @fill(permitted, tags, bytes)
+  copies = @fill(permitted, tags, bytes, Gap {})
   @tags = proof_only(with_tags(@tags, copies, @tags_of(addresses)))
   copies
 }
@@ -204,7 +225,11 @@ pub fn Store.survey(edit self) -> Survey {
   claim if succeeds and (old @tags).is_empty() { @is_described_by(result) }
 
   var survey = Survey {}
-  for device in 0..@layouts.size { @survey_device(device, edit survey) }
+  for device in 0..@layouts.size {
+    for first in 0..@layouts[device].block_count by survey_size {
+      @survey_from(Address { device, block: u32(first) }, edit survey)
+    }
+  }
 
   survey
 }
@@ -225,22 +250,23 @@ pub spec fn lists_each_once(blocks: [Found]) -> Bool {
   }
 }
 
-fn Store.survey_device(edit self, device: Device, edit survey: Survey) {
+fn Store.survey_from(edit self, first: Address, edit survey: Survey) {
   claim if succeeds and (old self).is_described_by(old survey) { @is_described_by(survey) }
 
+  device = first.device
   layout = @layouts[device]
-  var seals = List.filled(layout.block_count, u8(0))
-  var tags = List.filled(layout.block_count * tag_size, u8(0))
-  Devices.read(device, layout.seal_offset(0), edit seals)
-  Devices.read(device, layout.tag_offset(0), edit tags)
+  count = min(survey_size, layout.block_count - first.block)
+  var seals = List.filled(count, u8(0)), tags = List.filled(count * tag_size, u8(0))
+  Devices.read(device, layout.seal_offset(first.block), edit seals)
+  Devices.read(device, layout.tag_offset(first.block), edit tags)
 
-  for block, seal in seals {
+  for at, seal in seals {
     invariant if (old self).is_described_by(old survey) { @is_described_by(survey) }
 
-    bytes = tags.chunk(block, tag_size)
+    bytes = tags.chunk(at, tag_size)
     if seal == 0 and records.is_blank(bytes) { continue }
 
-    address = Address { device, block: u32(block) }
+    address = Address { device, block: first.block + u32(at) }
     @allocator.mark_used(address)
     if seal == 0 {
       survey.scraps.push(address)
@@ -271,7 +297,7 @@ fn Store.is_blank(self, address: Address) -> Bool {
   records.is_blank(bytes)
 }
 
-fn Store.fill(edit self, permitted: DeviceSet, tags: [u8], bytes: [u8]) -> List<Address> {
+fn Store.fill(edit self, permitted: DeviceSet, tags: [u8], bytes: [u8], gap: Gap) -> List<Address> {
   claim before Devices.write(device, _, _) { permitted.has(device) }
   claim if succeeds {
     every address in result { permitted.has(address.device) }
@@ -290,7 +316,9 @@ fn Store.fill(edit self, permitted: DeviceSet, tags: [u8], bytes: [u8]) -> List<
   }
 
   flush(runs)
-  for run in runs {
+  gap_end = gap.position + gap.count
+  @wipe_bytes(addresses[gap.position..gap_end])
+  for run in runs_of(addresses[..gap.position] + addresses[gap_end..]) {
     part = bytes[run.position * block_size..].first_items(run.count * block_size)
     Devices.write(run.device, @layouts[run.device].block_offset(run.first), part)
   }

@@ -20,6 +20,23 @@ test "bytes are spread over the devices, read back and found again" with Devices
   expect reopened.room(both) == 1
 }
 
+test "a gap reads back as zeros, even from a free block that was damaged"
+    with Devices = new_rack() {
+  var store = Store.new(layout.measure())
+  for device, place in layout.measure() {
+    for block in 0..2 {
+      Devices.write(device, place.block_offset(u32(block)), "oops")
+    }
+  }
+
+  position = each(0..3)
+  bytes = sample[..2 * block_size]
+  addresses = store.put(both, first_tag, bytes, Gap { position, count: 2 })
+  split = position * block_size
+  expect store.get(addresses, 4 * block_size)
+    == bytes[..split] + List.filled(2 * block_size, u8(0)) + bytes[split..]
+}
+
 test "releasing blocks leaves no trace of them, even after a power cut" with Devices = new_rack() {
   var store = Store.new(layout.measure())
   store.release(store.put(both, first_tag, sample))

@@ -87,17 +87,22 @@ fn Volume.splice(edit self, id: u64, offset: Size, bytes: [u8], size: Int) {
   end = offset + bytes.size
   stop = min(end.round_up(block_size), size)
   @check_room(@tree.place_of(id), (stop - start).ceil_div(block_size))
-  if start == offset and stop == end { return @replace_blocks(id, start / block_size, bytes, size) }
+  first = start / block_size
+  if start == offset and stop == end { return @replace_blocks(id, first, bytes, Gap {}, size) }
 
+  // The whole blocks between the file's end and `offset` are left out, as they could fill memory.
   var widened = @read_range(id, start, kept)
-  widened.grow_to(offset - start, 0)
+  skipped = max(offset / block_size - kept.ceil_div(block_size), 0)
+  gap = Gap { position: kept.ceil_div(block_size) - first, count: skipped }
+  widened.grow_to(offset - start - skipped * block_size, 0)
   widened.extend(bytes)
   widened.append(@read_range(id, end, stop))
-  @replace_blocks(id, start / block_size, widened, size)
+  @replace_blocks(id, first, widened, gap, size)
 }
 
-// Replaces the blocks from `first` on that `bytes` covers, and drops those past the new size.
-fn Volume.replace_blocks(edit self, id: u64, first: Size, bytes: [u8], size: Size) {
+// Replaces the blocks from `first` on that `bytes` and `gap` cover, and drops those past the new
+// size.
+fn Volume.replace_blocks(edit self, id: u64, first: Size, bytes: [u8], gap: Gap, size: Size) {
   proved require not @is_changing and id != root
   proved require @tree.nodes.get(id) is some(file) and first * block_size <= file.file_size()
   claim before Devices.write(device, _, _) {
@@ -111,8 +116,8 @@ fn Volume.replace_blocks(edit self, id: u64, first: Size, bytes: [u8], size: Siz
 
   @is_changing = true
   version = @tree.file(id).version + 1
-  fresh =
-    @store.put(@tree.nodes[id].permitted, Tag { owner: id, index: u64(first), version }, bytes)
+  first_tag = Tag { owner: id, index: u64(first), version }
+  fresh = @store.put(@tree.nodes[id].permitted, first_tag, bytes, gap)
   changed = Entry { ..@tree.nodes[id].entry, body: :file(FileState { size, version }) }
   proof same_blocks_are_accounted_for(old self, self)
   prove every address: Address { @is_spare(address) == fresh.has(address) }
