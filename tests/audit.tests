@@ -63,3 +63,13 @@ test "blocks that touch are listed as one extent" {
   volume.save("/iwi/more", "x")
   expect volume.audit("/iwi")[0].extents.map(extent => extent.size / block_size) == [1, 1, 2]
 }
+
+test "a folder's name can't add a line of its own to the printed audit" {
+  var volume = Volume.format(1)
+  _ = volume.set_rule("/", only([0]))
+  volume.make_folder("/x\n")
+  volume.make_folder("/x\n/iwi may be on [1], 3 blocks on 1\n")
+  reports = volume.audit()
+  expect reports.map(report => "{report}").join("\n").lines().size == reports.size
+  expect reports[1].path == "/x\n"
+}
