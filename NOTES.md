@@ -25,6 +25,7 @@
 - Changing a file needs room for the new blocks beside the old ones, even to cut it short in the middle of a block. Files have no holes, and a directory keeps its blocks until it's removed.
 - A move never replaces what's at its destination.
 - Paths start with `/`, and can't use `.` or `..`. Names are compared byte for byte, so two ways of encoding a macron make two names.
+- A name may hold control characters. A printed report shows those, and backslashes, as `\xHH`.
 - The devices are fixed at formatting. A mount needs all of them, in the same order.
 - A format that's interrupted leaves the old volume whole, an empty one, or devices that can't be mounted. Those may still hold old material until they're formatted again.
 - A damaged block fails the reads that touch it. A damaged seal, tag or directory fails the mount, which then wipes no block, and there's no repair tool. The exceptions are in the open question on zeros.

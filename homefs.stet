@@ -5,6 +5,7 @@ pub module
 part volume/audit, volume/files, volume/folders, volume/mount, volume/relocation, volume/slots
 part volume/accounts, volume/proofs/accounts
 
+import grants
 import ./devices { Device, DeviceFailure, DeviceSet, Devices }
 import ./disk/allocator { Address, runs_of }
 import ./disk/entry { Body, Entry, FileState, slot_size, slots_per_block }

@@ -29,7 +29,9 @@ pub fn FolderReport.misplaced_blocks(self) -> Size {
 
 FolderReport is Shown {
   fn text(self) -> Text {
-    var line = "{@path} may be on {@permitted}"
+    // A name may hold a line break, or a terminal's escape, that would forge or hide another
+    // report.
+    var line = "{grants.escaped(@path, Int.max_value())} may be on {@permitted}"
     for device in @devices().list() {
       line.add(", {@blocks_on(device).with_noun("block", "blocks")} on {device}")
       if not @permitted.has(device) { line.add(" (misplaced)") }
