@@ -124,9 +124,15 @@ fn Volume.replace_blocks(edit self, id: u64, first: Size, bytes: [u8], gap: Gap,
   @write_entry(@tree.place_of(id), changed)
 
   spec written = self
+  prove every at, address in fresh {
+    written.store.tags.get(address) is some(tag) and tag.owner == id and tag.index == first + at
+  }
+
   edit node = @tree.nodes[id]
   node.entry = changed
   stale = node.splice_blocks(first, fresh, size.ceil_div(block_size))
+  prove @is_tagged()
+  prove every address in stale { @is_spare(address) }
   @release(@tree.nodes[id].permitted, stale)
   prove @is_tagged()
   prove @has_whole_files()
