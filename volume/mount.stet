@@ -103,6 +103,19 @@ spec fn Loader.agrees_with(self, volume: Volume) -> Bool {
 
 spec fn Loader.candidates(self, owner: u64) -> [Found] { @unclaimed.get(owner) else [] }
 
+// Whether each chosen block is on a permitted device, if any copy of it that was offered is.
+spec fn prefers_permitted(offered: [Found], chosen: [Address], permitted: DeviceSet) -> Bool {
+  every copied in offered {
+    every kept in offered {
+      if kept.tag == copied.tag
+          and chosen.has(kept.address)
+          and permitted.has(copied.address.device) {
+        permitted.has(kept.address.device)
+      }
+    }
+  }
+}
+
 fn Volume.load_tree(edit self, edit loader: Loader) {
   proved require @is_changing and @tree.nodes.is_empty()
   proved require loader.agrees_with(self)
@@ -171,6 +184,12 @@ fn Volume.load_node(
   proved require @is_changing and loader.agrees_with(self)
   claim if succeeds { loader.agrees_with(self) }
 
+  // A block that has been relocated is never given up for a copy on a forbidden device.
+  claim if succeeds {
+    @tree.nodes.get(loaded.id) is some(node)
+      and prefers_permitted((old loader).candidates(loaded.id), node.blocks, node.permitted)
+  }
+
   id = loaded.id
   permitted = narrow(outer, loaded.body)
   if permitted.is_empty() or @tree.nodes.has(id) { fail Damage.inconsistent }
@@ -209,18 +228,7 @@ fn Loader.claim_blocks(edit self, owner: Entry, permitted: DeviceSet) -> List<Ad
     }
   }
 
-  // A block that has been relocated is never given up for a copy on a forbidden device.
-  claim if succeeds {
-    every copied in offered {
-      every kept in offered {
-        if kept.tag == copied.tag
-            and result.has(kept.address)
-            and permitted.has(copied.address.device) {
-          permitted.has(kept.address.device)
-        }
-      }
-    }
-  }
+  claim if succeeds { prefers_permitted(offered, result, permitted) }
 
   candidates = @unclaimed.swap_remove(owner.id) else []
   (count, version) = match owner.body {
