@@ -41,6 +41,18 @@ test "a mount refuses a device whose seals have been zeroed, and doesn't wipe it
   expect raw_bytes(0) == damaged
 }
 
+test "a mount doesn't wipe the unsealed files of a directory that has lost its tag too" {
+  var volume = Volume.format(1)
+  volume.save("/empty", "")  // This puts the directory in the first block.
+  volume.save("/songs", "waiata")
+  volume.save("/stories", "pūrākau")
+
+  place = layout.measure()[0]
+  Devices.wipe(0, place.seal_offset(0), place.tag_offset(1) - place.seal_offset(0))
+  expect Volume.mount() fails Damage.inconsistent
+  expect holders("waiata") == [0] and holders("pūrākau") == [0]
+}
+
 test "no flipped bit makes a mount give wrong answers or destroy anything" {
   make_sample()
   original = raw_bytes(0)

@@ -61,6 +61,9 @@ test "padding a file doesn't hold its zeros in memory" with Devices = sparse_dev
   var volume = Volume.format(1)
   volume.save("/songs", "waiata")
   volume.resize("/songs", 16 * mebibyte)
+
+  // The mount has to find its blocks on both sides of the end of its first read.
+  expect Volume.mount().audit() == volume.audit()
   expect Devices.largest_transfer <= mebibyte
 }
 
