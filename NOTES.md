@@ -4,6 +4,9 @@
 - **May an inner folder use a device that the folder around it forbids?** The spec doesn't say. We take an inner folder to be part of the outer one's contents, so its rule can only narrow. A folder is permitted the devices that its own rule and every rule above it name.
 - **Does a restriction follow material that is moved out?** A folder's own rule moves with it. What it inherited doesn't, and a file has no rule of its own, so moving it to a more open folder opens it up.
 - **Who may change a rule?** The package has no users, so the program that imports it has to decide.
+- **Whose are a folder's own name and rule?** We take them to be an entry in the folder around it, so they may lie on a device that the folder itself forbids. The root's rule, and the journal entry that changes it, are written to device 0 whatever the rule says. Keeping them on the folder's own devices would take a new disk format.
+- **Should a second `Volume` on the same devices be stopped?** It's left to the importing program. An older one that's still used follows the rules that it knew, so it can write to a device that has since been forbidden, and over newer blocks. Stopping it would take a counter on the devices, which every change would have to read.
+- **Should a community reach its material while someone else's device is lost?** A mount needs every device, so it can't. It could, if a volume could be mounted in part and only for reading.
 - **Must damage that leaves only zeros always be noticed?** Two kinds look like a sound volume. If entries are zeroed, and only one of them had blocks, the mount takes it for an interrupted removal and wipes those. If the tags and seals of a directory's last blocks are zeroed along with those of what it led to, the mount takes those blocks to be free, so neither the audit nor a relocation knows of what's still in them. Noticing would take a new disk format, or a mount that reads every free block.
 
 ## Rules that must always hold
@@ -15,7 +18,6 @@
 6. A change that's refused changes nothing.
 
 ## Other rules
-- A folder's own name and rule are an entry in the folder around it, and lie on that one's devices. The root's rule is always on device 0.
 - A new name belongs to the folder that it's given in, from the moment that the move is tried.
 - A rule or a move that would leave any folder no device is refused.
 - A rule or a move is accepted even if there's no room to relocate into. The relocation then stalls, and goes on when space is freed or the rule is widened. It never moves a well-placed block to make room.
