@@ -81,6 +81,8 @@ pub fn Store.put(
   bytes: [u8],
   gap: Gap = Gap {},
 ) -> List<Address> {
+  require bytes.size.ceil_div(block_size) + gap.count <= @room(permitted)
+  require gap.position <= bytes.size.ceil_div(block_size)
   claim before Devices.write(device, _, _) { permitted.has(device) }
   claim if succeeds {
     every address in result { permitted.has(address.device) }
