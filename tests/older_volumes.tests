@@ -1,0 +1,67 @@
+// A program that mounts again may still hold the Volume that it had before.
+
+import homefs { Volume }
+import ../devices { Devices }
+import ./helpers { holders, only, rack_of, raw_bytes }
+
+with Devices = rack_of([10, 10])
+
+fn volume_with_songs() -> Volume {
+  var volume = Volume.format(1)
+  volume.make_folder("/iwi", only([1]))
+  volume.save("/iwi/songs", "waiata")
+  volume
+}
+
+test "an older volume doesn't write to a device that has since been forbidden" {
+  var older = volume_with_songs(), newer = Volume.mount()
+  _ = newer.set_rule("/iwi", only([0]))
+  expect newer.relocate() == :done
+
+  images = [raw_bytes(0), raw_bytes(1)]
+  expect older.save("/iwi/new", "karakia") fails :needs_mount
+  expect [raw_bytes(0), raw_bytes(1)] == images and holders("karakia") == []
+}
+
+test "an older volume doesn't write over what a newer one has saved" {
+  var older = volume_with_songs(), newer = Volume.mount()
+  newer.save("/iwi/b", "second")
+
+  expect older.save("/iwi/a", "first") fails :needs_mount
+  expect older.make_folder("/iwi/hapū") fails :needs_mount
+  expect older.write_at("/iwi/songs", 1, "haka") fails :needs_mount
+  expect older.append("/iwi/songs", "haka") fails :needs_mount
+  expect older.resize("/iwi/songs", 3) fails :needs_mount
+  expect older.remove("/iwi/songs") fails :needs_mount
+  expect older.set_rule("/iwi", only([0])) fails :needs_mount
+  expect older.move("/iwi/songs", "/songs") fails :needs_mount
+  expect older.relocate() fails :needs_mount
+
+  expect newer.read("/iwi/b") == "second".bytes
+  expect Volume.mount().read("/iwi/b") == "second".bytes
+}
+
+test "an older volume doesn't read blocks that another file has taken" {
+  var older = volume_with_songs(), newer = Volume.mount()
+  newer.remove("/iwi/songs")
+  for n in 0..8 { newer.save("/iwi/{n}", "secret") }
+
+  expect older.read("/iwi/songs") fails :needs_mount
+  expect older.read_at("/iwi/songs", 0, 6) fails :needs_mount
+}
+
+test "each mount or format stops every volume before it, even if it changes nothing" {
+  var first = volume_with_songs(), second = Volume.mount()
+  expect first.save("/iwi/a", "first") fails :needs_mount
+  second.save("/iwi/b", "second")
+
+  Devices.cut_power(each(0..3))
+  var third = Volume.mount()
+  expect first.save("/iwi/a", "first") fails :needs_mount
+  expect second.save("/iwi/b", "second") fails :needs_mount
+
+  _ = Volume.format(2)
+  expect first.save("/iwi/a", "first") fails :needs_mount
+  expect second.save("/iwi/b", "second") fails :needs_mount
+  expect third.save("/iwi/c", "third") fails :needs_mount
+}
