@@ -77,6 +77,64 @@ test "a failure at any point leaves the state before the step or after it" (seed
   }
 }
 
+test "of all the volumes that a program holds, only the latest uses the devices" (seed: u32) {
+  set_time_limit(120s)
+  var author = Author { rng: random.new(seed) }, model = Model {}, volume = Volume.format(1)
+  var older = List<Volume>(), id: u64 = 1, may_be_stopped = false
+  for _ in 0..50 {
+    match author.rng.below(40) {
+      0 => {
+        // The ids go back and forth, so a format may bring back an older volume's.
+        id = 3 - id
+        older.push(replace(edit volume, Volume.format(id)))
+        (model, may_be_stopped) = (Model {}, false)
+      }
+      1..=12 => {
+        if author.rng.chance(0.5) { Devices.fail_after(author.rng.below(50)) }
+        {
+          older.push(replace(edit volume, Volume.mount()))
+          may_be_stopped = false
+        } catch DeviceFailure(_) {
+          may_be_stopped = true
+        }
+
+        Devices.reconnect()
+      }
+      13..=20 => Devices.cut_power(author.rng.below(1000))
+      else => {}
+    }
+
+    step = author.next_step(model)
+    for edit stale in older { expect_stopped(edit stale, step, model) }
+
+    first_write = Devices.write.calls.size
+    match try_step(edit volume, step) {
+      none => model = model.after(step) else panic("{step} should have been refused")
+      some(:needs_mount) => {
+        expect may_be_stopped
+        expect_stopped(edit volume, step, model)
+        continue
+      }
+      some(refusal) => { expect refusal == :no_space or model.after(step) is none }
+    }
+
+    check_writes(model, step, first_write)
+    expect contents_of(volume) == model
+  }
+
+  volume = Volume.mount()
+  expect contents_of(volume) == model
+  check_devices(volume, model)
+}
+
+// A volume that has been stopped refuses a step and every read, and leaves the devices alone.
+fn expect_stopped(edit volume: Volume, step: Step, model: Model) {
+  changes = Devices.write.calls.size + Devices.wipe.calls.size
+  expect try_step(edit volume, step) == :needs_mount
+  for path, _ in model.items { expect volume.read("/{path}") fails :needs_mount }
+  expect Devices.write.calls.size + Devices.wipe.calls.size == changes
+}
+
 // Making up steps
 
 type Author { rng: Rng, marks: Int = 0 }
