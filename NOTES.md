@@ -5,17 +5,17 @@
 - **Does a restriction follow material that is moved out?** A folder's own rule moves with it. What it inherited doesn't, and a file has no rule of its own, so moving it to a more open folder opens it up.
 - **Who may change a rule?** The package has no users, so the program that imports it has to decide.
 - **Whose are a folder's own name and rule?** We take them to be an entry in the folder around it, so they may lie on a device that the folder itself forbids. The root's rule, and the journal entry that changes it, are written to device 0 whatever the rule says. Keeping them on the folder's own devices would take a new disk format.
-- **Should a second `Volume` on the same devices be stopped?** It's left to the importing program. An older one that's still used follows the rules that it knew, so it can write to a device that has since been forbidden, and over newer blocks. Stopping it would take a counter on the devices, which every change would have to read.
-- **Should a community reach its material while someone else's device is lost?** A mount needs every device, so it can't. It could, if a volume could be mounted in part and only for reading.
+- **Should a community reach its material while someone else's device is lost?** A mount needs every device, so it can't, and a volume that's already mounted needs device 0 for each change and read. It could, if a volume could be mounted in part and only for reading.
 - **Must damage that leaves only zeros always be noticed?** Two kinds look like a sound volume. If entries are zeroed, and only one of them had blocks, the mount takes it for an interrupted removal and wipes those. If the tags and seals of a directory's last blocks are zeroed along with those of what it led to, the mount takes those blocks to be free, so neither the audit nor a relocation knows of what's still in them. Noticing would take a new disk format, or a mount that reads every free block.
 
 ## Rules that must always hold
-1. Nothing of ours is ever written to a device that we forbid: no contents, inner names, journal entries or temporary copies. That holds when our devices are full, and in the middle of a relocation.
+1. Nothing of ours is ever written to a device that we forbid: no contents, inner names, journal entries or temporary copies. That holds when our devices are full, in the middle of a relocation, and whichever `Volume` the program calls.
 2. When we're told that a relocation is done, no copy of our material is left on a device that we forbid, not even of what we had deleted or overwritten.
 3. A relocation moves only the blocks that break the rule.
 4. A power cut never loses or garbles our material. A change that returned is kept, one that was interrupted happens wholly or not at all, and a relocation carries on from where it stopped.
 5. The audit tells us every place where our bytes lie.
 6. A change that's refused changes nothing.
+7. No saved file is lost, whichever `Volume` the program calls.
 
 ## Other rules
 - A new name belongs to the folder that it's given in, from the moment that the move is tried.
@@ -28,6 +28,9 @@
 - A move never replaces what's at its destination.
 - Paths start with `/`, and can't use `.` or `..`. Names are compared byte for byte, so two ways of encoding a macron make two names.
 - A name may hold control characters. A printed report shows those, and backslashes, as `\xHH`.
+- A mount counts itself on device 0, whatever the rules say, and the count is all that outlasts a format. So any format stops the older volumes, even under the same id.
+- An older `Volume` is refused before its path is looked at, and even if the call would have changed nothing.
+- A mount that fails with `Damage` doesn't stop an older `Volume`, which may still be able to read the material.
 - The devices are fixed at formatting. A mount needs all of them, in the same order.
 - A format that's interrupted leaves the old volume whole, an empty one, or devices that can't be mounted. Those may still hold old material until they're formatted again.
 - A damaged block fails the reads that touch it. A damaged seal, tag or directory fails the mount, which then wipes no block, and there's no repair tool. The exceptions are in the open question on zeros.

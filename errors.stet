@@ -15,7 +15,7 @@ pub table Refusal | message: Str {
   unknown_device  | "the rule names a device that the volume doesn't have"
   no_device_left  | "a folder would be permitted no device at all"
   no_space        | "the permitted devices are full"
-  needs_mount     | "a change was interrupted, so the volume has to be mounted again"
+  needs_mount     | "a change was interrupted or there's a later mount, so this volume can't be used"
 }
 
 Refusal is Shown {

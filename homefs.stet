@@ -11,14 +11,15 @@ import ./disk/allocator { Address, runs_of }
 import ./disk/entry { Body, Entry, FileState, slot_size, slots_per_block }
 import ./disk/journal { Slot }
 import ./disk/layout
+import ./disk/lease { Lease }
 import ./disk/records
 import ./disk/store { Found, Gap, Store, Tag }
 import ./errors
 import ./volume/backlog { Backlog, Stray }
 import ./volume/tree { Node, Place, Tree, narrow, root }
 
-// Apart from formatting and replaying the journal, these are the only ways to write to a device.
-// Each is given the permitted devices, and claims to keep to them.
+// Apart from formatting, counting a mount and replaying the journal, these are the only ways to
+// write to a device. Each is given the permitted devices, and claims to keep to them.
 claim never uses Devices.write except [
   Store.put,
   Store.duplicate,
@@ -26,6 +27,7 @@ claim never uses Devices.write except [
   journal.empty,
   journal.recover,
   layout.write_labels,
+  Lease.acquire,
 ]
 
 // These are the only functions that choose which devices to give them.
@@ -33,6 +35,7 @@ claim never uses Store.put except [Volume.create, Volume.replace_blocks, Volume.
 claim never uses Store.duplicate except [Volume.move_blocks]
 claim never uses journal.fill except [Volume.write_entry, Volume.set_rule, Volume.format]
 claim never uses journal.empty except [Volume.remove]
+claim never uses Lease.acquire except [Volume.format, Volume.mount]
 
 pub type BlockCount = layout.BlockCount
 
@@ -47,11 +50,13 @@ pub fn device_size(blocks: BlockCount) -> Size { layout.device_size(blocks) }
 
 // A mounted file system. Each change is atomic, and is durable by the time that it returns, so
 // there's nothing to close. It can't be copied, since two copies would hand out the same blocks.
+// For the same reason, it stops using the devices once they've been mounted or formatted again.
 pub unique type Volume {
   store: Store,
   tree: Tree = Tree {},
   backlog: Backlog = Backlog.new(),
   pub readonly devices: DeviceSet,
+  lease: Lease? = none,  // The mount acquires this once it has found the devices sound.
 
   // This is set for the length of a mount or a change. If a device fails in the middle of a change
   // it stays set, since memory may no longer agree with the devices.
@@ -84,6 +89,11 @@ pub unique type Volume {
     if old @is_changing { fails Refusal.needs_mount }
   }
 
+  // So does one that the devices don't show to be the latest, and it leaves them alone.
+  claim every pub method {
+    (old self).is_known_latest() or (fails and @is_untouched_since(old self))
+  }
+
 // How many blocks are free on these devices.
 pub fn Volume.free_blocks(self, devices: DeviceSet) -> Size fails Refusal {
   @check_mounted()
@@ -92,6 +102,19 @@ pub fn Volume.free_blocks(self, devices: DeviceSet) -> Size fails Refusal {
 
 fn Volume.check_mounted(self) {
   if @is_changing { fail Refusal.needs_mount }
+}
+
+// Every call that uses the devices starts with this, since an older volume may be wrong even about
+// what a path leads to.
+fn Volume.check_latest(self) {
+  @check_mounted()
+  held = @lease else panic("the mount has finished")
+  if not held.is_current() { fail Refusal.needs_mount }
+}
+
+// Whether the call so far has found this volume's lease on the devices.
+spec fn Volume.is_known_latest(self) -> Bool {
+  @lease is some(held) and Lease.is_current(held) returned true
 }
 
 fn Volume.find(self, path: Str) -> u64 {

@@ -1,7 +1,7 @@
 // Where things lie on a device. Every device has the same four regions, and describes only what it
 // holds itself, so a change to a folder never has to be recorded on a device that it forbids.
 //
-//   header   the label, the root's rule (on device 0 only) and the journal
+//   header   the label, the count of mounts and the root's rule (on device 0 only), and the journal
 //   seals    one byte for each block
 //   tags     32 bytes for each block
 //   blocks   files' contents and folders' directories
@@ -11,6 +11,10 @@ import ./records
 
 pub const block_size = 4096
 pub const tag_size = 32
+pub const volume_id_offset = 8
+pub const counts_offset = label_size
+pub const count_size = 8 + records.checksum_size
+pub const counts_end = counts_offset + 2 * count_size
 pub const root_offset = 512
 pub const journal_offset = 1024
 
@@ -67,7 +71,8 @@ pub fn measure() -> List<Layout> {
   layouts
 }
 
-// Wipes every device. The labels go first, so that a volume that's partly wiped can't be mounted.
+// Wipes every device, apart from the count of mounts. The labels go first, so that a volume that's
+// partly wiped can't be mounted.
 pub fn erase(layouts: [Layout]) {
   for device in 0..layouts.size {
     Devices.wipe(device, 0, label_size)
@@ -75,7 +80,8 @@ pub fn erase(layouts: [Layout]) {
   }
 
   for device, size in Devices.sizes() {
-    Devices.wipe(device, 0, size)
+    start = if device == 0 { counts_end } else { 0 }
+    Devices.wipe(device, start, size - start)
     Devices.flush(device)
   }
 }
@@ -84,7 +90,7 @@ pub fn write_labels(volume_id: u64, layouts: [Layout]) {
   for device, layout in layouts {
     var label = [u8(0); label_size]
     label[..8].copy_from(magic)
-    label.store_le64(8, volume_id)
+    label.store_le64(volume_id_offset, volume_id)
     label.store_le32(16, u32(layout.block_count))
     label[20] = u8(device)
     label[21] = u8(layouts.size)
@@ -104,8 +110,8 @@ pub fn check_labels(layouts: [Layout]) {
       fail BadDevices.not_formatted(device)
     }
 
-    if device == 0 { first_id = label.load_le64(8) }
-    if label.load_le64(8) != first_id or label[20] != device {
+    if device == 0 { first_id = label.load_le64(volume_id_offset) }
+    if label.load_le64(volume_id_offset) != first_id or label[20] != device {
       fail BadDevices.out_of_place(device)
     }
 

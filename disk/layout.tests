@@ -40,10 +40,15 @@ test "devices that are swapped, missing, foreign, resized or blank are refused" 
   expect check([ours[0], List.filled(device_size(2), u8(0))]) fails :not_formatted(1)
 }
 
-test "erasing leaves nothing" with Devices = Rack.from_images([List.filled(9000, u8(7))]) {
+test "erasing leaves nothing but the count of mounts"
+    with Devices = Rack.from_images(List.filled(2, List.filled(9000, u8(7)))) {
   erase(measure())
   Devices.cut_power(each(0..3))
-  expect records.is_blank(Devices.image(0))
+  for at, byte in Devices.image(0) {
+    expect byte == if counts_offset <= at < counts_end { 7 } else { 0 }
+  }
+
+  expect records.is_blank(Devices.image(1))
 }
 
 test "erasing touches nothing else until every label has gone"

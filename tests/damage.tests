@@ -2,7 +2,7 @@ import homefs { BadDevices, Damage, Volume, block_size }
 import ../devices { Devices }
 import ../disk/entry { Entry, FileState, slot_size }
 import ../disk/layout { root_offset }
-import ./helpers { holders, only, rack_of, raw_bytes }
+import ./helpers { holders, only, rack_of, raw_bytes, uncounted_bytes }
 
 with Devices = rack_of([8])
 
@@ -56,6 +56,7 @@ test "a mount doesn't wipe the unsealed files of a directory that has lost its t
 test "no flipped bit makes a mount give wrong answers or destroy anything" {
   make_sample()
   original = raw_bytes(0)
+  uncounted = uncounted_bytes()
   for offset, byte in original {
     if byte == 0 and offset % 61 != 0 { continue }
 
@@ -68,7 +69,8 @@ test "no flipped bit makes a mount give wrong answers or destroy anything" {
     }
 
     Devices.write(0, offset, [byte])
-    expect raw_bytes(0) == original
+    expect uncounted_bytes() == uncounted
+    Devices.write(0, 0, original[..root_offset])
   }
 }
 

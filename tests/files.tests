@@ -28,7 +28,8 @@ test "writes, resizes and reads agree with a plain list around the edges of bloc
     volume.resize("/file", size)
     model.grow_to(size, 0)
     model.truncate(size)
-    expect Volume.mount().read("/file") == model
+    volume = Volume.mount()
+    expect volume.read("/file") == model
   }
 
   expect volume.free_blocks(volume.devices) == 28
@@ -83,7 +84,7 @@ test "what's overwritten, cut off or removed is wiped" {
 test "a save that's interrupted leaves the old contents or the new, and no trace of the other" {
   var volume = Volume.format(1)
   volume.save("/file", "older".repeat(1000))
-  Devices.fail_after(each(0..20))
+  Devices.fail_after(each(0..21))
   volume.save("/file", "newer") catch DeviceFailure(_) {}
   Devices.cut_power(each(0..3))
 

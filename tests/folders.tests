@@ -63,7 +63,7 @@ test "bad paths and rules are refused" {
 
 test "after a device fails in a change, the volume has to be mounted again" {
   var volume = Volume.format(1)
-  Devices.fail_after(2)
+  Devices.fail_after(3)
   expect volume.make_folder("/a") fails DeviceFailure { device: 0 }
 
   Devices.reconnect()

@@ -1,6 +1,6 @@
 import homefs { device_size }
 import ../devices { Device, DeviceSet, Devices }
-import ../disk/layout
+import ../disk/layout { counts_end, counts_offset }
 import ../disk/store { Store }
 import ../simulator { Rack }
 
@@ -13,6 +13,16 @@ pub fn only(devices: [Device]) -> DeviceSet { DeviceSet.of(devices) }
 pub fn raw_bytes(device: Device) -> List<u8> {
   var bytes = List.filled(Devices.sizes()[device], u8(0))
   Devices.read(device, 0, edit bytes)
+  bytes
+}
+
+// How many bytes a mount writes to device 0, to count itself.
+pub const mount_bytes = counts_end - counts_offset
+
+// Every byte of device 0, with zeros in place of the count of mounts.
+pub fn uncounted_bytes() -> List<u8> {
+  var bytes = raw_bytes(0)
+  bytes[counts_offset..counts_end].fill(0)
   bytes
 }
 

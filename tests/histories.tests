@@ -4,6 +4,7 @@
 import homefs { FolderReport, Refusal, Volume, block_size }
 import random { Rng }
 import ../devices { Device, DeviceFailure, DeviceSet, Devices }
+import ../disk/layout { counts_end, counts_offset }
 import ./helpers { rack_of, raw_bytes }
 import ./model { Item, Model, Rule, Step, device_count, parent_of }
 
@@ -48,19 +49,23 @@ test "a failure at any point leaves the state before the step or after it" (seed
   for _ in 0..80 {
     step = author.next_step(model)
     first_write = Devices.write.calls.size
-    Devices.fail_after(author.rng.below(40))
+    working_calls = author.rng.below(41)
+    Devices.fail_after(working_calls)
     refusal = try_step(edit volume, step) catch DeviceFailure(_) {
       // The power may or may not have failed too, and the mount itself may be interrupted.
       loop {
         if author.rng.chance(0.7) { Devices.cut_power(author.rng.below(1000)) }
-        Devices.fail_after(author.rng.below(60))
+        Devices.fail_after(author.rng.below(66))
         volume = Volume.mount() catch DeviceFailure(_) { continue }
         break
       }
 
       // This shows whether the mount left anything that wasn't durable.
       Devices.cut_power(author.rng.below(1000))
-      intended = model.after(step) else panic("{step} should have been refused")
+
+      // The first call only checks for a later mount, and even a step that's refused makes it.
+      outcome = if working_calls == 0 { some(copy model) } else { model.after(step) }
+      intended = outcome else panic("{step} should have been refused")
       check_writes(intended, step, first_write)
       if contents_of(volume) == intended { model = intended }
       expect contents_of(volume) == model
@@ -276,7 +281,12 @@ fn owners(model: Model) -> Map<Text, Text> {
 fn check_writes(model: Model, step: Step, first_write: Size) {
   folders = owners(model)
   for call in Devices.write.calls[first_write..] {
-    if changed_folder(step) is some(folder) { expect model.permits(folder, call.args.device) }
+    is_mount_count = call.args.device == 0
+      and counts_offset <= call.args.offset <= counts_end - call.args.bytes.size
+    if changed_folder(step) is some(folder) and not is_mount_count {
+      expect model.permits(folder, call.args.device)
+    }
+
     for (_, mark) in marks_in(call.args.bytes) {
       // A name that's being replaced may be copied with its directory block, under the check above.
       if folders.get(mark) is some(folder) {

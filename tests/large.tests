@@ -104,7 +104,10 @@ test "a relocation of several batches fills one device after another, and then s
   volume.make_folder("/iwi", only([0]))
   volume.save("/iwi/songs", contents)
   _ = volume.set_rule("/iwi", only([1, 2]))
-  expect volume.relocate() == :stalled(110) and Volume.mount().progress() == :stalled(110)
+  expect volume.relocate() == :stalled(110)
+
+  volume = Volume.mount()
+  expect volume.progress() == :stalled(110)
   expect volume.read("/iwi/songs") == contents
 
   volume.remove("/iwi/songs")

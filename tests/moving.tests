@@ -53,7 +53,7 @@ test "moves that make no sense, or would leave a folder no device, are refused" 
 
 test "a move that's interrupted leaves the folder in exactly one place" {
   var volume = volume_with_taonga()
-  Devices.fail_after(each(0..16))
+  Devices.fail_after(each(0..17))
   _ = volume.move("/open/taonga", "/home/taonga") catch DeviceFailure(_) { :done }
   Devices.cut_power(each(0..4))
 

@@ -1,7 +1,7 @@
 // A program that mounts again may still hold the Volume that it had before.
 
 import homefs { Volume }
-import ../devices { Devices }
+import ../devices { DeviceFailure, Devices }
 import ./helpers { holders, only, rack_of, raw_bytes }
 
 with Devices = rack_of([10, 10])
@@ -64,4 +64,55 @@ test "each mount or format stops every volume before it, even if it changes noth
   expect first.save("/iwi/a", "first") fails :needs_mount
   expect second.save("/iwi/b", "second") fails :needs_mount
   expect third.save("/iwi/c", "third") fails :needs_mount
+}
+
+test "an older volume is refused even where it would have done nothing, or found nothing" {
+  var older = volume_with_songs()
+  older.save("/iwi/empty", "")
+  _ = Volume.mount()
+
+  path = each("/iwi/empty", "/iwi", "/missing")
+  expect older.read(path) fails :needs_mount
+  expect older.read_at(path, 0, 0) fails :needs_mount
+  expect older.write_at(path, 0, "") fails :needs_mount
+  expect older.append(path, "") fails :needs_mount
+  expect older.resize(path, 0) fails :needs_mount
+  expect older.relocate(0) fails :needs_mount
+}
+
+test "an older volume answers from what it last knew, where that takes no device" {
+  var older = volume_with_songs(), newer = Volume.mount()
+  before = newer.audit()
+  newer.remove("/iwi/songs")
+  expect newer.set_rule("/iwi", only([0])) == :pending(1)
+  expect older.read("/iwi/songs") fails :needs_mount
+
+  Devices.fail_after(0)
+  expect older.list("/iwi").size == 1 and older.info("/iwi").permitted == only([1])
+  expect older.audit() == before and older.progress() == :done
+  expect older.free_blocks(older.devices) == 17
+}
+
+test "after a mount that fails at any call, an older volume is refused or loses nothing" {
+  var older = volume_with_songs()
+  Devices.fail_after(each(0..30))
+  _ = Volume.mount() catch DeviceFailure(_) {
+    if each(true, false) { Devices.cut_power(each(0..4)) } else { Devices.reconnect() }
+    is_saved = older.save("/iwi/new", "karakia") succeeds
+    expect is_saved or older.read("/iwi/songs") fails :needs_mount
+
+    newer = Volume.mount()
+    expect newer.read("/iwi/songs") == "waiata".bytes
+    expect if is_saved {
+      newer.read("/iwi/new") == "karakia".bytes
+    } else {
+      holders("karakia") == []
+    }
+
+    expect older.read("/iwi/songs") fails :needs_mount
+    return
+  }
+
+  Devices.reconnect()
+  expect older.read("/iwi/songs") fails :needs_mount
 }

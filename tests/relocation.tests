@@ -1,6 +1,6 @@
 import homefs { Volume, block_size }
 import ../devices { DeviceFailure, Devices }
-import ./helpers { holders, only, rack_of, raw_bytes, whole_blocks_on }
+import ./helpers { holders, mount_bytes, only, rack_of, raw_bytes, whole_blocks_on }
 
 with Devices = rack_of([10, 10, 10])
 
@@ -29,7 +29,7 @@ test "a relocation goes in steps, resumes after a mount, and leaves nothing behi
   expect volume.relocate() == :done
   expect holders("waiata") == [1] and holders("songs") == [1]
   expect holders("draft") == [] and holders("deleted") == []
-  expect Devices.bytes_written(0) == written
+  expect Devices.bytes_written(0) == written + mount_bytes
 }
 
 test "only the blocks that break the new rule move" {
@@ -113,7 +113,8 @@ test "a rule reaches inner folders, and can be taken back before anything moves"
   expect volume.set_rule("/iwi/songs", only([1])) fails :not_a_folder
 
   expect volume.set_rule("/", only([1, 2])) == :pending(5)
-  expect Volume.mount().info("/iwi/inner").permitted == only([2])
+  volume = Volume.mount()
+  expect volume.info("/iwi/inner").permitted == only([2])
   expect volume.set_rule("/", none) == :done
 }
 
@@ -121,7 +122,7 @@ test "a relocation survives a power cut at any point" {
   var volume = volume_with_songs()
   _ = volume.set_rule("/iwi", only([1]))
   written = Devices.bytes_written(0)
-  Devices.fail_after(each(0..26))
+  Devices.fail_after(each(0..27))
   _ = volume.relocate() catch DeviceFailure(_) { :done }
   Devices.cut_power(each(0..3))
 
@@ -129,7 +130,8 @@ test "a relocation survives a power cut at any point" {
   expect volume.relocate() == :done
   expect volume.read("/iwi/songs") == blocks_of("waiata", 3).bytes
   expect holders("waiata") == [1] and holders("songs") == [1]
-  expect volume.free_blocks(only([0, 1])) == 15 and Devices.bytes_written(0) == written
+  expect volume.free_blocks(only([0, 1])) == 15
+    and Devices.bytes_written(0) == written + mount_bytes
 }
 
 test "a mount keeps every block that an interrupted relocation had copied" {
@@ -139,7 +141,7 @@ test "a mount keeps every block that an interrupted relocation had copied" {
   volume.make_folder("/iwi", only([source]))
   volume.save("/iwi/songs", blocks_of("waiata", 3))
   _ = volume.set_rule("/iwi", only([target]))
-  Devices.fail_after(each(0..26))
+  Devices.fail_after(each(0..27))
   _ = volume.relocate() catch DeviceFailure(_) { :done }
   if each(true, false) { Devices.cut_power(each(0..3)) } else { Devices.reconnect() }
 

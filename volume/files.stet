@@ -8,6 +8,7 @@ pub fn Volume.save(edit self, path: Str, contents: [u8]) fails DeviceFailure | D
     uses Devices {
   claim before Devices.write(device, _, _) { (old self).permits_parent(path, device) }
 
+  @check_latest()
   (folder, name) = @find_parent(path)
   if @tree.nodes[folder].children.get(name) is some(id) {
     @splice(id, 0, contents, contents.size)
@@ -21,6 +22,7 @@ pub fn Volume.write_at(edit self, path: Str, offset: Size, bytes: [u8])
     fails DeviceFailure | Damage | Refusal uses Devices {
   claim before Devices.write(device, _, _) { (old self).permits_holder(path, device) }
 
+  @check_latest()
   id = @find(path)
   size = @tree.file(id).size
   if not bytes.is_empty() { @splice(id, offset, bytes, max(size, offset + bytes.size)) }
@@ -30,7 +32,10 @@ pub fn Volume.append(edit self, path: Str, bytes: [u8]) fails DeviceFailure | Da
     uses Devices {
   claim before Devices.write(device, _, _) { (old self).permits_holder(path, device) }
 
-  @write_at(path, @tree.file(@find(path)).size, bytes)
+  @check_latest()
+  id = @find(path)
+  size = @tree.file(id).size
+  if not bytes.is_empty() { @splice(id, size, bytes, size + bytes.size) }
 }
 
 // Cuts a file short, or pads it with zeros.
@@ -38,12 +43,16 @@ pub fn Volume.resize(edit self, path: Str, size: Size) fails DeviceFailure | Dam
     uses Devices {
   claim before Devices.write(device, _, _) { (old self).permits_holder(path, device) }
 
+  @check_latest()
   id = @find(path)
   if size != @tree.file(id).size { @splice(id, size, [], size) }
 }
 
 pub fn Volume.read(self, path: Str) -> List<u8> fails DeviceFailure | Damage | Refusal
     uses Devices {
+  claim if succeeds { @is_known_latest() }
+
+  @check_latest()
   id = @find(path)
   @read_range(id, 0, @tree.file(id).size)
 }
@@ -51,6 +60,9 @@ pub fn Volume.read(self, path: Str) -> List<u8> fails DeviceFailure | Damage | R
 // Returns `size` bytes, or fewer if the file ends first.
 pub fn Volume.read_at(self, path: Str, offset: Size, size: Size) -> List<u8>
     fails DeviceFailure | Damage | Refusal uses Devices {
+  claim if succeeds { @is_known_latest() }
+
+  @check_latest()
   id = @find(path)
   @read_range(id, offset, min(offset + size, @tree.file(id).size))
 }

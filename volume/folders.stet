@@ -14,6 +14,7 @@ pub fn Volume.make_folder(edit self, path: Str, rule: DeviceSet? = none)
     fails DeviceFailure | Refusal uses Devices {
   claim before Devices.write(device, _, _) { (old self).permits_parent(path, device) }
 
+  @check_latest()
   (folder, name) = @find_parent(path)
   if @tree.nodes[folder].children.has(name) { fail Refusal.already_exists }
   @check_devices(rule)
@@ -34,6 +35,7 @@ pub fn Volume.list(self, path: Str) -> List<Info> fails Refusal {
 pub fn Volume.remove(edit self, path: Str) fails DeviceFailure | Refusal uses Devices {
   claim before Devices.write(device, _, _) { (old self).permits_holder(path, device) }
 
+  @check_latest()
   id = @find(path)
   place = @tree.nodes[id].place else fail Refusal.is_root
   if not @tree.nodes[id].children.is_empty() { fail Refusal.not_empty }

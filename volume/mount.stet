@@ -6,6 +6,7 @@ part of homefs
 // a device from another one is refused.
 pub fn Volume.format(id: u64) -> Volume fails DeviceFailure | Damage | BadDevices uses Devices {
   layouts = layout.measure()
+  _ = Lease.acquire()  // This stops the older volumes before anything of theirs is wiped.
   layout.erase(layouts)
   root_entry = Entry { id: root, name: "", body: :folder(none) }
   journal.fill(first_devices(layouts.size), root_slot, root_entry.encode())
@@ -14,7 +15,11 @@ pub fn Volume.format(id: u64) -> Volume fails DeviceFailure | Damage | BadDevice
 }
 
 // Loads the volume. If a change was interrupted, it's finished or undone, and its leftovers wiped.
+// From now on, every older `Volume` refuses to use the devices.
 pub fn Volume.mount() -> Volume fails DeviceFailure | Damage | BadDevices uses Devices {
+  claim if succeeds { result.lease is some(held) and Lease.acquire returned held }
+  claim before Store.release(_, _) { Lease.acquire returned _ }
+
   layouts = layout.measure()
   layout.check_labels(layouts)
 
@@ -33,6 +38,10 @@ pub fn Volume.mount() -> Volume fails DeviceFailure | Damage | BadDevices uses D
   prove loader.agrees_with(volume)
   volume.load_tree(edit loader)
   volume.check_leftovers(loader.unclaimed.keys(), survey.at_stake)
+
+  // This comes late, so that a mount which finds damage leaves an older volume able to read. The
+  // replay can't have misled one, since a volume that left a journal entry already needs a mount.
+  volume.lease = Lease.acquire()
 
   spec loaded = loader
   for _, stranded in loader.unclaimed {

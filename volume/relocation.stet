@@ -29,6 +29,7 @@ pub fn Volume.set_rule(edit self, path: Str, rule: DeviceSet?) -> Progress
       and (old @tree).keeps_other_rules(id, @tree)
   }
 
+  @check_latest()
   id = @find(path)
   changed = Entry { ..@tree.folder(id).entry, body: :folder(rule) }
   @check_devices(rule)
@@ -75,6 +76,7 @@ pub fn Volume.move(edit self, from_path: Str, to_path: Str) -> Progress
       and (old @tree).keeps_other_rules(id, @tree)
   }
 
+  @check_latest()
   id = @find(from_path)
   source = @tree.nodes[id].place else fail Refusal.is_root
   (folder, name) = @find_parent(to_path)
@@ -109,7 +111,7 @@ pub fn Volume.relocate(edit self, max_blocks: Size = 1 << 56) -> Progress
   claim if succeeds { (old @tree).relocates(@tree) }
   claim if succeeds { (result == :done) == @is_all_home() }
 
-  @check_mounted()
+  @check_latest()
 
   @is_changing = true
   var allowance = max_blocks
