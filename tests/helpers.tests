@@ -1,5 +1,6 @@
 import homefs { device_size }
 import ../devices { Device, DeviceSet, Devices }
+import ../disk/journal { Slot }
 import ../disk/layout { counts_end, counts_offset }
 import ../disk/store { Store }
 import ../simulator { Rack }
@@ -34,6 +35,13 @@ pub fn holders(text: Str) -> List<Device> {
   }
 
   found
+}
+
+// Where the entry with this name lies. The name has to appear nowhere else.
+pub fn slot_of(name: Str) -> Slot {
+  [device] = holders(name) else panic("one device has {name}")
+  name_at = raw_bytes(device).find_bytes(name) else panic("it has just been found")
+  Slot { device, offset: name_at - 26 }
 }
 
 // How many whole blocks a device holds, going by its tags alone. This repairs nothing.
