@@ -3,9 +3,10 @@
 
 import homefs { Damage, Volume }
 import random { Rng }
-import ../devices { Devices }
+import ../devices { DeviceFailure, Devices }
+import ../disk/entry { slot_size }
 import ../disk/layout
-import ./helpers { only, rack_of, raw_bytes }
+import ./helpers { only, rack_of, raw_bytes, slot_of }
 
 const capacity = 40
 
@@ -56,8 +57,7 @@ test "whichever seals are lost, a mount finds everything or is refused" (seed: u
   if try_mount() is some(volume) { expect volume.audit() == before }
 }
 
-// The blocks of one file or directory that has no entry look just like an interrupted removal.
-test "whichever range is lost, a mount wipes no more than one file or directory" (seed: u32) {
+test "whichever range is lost, a mount wipes nothing that was saved" (seed: u32) {
   var rng = random.new(seed)
   texts = grow_tree(edit rng)
   originals = [raw_bytes(0), raw_bytes(1)]
@@ -73,9 +73,69 @@ test "whichever range is lost, a mount wipes no more than one file or directory"
       if try_mount() is none { continue }
 
       mounted = raw_bytes(0) + raw_bytes(1)
-      expect texts.count((_, held) => held.any(text => was_wiped(text, damaged, mounted))) <= 1
+      for _, held in texts {
+        expect not held.any(text => was_wiped(text, damaged, mounted))
+      }
     }
   }
+}
+
+test "a mount is refused just if a lost entry had blocks, whatever else was going on" (seed: u32) {
+  var rng = random.new(seed)
+  texts = grow_tree(edit rng)
+  var volume = Volume.mount()
+  volume.save("/<other name>", "<other contents>")
+
+  // This may be interrupted, and then it leaves blocks that the mount does have to wipe.
+  Devices.fail_after(rng.below(30))
+  {
+    if rng.chance(0.5) { volume.remove("/<other name>") } else { volume.save("/extra", "haka") }
+  } catch DeviceFailure(_) {}
+
+  Devices.cut_power(rng.below(1000))
+  paths = texts.entry_list()
+    .filter(held => held.key.ends_with("/"))
+    .flat_map(held => held.value.map(name => held.key + name))
+  lost = rng.sample(paths, min(paths.size, rng.between(1, 2)))
+  for path in lost {
+    slot = slot_of(path.cut_last('/').1 else panic("it has a name"))
+    Devices.wipe(slot.device, slot.offset, slot_size)
+  }
+
+  damaged = raw_bytes(0) + raw_bytes(1)
+  if lost.any(path => texts.has(path) or texts.has("{path}/")) {
+    for _ in 0..2 { expect Volume.mount() fails Damage.inconsistent }
+  } else {
+    expect Volume.mount() succeeds
+  }
+
+  mounted = raw_bytes(0) + raw_bytes(1)
+  for _, held in texts {
+    expect not held.any(text => was_wiped(text, damaged, mounted))
+  }
+}
+
+test "once a change has returned or a mount has dealt with it, its entry is protected" (seed: u32) {
+  var rng = random.new(seed)
+  _ = grow_tree(edit rng)
+  var volume = Volume.mount()
+  is_removal = rng.chance(0.5)
+  if is_removal { volume.save("/songs", "waiata") }
+
+  Devices.fail_after(rng.below(30))
+  {
+    if is_removal { volume.remove("/songs") } else { volume.save("/songs", "waiata") }
+  } catch DeviceFailure(_) {
+    if rng.chance(0.5) { Devices.cut_power(rng.below(1000)) } else { Devices.reconnect() }
+    volume = Volume.mount()
+  }
+
+  Devices.cut_power(rng.below(1000))
+  if volume.info("/songs") fails :not_found { return }
+
+  slot = slot_of("songs")
+  Devices.wipe(slot.device, slot.offset, slot_size)
+  expect try_mount() is none
 }
 
 fn was_wiped(text: Str, before: [u8], after: [u8]) -> Bool {
