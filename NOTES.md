@@ -6,7 +6,6 @@
 - **Who may change a rule?** The package has no users, so the program that imports it has to decide.
 - **Whose are a folder's own name and rule?** We take them to be an entry in the folder around it, so they may lie on a device that the folder itself forbids. The root's rule, and the journal entry that changes it, are written to device 0 whatever the rule says. Keeping them on the folder's own devices would take a new disk format.
 - **Should a community reach its material while someone else's device is lost?** A mount needs every device, so it can't, and a volume that's already mounted needs device 0 for each change and read. It could, if a volume could be mounted in part and only for reading.
-- **Must damage that leaves only zeros always be noticed?** Two kinds look like a sound volume. If entries are zeroed, and only one of them had blocks, the mount takes it for an interrupted removal and wipes those. If the tags and seals of a directory's last blocks are zeroed along with those of what it led to, the mount takes those blocks to be free, so neither the audit nor a relocation knows of what's still in them. Noticing would take a new disk format, or a mount that reads every free block.
 
 ## Rules that must always hold
 1. Nothing of ours is ever written to a device that we forbid: no contents, inner names, journal entries or temporary copies. That holds when our devices are full, in the middle of a relocation, and whichever `Volume` the program calls.
@@ -16,6 +15,7 @@
 5. The audit tells us every place where our bytes lie.
 6. A change that's refused changes nothing.
 7. No saved file is lost, whichever `Volume` the program calls.
+8. A mount never takes a lost entry for a removal. It wipes only what a change had given up or left unfinished.
 
 ## Other rules
 - A new name belongs to the folder that it's given in, from the moment that the move is tried.
@@ -33,5 +33,6 @@
 - A mount that fails with `Damage` doesn't stop an older `Volume`, which may still be able to read the material.
 - The devices are fixed at formatting. A mount needs all of them, in the same order.
 - A format that's interrupted leaves the old volume whole, an empty one, or devices that can't be mounted. Those may still hold old material until they're formatted again.
-- A damaged block fails the reads that touch it. A damaged seal, tag or directory fails the mount, which then wipes no block, and there's no repair tool. The exceptions are in the open question on zeros.
+- A damaged block fails the reads that touch it. A damaged seal, tag or directory fails the mount, which then wipes no block, and there's no repair tool. README.md gives the two kinds of zeros that may go unnoticed.
+- Once a mount has upgraded devices of the first format, the package that wrote them refuses them as not formatted. It couldn't keep rules 1, 7 and 8 on them.
 - No error holds a name or a path, since logs may be kept anywhere.

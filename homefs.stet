@@ -13,29 +13,42 @@ import ./disk/journal { Slot }
 import ./disk/layout
 import ./disk/lease { Lease }
 import ./disk/records
-import ./disk/store { Found, Gap, Store, Tag }
+import ./disk/store { Found, Gap, Store, Survey, Tag }
+import ./disk/transit
 import ./errors
 import ./volume/backlog { Backlog, Stray }
 import ./volume/tree { Node, Place, Tree, narrow, root }
 
-// Apart from formatting, counting a mount and replaying the journal, these are the only ways to
-// write to a device. Each is given the permitted devices, and claims to keep to them.
+// Apart from formatting and mounting, these are the only ways to write to a device. Each is given
+// the permitted devices, and claims to keep to them.
 claim never uses Devices.write except [
   Store.put,
   Store.duplicate,
   journal.fill,
-  journal.empty,
+  transit.begin_creation,
   journal.recover,
   layout.write_labels,
+  layout.upgrade,
   Lease.acquire,
 ]
 
 // These are the only functions that choose which devices to give them.
 claim never uses Store.put except [Volume.create, Volume.replace_blocks, Volume.write_entry]
 claim never uses Store.duplicate except [Volume.move_blocks]
-claim never uses journal.fill except [Volume.write_entry, Volume.set_rule, Volume.format]
-claim never uses journal.empty except [Volume.remove]
+
+claim never uses journal.fill except [
+  Volume.write_entry,
+  Volume.set_rule,
+  Volume.format,
+  transit.begin_removal,
+]
+
+claim never uses transit.begin_creation except [Volume.create]
+claim never uses transit.begin_removal except [Volume.remove]
+
+// These write to device 0 whatever the rules say, so no change may use them.
 claim never uses Lease.acquire except [Volume.format, Volume.mount]
+claim never uses layout.upgrade except [Volume.mount]
 
 pub type BlockCount = layout.BlockCount
 

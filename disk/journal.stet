@@ -31,15 +31,6 @@ pub fn fill(permitted: DeviceSet, slot: Slot, bytes: [u8; slot_size], vacated: S
   commit(slot.device, edit record)
 }
 
-// The slot may be on a device that's now forbidden, since it's only wiped.
-pub fn empty(permitted: DeviceSet, slot: Slot) {
-  require not permitted.is_empty()
-  claim before Devices.write(device, _, _) { permitted.has(device) }
-
-  var record = new_record(slot)
-  commit(if permitted.has(slot.device) { slot.device } else { permitted.list()[0] }, edit record)
-}
-
 // Finishes a change that was interrupted, or wipes it if it never wholly reached the journal.
 pub fn recover(layouts: [Layout]) {
   for device in 0..layouts.size {

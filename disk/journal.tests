@@ -31,11 +31,13 @@ test "an entry moves wholly or not at all, and the device that it leaves is neve
   expect rack.bytes_written(0) == 0
 }
 
-test "emptying a slot on a forbidden device uses a permitted one's journal" {
-  var rack = rack_with(old_slot, old_bytes)
-  with Devices = edit rack { empty(DeviceSet.of([1]), old_slot) }
-  expect records.is_blank(rack.image(0)) and records.is_blank(rack.image(1))
-  expect rack.bytes_written(0) == 0
+// That's how the first format removed an entry.
+test "an entry that fills no slot is replayed too" with Devices = rack_with(old_slot, old_bytes) {
+  var record = new_record(old_slot)
+  records.stamp(edit record)
+  Devices.write(1, journal_offset, record)
+  recover(layout.measure())
+  expect records.is_blank(Devices.image(0)) and records.is_blank(Devices.image(1))
 }
 
 test "an entry that points outside the devices is damage"

@@ -1,7 +1,8 @@
 // Where things lie on a device. Every device has the same four regions, and describes only what it
 // holds itself, so a change to a folder never has to be recorded on a device that it forbids.
 //
-//   header   the label, the count of mounts and the root's rule (on device 0 only), and the journal
+//   header   the label, the journal and the transit slot, and on device 0, the count of mounts and
+//            the root's rule
 //   seals    one byte for each block
 //   tags     32 bytes for each block
 //   blocks   files' contents and folders' directories
@@ -17,10 +18,16 @@ pub const count_size = 8 + records.checksum_size
 pub const counts_end = counts_offset + 2 * count_size
 pub const root_offset = 512
 pub const journal_offset = 1024
+pub const transit_offset = 1536
 
 const header_size = 4096
 const label_size = 32
+
+// The last byte of the magic is the format's version, and device 0's stands for the whole volume.
+// The checksum always takes it to be 1, so that an upgrade changes one byte, and can't be torn.
 const magic = "homefs 1"
+const version_offset = 7
+const version: u8 = '2'
 
 pub type BlockCount = Int where 1 <= it < 1 << 32
 
@@ -95,6 +102,7 @@ pub fn write_labels(volume_id: u64, layouts: [Layout]) {
     label[20] = u8(device)
     label[21] = u8(layouts.size)
     records.stamp(edit label)
+    label[version_offset] = version
     Devices.write(device, 0, label)
     Devices.flush(device)
   }
@@ -106,6 +114,7 @@ pub fn check_labels(layouts: [Layout]) {
   for device, layout in layouts {
     var label = [u8(0); label_size]
     Devices.read(device, 0, edit label)
+    if label[version_offset] == version { label[version_offset] = magic[version_offset] }
     if not label.starts_with(magic) or not records.is_intact(label) {
       fail BadDevices.not_formatted(device)
     }
@@ -118,4 +127,17 @@ pub fn check_labels(layouts: [Layout]) {
     if label[21] != layouts.size { fail BadDevices.wrong_count }
     if label.load_le32(16) != layout.block_count { fail BadDevices.bad_size(device) }
   }
+}
+
+// The first format had no transit slots, so it kept no record of who was being created or removed.
+pub fn is_first_format() -> Bool {
+  var found = [u8(0)]
+  Devices.read(0, version_offset, edit found)
+  found[0] != version
+}
+
+// This also keeps out a package that only knows the first format.
+pub fn upgrade() {
+  Devices.write(0, version_offset, [version])
+  Devices.flush(0)
 }

@@ -35,6 +35,7 @@ pub data Survey {
   whole: List<Found> = [],
   scraps: List<Address> = [],  // These were being filled or emptied, or else have lost their seals.
   at_stake: List<Tag> = [],    // The tags of the scraps that aren't blank.
+  emptied: List<Tag> = [],     // Those of the blank ones, if they're intact.
 }
 
 pub type Store {
@@ -274,7 +275,11 @@ fn Store.survey_from(edit self, first: Address, edit survey: Survey) {
       survey.scraps.push(address)
 
       // A tag is complete for as long as its block holds anything.
-      if not @is_blank(address) { survey.at_stake.push(@decode_tag(address, bytes)) }
+      if not @is_blank(address) {
+        survey.at_stake.push(@decode_tag(address, bytes))
+      } else if records.is_intact(bytes) {
+        survey.emptied.push(@decode_tag(address, bytes))
+      }
     } else if seal == sealed {
       tag = @decode_tag(address, bytes)
       survey.whole.push(Found { address, tag })

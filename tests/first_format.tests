@@ -59,12 +59,19 @@ test "a device of the first format mounts, and from then on its files are protec
   expect_songs_protected()
 }
 
+test "one that has lost the entries of two owners is refused, as it always was" {
+  restore(sample)
+  Devices.wipe(0, slot_of("iwi").offset, 512)
+  for _ in 0..2 { expect Volume.mount() fails Damage.inconsistent }
+  expect holders("waiata") == [0]
+}
+
 test "one that lost power in a save mounts too, even if its first mount is interrupted" {
   restore(sample + stored_block)
   is_committed = each(false, true)
   if is_committed { restore(journal_entry) }
 
-  Devices.fail_after(each(0..36))
+  Devices.fail_after(each(0..40))
   { _ = Volume.mount() } catch DeviceFailure(_) {}
   Devices.cut_power(each(0..3))
 

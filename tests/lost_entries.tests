@@ -3,6 +3,8 @@
 
 import homefs { Damage, Volume, block_size }
 import ../devices { DeviceFailure, Devices }
+import ../disk/entry { slot_size }
+import ../disk/layout
 import ./helpers { holders, mount_bytes, only, rack_of, raw_bytes, slot_of }
 
 with Devices = rack_of([8])
@@ -32,6 +34,38 @@ test "a folder whose entry is zeroed fails the mount, even if it holds only a na
 
   Devices.wipe(0, slot_of("songs").offset, sector_size)
   expect Volume.mount() fails Damage.inconsistent
+  expect holders("waiata") == [0]
+}
+
+test "a lost entry is noticed even if its blocks are blank and have lost their seals" {
+  var volume = Volume.format(1)
+  volume.save("/empty", "")  // This puts the directory in the first block.
+  volume.save("/songs", List.filled(block_size, u8(0)))
+
+  Devices.wipe(0, slot_of("songs").offset, slot_size)
+  Devices.wipe(0, layout.measure()[0].seal_offset(1), 1)
+  expect Volume.mount() fails Damage.inconsistent
+}
+
+test "an entry that's lost in the middle of its own change isn't taken for a removal" {
+  is_removal = each(false, true)
+  var volume = Volume.format(1)
+  if is_removal { volume.save("/songs", "waiata") }
+  Devices.fail_after(each(0..26))
+  {
+    if is_removal { volume.remove("/songs") } else { volume.save("/songs", "waiata") }
+  } catch DeviceFailure(_) {}
+
+  Devices.cut_power(each(0..3))
+  image = raw_bytes(0)
+  is_kept = not Volume.mount().list("/").is_empty()
+  if not is_kept { return }
+
+  // Had the entry been lost before that mount, only the journal could have brought it back.
+  slot = slot_of("songs")
+  Devices.write(0, 0, image)
+  Devices.wipe(0, slot.offset, slot_size)
+  { _ = Volume.mount() } catch Damage(_) {}
   expect holders("waiata") == [0]
 }
 

@@ -41,11 +41,12 @@ pub fn Volume.remove(edit self, path: Str) fails DeviceFailure | Refusal uses De
   if not @tree.nodes[id].children.is_empty() { fail Refusal.not_empty }
 
   @is_changing = true
-  journal.empty(@tree.nodes[place.folder].permitted, @slot_at(place))
+  slot = transit.begin_removal(@tree.nodes[place.folder].permitted, id, @slot_at(place))
   @tree.unlink(id)
   node = @tree.nodes.swap_remove(id) else panic("the node was just found")
   proof tree.removal_is_sound(old @tree, @devices, id, @tree)
   @release(node.permitted, node.blocks)
+  transit.finish(slot)
   proof removal_is_accounted_for(old self, id, self)
   @is_changing = false
 }

@@ -19,6 +19,19 @@ pub fn Volume.format(id: u64) -> Volume fails DeviceFailure | Damage | BadDevice
 pub fn Volume.mount() -> Volume fails DeviceFailure | Damage | BadDevices uses Devices {
   claim if succeeds { result.lease is some(held) and Lease.acquire returned held }
   claim before Store.release(_, _) { Lease.acquire returned _ }
+  claim if fails Damage(_) { Store.release never called }
+
+  // Whoever owned a whole block is still in the tree, unless it was on its way in or out.
+  claim if succeeds { Store.survey returned _ and transit.owners returned _ }
+  claim if succeeds and not layout.is_first_format returned true {
+    every Store.survey(_) returned survey {
+      every transit.owners(_) returned in_transit {
+        every found in survey.whole {
+          result.tree.nodes.has(found.tag.owner) or in_transit.has(found.tag.owner)
+        }
+      }
+    }
+  }
 
   layouts = layout.measure()
   layout.check_labels(layouts)
@@ -37,7 +50,17 @@ pub fn Volume.mount() -> Volume fails DeviceFailure | Damage | BadDevices uses D
   var loader = Loader { unclaimed: survey.whole.group_by(found => found.tag.owner) }
   prove loader.agrees_with(volume)
   volume.load_tree(edit loader)
-  volume.check_leftovers(loader.unclaimed.keys(), survey.at_stake)
+  prove every found in survey.whole { volume.store.tags.get(found.address) == found.tag }
+  prove every found in survey.whole {
+    volume.tree.nodes.has(found.tag.owner) or loader.unclaimed.has(found.tag.owner)
+  }
+
+  is_first_format = layout.is_first_format()
+  in_transit = transit.owners(layouts)
+  volume.check_leftovers(loader.unclaimed.keys(), survey, in_transit, is_first_format)
+  prove is_first_format or every found in survey.whole {
+    volume.tree.nodes.has(found.tag.owner) or in_transit.has(found.tag.owner)
+  }
 
   // This comes late, so that a mount which finds damage leaves an older volume able to read. The
   // replay can't have misled one, since a volume that left a journal entry already needs a mount.
@@ -57,27 +80,47 @@ pub fn Volume.mount() -> Volume fails DeviceFailure | Damage | BadDevices uses D
   prove every address: Address { loader.stale.has(address) == volume.is_spare(address) }
   volume.store.release(survey.scraps + loader.stale)
   prove volume.is_accounted_for() and volume.has_no_spares()
+
+  // These come last, so that the next mount can still account for the leftovers if this one fails.
+  transit.finish_all(layouts)
+  if is_first_format { layout.upgrade() }
   volume.is_changing = false
   volume
 }
 
-// Fails unless an interrupted change could have left what the mount is about to wipe. Otherwise a
+// Fails unless an interrupted change left what the mount is about to wipe. Otherwise an entry or a
 // directory has been lost, and wiping would destroy what could still be rescued.
-fn Volume.check_leftovers(self, unclaimed_owners: [u64], unsealed: [Tag]) {
-  var stranded = Set.of(unclaimed_owners)
-  for tag in unsealed {
-    if @tree.nodes.get(tag.owner) is some(owner) {
-      // A directory never shrinks, and a block is blank when it's added to one.
-      if owner.entry.body is :folder(_) and tag.index >= owner.blocks.size {
-        fail Damage.inconsistent
-      }
-    } else {
-      stranded.add(tag.owner)
+fn Volume.check_leftovers(
+  self,
+  unclaimed_owners: [u64],
+  survey: Survey,
+  in_transit: [u64],
+  is_first_format: Bool,
+) {
+  claim if succeeds and not is_first_format {
+    every owner in unclaimed_owners { in_transit.has(owner) }
+  }
+
+  for tag in survey.at_stake {
+    // A directory never shrinks, and a block is blank when it's added to one.
+    if @tree.nodes.get(tag.owner) is some(owner)
+        and owner.entry.body is :folder(_)
+        and tag.index >= owner.blocks.size {
+      fail Damage.inconsistent
     }
   }
 
-  // A change creates or removes one owner at most.
-  if stranded.size > 1 { fail Damage.inconsistent }
+  var stranded = Set.of(unclaimed_owners)
+  for tag in survey.at_stake + survey.emptied {
+    if not @tree.nodes.has(tag.owner) { stranded.add(tag.owner) }
+  }
+
+  if is_first_format {
+    // All that's known is that a change creates or removes one owner at most.
+    if stranded.size > 1 { fail Damage.inconsistent }
+  } else if stranded.any(owner => not in_transit.has(owner)) {
+    fail Damage.inconsistent
+  }
 }
 
 fn first_devices(count: Size) -> DeviceSet {

@@ -66,11 +66,12 @@ fn Volume.create(edit self, folder: u64, name: Str, body: Body, contents: [u8]) 
   id = @tree.next_id
   @tree.next_id += 1
   permitted = narrow(@tree.nodes[folder].permitted, body)
+  slot = transit.begin_creation(@tree.nodes[folder].permitted, id)
   blocks = @store.put(permitted, Tag { owner: id, index: 0, version: 0 }, contents)
   node = Node { entry: Entry { id, name, body }, place, permitted, blocks }
   proof same_blocks_are_accounted_for(old self, self)
   prove every address: Address { @is_spare(address) == node.blocks.has(address) }
-  @write_entry(place, node.entry)
+  @write_entry(place, node.entry, vacated: slot)
   proof tree.same_shape_is_sound(old @tree, @devices, @tree)
   spec written = self
   @tree.nodes.put(id, node)

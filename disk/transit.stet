@@ -1,0 +1,69 @@
+// Each device has one slot outside any directory, for a file or a folder that's on its way into the
+// tree or out of it. A creation starts there, and its entry then moves to the directory. A removal
+// moves the entry there, and then wipes the blocks. The journal makes each move atomic, so whoever
+// owns a block always has an entry somewhere, and a block without one is a sign of damage.
+//
+// The entry here has only an id, so a removal never copies a name.
+
+import ../devices { Device, DeviceSet, Devices }
+import ./entry { Entry, FileState, slot_size }
+import ./journal { Slot }
+import ./layout { Layout, transit_offset }
+import ./records
+
+// Makes an entry for a new owner, before it has any block. So it does no harm if this is torn.
+pub fn begin_creation(permitted: DeviceSet, owner: u64) -> Slot {
+  require not permitted.is_empty()
+  claim before Devices.write(device, _, _) { permitted.has(device) }
+
+  slot = slot_on(permitted.list()[0])
+  Devices.write(slot.device, slot.offset, encode(owner))
+  Devices.flush(slot.device)
+  slot
+}
+
+// Takes an entry out of its directory. That may be on a device that's now forbidden, since the old
+// slot is only wiped.
+pub fn begin_removal(permitted: DeviceSet, owner: u64, vacated: Slot) -> Slot {
+  require not permitted.is_empty()
+  claim before Devices.write(device, _, _) { permitted.has(device) }
+
+  slot = slot_on(if permitted.has(vacated.device) { vacated.device } else { permitted.list()[0] })
+  journal.fill(permitted, slot, encode(owner), vacated)
+  slot
+}
+
+// Wipes an entry, once its blocks have all been wiped.
+pub fn finish(slot: Slot) {
+  Devices.wipe(slot.device, slot.offset, slot_size)
+  Devices.flush(slot.device)
+}
+
+// The owners whose creation or removal was interrupted.
+pub fn owners(layouts: [Layout]) -> List<u64> {
+  var found = List<u64>()
+  for device in 0..layouts.size {
+    if Entry.decode(read_slot(device)) is some(held) { found.push(held.id) }
+  }
+
+  found
+}
+
+// Wipes whatever an interrupted change left in these slots.
+pub fn finish_all(layouts: [Layout]) {
+  for device in 0..layouts.size {
+    if not records.is_blank(read_slot(device)) { finish(slot_on(device)) }
+  }
+}
+
+fn slot_on(device: Device) -> Slot { Slot { device, offset: transit_offset } }
+
+fn encode(owner: u64) -> [u8; slot_size] {
+  Entry { id: owner, name: "", body: :file(FileState {}) }.encode()
+}
+
+fn read_slot(device: Device) -> [u8; slot_size] {
+  var bytes = [u8(0); slot_size]
+  Devices.read(device, transit_offset, edit bytes)
+  bytes
+}

@@ -1,0 +1,34 @@
+import ../devices { DeviceFailure }
+import ../simulator { Rack }
+
+const old_slot = Slot { device: 0, offset: 5000 }
+
+with Devices = Rack.new([layout.device_size(1), layout.device_size(1)])
+
+fn is_blank(device: Device) -> Bool { records.is_blank(Devices.image(device)) }
+
+test "a removal from a forbidden device writes only to a permitted one, and leaves nothing" {
+  Devices.write(0, old_slot.offset, encode(7))
+  slot = begin_removal(DeviceSet.of([1]), 7, old_slot)
+  expect is_blank(0) and owners(layout.measure()) == [7]
+
+  finish(slot)
+  Devices.cut_power(each(0..3))
+  expect is_blank(0) and is_blank(1) and Devices.bytes_written(0) == slot_size
+}
+
+test "a creation's entry is durable once it has been made, and is wiped even if it's torn" {
+  var has_returned = false
+  Devices.fail_after(each(0..=2))
+  {
+    _ = begin_creation(DeviceSet.of([1]), 7)
+    has_returned = true
+  } catch DeviceFailure(_) {}
+
+  Devices.cut_power(each(0..8))
+  found = owners(layout.measure())
+  expect found == [7] or (found.is_empty() and not has_returned)
+
+  finish_all(layout.measure())
+  expect is_blank(1) and Devices.bytes_written(0) == 0
+}
