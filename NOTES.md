@@ -1,10 +1,6 @@
 # Notes
 
 ## Open questions
-- **May an inner folder use a device that the folder around it forbids?** The spec doesn't say. We take an inner folder to be part of the outer one's contents, so its rule can only narrow. A folder is permitted the devices that its own rule and every rule above it name.
-- **Does a restriction follow material that is moved out?** A folder's own rule moves with it. What it inherited doesn't, and a file has no rule of its own, so moving it to a more open folder opens it up.
-- **Who may change a rule?** The package has no users, so the program that imports it has to decide.
-- **Whose are a folder's own name and rule?** We take them to be an entry in the folder around it, so they may lie on a device that the folder itself forbids. The root's rule, and the journal entry that changes it, are written to device 0 whatever the rule says. Keeping them on the folder's own devices would take a new disk format.
 - **Should a community reach its material while someone else's device is lost?** A mount needs every device, so it can't, and a volume that's already mounted needs device 0 for each change and read. It could, if a volume could be mounted in part and only for reading.
 
 ## Rules that must always hold
@@ -18,6 +14,10 @@
 8. A mount never takes a lost entry for a removal. It wipes only what a change had given up or left unfinished.
 
 ## Other rules
+- An inner rule only narrows. A folder is permitted the devices that its own rule and every rule above it name.
+- What's moved out keeps its own rule, and loses those that it inherited. A file has no rule of its own, so moving it to a more open folder opens it up.
+- The importing program decides who may change a rule. The package has no users.
+- A folder's own name and rule belong to the folder around it, so they may lie on a device that the folder itself forbids. The root's rule, and the journal entry that changes it, lie on device 0 whatever the rule says.
 - A new name belongs to the folder that it's given in, from the moment that the move is tried.
 - A rule or a move that would leave any folder no device is refused.
 - A rule or a move is accepted even if there's no room to relocate into. The relocation then stalls, and goes on when space is freed or the rule is widened. It never moves a well-placed block to make room.
