@@ -5,10 +5,10 @@
 
 ## Rules that must always hold
 1. Nothing of ours is ever written to a device that we forbid: no contents, inner names, journal entries or temporary copies. That holds when our devices are full, in the middle of a relocation, and whichever `Volume` the program calls.
-2. When we're told that a relocation is done, no copy of our material is left on a device that we forbid, not even of what we had deleted or overwritten.
+2. When the latest `Volume` tells us that a relocation is done, no copy of our material is left on a device that we forbid, not even of what we had deleted or overwritten.
 3. A relocation moves only the blocks that break the rule.
 4. A power cut never loses or garbles our material. A change that returned is kept, one that was interrupted happens wholly or not at all, and a relocation carries on from where it stopped.
-5. The audit tells us every place where our bytes lie.
+5. The latest `Volume`'s audit tells us every place where our bytes lie.
 6. A change that's refused changes nothing.
 7. No saved file is lost, whichever `Volume` the program calls.
 8. A mount never takes a lost entry for a removal. It wipes only what a change had given up or left unfinished.
