@@ -25,3 +25,15 @@ test "a lease outlasts a power cut, and damage to either copy doesn't turn the c
   _ = Lease.acquire()
   for lease in earlier { expect not lease.is_current() }
 }
+
+test "two attempts that fail before their flushes can't leave both copies torn" {
+  earlier = [Lease.acquire(), Lease.acquire()]
+  for _ in 0..2 {
+    Devices.fail_after(each(0..5))
+    expect Lease.acquire() fails DeviceFailure(_)
+  }
+
+  Devices.cut_power(each(0..20))
+  _ = Lease.acquire()
+  for lease in earlier { expect not lease.is_current() }
+}
