@@ -12,6 +12,8 @@ pub type Lease { seen: [u8; counts_end - volume_id_offset] }
 
 // Ends every earlier lease, durably.
 pub fn Lease.acquire() -> Lease {
+  // An attempt that failed may have left one copy unflushed, and then a power cut could tear both.
+  Devices.flush(0)
   var copies = [u8(0); 2 * count_size]
   Devices.read(0, counts_offset, edit copies)
   first = decode(copies[..count_size])

@@ -9,7 +9,7 @@ test "a lease that has been followed by another never comes back, however many a
 ) {
   var rng = random.new(seed), latest = Lease.acquire(), ended = List<Lease>()
   for _ in 0..30 {
-    Devices.fail_after(rng.below(8))
+    Devices.fail_after(rng.below(9))
     { ended.push(replace(edit latest, Lease.acquire())) } catch DeviceFailure(_) {}
     if rng.chance(0.8) { Devices.cut_power(rng.below(1000)) } else { Devices.reconnect() }
     for lease in ended { expect not lease.is_current() }
