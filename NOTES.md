@@ -1,10 +1,10 @@
 # Notes
 
 ## Open questions
-- **Should a community reach its material while someone else's device is lost?** A mount needs every device, so it can't, and a volume that's already mounted needs device 0 for each change and read. It could, if a volume could be mounted in part and only for reading.
+None.
 
 ## Rules that must always hold
-1. Nothing of ours is ever written to a device that we forbid: no contents, inner names, journal entries or temporary copies. That holds when our devices are full, in the middle of a relocation, and whichever `Volume` the program calls.
+1. Nothing of ours is ever written to a device that our rule or its standing forbids: no contents, inner names, journal entries or temporary copies. That holds when our devices are full, in the middle of a relocation, and whichever `Volume` the program calls.
 2. When the latest `Volume` tells us that a relocation is done, no copy of our material is left on a device that we forbid, not even of what we had deleted or overwritten.
 3. A relocation moves only the blocks that break the rule.
 4. A power cut never loses or garbles our material. A change that returned is kept, one that was interrupted happens wholly or not at all, and a relocation carries on from where it stopped.
@@ -12,15 +12,17 @@
 6. A change that's refused changes nothing.
 7. No saved file is lost, whichever `Volume` the program calls.
 8. A mount never takes a lost entry for a removal. It wipes only what a change had given up or left unfinished.
+9. Our rule never comes to permit a device that it didn't name.
+10. A removed device holds nothing of anyone's, and unplugging it loses nothing.
 
 ## Other rules
-- An inner rule only narrows. A folder is permitted the devices that its own rule and every rule above it name.
+- A folder is permitted the shared devices that its own rule and every rule above it name. If there's any such rule, it's permitted the reserved ones that they all name too. It's never permitted one that's retiring or removed.
 - What's moved out keeps its own rule, and loses those that it inherited. A file has no rule of its own, so moving it to a more open folder opens it up.
-- The importing program decides who may change a rule. The package has no users.
-- A folder's own name and rule belong to the folder around it, so they may lie on a device that the folder itself forbids. The root's rule, and the journal entry that changes it, lie on device 0 whatever the rule says.
+- The importing program decides who may change a rule or a standing. The package has no users.
+- A folder's own name and rule belong to the folder around it, so they may lie on a device that the folder itself forbids. The root's rule and the standings, and the journal entries that change them, lie on device 0 whatever the rules and its standing say.
 - A new name belongs to the folder that it's given in, from the moment that the move is tried.
-- A rule or a move that would leave any folder no device is refused.
-- A rule or a move is accepted even if there's no room to relocate into. The relocation then stalls, and goes on when space is freed or the rule is widened. It never moves a well-placed block to make room.
+- A rule, a standing or a move that would leave any folder no device is refused.
+- A rule, a standing or a move is accepted even if there's no room to relocate into. The relocation then stalls, and goes on when space is freed or more devices are permitted. It never moves a well-placed block to make room.
 - A relocation finishes if all the misplaced blocks fit in the room that's free. It also counts on the room that they'll leave, but folders that have to trade places on full devices can stall. No room is held back for it from other changes.
 - A change in a folder is refused for lack of space if the directory block that it needs is misplaced and can't move yet. That includes changing an inner folder's rule.
 - Progress is for the whole volume. One folder's relocation is finished when its audit has no misplaced blocks.
@@ -31,8 +33,14 @@
 - A mount counts itself on device 0, whatever the rules say, and the count is all that outlasts a format. So any format stops the older volumes, even under the same id.
 - An older `Volume` is refused before its path is looked at, and even if the call would have changed nothing.
 - A mount that fails with `Damage` doesn't stop an older `Volume`, which may still be able to read the material.
-- The devices are fixed at formatting. A mount needs all of them, in the same order.
+- A mount needs every device that hasn't been removed, each in its own position, and doesn't touch any other position. A volume that's mounted needs device 0 for each change and read.
+- A format takes every position, so it's refused if one is empty.
+- A device joins at the first number that has never been used, and is wiped. It's refused if its label is another volume's, or that of a device that's still in this one. A label that an interrupted join or removal left doesn't stop it, and never passes for the device that has the number since.
+- Only a retiring device that holds no block can be removed, and never device 0. It has to be plugged in, since it's wiped. Rules may still name its number.
+- Joining, changing a standing and removing need no free space. Giving a device the standing that it has writes nothing.
+- A retiring device's free blocks are still counted as free, though no folder may use them.
 - A format that's interrupted leaves the old volume whole, an empty one, or devices that can't be mounted. Those may still hold old material until they're formatted again.
-- A damaged block fails the reads that touch it. A damaged seal, tag or directory fails the mount, which then wipes no block, and there's no repair tool. README.md gives the two kinds of zeros that may go unnoticed.
+- A damaged block fails the reads that touch it. A damaged seal, tag, directory or record of the standings fails the mount, which then wipes no block, and there's no repair tool. README.md gives the two kinds of zeros that may go unnoticed.
 - Once a mount has upgraded devices of the first format, the package that wrote them refuses them as not formatted. It couldn't keep rules 1, 7 and 8 on them.
+- Once a device has joined or changed its standing, both earlier packages refuse the volume as not formatted. Until then it stays in the second format, even if it's new.
 - No error holds a name or a path, since logs may be kept anywhere.
