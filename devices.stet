@@ -16,7 +16,8 @@ DeviceFailure is Shown {
 // Each device is a row of bytes. If the power fails, each byte that has changed since its device's
 // last flush may be left with any of the values that it has had since then.
 pub port Devices {
-  // The size of each device, in bytes. A device's number is its position in this list.
+  // The size of each device, in bytes. A device's number is its position in this list, and an empty
+  // position has size 0.
   sizes() readonly -> List<Size>
 
   read(device: Device, offset: Size, edit into: [u8]) fails DeviceFailure

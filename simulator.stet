@@ -27,8 +27,23 @@ pub fn Rack.from_images(take images: List<List<u8>>) -> Rack {
   Rack { drives }
 }
 
+// Puts a device that holds these bytes in an empty position, which may be past the last.
+pub fn Rack.plug(edit self, position: Size, take bytes: List<u8>) {
+  require @is_empty_at(position)
+
+  @drives.grow_to(position + 1, Drive { bytes: [] })
+  @drives[position] = Drive { bytes }
+}
+
+// Takes a device out, and returns its bytes. To lose what wasn't flushed, cut the power first.
+pub fn Rack.unplug(edit self, position: Size) -> List<u8> {
+  require not @is_empty_at(position)
+
+  replace(edit @drives[position], Drive { bytes: [] }).bytes
+}
+
 // Every byte of a device, as someone who took it away would see it.
-pub fn Rack.image(self, device: Device) -> [u8] { @drives[device].bytes }
+pub fn Rack.image(self, position: Size) -> [u8] { @drives[position].bytes }
 
 // How many bytes have ever been written to a device. Wipes don't count.
 pub fn Rack.bytes_written(self, device: Device) -> Int { @drives[device].bytes_written }
@@ -86,7 +101,12 @@ pub Rack is Devices {
   }
 }
 
+fn Rack.is_empty_at(self, position: Size) -> Bool {
+  position >= @drives.size or @drives[position].bytes.is_empty()
+}
+
 fn Rack.count_call(edit self, device: Device) {
+  if @is_empty_at(device) { fail DeviceFailure { device } }
   left = @calls_until_failure else return
   if left == 0 { fail DeviceFailure { device } }
   @calls_until_failure = left - 1

@@ -54,3 +54,18 @@ test "calls fail from the chosen one on, until the rack is reconnected" {
   with Devices = edit rack { Devices.flush(0) }
   expect rack.image(0) == "a".bytes
 }
+
+test "a device can be moved to another position, and calls to an empty one fail" {
+  var rack = Rack.from_images([['a'], ['b', 'c']])
+  disk = rack.unplug(1)
+  rack.plug(3, disk)
+  with Devices = edit rack {
+    expect Devices.sizes() == [1, 0, 0, 2]
+    Devices.write(3, 0, "B")
+    device = each(1, 2, 4)
+    expect Devices.write(device, 0, "x") fails DeviceFailure { device }
+  }
+
+  rack.plug(1, ['d'])
+  expect rack.image(1) == "d".bytes and rack.image(3) == "Bc".bytes
+}
