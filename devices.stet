@@ -44,6 +44,16 @@ pub fn DeviceSet.of(devices: [Device]) -> DeviceSet {
   set
 }
 
+// The devices whose numbers are below `count`.
+pub fn DeviceSet.first(count: Size) -> DeviceSet {
+  require count <= max_devices
+  claim every device: Device { result.has(device) == (device < count) }
+
+  var set = DeviceSet {}
+  for device in 0..count { set.add(device) }
+  set
+}
+
 pub fn DeviceSet.add(edit self, device: Device) {
   claim every other: Device { @has(other) == (other == device or (old self).has(other)) }
 

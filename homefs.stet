@@ -13,6 +13,7 @@ import ./disk/journal { Slot }
 import ./disk/layout
 import ./disk/lease { Lease }
 import ./disk/records
+import ./disk/roster { Roster }
 import ./disk/store { Found, Gap, Store, Survey, Tag }
 import ./disk/transit
 import ./errors

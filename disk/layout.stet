@@ -27,11 +27,17 @@ const label_size = 32
 // The checksum always takes it to be 1, so that an upgrade changes one byte, and can't be torn.
 const magic = "homefs 1"
 const version_offset = 7
-const version: u8 = '2'
+const first_version: u8 = '1'
+const second_version: u8 = '2'
 
 pub type BlockCount = Int where 1 <= it < 1 << 32
 
 pub data Layout { block_count: BlockCount }
+
+// The format that made a volume. Every label of that volume has the same.
+pub data Origin { volume_id: u64, device_count: u8 }
+
+pub data Label { origin: Origin, number: u8, block_count: u32, version: u8 = second_version }
 
 pub type BadDevices = wrong_count | bad_size(Device) | not_formatted(Device) | out_of_place(Device)
 
@@ -39,7 +45,8 @@ BadDevices is Shown {
   fn text(self) -> Text {
     match self {
       :wrong_count => "a volume needs 1 to {max_devices} devices, and all that it was made with"
-      :bad_size(device) => "device {device} is too small or too large, or has changed its size"
+      :bad_size(device) =>
+        "device {device} is missing, too small or too large, or has changed its size"
       :not_formatted(device) => "device {device} has no label"
       :out_of_place(device) => "device {device} belongs in another position or another volume"
     }
@@ -63,16 +70,19 @@ pub fn Layout.block_offset(self, block: u32) -> Size {
 
 pub fn Layout.size(self) -> Size { device_size(@block_count) }
 
-// Works out each device's layout from its size.
+// The layout of a device of this size, or none if it's too small or too large.
+pub fn Layout.fitting(size: Size) -> Layout? {
+  Layout { block_count: try BlockCount.of((size - header_size) / (1 + tag_size + block_size)) }
+}
+
+// Works out the layout of the device in every position, for a format.
 pub fn measure() -> List<Layout> {
   sizes = Devices.sizes()
   if not 1 <= sizes.size <= max_devices { fail BadDevices.wrong_count }
 
   var layouts = List<Layout>()
   for device, size in sizes {
-    block_count = BlockCount.of((size - header_size) / (1 + tag_size + block_size))
-      else fail BadDevices.bad_size(device)
-    layouts.push(Layout { block_count })
+    layouts.push(Layout.fitting(size) else fail BadDevices.bad_size(device))
   }
 
   layouts
@@ -94,50 +104,61 @@ pub fn erase(layouts: [Layout]) {
 }
 
 pub fn write_labels(volume_id: u64, layouts: [Layout]) {
+  origin = Origin { volume_id, device_count: u8(layouts.size) }
   for device, layout in layouts {
-    var label = [u8(0); label_size]
-    label[..8].copy_from(magic)
-    label.store_le64(volume_id_offset, volume_id)
-    label.store_le32(16, u32(layout.block_count))
-    label[20] = u8(device)
-    label[21] = u8(layouts.size)
-    records.stamp(edit label)
-    label[version_offset] = version
-    Devices.write(device, 0, label)
-    Devices.flush(device)
+    write_label(device, Label { origin, number: u8(device), block_count: u32(layout.block_count) })
   }
 }
 
-// Rules name devices by number, so two that had changed places would each get the other's material.
-pub fn check_labels(layouts: [Layout]) {
-  var first_id: u64 = 0
-  for device, layout in layouts {
-    var label = [u8(0); label_size]
-    Devices.read(device, 0, edit label)
-    if label[version_offset] == version { label[version_offset] = magic[version_offset] }
-    if not label.starts_with(magic) or not records.is_intact(label) {
-      fail BadDevices.not_formatted(device)
-    }
+fn write_label(device: Device, label: Label) {
+  var bytes = [u8(0); label_size]
+  bytes[..8].copy_from(magic)
+  bytes.store_le64(volume_id_offset, label.origin.volume_id)
+  bytes.store_le32(16, label.block_count)
+  bytes[20] = label.number
+  bytes[21] = label.origin.device_count
+  records.stamp(edit bytes)
+  bytes[version_offset] = label.version
+  Devices.write(device, 0, bytes)
+  Devices.flush(device)
+}
 
-    if device == 0 { first_id = label.load_le64(volume_id_offset) }
-    if label.load_le64(volume_id_offset) != first_id or label[20] != device {
-      fail BadDevices.out_of_place(device)
-    }
+// Returns a device's label, whatever its version, or none if it has no label.
+pub fn read_label(device: Device) -> Label? {
+  var bytes = [u8(0); label_size]
+  Devices.read(device, 0, edit bytes)
+  version = replace(edit bytes[version_offset], first_version)
+  if not bytes.starts_with(magic) or not records.is_intact(bytes) { return none }
 
-    if label[21] != layouts.size { fail BadDevices.wrong_count }
-    if label.load_le32(16) != layout.block_count { fail BadDevices.bad_size(device) }
+  Label {
+    origin: Origin { volume_id: bytes.load_le64(volume_id_offset), device_count: bytes[21] },
+    number: bytes[20],
+    block_count: bytes.load_le32(16),
+    version,
   }
+}
+
+// Returns the label and the layout of a device that a volume needs.
+pub fn inspect(device: Device) -> (Label, Layout) {
+  size = Devices.sizes().get(device) else fail BadDevices.wrong_count
+  layout = Layout.fitting(size) else fail BadDevices.bad_size(device)
+  label = read_label(device) else fail BadDevices.not_formatted(device)
+  if not [first_version, second_version].has(label.version) {
+    fail BadDevices.not_formatted(device)
+  }
+
+  (label, layout)
 }
 
 // The first format had no transit slots, so it kept no record of who was being created or removed.
 pub fn is_first_format() -> Bool {
   var found = [u8(0)]
   Devices.read(0, version_offset, edit found)
-  found[0] != version
+  found[0] == first_version
 }
 
 // This also keeps out a package that only knows the first format.
 pub fn upgrade() {
-  Devices.write(0, version_offset, [version])
+  Devices.write(0, version_offset, [second_version])
   Devices.flush(0)
 }

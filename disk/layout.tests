@@ -1,5 +1,6 @@
 import ../devices { DeviceFailure }
 import ../simulator { Rack }
+import ./roster { Roster }
 
 test "the regions follow each other, and end where the device does" (block_count: BlockCount) {
   layout = Layout { block_count }
@@ -26,7 +27,7 @@ fn labeled_images(volume_id: u64) -> List<List<u8>> {
 }
 
 fn check(take images: List<List<u8>>) {
-  with Devices = Rack.from_images(images) { check_labels(measure()) }
+  with Devices = Rack.from_images(images) { _ = Roster.load().layouts() }
 }
 
 test "devices that are swapped, missing, foreign, resized or blank are refused" {

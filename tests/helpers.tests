@@ -1,5 +1,5 @@
 import homefs { device_size }
-import ../devices { Device, DeviceSet, Devices }
+import ../devices { Device, DeviceSet, Devices, max_devices }
 import ../disk/journal { Slot }
 import ../disk/layout { counts_end, counts_offset }
 import ../disk/store { Store }
@@ -13,8 +13,13 @@ pub fn only(devices: [Device]) -> DeviceSet { DeviceSet.of(devices) }
 // Every byte of a device, read without the volume's help.
 pub fn raw_bytes(device: Device) -> List<u8> {
   var bytes = List.filled(Devices.sizes()[device], u8(0))
-  Devices.read(device, 0, edit bytes)
+  if not bytes.is_empty() { Devices.read(device, 0, edit bytes) }
   bytes
+}
+
+// Every byte in every position that a volume could use.
+pub fn images() -> List<List<u8>> {
+  List.filled_by(min(Devices.sizes().size, max_devices), device => raw_bytes(device))
 }
 
 // How many bytes a mount writes to device 0, to count itself.

@@ -55,7 +55,7 @@ test "a failure at any point leaves the state before the step or after it" (seed
       // The power may or may not have failed too, and the mount itself may be interrupted.
       loop {
         if author.rng.chance(0.7) { Devices.cut_power(author.rng.below(1000)) }
-        Devices.fail_after(author.rng.below(77))
+        Devices.fail_after(author.rng.below(78))
         volume = Volume.mount() catch DeviceFailure(_) { continue }
         break
       }
@@ -95,7 +95,7 @@ test "of all the volumes that a program holds, only the latest uses the devices"
         (model, may_be_stopped) = (Model {}, false)
       }
       1..=12 => {
-        if author.rng.chance(0.5) { Devices.fail_after(author.rng.below(60)) }
+        if author.rng.chance(0.5) { Devices.fail_after(author.rng.below(61)) }
         {
           older.push(replace(edit volume, Volume.mount()))
           may_be_stopped = false

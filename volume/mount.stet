@@ -9,13 +9,14 @@ pub fn Volume.format(id: u64) -> Volume fails DeviceFailure | Damage | BadDevice
   _ = Lease.acquire()  // This stops the older volumes before anything of theirs is wiped.
   layout.erase(layouts)
   root_entry = Entry { id: root, name: "", body: :folder(none) }
-  journal.fill(first_devices(layouts.size), root_slot, root_entry.encode())
+  journal.fill(DeviceSet.first(layouts.size), root_slot, root_entry.encode())
   layout.write_labels(id, layouts)
   Volume.mount()
 }
 
 // Loads the volume. If a change was interrupted, it's finished or undone, and its leftovers wiped.
-// From now on, every older `Volume` refuses to use the devices.
+// From now on, every older `Volume` refuses to use the devices. A position that isn't one of the
+// volume's devices is left alone, whatever is there.
 pub fn Volume.mount() -> Volume fails DeviceFailure | Damage | BadDevices uses Devices {
   claim if succeeds { result.lease is some(held) and Lease.acquire returned held }
   claim before Store.release(_, _) { Lease.acquire returned _ }
@@ -33,18 +34,14 @@ pub fn Volume.mount() -> Volume fails DeviceFailure | Damage | BadDevices uses D
     }
   }
 
-  layouts = layout.measure()
-  layout.check_labels(layouts)
+  roster = Roster.load()
+  layouts = roster.layouts()
 
   // If a device failed while the power stayed on, what's read here might not be durable yet.
   for device in 0..layouts.size { Devices.flush(device) }
   journal.recover(layouts)
 
-  var volume = Volume {
-    devices: first_devices(layouts.size),
-    store: Store.new(layouts),
-    is_changing: true,
-  }
+  var volume = Volume { devices: roster.devices, store: Store.new(layouts), is_changing: true }
 
   survey = volume.store.survey()
   var loader = Loader { unclaimed: survey.whole.group_by(found => found.tag.owner) }
@@ -121,12 +118,6 @@ fn Volume.check_leftovers(
   } else if stranded.any(owner => not in_transit.has(owner)) {
     fail Damage.inconsistent
   }
-}
-
-fn first_devices(count: Size) -> DeviceSet {
-  var all = DeviceSet {}
-  for device in 0..count { all.add(device) }
-  all
 }
 
 type Loader {
