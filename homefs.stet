@@ -18,7 +18,7 @@ import ./disk/store { Found, Gap, Store, Survey, Tag }
 import ./disk/transit
 import ./errors
 import ./volume/backlog { Backlog, Stray }
-import ./volume/tree { Node, Place, Tree, narrow, root }
+import ./volume/tree { Access, Node, Place, Tree, narrow, root }
 
 // Apart from formatting and mounting, these are the only ways to write to a device. Each is given
 // the permitted devices, and claims to keep to them.
@@ -77,7 +77,7 @@ pub unique type Volume {
   is_changing: Bool = false,
 }
   // The files and folders make one tree, and the devices on record for each match the rules above.
-  claim @is_changing or @tree.is_sound(@devices)
+  claim @is_changing or @tree.is_sound(@outermost())
 
   // Each stored block is part of exactly one file or directory, and is in the backlog just if it's
   // misplaced.
@@ -113,6 +113,9 @@ pub fn Volume.free_blocks(self, devices: DeviceSet) -> Size fails Refusal {
   @check_mounted()
   @store.room(devices)
 }
+
+// The access around the root.
+fn Volume.outermost(self) -> Access { Access { permitted: @devices, nameable: @devices } }
 
 fn Volume.check_mounted(self) {
   if @is_changing { fail Refusal.needs_mount }
@@ -155,7 +158,7 @@ pub proof fn record_matches_rules(volume: Volume, id: u64, device: Device) {
     == (volume.devices.has(device) and volume.tree.rules_allow(id, device))
 
   if volume.tree.nodes.has(id) {
-    tree.record_matches_rules(volume.tree, volume.devices, id, device)
+    tree.record_matches_rules(volume.tree, volume.outermost(), id, device)
   }
 }
 

@@ -157,6 +157,6 @@ fn Volume.replace_blocks(edit self, id: u64, first: Size, bytes: [u8], gap: Gap,
   }
 
   proof trade_keeps_backlog(written, @tree.nodes[id].permitted, stale, self)
-  proof tree.same_shape_is_sound(old @tree, @devices, @tree)
+  proof tree.same_shape_is_sound(old @tree, @outermost(), @tree)
   @is_changing = false
 }

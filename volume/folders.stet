@@ -18,7 +18,8 @@ pub fn Volume.make_folder(edit self, path: Str, rule: DeviceSet? = none)
   (folder, name) = @find_parent(path)
   if @tree.nodes[folder].children.has(name) { fail Refusal.already_exists }
   @check_devices(rule)
-  if narrow(@tree.nodes[folder].permitted, :folder(rule)).is_empty() { fail Refusal.no_device_left }
+  access = narrow(@tree.nodes[folder].access(), :folder(rule))
+  if access.permitted.is_empty() { fail Refusal.no_device_left }
   @create(folder, name, :folder(rule), [])
 }
 
@@ -44,7 +45,7 @@ pub fn Volume.remove(edit self, path: Str) fails DeviceFailure | Refusal uses De
   slot = transit.begin_removal(@tree.nodes[place.folder].permitted, id, @slot_at(place))
   @tree.unlink(id)
   node = @tree.nodes.swap_remove(id) else panic("the node was just found")
-  proof tree.removal_is_sound(old @tree, @devices, id, @tree)
+  proof tree.removal_is_sound(old @tree, @outermost(), id, @tree)
   @release(node.permitted, node.blocks)
   transit.finish(slot)
   proof removal_is_accounted_for(old self, id, self)

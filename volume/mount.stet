@@ -162,37 +162,37 @@ spec fn prefers_permitted(offered: [Found], chosen: [Address], permitted: Device
 fn Volume.load_tree(edit self, edit loader: Loader) {
   proved require @is_changing and @tree.nodes.is_empty()
   proved require loader.agrees_with(self)
-  claim if succeeds { @tree.is_sound(@devices) and loader.agrees_with(self) }
+  claim if succeeds { @tree.is_sound(@outermost()) and loader.agrees_with(self) }
 
   var bytes = [u8(0); slot_size]
   Devices.read(root_slot.device, root_slot.offset, edit bytes)
   root_entry = decode(root_slot, bytes)
   if root_entry.id != root or root_entry.body is :file(_) { fail Damage.inconsistent }
 
-  @load_node(root_entry, none, @devices, edit loader)
+  @load_node(root_entry, none, @outermost(), edit loader)
   while loader.unread.pop() is some(folder) {
-    invariant @tree.is_sound(@devices) and loader.agrees_with(self)
+    invariant @tree.is_sound(@outermost()) and loader.agrees_with(self)
 
     @load_directory(folder, edit loader)
   }
 }
 
 fn Volume.load_directory(edit self, folder: u64, edit loader: Loader) {
-  proved require @is_changing and @tree.is_sound(@devices)
+  proved require @is_changing and @tree.is_sound(@outermost())
   proved require loader.agrees_with(self)
-  claim if succeeds { @tree.is_sound(@devices) and loader.agrees_with(self) }
+  claim if succeeds { @tree.is_sound(@outermost()) and loader.agrees_with(self) }
 
-  permitted = @tree.nodes[folder].permitted
+  access = @tree.nodes[folder].access()
   var block = [u8(0); block_size]
   for index in reverse 0..@tree.nodes[folder].blocks.size {
-    invariant @tree.nodes.get(folder) is some(node) and node.permitted == permitted
-    invariant @tree.is_sound(@devices) and loader.agrees_with(self)
+    invariant @tree.nodes.get(folder) is some(node) and node.access() == access
+    invariant @tree.is_sound(@outermost()) and loader.agrees_with(self)
 
     start = @slot_at(Place { folder, position: index * slots_per_block })
     Devices.read(start.device, start.offset, edit block)
     for at in reverse 0..slots_per_block {
-      invariant @tree.nodes.get(folder) is some(node) and node.permitted == permitted
-      invariant @tree.is_sound(@devices) and loader.agrees_with(self)
+      invariant @tree.nodes.get(folder) is some(node) and node.access() == access
+      invariant @tree.is_sound(@outermost()) and loader.agrees_with(self)
 
       place = Place { folder, position: index * slots_per_block + at }
       bytes = block.chunk(at, slot_size)
@@ -207,8 +207,8 @@ fn Volume.load_directory(edit self, folder: u64, edit loader: Loader) {
       is_repeated = @tree.nodes[folder].children.put(copy child.name, child.id) is not none
       if is_repeated or not entry.is_valid_name(child.name) { fail Damage.inconsistent }
       @tree.depths = proof_only(@tree.depths_with(child.id, folder))
-      @load_node(child, place, permitted, edit loader)
-      proof tree.addition_is_sound(before, @devices, id, folder, @tree)
+      @load_node(child, place, access, edit loader)
+      proof tree.addition_is_sound(before, @outermost(), id, folder, @tree)
     }
   }
 }
@@ -221,7 +221,7 @@ fn Volume.load_node(
   edit self,
   take loaded: Entry,
   place: Place?,
-  outer: DeviceSet,
+  outer: Access,
   edit loader: Loader,
 ) {
   proved require @is_changing and loader.agrees_with(self)
@@ -234,14 +234,14 @@ fn Volume.load_node(
   }
 
   id = loaded.id
-  permitted = narrow(outer, loaded.body)
+  Access { permitted, nameable } = narrow(outer, loaded.body)
   if permitted.is_empty() or @tree.nodes.has(id) { fail Damage.inconsistent }
   @tree.next_id = max(@tree.next_id, id.checked_add(1) else fail Damage.inconsistent)
 
   if loaded.body is :folder(_) { loader.unread.push(id) }
   blocks = loader.claim_blocks(loaded, permitted)
   @backlog.add(permitted, id, blocks)
-  @tree.nodes.put(id, Node { entry: loaded, place, permitted, blocks })
+  @tree.nodes.put(id, Node { entry: loaded, place, permitted, nameable, blocks })
 }
 
 // Chooses the blocks that make up a file or a directory. Its other blocks are stale: drafts that

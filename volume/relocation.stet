@@ -34,7 +34,7 @@ pub fn Volume.set_rule(edit self, path: Str, rule: DeviceSet?) -> Progress
   changed = Entry { ..@tree.folder(id).entry, body: :folder(rule) }
   @check_devices(rule)
   place = @tree.nodes[id].place
-  outer = if place is some(inside) { @tree.nodes[inside.folder].permitted } else { @devices }
+  outer = if place is some(inside) { @tree.nodes[inside.folder].access() } else { @outermost() }
   plan = @tree.plan(id, narrow(outer, changed.body))
   if place is some(inside) { @check_room(inside) }
 
@@ -45,7 +45,7 @@ pub fn Volume.set_rule(edit self, path: Str, rule: DeviceSet?) -> Progress
     journal.fill(@devices, root_slot, changed.encode())
   }
 
-  spec permitted = narrow(outer, changed.body)
+  spec access = narrow(outer, changed.body)
   spec written = self
   @tree.nodes[id].entry = changed
   proof same_blocks_are_accounted_for(written, self)
@@ -53,7 +53,7 @@ pub fn Volume.set_rule(edit self, path: Str, rule: DeviceSet?) -> Progress
   spec unadopted = @tree
   @adopt(plan)
   proof if place is some(inside) { tree.inner_is_deeper(old @tree, inside.folder, id) }
-  proof tree.adoption_follows_rules(old @tree, @devices, plan, id, permitted, unadopted, @tree)
+  proof tree.adoption_follows_rules(old @tree, @outermost(), plan, id, access, unadopted, @tree)
   @is_changing = false
   @progress()
 }
@@ -84,21 +84,21 @@ pub fn Volume.move(edit self, from_path: Str, to_path: Str) -> Progress
   if @tree.is_within(folder, id) { fail Refusal.inside_itself }
 
   changed = Entry { ..@tree.nodes[id].entry, name }
-  plan = @tree.plan(id, narrow(@tree.nodes[folder].permitted, changed.body))
+  plan = @tree.plan(id, narrow(@tree.nodes[folder].access(), changed.body))
   target = if folder == source.folder { source } else { @next_place(folder) }
   @check_room(target)
 
   @is_changing = true
   @write_entry(target, changed, vacated: if target == source { none } else { @slot_at(source) })
-  proof tree.same_shape_is_sound(old @tree, @devices, @tree)
+  proof tree.same_shape_is_sound(old @tree, @outermost(), @tree)
   proof tree.same_shape_lies_within(old @tree, @tree, folder, id)
-  spec permitted = narrow((old @tree).nodes[folder].permitted, changed.body)
+  spec access = narrow((old @tree).nodes[folder].access(), changed.body)
   spec written = self
   @tree.relink(id, changed, folder)
   proof same_blocks_are_accounted_for(written, self)
   spec unadopted = @tree
   @adopt(plan)
-  proof tree.adoption_follows_rules(old @tree, @devices, plan, id, permitted, unadopted, @tree)
+  proof tree.adoption_follows_rules(old @tree, @outermost(), plan, id, access, unadopted, @tree)
   @is_changing = false
   @progress()
 }
@@ -134,7 +134,7 @@ pub fn Volume.relocate(edit self, max_blocks: Size = 1 << 56) -> Progress
     }
   }
 
-  proof tree.same_shape_is_sound(old @tree, @devices, @tree)
+  proof tree.same_shape_is_sound(old @tree, @outermost(), @tree)
   @is_changing = false
   @progress()
 }
@@ -152,21 +152,22 @@ pub fn Volume.progress(self) -> Progress fails Refusal {
 fn Volume.can_relocate(self) -> Bool { @store.room(@backlog.destinations()) > 0 }
 
 // Gives each node in a plan its new devices.
-fn Volume.adopt(edit self, plan: [(u64, DeviceSet)]) {
+fn Volume.adopt(edit self, plan: [(u64, Access)]) {
   proved require @is_changing and @is_accounted_for() and @has_no_spares()
   claim (old @tree).adopts(plan, @tree)
   claim @is_accounted_for() and @has_no_spares()
 
-  for at, (id, permitted) in plan {
+  for at, (id, access) in plan {
     invariant (old @tree).adopts(plan[..at], @tree)
 
     spec before = self
     edit node = @tree.nodes[id]
     @backlog.remove(node.permitted, node.blocks)
     spec emptied = @backlog
-    node.permitted = permitted
-    @backlog.add(permitted, id, node.blocks)
-    proof new_devices_are_accounted_for(before, id, permitted, emptied, self)
+    node.permitted = access.permitted
+    node.nameable = access.nameable
+    @backlog.add(node.permitted, id, node.blocks)
+    proof new_devices_are_accounted_for(before, id, access, emptied, self)
   }
 }
 

@@ -52,7 +52,7 @@ fn Volume.write_entry(edit self, place: Place, written: Entry, vacated: Slot? = 
 fn Volume.create(edit self, folder: u64, name: Str, body: Body, contents: [u8]) {
   proved require not @is_changing and @tree.nodes.has(folder)
   proved require not @tree.nodes[folder].children.has(name)
-  proved require not narrow(@tree.nodes[folder].permitted, body).is_empty()
+  proved require not narrow(@tree.nodes[folder].access(), body).permitted.is_empty()
   proved require if body is :file(file) { file.size == contents.size }
   claim before Devices.write(device, _, _) { (old self).permits(folder, device) }
   claim if succeeds { not @is_changing }
@@ -65,19 +65,19 @@ fn Volume.create(edit self, folder: u64, name: Str, body: Body, contents: [u8]) 
   @is_changing = true
   id = @tree.next_id
   @tree.next_id += 1
-  permitted = narrow(@tree.nodes[folder].permitted, body)
+  Access { permitted, nameable } = narrow(@tree.nodes[folder].access(), body)
   slot = transit.begin_creation(@tree.nodes[folder].permitted, id)
   blocks = @store.put(permitted, Tag { owner: id, index: 0, version: 0 }, contents)
-  node = Node { entry: Entry { id, name, body }, place, permitted, blocks }
+  node = Node { entry: Entry { id, name, body }, place, permitted, nameable, blocks }
   proof same_blocks_are_accounted_for(old self, self)
   prove every address: Address { @is_spare(address) == node.blocks.has(address) }
   @write_entry(place, node.entry, vacated: slot)
-  proof tree.same_shape_is_sound(old @tree, @devices, @tree)
+  proof tree.same_shape_is_sound(old @tree, @outermost(), @tree)
   spec written = self
   @tree.nodes.put(id, node)
   @tree.link(id, folder)
   @tree.depths = proof_only(@tree.depths_with(id, folder))
-  proof tree.addition_is_sound(written.tree, @devices, id, folder, @tree)
+  proof tree.addition_is_sound(written.tree, @outermost(), id, folder, @tree)
   prove @is_tagged() and @has_whole_files() and @has_no_spares()
   proof trade_keeps_backlog(written, permitted, [], self)
   @is_changing = false

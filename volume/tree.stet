@@ -12,27 +12,39 @@ pub const root: u64 = 0
 // A slot in a folder's directory.
 pub data Place { folder: u64, position: Size }
 
+// The devices that a file or a folder may use, and those that a rule inside it can choose from.
+// They differ only until the first rule, since it takes a rule to reach a reserved device.
+pub data Access { permitted: DeviceSet, nameable: DeviceSet }
+
 pub data Node {
   entry: Entry,
   place: Place?,  // The root is in no folder.
 
-  // The devices that every rule from the root down to here names. It's brought up to date when a
-  // rule changes or something moves, so that allocating never has to look at the folders above.
+  // What the standings and the rules from the root down to here leave. It's brought up to date when
+  // one of those changes or something moves, so that allocating never looks at the folders above.
   permitted: DeviceSet,
+  nameable: DeviceSet,
 
   blocks: List<Address> = [],
   children: Map<Text, u64> = Map(),
   vacant: List<Size> = [],  // The positions of the directory's blank slots.
 }
 
-// What's permitted to a file or a folder, in a folder that's permitted `outer`.
-pub fn narrow(outer: DeviceSet, body: Body) -> DeviceSet {
-  claim every device: Device {
-    result.has(device)
-      == (outer.has(device) and if body is :folder(some(rule)) { rule.has(device) } else { true })
+pub fn Node.access(self) -> Access { Access { permitted: @permitted, nameable: @nameable } }
+
+// The access that a file or a folder has, in a folder that has `outer`.
+pub fn narrow(outer: Access, body: Body) -> Access {
+  claim if body is :folder(some(rule)) {
+    result.nameable == result.permitted and every device: Device {
+      result.permitted.has(device) == (outer.nameable.has(device) and rule.has(device))
+    }
+  } else {
+    result == outer
   }
 
-  if body is :folder(some(rule)) { outer.intersection(rule) } else { outer }
+  :folder(some(rule)) = body else return outer
+  named = outer.nameable.intersection(rule)
+  Access { permitted: named, nameable: named }
 }
 
 // The slot that the folder's next entry will take. It's past the last block if they're all full.
@@ -137,29 +149,32 @@ pub fn Tree.is_within(self, id: u64, ancestor: u64) -> Bool {
   true
 }
 
-// Works out what would be permitted at and below a node, if the node itself were permitted these
-// devices. The result has only the nodes that would change.
-pub fn Tree.plan(self, id: u64, permitted: DeviceSet) -> List<(u64, DeviceSet)> {
+// Works out the access at and below a node, if the node itself had this. The result has only the
+// nodes that would change.
+pub fn Tree.plan(self, id: u64, access: Access) -> List<(u64, Access)> {
   proved require @is_linked() and @nodes.has(id)
-  claim if succeeds { @is_plan(result, id, permitted) }
+  claim if succeeds { @is_plan(result, id, access) }
 
-  var plan = List<(u64, DeviceSet)>(), unvisited: List<(u64, DeviceSet)> = [(id, permitted)]
+  var plan = List<(u64, Access)>(), unvisited: List<(u64, Access)> = [(id, access)]
   while unvisited.pop() is some((next, narrowed)) {
-    invariant every step in plan { @is_step(step, id, permitted) and not step.1.is_empty() }
-    invariant every step in unvisited {
-      @is_step(step, id, permitted) and @depth(step.0) >= @depth(id)
+    invariant every step in plan {
+      @is_step(step, id, access) and not step.1.permitted.is_empty()
     }
 
-    invariant @is_covered(id, plan, id, permitted) or unvisited.has((id, permitted))
+    invariant every step in unvisited {
+      @is_step(step, id, access) and @depth(step.0) >= @depth(id)
+    }
+
+    invariant @is_covered(id, plan, id, access) or unvisited.has((id, access))
     invariant every step in plan {
       every _, child in @nodes[step.0].children {
-        @is_covered(child, plan, id, permitted)
-          or unvisited.has((child, @would_permit(child, id, permitted)))
+        @is_covered(child, plan, id, access)
+          or unvisited.has((child, @would_have(child, id, access)))
       }
     }
 
-    if narrowed.is_empty() { fail Refusal.no_device_left }
-    if narrowed == @nodes[next].permitted { continue }
+    if narrowed.permitted.is_empty() { fail Refusal.no_device_left }
+    if narrowed == @nodes[next].access() { continue }
 
     plan.push((next, narrowed))
     children = @nodes[next].children
@@ -167,12 +182,12 @@ pub fn Tree.plan(self, id: u64, permitted: DeviceSet) -> List<(u64, DeviceSet)> 
     for _, child in children {
       // The prover can find this one, but slowly.
       invariant every step in unvisited {
-        @is_step(step, id, permitted) and @depth(step.0) >= @depth(id)
+        @is_step(step, id, access) and @depth(step.0) >= @depth(id)
       }
 
       invariant every step in waiting { unvisited.has(step) }
       invariant every name, done in children {
-        _rest.has(name) or unvisited.has((done, @would_permit(done, id, permitted)))
+        _rest.has(name) or unvisited.has((done, @would_have(done, id, access)))
       }
 
       unvisited.push((child, narrow(narrowed, @nodes[child].entry.body)))

@@ -19,8 +19,8 @@ pub spec fn Tree.depth(self, id: u64) -> Int {
   if @depths.get(id) is some(depth) { max(depth.value, 0) } else { 0 }
 }
 
-pub spec fn Tree.is_sound(self, devices: DeviceSet) -> Bool {
-  @is_linked() and @follows_rules(devices)
+pub spec fn Tree.is_sound(self, outermost: Access) -> Bool {
+  @is_linked() and @follows_rules(outermost)
 }
 
 // Whether the nodes make one tree. Each but the root is in a folder that lists it, under its name,
@@ -51,21 +51,21 @@ spec fn Tree.is_listed(self, id: u64, node: Node) -> Bool {
 }
 
 // Whether each node's devices are what its own rule leaves of its folder's, and are never none.
-pub spec fn Tree.follows_rules(self, devices: DeviceSet) -> Bool {
+pub spec fn Tree.follows_rules(self, outermost: Access) -> Bool {
   opaque
 
   every _, node in @nodes {
-    node.permitted == narrow(@around(node.place, devices), node.entry.body)
+    node.access() == narrow(@around(node.place, outermost), node.entry.body)
       and not node.permitted.is_empty()
   }
 }
 
-// What's permitted to the folder that a place is in. Around the root, it's all of the devices.
-pub spec fn Tree.around(self, place: Place?, devices: DeviceSet) -> DeviceSet {
+// The access of the folder that a place is in. Around the root, it's the `outermost`.
+pub spec fn Tree.around(self, place: Place?, outermost: Access) -> Access {
   if place is some(inside) and @nodes.get(inside.folder) is some(folder) {
-    folder.permitted
+    folder.access()
   } else {
-    devices
+    outermost
   }
 }
 
@@ -77,6 +77,14 @@ pub spec fn Tree.rules_allow(self, id: u64, device: Device) -> Bool {
   node = @nodes.get(id) else return false
   if node.rule() is some(rule) and not rule.has(device) { return false }
   if @folder_above(id) is some(folder) { @rules_allow(folder, device) } else { id == root }
+}
+
+// Whether a node has a rule, its own or one above it.
+pub spec fn Tree.is_ruled(self, id: u64) -> Bool {
+  decreases @depth(id)
+
+  node = @nodes.get(id) else return false
+  node.rule() is not none or (@folder_above(id) is some(folder) and @is_ruled(folder))
 }
 
 // Where the block at an index of a file or a directory lies.

@@ -37,7 +37,7 @@ pub spec fn Tree.has_shape_of(self, other: Tree) -> Bool {
   @has_links_of(other) and every id, node in @nodes {
     other.nodes.get(id) is some(same)
       and node.rule() == same.rule()
-      and node.permitted == same.permitted
+      and node.access() == same.access()
   }
 }
 
@@ -46,9 +46,9 @@ pub proof fn same_links_are_linked(before: Tree, after: Tree) {
   claim after.is_linked()
 }
 
-pub proof fn same_shape_is_sound(before: Tree, devices: DeviceSet, after: Tree) {
-  require before.is_sound(devices), after.has_shape_of(before)
-  claim after.is_sound(devices)
+pub proof fn same_shape_is_sound(before: Tree, outermost: Access, after: Tree) {
+  require before.is_sound(outermost), after.has_shape_of(before)
+  claim after.is_sound(outermost)
 
   same_links_are_linked(before, after)
 }
@@ -70,7 +70,7 @@ pub spec fn Tree.gains(self, id: u64, folder: u64, after: Tree) -> Bool {
     and new.place is some(place)
     and place.folder == folder
     and new.children.is_empty()
-    and new.permitted == narrow(outer.permitted, new.entry.body)
+    and new.access() == narrow(outer.access(), new.entry.body)
     and not new.permitted.is_empty()
     and after.next_id >= max(@next_id, id + 1)
     and identical(after.depths, @depths_with(id, folder))
@@ -80,7 +80,7 @@ pub spec fn Tree.gains(self, id: u64, folder: u64, after: Tree) -> Bool {
         and node.entry.name == was.entry.name
         and node.rule() == was.rule()
         and node.place == was.place
-        and node.permitted == was.permitted
+        and node.access() == was.access()
         and (other == folder or identical(node.children, was.children))
     }
     and after.nodes[folder].children.get(new.entry.name) == id
@@ -89,15 +89,9 @@ pub spec fn Tree.gains(self, id: u64, folder: u64, after: Tree) -> Bool {
     }
 }
 
-pub proof fn addition_is_sound(
-  before: Tree,
-  devices: DeviceSet,
-  id: u64,
-  folder: u64,
-  after: Tree,
-) {
-  require before.is_sound(devices), before.gains(id, folder, after)
-  claim after.is_sound(devices)
+pub proof fn addition_is_sound(before: Tree, outermost: Access, id: u64, folder: u64, after: Tree) {
+  require before.is_sound(outermost), before.gains(id, folder, after)
+  claim after.is_sound(outermost)
 
   prove every other, node in after.nodes { other == root or after.is_listed(other, node) } by {
     if other != id and before.nodes[other].place is some(place) {
@@ -115,7 +109,7 @@ pub proof fn addition_is_sound(
   }
 
   prove every other, node in after.nodes {
-    node.permitted == narrow(after.around(node.place, devices), node.entry.body)
+    node.access() == narrow(after.around(node.place, outermost), node.entry.body)
       and not node.permitted.is_empty()
   } by {
     if other != id and before.nodes[other].place is some(place) {
@@ -139,7 +133,7 @@ pub spec fn Tree.loses(self, id: u64, after: Tree) -> Bool {
         and node.entry == was.entry
         and node.blocks == was.blocks
         and node.place == was.place
-        and node.permitted == was.permitted
+        and node.access() == was.access()
         and if other == place.folder {
           not node.children.has(gone.entry.name) and every name: Text {
             name == gone.entry.name or node.children.get(name) == was.children.get(name)
@@ -150,9 +144,9 @@ pub spec fn Tree.loses(self, id: u64, after: Tree) -> Bool {
     }
 }
 
-pub proof fn removal_is_sound(before: Tree, devices: DeviceSet, id: u64, after: Tree) {
-  require before.is_sound(devices), before.loses(id, after)
-  claim after.is_sound(devices)
+pub proof fn removal_is_sound(before: Tree, outermost: Access, id: u64, after: Tree) {
+  require before.is_sound(outermost), before.loses(id, after)
+  claim after.is_sound(outermost)
 }
 
 // Whether `after` is this tree with a node in another folder, or under another name.
@@ -163,7 +157,7 @@ pub spec fn Tree.moves(self, id: u64, folder: u64, new_name: Text, after: Tree) 
       @nodes.get(other) is some(was)
         and node.entry.body == was.entry.body
         and node.blocks == was.blocks
-        and node.permitted == was.permitted
+        and node.access() == was.access()
         and after.depth(other)
           == @depth(other) + if @lies_within(other, id) { @depth(folder) + 1 } else { 0 }
         and if other == id {
@@ -191,73 +185,63 @@ proof fn move_is_linked(before: Tree, id: u64, folder: u64, name: Text, after: T
   claim after.is_linked()
 }
 
-// What a node would be permitted, if `top` were permitted these devices.
-pub spec fn Tree.would_permit(self, id: u64, top: u64, permitted: DeviceSet) -> DeviceSet {
+// The access that a node would have, if `top` had this.
+pub spec fn Tree.would_have(self, id: u64, top: u64, access: Access) -> Access {
   decreases @depth(id)
 
-  if id == top { return permitted }
-  node = @nodes.get(id) else return DeviceSet {}
-  folder = @folder_above(id) else return node.permitted
-  narrow(@would_permit(folder, top, permitted), node.entry.body)
+  if id == top { return access }
+  node = @nodes.get(id) else return Access { permitted: DeviceSet {}, nameable: DeviceSet {} }
+  folder = @folder_above(id) else return node.access()
+  narrow(@would_have(folder, top, access), node.entry.body)
 }
 
 // Whether these steps give `top` its new devices, and leave out no node below it that they change.
-pub spec fn Tree.is_plan(self, plan: [(u64, DeviceSet)], top: u64, permitted: DeviceSet) -> Bool {
-  every step in plan { @is_step(step, top, permitted) and not step.1.is_empty() }
-    and @is_covered(top, plan, top, permitted)
+pub spec fn Tree.is_plan(self, plan: [(u64, Access)], top: u64, access: Access) -> Bool {
+  every step in plan {
+    @is_step(step, top, access) and not step.1.permitted.is_empty()
+  }
+    and @is_covered(top, plan, top, access)
     and every step in plan {
-      every _, child in @nodes[step.0].children { @is_covered(child, plan, top, permitted) }
+      every _, child in @nodes[step.0].children { @is_covered(child, plan, top, access) }
     }
 }
 
-spec fn Tree.is_step(self, step: (u64, DeviceSet), top: u64, permitted: DeviceSet) -> Bool {
-  @nodes.has(step.0) and step.1 == @would_permit(step.0, top, permitted)
+spec fn Tree.is_step(self, step: (u64, Access), top: u64, access: Access) -> Bool {
+  @nodes.has(step.0) and step.1 == @would_have(step.0, top, access)
 }
 
 // Whether a node is in a plan, or has no need to be.
-spec fn Tree.is_covered(
-  self,
-  id: u64,
-  plan: [(u64, DeviceSet)],
-  top: u64,
-  permitted: DeviceSet,
-) -> Bool {
-  wanted = @would_permit(id, top, permitted)
-  plan.has((id, wanted)) or (@nodes.get(id) is some(node) and node.permitted == wanted)
+spec fn Tree.is_covered(self, id: u64, plan: [(u64, Access)], top: u64, access: Access) -> Bool {
+  wanted = @would_have(id, top, access)
+  plan.has((id, wanted)) or (@nodes.get(id) is some(node) and node.access() == wanted)
 }
 
 // A plan only looks below the nodes that change, and yet it misses none.
 proof fn plan_covers(
   tree: Tree,
-  devices: DeviceSet,
-  plan: [(u64, DeviceSet)],
+  outermost: Access,
+  plan: [(u64, Access)],
   top: u64,
-  permitted: DeviceSet,
+  access: Access,
   id: u64,
 ) {
-  require tree.is_sound(devices), tree.is_plan(plan, top, permitted)
+  require tree.is_sound(outermost), tree.is_plan(plan, top, access)
   require tree.nodes.has(id)
   decreases tree.depth(id)
-  claim tree.is_covered(id, plan, top, permitted)
+  claim tree.is_covered(id, plan, top, access)
 
   if tree.folder_above(id) is some(folder) {
-    plan_covers(tree, devices, plan, top, permitted, folder)
+    plan_covers(tree, outermost, plan, top, access, folder)
   }
 }
 
-proof fn outside_is_unchanged(
-  tree: Tree,
-  devices: DeviceSet,
-  top: u64,
-  permitted: DeviceSet,
-  id: u64,
-) {
-  require tree.is_sound(devices), tree.nodes.has(id), not tree.lies_within(id, top)
+proof fn outside_is_unchanged(tree: Tree, outermost: Access, top: u64, access: Access, id: u64) {
+  require tree.is_sound(outermost), tree.nodes.has(id), not tree.lies_within(id, top)
   decreases tree.depth(id)
-  claim tree.would_permit(id, top, permitted) == tree.nodes[id].permitted
+  claim tree.would_have(id, top, access) == tree.nodes[id].access()
 
   if tree.folder_above(id) is some(folder) {
-    outside_is_unchanged(tree, devices, top, permitted, folder)
+    outside_is_unchanged(tree, outermost, top, access, folder)
   }
 }
 
@@ -272,60 +256,60 @@ pub proof fn inner_is_deeper(tree: Tree, id: u64, top: u64) {
 pub spec fn Tree.changes_only(self, top: u64, after: Tree) -> Bool {
   every id: u64 { after.nodes.has(id) == @nodes.has(id) } and every id, node in after.nodes {
     @nodes.get(id) is some(was)
-      and node.permitted == was.permitted
+      and node.access() == was.access()
       and (id == top or (node.rule() == was.rule() and node.place == was.place))
   }
 }
 
 // Whether `after` is this tree with the devices that a plan gives.
-pub spec fn Tree.adopts(self, plan: [(u64, DeviceSet)], after: Tree) -> Bool {
+pub spec fn Tree.adopts(self, plan: [(u64, Access)], after: Tree) -> Bool {
   after.next_id == @next_id
     and identical(after.depths, @depths)
     and every id: u64 { after.nodes.has(id) == @nodes.has(id) }
     and every id, node in after.nodes {
       @nodes.get(id) is some(was)
-        and identical(node, Node { ..was, permitted: node.permitted })
-        and (plan.has((id, node.permitted))
-          or (node.permitted == was.permitted and every step in plan { step.0 != id }))
+        and identical(node, Node { ..was, permitted: node.permitted, nameable: node.nameable })
+        and (plan.has((id, node.access()))
+          or (node.access() == was.access() and every step in plan { step.0 != id }))
     }
 }
 
 // A plan is made for `before`. Then `top` gets its new place or rule, and the plan is adopted.
 pub proof fn adoption_follows_rules(
   before: Tree,
-  devices: DeviceSet,
-  plan: [(u64, DeviceSet)],
+  outermost: Access,
+  plan: [(u64, Access)],
   top: u64,
-  permitted: DeviceSet,
+  access: Access,
   changed: Tree,
   after: Tree,
 ) {
-  require before.is_sound(devices), before.is_plan(plan, top, permitted)
+  require before.is_sound(outermost), before.is_plan(plan, top, access)
   require before.changes_only(top, changed), changed.is_linked(), changed.adopts(plan, after)
   require changed.nodes.get(top) is some(node)
-    and permitted == narrow(before.around(node.place, devices), node.entry.body)
+    and access == narrow(before.around(node.place, outermost), node.entry.body)
     and if node.place is some(place) { not before.lies_within(place.folder, top) }
-  claim after.is_sound(devices)
+  claim after.is_sound(outermost)
   claim before.keeps_other_rules(top, after)
 
   same_links_are_linked(changed, after)
   prove every id, node in after.nodes {
-    node.permitted == before.would_permit(id, top, permitted) and not node.permitted.is_empty()
+    node.access() == before.would_have(id, top, access) and not node.permitted.is_empty()
   } by {
-    plan_covers(before, devices, plan, top, permitted, id)
+    plan_covers(before, outermost, plan, top, access, id)
   }
 
   if changed.nodes[top].place is some(place) {
-    outside_is_unchanged(before, devices, top, permitted, place.folder)
+    outside_is_unchanged(before, outermost, top, access, place.folder)
   }
 
   prove every id, node in after.nodes {
-    node.permitted == narrow(after.around(node.place, devices), node.entry.body)
+    node.access() == narrow(after.around(node.place, outermost), node.entry.body)
   } by {
     prove changed.nodes.has(id) and before.nodes.has(id)
     if node.place is some(place) {
       prove changed.nodes.has(place.folder)
-      prove after.nodes[place.folder].permitted == before.would_permit(place.folder, top, permitted)
+      prove after.nodes[place.folder].access() == before.would_have(place.folder, top, access)
       prove id == top or before.folder_above(id) == place.folder
     }
 
@@ -333,11 +317,17 @@ pub proof fn adoption_follows_rules(
   }
 }
 
-pub proof fn record_matches_rules(tree: Tree, devices: DeviceSet, id: u64, device: Device) {
-  require tree.is_sound(devices), tree.nodes.has(id)
+pub proof fn record_matches_rules(tree: Tree, outermost: Access, id: u64, device: Device) {
+  require tree.is_sound(outermost), tree.nodes.has(id)
   decreases tree.depth(id)
+  claim tree.nodes[id].nameable.has(device)
+    == (outermost.nameable.has(device) and tree.rules_allow(id, device))
   claim tree.nodes[id].permitted.has(device)
-    == (devices.has(device) and tree.rules_allow(id, device))
+    == if tree.is_ruled(id) {
+      tree.nodes[id].nameable.has(device)
+    } else {
+      outermost.permitted.has(device) and tree.rules_allow(id, device)
+    }
 
-  if tree.folder_above(id) is some(folder) { record_matches_rules(tree, devices, folder, device) }
+  if tree.folder_above(id) is some(folder) { record_matches_rules(tree, outermost, folder, device) }
 }
