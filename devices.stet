@@ -7,6 +7,12 @@ pub const max_devices = 64
 
 pub type Device = Int where 0 <= it < max_devices
 
+// Who may use one of a volume's devices.
+pub type Standing =
+  | shared    // Any folder whose rules all name it, even one that has no rule.
+  | reserved  // Only a folder that has a rule, its own or above it, and whose rules all name it.
+  | retiring  // No folder.
+
 pub data DeviceFailure { device: Device }
 
 DeviceFailure is Shown {
@@ -60,6 +66,12 @@ pub fn DeviceSet.add(edit self, device: Device) {
   @bits |= u64(1) << device
 }
 
+pub fn DeviceSet.remove(edit self, device: Device) {
+  claim every other: Device { @has(other) == (other != device and (old self).has(other)) }
+
+  @bits &= ~(u64(1) << device)
+}
+
 pub fn DeviceSet.has(self, device: Device) -> Bool { ((@bits >> device) & 1) == 1 }
 
 pub fn DeviceSet.has_all(self, other: DeviceSet) -> Bool { (other.bits & ~@bits) == 0 }
@@ -72,6 +84,14 @@ pub fn DeviceSet.intersection(self, other: DeviceSet) -> DeviceSet {
   claim every device: Device { result.has(device) == (@has(device) and other.has(device)) }
 
   DeviceSet { bits: @bits & other.bits }
+}
+
+pub fn DeviceSet.difference(self, other: DeviceSet) -> DeviceSet {
+  claim every device: Device {
+    result.has(device) == (@has(device) and not other.has(device))
+  }
+
+  DeviceSet { bits: @bits & ~other.bits }
 }
 
 // Returns the devices in rising order.

@@ -7,5 +7,6 @@ test "a DeviceSet agrees with a plain list" (left: List<Device>, right: List<Dev
   expect a.list() == Set.of(left).keys().sorted()
   expect a.count() == Set.of(left).size
   expect a.has_all(b) == right.all(device => left.has(device))
+  expect a.difference(b).list() == a.list().filter(device => not right.has(device))
   expect a.intersection(b).list() == a.list().filter(device => right.has(device))
 }

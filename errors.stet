@@ -12,7 +12,7 @@ pub table Refusal | message: Str {
   not_empty       | "the folder isn't empty"
   is_root         | "the root can't be created, replaced, moved or removed"
   inside_itself   | "a folder can't be moved into itself"
-  unknown_device  | "the rule names a device that the volume doesn't have"
+  unknown_device  | "the volume has no such device"
   no_device_left  | "a folder would be permitted no device at all"
   no_space        | "the permitted devices are full"
   needs_mount     | "a change was interrupted or there's a later mount, so this volume can't be used"

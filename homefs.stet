@@ -3,10 +3,10 @@
 pub module
 
 part volume/audit, volume/files, volume/folders, volume/mount, volume/relocation, volume/slots
-part volume/accounts, volume/proofs/accounts
+part volume/standings, volume/accounts, volume/proofs/accounts
 
 import grants
-import ./devices { Device, DeviceFailure, DeviceSet, Devices }
+import ./devices { Device, DeviceFailure, DeviceSet, Devices, Standing }
 import ./disk/allocator { Address, runs_of }
 import ./disk/entry { Body, Entry, FileState, slot_size, slots_per_block }
 import ./disk/journal { Slot }
@@ -20,8 +20,8 @@ import ./errors
 import ./volume/backlog { Backlog, Stray }
 import ./volume/tree { Access, Node, Place, Tree, narrow, root }
 
-// Apart from formatting and mounting, these are the only ways to write to a device. Each is given
-// the permitted devices, and claims to keep to them.
+// These are the only ways to write to a device. The first four are given the permitted devices, and
+// claim to keep to them. The rest are for a mount, or for the volume's own records.
 claim never uses Devices.write except [
   Store.put,
   Store.duplicate,
@@ -30,6 +30,7 @@ claim never uses Devices.write except [
   journal.recover,
   layout.write_labels,
   layout.upgrade,
+  layout.require_roster,
   Lease.acquire,
 ]
 
@@ -42,14 +43,17 @@ claim never uses journal.fill except [
   Volume.set_rule,
   Volume.format,
   transit.begin_removal,
+  Roster.save,
 ]
 
 claim never uses transit.begin_creation except [Volume.create]
 claim never uses transit.begin_removal except [Volume.remove]
 
-// These write to device 0 whatever the rules say, so no change may use them.
+// These write to device 0 whatever the rules say, so no change to a folder may use them.
 claim never uses Lease.acquire except [Volume.format, Volume.mount]
 claim never uses layout.upgrade except [Volume.mount]
+claim never uses layout.require_roster except [Roster.save]
+claim never uses Roster.save except [Volume.set_standing]
 
 pub type BlockCount = layout.BlockCount
 
@@ -69,14 +73,18 @@ pub unique type Volume {
   store: Store,
   tree: Tree = Tree {},
   backlog: Backlog = Backlog.new(),
-  pub readonly devices: DeviceSet,
-  lease: Lease? = none,  // The mount acquires this once it has found the devices sound.
+  roster: Roster,
+  pub readonly devices: DeviceSet,  // These are the roster's, whatever their standing.
+  lease: Lease? = none,             // The mount acquires this once it has found the devices sound.
 
   // This is set for the length of a mount or a change. If a device fails in the middle of a change
   // it stays set, since memory may no longer agree with the devices.
   is_changing: Bool = false,
 }
-  // The files and folders make one tree, and the devices on record for each match the rules above.
+  claim @devices == @roster.devices
+
+  // The files and folders make one tree, and the devices on record for each match the standings and
+  // the rules above.
   claim @is_changing or @tree.is_sound(@outermost())
 
   // Each stored block is part of exactly one file or directory, and is in the backlog just if it's
@@ -114,8 +122,7 @@ pub fn Volume.free_blocks(self, devices: DeviceSet) -> Size fails Refusal {
   @store.room(devices)
 }
 
-// The access around the root.
-fn Volume.outermost(self) -> Access { Access { permitted: @devices, nameable: @devices } }
+fn Volume.outermost(self) -> Access { access_under(@roster) }
 
 fn Volume.check_mounted(self) {
   if @is_changing { fail Refusal.needs_mount }
@@ -151,11 +158,15 @@ spec fn Volume.permits(self, id: u64, device: Device) -> Bool {
   @tree.nodes.get(id) is some(node) and node.permitted.has(device)
 }
 
-// So each claim about the devices on record is also one about the rules themselves.
+// So each claim about the devices on record is also one about the rules and the standings
+// themselves.
 pub proof fn record_matches_rules(volume: Volume, id: u64, device: Device) {
   require not volume.is_changing
-  claim volume.permits(id, device)
-    == (volume.devices.has(device) and volume.tree.rules_allow(id, device))
+  claim volume.permits(id, device) == match volume.roster.standing(device) {
+    some(:shared) => volume.tree.rules_allow(id, device)
+    some(:reserved) => volume.tree.rules_allow(id, device) and volume.tree.is_ruled(id)
+    some(:retiring) | none => false
+  }
 
   if volume.tree.nodes.has(id) {
     tree.record_matches_rules(volume.tree, volume.outermost(), id, device)

@@ -47,6 +47,19 @@ pub fn recover(layouts: [Layout]) {
   }
 }
 
+// What a slot will hold once its own device's journal has been replayed. This changes nothing.
+pub fn peek(slot: Slot) -> [u8; slot_size] {
+  var record = [u8(0); record_size], bytes = [u8(0); slot_size]
+  Devices.read(slot.device, journal_offset, edit record)
+  if records.is_intact(record) and record.load_le64(fill_at) == slot.offset {
+    bytes.copy_from(record[bytes_at..bytes_at + slot_size])
+  } else {
+    Devices.read(slot.device, slot.offset, edit bytes)
+  }
+
+  bytes
+}
+
 fn new_record(vacated: Slot?) -> [u8; record_size] {
   var record = [u8(0); record_size]
   if vacated is some(slot) {

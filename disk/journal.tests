@@ -25,7 +25,12 @@ test "an entry moves wholly or not at all, and the device that it leaves is neve
   }
 
   rack.cut_power(each(0..8))
-  with Devices = edit rack { recover(layout.measure()) }
+  with Devices = edit rack {
+    foreseen = peek(new_slot)
+    recover(layout.measure())
+    expect peek(new_slot) == foreseen
+  }
+
   expect are_same(rack, rack_with(new_slot, new_bytes))
     or (not has_returned and are_same(rack, rack_with(old_slot, old_bytes)))
   expect rack.bytes_written(0) == 0

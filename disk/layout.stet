@@ -1,8 +1,8 @@
 // Where things lie on a device. Every device has the same four regions, and describes only what it
 // holds itself, so a change to a folder never has to be recorded on a device that it forbids.
 //
-//   header   the label, the journal and the transit slot, and on device 0, the count of mounts and
-//            the root's rule
+//   header   the label, the journal and the transit slot, and on device 0, the count of mounts,
+//            the root's rule and the roster
 //   seals    one byte for each block
 //   tags     32 bytes for each block
 //   blocks   files' contents and folders' directories
@@ -19,6 +19,7 @@ pub const counts_end = counts_offset + 2 * count_size
 pub const root_offset = 512
 pub const journal_offset = 1024
 pub const transit_offset = 1536
+pub const roster_offset = 2048
 
 const header_size = 4096
 const label_size = 32
@@ -29,6 +30,10 @@ const magic = "homefs 1"
 const version_offset = 7
 const first_version: u8 = '1'
 const second_version: u8 = '2'
+
+// This says that device 0 has a roster. A '3' would be one flipped bit from an earlier version,
+// and then a mount would take every device to be shared.
+const roster_version: u8 = '4'
 
 pub type BlockCount = Int where 1 <= it < 1 << 32
 
@@ -143,7 +148,7 @@ pub fn inspect(device: Device) -> (Label, Layout) {
   size = Devices.sizes().get(device) else fail BadDevices.wrong_count
   layout = Layout.fitting(size) else fail BadDevices.bad_size(device)
   label = read_label(device) else fail BadDevices.not_formatted(device)
-  if not [first_version, second_version].has(label.version) {
+  if not [first_version, second_version, roster_version].has(label.version) {
     fail BadDevices.not_formatted(device)
   }
 
@@ -160,5 +165,13 @@ pub fn is_first_format() -> Bool {
 // This also keeps out a package that only knows the first format.
 pub fn upgrade() {
   Devices.write(0, version_offset, [second_version])
+  Devices.flush(0)
+}
+
+pub fn Label.has_roster(self) -> Bool { @version == roster_version }
+
+// Makes the saved roster count, and keeps out the packages that would ignore it.
+pub fn require_roster() {
+  Devices.write(0, version_offset, [roster_version])
   Devices.flush(0)
 }

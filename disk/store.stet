@@ -70,6 +70,10 @@ pub fn Store.new(take layouts: List<Layout>) -> Store {
 
 pub fn Store.room(self, permitted: DeviceSet) -> Size { @allocator.room(permitted) }
 
+pub fn Store.used(self, device: Device) -> Size {
+  @layouts[device].block_count - @room(DeviceSet.of([device]))
+}
+
 pub fn Store.offset_of(self, address: Address) -> Size {
   @layouts[address.device].block_offset(address.block)
 }

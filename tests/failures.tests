@@ -19,6 +19,7 @@ type Change =
   | set_rule
   | set_root_rule
   | relocate
+  | set_standing
 
 // The directory and the file in /iwi are waiting to be relocated.
 fn volume_in_mid_relocation() -> Volume {
@@ -44,6 +45,7 @@ fn make(edit volume: Volume, change: Change) {
     :set_rule => { _ = volume.set_rule("/iwi/hapū", only([2])) }
     :set_root_rule => { _ = volume.set_rule("/", only([2])) }
     :relocate => { _ = volume.relocate() }
+    :set_standing => { _ = volume.set_standing(2, :retiring) }
   }
 }
 
@@ -60,6 +62,7 @@ fn expect_every_call_refused(edit volume: Volume) {
   expect volume.info("/") fails :needs_mount
   expect volume.audit() fails :needs_mount
   expect volume.progress() fails :needs_mount
+  expect volume.list_devices() fails :needs_mount
   expect volume.free_blocks(volume.devices) fails :needs_mount
   expect calls_that_change_devices() == calls
 }

@@ -1,5 +1,5 @@
-import homefs { device_size }
-import ../devices { Device, DeviceSet, Devices, max_devices }
+import homefs { Volume, block_size, device_size }
+import ../devices { Device, DeviceSet, Devices, Standing, max_devices }
 import ../disk/journal { Slot }
 import ../disk/layout { counts_end, counts_offset }
 import ../disk/store { Store }
@@ -9,6 +9,15 @@ import ../simulator { Rack }
 pub fn rack_of(blocks: [Int]) -> Rack { Rack.new(blocks.map(count => device_size(count))) }
 
 pub fn only(devices: [Device]) -> DeviceSet { DeviceSet.of(devices) }
+
+// Contents that fill this many blocks.
+pub fn filling(blocks: Size) -> List<u8> { List.filled(blocks * block_size, u8('x')) }
+
+// Each device's number and standing, and its blocks used and free.
+pub fn listing(volume: Volume) -> List<(Int, Standing, Int, Int)> {
+  volume.list_devices()
+    .map(report => (Int(report.device), report.standing, Int(report.used), Int(report.free)))
+}
 
 // Every byte of a device, read without the volume's help.
 pub fn raw_bytes(device: Device) -> List<u8> {

@@ -41,7 +41,12 @@ pub fn Volume.mount() -> Volume fails DeviceFailure | Damage | BadDevices uses D
   for device in 0..layouts.size { Devices.flush(device) }
   journal.recover(layouts)
 
-  var volume = Volume { devices: roster.devices, store: Store.new(layouts), is_changing: true }
+  var volume = Volume {
+    devices: roster.devices,
+    roster,
+    store: Store.new(layouts),
+    is_changing: true,
+  }
 
   survey = volume.store.survey()
   var loader = Loader { unclaimed: survey.whole.group_by(found => found.tag.owner) }

@@ -6,7 +6,7 @@ part of homefs
 const batch_size = 256
 
 // The number is how many blocks are still on a device that's forbidden to them. It's `stalled` if
-// the devices that they may go to are all full, until space is freed or a rule is widened.
+// the devices that they may go to are all full, until space is freed or more are permitted.
 pub type Progress = done | pending(Size) | stalled(Size)
 
 // Gives a folder a new rule, or with none, just that of the folder around it. The rule binds every

@@ -1,0 +1,54 @@
+// The volume's devices, and who may use each.
+
+part of homefs
+
+// `used` and `free` count blocks.
+pub data DeviceReport { device: Device, standing: Standing, used: Size, free: Size }
+
+// Reports on each of the volume's devices, in order of number.
+pub fn Volume.list_devices(self) -> List<DeviceReport> fails Refusal {
+  @check_mounted()
+  @devices.list().map(device => DeviceReport {
+    device,
+    standing: @standing(device),
+    used: @store.used(device),
+    free: @store.room(DeviceSet.of([device])),
+  })
+}
+
+// Gives a device a new standing. Like a rule, it binds every write from now on, and blocks that
+// already break it stay readable until `relocate` moves them.
+pub fn Volume.set_standing(edit self, device: Device, standing: Standing) -> Progress
+    fails DeviceFailure | Refusal uses Devices {
+  @check_latest()
+  if @standing(device) == standing { return @progress() }
+
+  changed = @roster.with_standing(device, standing)
+  plan = @plan_under(changed)
+
+  @is_changing = true
+  changed.save()
+  @adopt_roster(changed, plan)
+  @is_changing = false
+  @progress()
+}
+
+fn Volume.standing(self, device: Device) -> Standing {
+  @roster.standing(device) else fail Refusal.unknown_device
+}
+
+// The standings act as one more folder around the root, and this is its access.
+fn access_under(roster: Roster) -> Access {
+  nameable = roster.devices.difference(roster.retiring)
+  Access { permitted: nameable.difference(roster.reserved), nameable }
+}
+
+fn Volume.plan_under(self, roster: Roster) -> List<(u64, Access)> {
+  @tree.plan(root, narrow(access_under(roster), @tree.nodes[root].entry.body))
+}
+
+fn Volume.adopt_roster(edit self, take roster: Roster, plan: [(u64, Access)]) {
+  @devices = roster.devices
+  @roster = roster
+  @adopt(plan)
+}
