@@ -15,6 +15,11 @@ pub table Refusal | message: Str {
   unknown_device  | "the volume has no such device"
   no_device_left  | "a folder would be permitted no device at all"
   no_space        | "the permitted devices are full"
+  no_number_left  | "all of the volume's device numbers have been used"
+  not_plugged_in  | "there's no device at the next number"
+  unusable_size   | "the device is too small or too large"
+  foreign_device  | "the device belongs to another volume"
+  already_joined  | "the device's label is that of one that's still in the volume"
   needs_mount     | "a change was interrupted or there's a later mount, so this volume can't be used"
 }
 

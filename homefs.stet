@@ -10,7 +10,7 @@ import ./devices { Device, DeviceFailure, DeviceSet, Devices, Standing }
 import ./disk/allocator { Address, runs_of }
 import ./disk/entry { Body, Entry, FileState, slot_size, slots_per_block }
 import ./disk/journal { Slot }
-import ./disk/layout
+import ./disk/layout { Label }
 import ./disk/lease { Lease }
 import ./disk/records
 import ./disk/roster { Roster }
@@ -29,6 +29,7 @@ claim never uses Devices.write except [
   transit.begin_creation,
   journal.recover,
   layout.write_labels,
+  layout.prepare,
   layout.upgrade,
   layout.require_roster,
   Lease.acquire,
@@ -53,7 +54,10 @@ claim never uses transit.begin_removal except [Volume.remove]
 claim never uses Lease.acquire except [Volume.format, Volume.mount]
 claim never uses layout.upgrade except [Volume.mount]
 claim never uses layout.require_roster except [Roster.save]
-claim never uses Roster.save except [Volume.set_standing]
+claim never uses Roster.save except [Volume.set_standing, Volume.join]
+
+// This wipes a whole device.
+claim never uses layout.prepare except [Volume.join]
 
 pub type BlockCount = layout.BlockCount
 
@@ -132,9 +136,10 @@ fn Volume.check_mounted(self) {
 // what a path leads to.
 fn Volume.check_latest(self) {
   @check_mounted()
-  held = @lease else panic("the mount has finished")
-  if not held.is_current() { fail Refusal.needs_mount }
+  if not @held_lease().is_current() { fail Refusal.needs_mount }
 }
+
+fn Volume.held_lease(self) -> Lease { @lease else panic("the mount has finished") }
 
 // Whether the call so far has found this volume's lease on the devices.
 spec fn Volume.is_known_latest(self) -> Bool {

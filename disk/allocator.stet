@@ -18,12 +18,14 @@ pub spec fn Allocator.is_free(self, address: Address) -> Bool {
 
 // Starts with every block free.
 pub fn Allocator.new(layouts: [Layout]) -> Allocator {
-  Allocator {
-    devices: layouts.map(layout => FreeBlocks {
-      blocks: BitSet.new().complement(layout.block_count),
-      count: layout.block_count,
-    }),
-  }
+  Allocator { devices: layouts.map(all_free) }
+}
+
+// Takes in a device at the next number, with every block free.
+pub fn Allocator.add_device(edit self, layout: Layout) { @devices.push(all_free(layout)) }
+
+fn all_free(layout: Layout) -> FreeBlocks {
+  FreeBlocks { blocks: BitSet.new().complement(layout.block_count), count: layout.block_count }
 }
 
 // How many blocks are free on these devices.

@@ -42,14 +42,24 @@ pub data Layout { block_count: BlockCount }
 // The format that made a volume. Every label of that volume has the same.
 pub data Origin { volume_id: u64, device_count: u8 }
 
-pub data Label { origin: Origin, number: u8, block_count: u32, version: u8 = second_version }
+pub data Label {
+  origin: Origin,
+  number: u8,
+  block_count: u32,
+
+  // The mount in which the device joined, or 0 if it was formatted. An interrupted join may leave a
+  // label on a device, and this tells it from that of another which then joins with its number.
+  joined_in: u32 = 0,
+
+  version: u8 = second_version,
+}
 
 pub type BadDevices = wrong_count | bad_size(Device) | not_formatted(Device) | out_of_place(Device)
 
 BadDevices is Shown {
   fn text(self) -> Text {
     match self {
-      :wrong_count => "a volume needs 1 to {max_devices} devices, and all that it was made with"
+      :wrong_count => "a volume needs 1 to {max_devices} devices, and a mount needs all of its own"
       :bad_size(device) =>
         "device {device} is missing, too small or too large, or has changed its size"
       :not_formatted(device) => "device {device} has no label"
@@ -115,6 +125,15 @@ pub fn write_labels(volume_id: u64, layouts: [Layout]) {
   }
 }
 
+// Wipes whatever a device holds, and then labels it.
+pub fn prepare(device: Device, label: Label) {
+  claim before Devices.write(written, _, _) { written == device }
+
+  Devices.wipe(device, 0, Devices.sizes()[device])
+  Devices.flush(device)
+  write_label(device, label)
+}
+
 fn write_label(device: Device, label: Label) {
   var bytes = [u8(0); label_size]
   bytes[..8].copy_from(magic)
@@ -122,6 +141,7 @@ fn write_label(device: Device, label: Label) {
   bytes.store_le32(16, label.block_count)
   bytes[20] = label.number
   bytes[21] = label.origin.device_count
+  bytes.store_le32(22, label.joined_in)
   records.stamp(edit bytes)
   bytes[version_offset] = label.version
   Devices.write(device, 0, bytes)
@@ -139,6 +159,7 @@ pub fn read_label(device: Device) -> Label? {
     origin: Origin { volume_id: bytes.load_le64(volume_id_offset), device_count: bytes[21] },
     number: bytes[20],
     block_count: bytes.load_le32(16),
+    joined_in: bytes.load_le32(22),
     version,
   }
 }

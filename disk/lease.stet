@@ -35,6 +35,11 @@ pub fn Lease.acquire() -> Lease {
 
 pub fn Lease.is_current(self) -> Bool { self == current() }
 
+// The number of the mount that acquired this lease.
+pub fn Lease.mount_number(self) -> u64 {
+  decode(@seen[counts_offset - volume_id_offset..][..count_size])
+}
+
 fn current() -> Lease {
   var seen = [u8(0); counts_end - volume_id_offset]
   Devices.read(0, volume_id_offset, edit seen)

@@ -3,23 +3,31 @@
 // with, all shared.
 
 import ../devices { Device, DeviceSet, Devices, Standing, max_devices }
-import ../errors { Damage }
+import ../errors { Damage, Refusal }
 import ./entry { slot_size }
 import ./journal { Slot }
-import ./layout { BadDevices, Layout, Origin, roster_offset }
+import ./layout { BadDevices, Label, Layout, Origin, roster_offset }
 import ./records
 
 const slot = Slot { device: 0, offset: roster_offset }
 const devices_at = 0
 const reserved_at = 8
 const retiring_at = 16
+const count_at = 24
+const joined_in_at = 28
 
 pub data Roster {
   origin: Origin,
   devices: DeviceSet,
   reserved: DeviceSet = DeviceSet {},
   retiring: DeviceSet = DeviceSet {},
+
+  // For each number that has ever been used, the `joined_in` of its device's label.
+  joined_in: List<u32>,
 }
+
+// The first number that has never been used.
+pub fn Roster.next_number(self) -> Size { @joined_in.size }
 
 // Returns none if the device isn't in the volume.
 pub fn Roster.standing(self, device: Device) -> Standing? {
@@ -45,6 +53,13 @@ pub fn Roster.with_standing(self, device: Device, standing: Standing) -> Roster 
   changed
 }
 
+// Gives the next number to a device with this label.
+pub fn Roster.with_newcomer(self, label: Label, standing: Standing) -> Roster {
+  require @next_number() < max_devices
+
+  Roster { ..@with_standing(@next_number(), standing), joined_in: @joined_in + [label.joined_in] }
+}
+
 // Reads device 0 alone, and changes nothing, since the other devices haven't been checked yet.
 pub fn Roster.load() -> Roster {
   (label, _) = layout.inspect(0)
@@ -52,7 +67,8 @@ pub fn Roster.load() -> Roster {
   count = Int(label.origin.device_count)
   if not 1 <= count <= max_devices { fail BadDevices.wrong_count }
   if not label.has_roster() {
-    return Roster { origin: label.origin, devices: DeviceSet.first(count) }
+    devices = DeviceSet.first(count)
+    return Roster { origin: label.origin, devices, joined_in: List.filled(count, 0) }
   }
 
   decode(label.origin, journal.peek(slot)) else fail Damage.bad_bytes(slot.device, slot.offset)
@@ -73,7 +89,9 @@ pub fn Roster.layouts(self) -> List<Layout> { @devices.list().map(device => @che
 // Rules name devices by number, so two that had changed places would each get the other's material.
 fn Roster.check(self, device: Device) -> Layout {
   (label, measured) = layout.inspect(device)
-  if label.origin.volume_id != @origin.volume_id or label.number != device {
+  if label.origin.volume_id != @origin.volume_id
+      or not @is_current(label)
+      or label.number != device {
     fail BadDevices.out_of_place(device)
   }
 
@@ -82,22 +100,49 @@ fn Roster.check(self, device: Device) -> Layout {
   measured
 }
 
+// Refuses unless the device at the next number may join. Returns that number, and its layout.
+pub fn Roster.check_newcomer(self) -> (Device, Layout) {
+  device = Device.of(@next_number()) else fail Refusal.no_number_left
+  size = Devices.sizes().get(device) else 0
+  if size == 0 { fail Refusal.not_plugged_in }
+  measured = Layout.fitting(size) else fail Refusal.unusable_size
+  if layout.read_label(device) is some(label) {
+    if label.origin != @origin { fail Refusal.foreign_device }
+    if @is_current(label) { fail Refusal.already_joined }
+  }
+
+  (device, measured)
+}
+
+// Whether one of this volume's labels is that of a device that's in it now.
+fn Roster.is_current(self, label: Label) -> Bool {
+  Device.of(label.number) is some(device)
+    and @devices.has(device)
+    and @joined_in[device] == label.joined_in
+}
+
 fn Roster.encode(self) -> [u8; slot_size] {
   var bytes = [u8(0); slot_size]
   bytes.store_le64(devices_at, @devices.bits)
   bytes.store_le64(reserved_at, @reserved.bits)
   bytes.store_le64(retiring_at, @retiring.bits)
+  bytes[count_at] = u8(@joined_in.size)
+  for device, mount in @joined_in { bytes.store_le32(joined_in_at + 4 * device, mount) }
   records.stamp(edit bytes)
   bytes
 }
 
 fn decode(origin: Origin, bytes: [u8; slot_size]) -> Roster? {
-  if not records.is_intact(bytes) { return none }
+  devices = DeviceSet { bits: bytes.load_le64(devices_at) }
+  count = Int(bytes[count_at])
+  if not records.is_intact(bytes) or count > max_devices { return none }
+  if not devices.has(0) or not DeviceSet.first(count).has_all(devices) { return none }
 
   Roster {
     origin,
-    devices: DeviceSet { bits: bytes.load_le64(devices_at) },
+    devices,
     reserved: DeviceSet { bits: bytes.load_le64(reserved_at) },
     retiring: DeviceSet { bits: bytes.load_le64(retiring_at) },
+    joined_in: List.filled_by(count, device => bytes.load_le32(joined_in_at + 4 * device)),
   }
 }

@@ -68,6 +68,12 @@ pub fn Store.new(take layouts: List<Layout>) -> Store {
   Store { allocator: Allocator.new(layouts), layouts }
 }
 
+// Takes in a blank device, at the next number.
+pub fn Store.add_device(edit self, added: Layout) {
+  @layouts.push(added)
+  @allocator.add_device(added)
+}
+
 pub fn Store.room(self, permitted: DeviceSet) -> Size { @allocator.room(permitted) }
 
 pub fn Store.used(self, device: Device) -> Size {

@@ -8,6 +8,9 @@ import ../simulator { Rack }
 // Devices with room for these numbers of blocks.
 pub fn rack_of(blocks: [Int]) -> Rack { Rack.new(blocks.map(count => device_size(count))) }
 
+// The bytes of a device that has room for this many blocks, and is filled with the byte 7.
+pub fn used_disk(blocks: Int) -> List<u8> { List.filled(device_size(blocks), u8(7)) }
+
 pub fn only(devices: [Device]) -> DeviceSet { DeviceSet.of(devices) }
 
 // Contents that fill this many blocks.

@@ -2,6 +2,12 @@
 
 part of homefs
 
+// The standings that a device can join with.
+pub table FirstStanding | standing: Standing {
+  shared                | :shared
+  reserved              | :reserved
+}
+
 // `used` and `free` count blocks.
 pub data DeviceReport { device: Device, standing: Standing, used: Size, free: Size }
 
@@ -31,6 +37,31 @@ pub fn Volume.set_standing(edit self, device: Device, standing: Standing) -> Pro
   @adopt_roster(changed, plan)
   @is_changing = false
   @progress()
+}
+
+// Takes in the device at the first number that the volume has never used, and returns that number.
+// It wipes whatever the device held. No block moves, and no rule changes.
+pub fn Volume.join(edit self, first: FirstStanding) -> Device fails DeviceFailure | Refusal
+    uses Devices {
+  @check_latest()
+  (device, measured) = @roster.check_newcomer()
+  label = Label {
+    origin: @roster.origin,
+    number: u8(device),
+    block_count: u32(measured.block_count),
+    joined_in: u32.wrap(@held_lease().mount_number()),  // It only has to differ between attempts.
+  }
+
+  changed = @roster.with_newcomer(label, first.standing)
+  plan = @plan_under(changed)
+
+  @is_changing = true
+  layout.prepare(device, label)
+  changed.save()
+  @store.add_device(measured)
+  @adopt_roster(changed, plan)
+  @is_changing = false
+  device
 }
 
 fn Volume.standing(self, device: Device) -> Standing {

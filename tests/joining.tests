@@ -1,0 +1,139 @@
+import homefs { Volume, device_size }
+import ../devices { DeviceFailure, Devices }
+import ../simulator { Rack }
+import ./helpers { filling, holders, images, listing, only, rack_of, used_disk }
+
+with Devices = rack_of([10])
+
+test "a device that joins as shared is wiped, and serves only the open folders" {
+  var volume = Volume.format(1)
+  volume.make_folder("/iwi", only([0]))
+  volume.make_folder("/open")
+  volume.save("/iwi/songs", "waiata")
+  Devices.plug(1, used_disk(100))
+  volume = Volume.mount()
+  expect Devices.image(1) == used_disk(100)
+
+  expect volume.join(:shared) == 1
+  if each(false, true) {
+    Devices.cut_power(each(0..3))
+    volume = Volume.mount()
+  }
+
+  expect Devices.image(1)[32..].all(byte => byte == 0) and volume.progress() == :done
+  expect listing(volume) == [(0, :shared, 3, 7), (1, :shared, 0, 100)]
+  expect volume.devices == only([0, 1])
+  expect volume.info("/open").permitted == only([0, 1])
+  expect volume.info("/iwi").permitted == only([0])
+  volume.save("/open/large", filling(20))
+  expect volume.save("/iwi/large", filling(20)) fails :no_space
+}
+
+test "open files take none of a device that joins as reserved" with Devices = rack_of([100]) {
+  var volume = Volume.format(1)
+  Devices.plug(1, used_disk(100))
+  expect volume.join(:reserved) == 1
+  volume.make_folder("/iwi", only([1]))
+  volume.make_folder("/open")
+  for n in 0..9 { volume.save("/open/{n}", filling(10)) }
+  volume.save("/iwi/songs", filling(60))
+
+  expect volume.save("/open/9", filling(10)) fails :no_space
+  expect listing(volume) == [(0, :shared, 92, 8), (1, :reserved, 61, 39)]
+  expect holders("iwi") == [0] and holders("open") == [0]
+  expect volume.set_standing(0, :reserved) fails :no_device_left
+}
+
+test "a device that joins gives a stalled relocation room" with Devices = rack_of([2, 2]) {
+  var volume = Volume.format(1)
+  volume.save("/filler", filling(3))
+  expect volume.set_standing(1, :retiring) == :stalled(2)
+
+  Devices.plug(2, used_disk(2))
+  expect volume.join(:shared) == 2 and volume.progress() == :pending(2)
+  expect volume.relocate() == :done and Volume.mount().read("/filler") == filling(3)
+}
+
+fn foreign_disk(device: Int) -> List<u8> {
+  var rack = rack_of([10, 10])
+  with Devices = edit rack {
+    _ = Volume.format(2).set_standing(1, each(:shared, :reserved))
+  }
+
+  rack.unplug(device)
+}
+
+test "each reason to refuse a device has its own error" with Devices = rack_of([10, 10]) {
+  var volume = Volume.format(1)
+  if each(false, true) { _ = volume.set_standing(1, :retiring) }
+  expect volume.join(:shared) fails :not_plugged_in
+
+  // A device at a later position makes no difference.
+  Devices.plug(3, used_disk(10))
+  expect volume.join(:shared) fails :not_plugged_in
+
+  cases: List<(List<u8>, homefs.Refusal)> = [
+    (List.filled(100, u8(7)), :unusable_size),
+    (List.filled(device_size(1) - 1, u8(7)), :unusable_size),
+    (foreign_disk(0), :foreign_device),
+    (foreign_disk(1), :foreign_device),
+    (copy Devices.image(0), :already_joined),
+    (copy Devices.image(1), :already_joined),
+  ]
+
+  for (disk, refusal) in cases {
+    Devices.plug(2, disk)
+    before = images()
+    expect volume.join(:reserved) fails homefs.Refusal(refusal)
+    expect images() == before and volume.devices == only([0, 1])
+    _ = Devices.unplug(2)
+  }
+}
+
+test "a rule can't name a number before a device has joined with it" {
+  var volume = Volume.format(1)
+  Devices.plug(1, used_disk(10))
+  expect volume.make_folder("/iwi", only([0, 1])) fails :unknown_device
+  expect volume.set_standing(1, :reserved) fails :unknown_device
+}
+
+test "devices join until the 64th" with Devices = rack_of([1]) {
+  var volume = Volume.format(1)
+  for number in 1..64 {
+    Devices.plug(number, used_disk(1))
+    expect volume.join(:shared) == number
+    if number % 8 == 0 { volume = Volume.mount() }
+  }
+
+  expect volume.join(:shared) fails :no_number_left
+  expect Volume.mount().list_devices().size == 64
+}
+
+test "a device whose join was interrupted never passes for the one that took its number" {
+  var volume = Volume.format(1)
+  Devices.plug(1, used_disk(10))
+  Devices.fail_after(6)
+  expect volume.join(:shared) fails DeviceFailure { device: 0 }
+  Devices.cut_power(0)
+  abandoned = Devices.unplug(1)
+  expect abandoned.starts_with("homefs")
+
+  volume = Volume.mount()
+  Devices.plug(1, used_disk(10))
+  expect volume.join(:reserved) == 1
+  volume.make_folder("/iwi", only([1]))
+  volume.save("/iwi/songs", "waiata")
+
+  // If this mounted, /iwi would look empty, and be written to a disk that it never chose.
+  theirs = Devices.unplug(1)
+  Devices.plug(1, abandoned)
+  expect Volume.mount() fails :out_of_place(1)
+
+  Devices.plug(2, Devices.unplug(1))
+  Devices.plug(1, theirs)
+  volume = Volume.mount()
+  expect volume.join(:shared) == 2 and volume.read("/iwi/songs") == "waiata".bytes
+
+  Devices.plug(3, copy Devices.image(2))
+  expect volume.join(:shared) fails :already_joined
+}
