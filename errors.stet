@@ -20,6 +20,9 @@ pub table Refusal | message: Str {
   unusable_size   | "the device is too small or too large"
   foreign_device  | "the device belongs to another volume"
   already_joined  | "the device's label is that of one that's still in the volume"
+  is_device_zero  | "device 0 keeps the volume's own records, and can't be removed"
+  not_retiring    | "only a retiring device can be removed"
+  holds_blocks    | "the device still holds blocks"
   needs_mount     | "a change was interrupted or there's a later mount, so this volume can't be used"
 }
 

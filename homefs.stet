@@ -54,9 +54,10 @@ claim never uses transit.begin_removal except [Volume.remove]
 claim never uses Lease.acquire except [Volume.format, Volume.mount]
 claim never uses layout.upgrade except [Volume.mount]
 claim never uses layout.require_roster except [Roster.save]
-claim never uses Roster.save except [Volume.set_standing, Volume.join]
+claim never uses Roster.save except [Volume.set_standing, Volume.join, Volume.remove_device]
 
-// This wipes a whole device.
+// These wipe a whole device.
+claim never uses layout.wipe_all_but_label except [Volume.remove_device]
 claim never uses layout.prepare except [Volume.join]
 
 pub type BlockCount = layout.BlockCount

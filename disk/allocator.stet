@@ -24,6 +24,11 @@ pub fn Allocator.new(layouts: [Layout]) -> Allocator {
 // Takes in a device at the next number, with every block free.
 pub fn Allocator.add_device(edit self, layout: Layout) { @devices.push(all_free(layout)) }
 
+// None of the device's blocks will be handed out or counted as free again.
+pub fn Allocator.remove_device(edit self, device: Device) {
+  @devices[device] = FreeBlocks { blocks: BitSet.new(), count: 0 }
+}
+
 fn all_free(layout: Layout) -> FreeBlocks {
   FreeBlocks { blocks: BitSet.new().complement(layout.block_count), count: layout.block_count }
 }

@@ -7,7 +7,7 @@
 import ../devices { Device, DeviceSet, Devices }
 import ../errors { Damage }
 import ./entry { slot_size }
-import ./layout { Layout, journal_offset }
+import ./layout { Layout, devices_in, journal_offset }
 import ./records
 
 // A journal entry has the offset of a slot to fill, the offset and the device of one to empty, and
@@ -33,7 +33,7 @@ pub fn fill(permitted: DeviceSet, slot: Slot, bytes: [u8; slot_size], vacated: S
 
 // Finishes a change that was interrupted, or wipes it if it never wholly reached the journal.
 pub fn recover(layouts: [Layout]) {
-  for device in 0..layouts.size {
+  for device in devices_in(layouts) {
     var record = [u8(0); record_size]
     Devices.read(device, journal_offset, edit record)
     if records.is_blank(record) { continue }

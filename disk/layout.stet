@@ -7,7 +7,7 @@
 //   tags     32 bytes for each block
 //   blocks   files' contents and folders' directories
 
-import ../devices { Device, Devices, max_devices }
+import ../devices { Device, DeviceSet, Devices, max_devices }
 import ./records
 
 pub const block_size = 4096
@@ -37,7 +37,10 @@ const roster_version: u8 = '4'
 
 pub type BlockCount = Int where 1 <= it < 1 << 32
 
-pub data Layout { block_count: BlockCount }
+pub data Layout { block_count: Int where 0 <= it < 1 << 32 }
+
+// A device that has been removed keeps its place in a list of layouts, with no blocks.
+pub const removed = Layout { block_count: 0 }
 
 // The format that made a volume. Every label of that volume has the same.
 pub data Origin { volume_id: u64, device_count: u8 }
@@ -83,7 +86,14 @@ pub fn Layout.block_offset(self, block: u32) -> Size {
   header_size + @block_count * (1 + tag_size) + Int(block) * block_size
 }
 
-pub fn Layout.size(self) -> Size { device_size(@block_count) }
+pub fn Layout.size(self) -> Size {
+  if self == removed { 0 } else { device_size(@block_count) }
+}
+
+// The devices that haven't been removed.
+pub fn devices_in(layouts: [Layout]) -> List<Device> {
+  DeviceSet.first(layouts.size).list().filter(device => layouts[device] != removed)
+}
 
 // The layout of a device of this size, or none if it's too small or too large.
 pub fn Layout.fitting(size: Size) -> Layout? {
@@ -106,11 +116,7 @@ pub fn measure() -> List<Layout> {
 // Wipes every device, apart from the count of mounts. The labels go first, so that a volume that's
 // partly wiped can't be mounted.
 pub fn erase(layouts: [Layout]) {
-  for device in 0..layouts.size {
-    Devices.wipe(device, 0, label_size)
-    Devices.flush(device)
-  }
-
+  for device in 0..layouts.size { wipe_label(device) }
   for device, size in Devices.sizes() {
     start = if device == 0 { counts_end } else { 0 }
     Devices.wipe(device, start, size - start)
@@ -132,6 +138,16 @@ pub fn prepare(device: Device, label: Label) {
   Devices.wipe(device, 0, Devices.sizes()[device])
   Devices.flush(device)
   write_label(device, label)
+}
+
+pub fn wipe_all_but_label(device: Device) {
+  Devices.wipe(device, label_size, Devices.sizes()[device] - label_size)
+  Devices.flush(device)
+}
+
+pub fn wipe_label(device: Device) {
+  Devices.wipe(device, 0, label_size)
+  Devices.flush(device)
 }
 
 fn write_label(device: Device, label: Label) {

@@ -60,6 +60,13 @@ pub fn Roster.with_newcomer(self, label: Label, standing: Standing) -> Roster {
   Roster { ..@with_standing(@next_number(), standing), joined_in: @joined_in + [label.joined_in] }
 }
 
+// The number stays used.
+pub fn Roster.without(self, device: Device) -> Roster {
+  var changed = copy self
+  changed.devices.remove(device)
+  changed
+}
+
 // Reads device 0 alone, and changes nothing, since the other devices haven't been checked yet.
 pub fn Roster.load() -> Roster {
   (label, _) = layout.inspect(0)
@@ -83,11 +90,18 @@ pub fn Roster.save(self) {
   layout.require_roster()
 }
 
-// Checks each of the volume's devices, and returns their layouts. It reads no other position.
-pub fn Roster.layouts(self) -> List<Layout> { @devices.list().map(device => @check(device)) }
+// Checks each of the volume's devices, and returns a layout for each number that has been used.
+// It reads no other position.
+pub fn Roster.layouts(self) -> List<Layout> {
+  List.filled_by(@next_number(), device => if @devices.has(device) {
+    @check(device)
+  } else {
+    layout.removed
+  })
+}
 
 // Rules name devices by number, so two that had changed places would each get the other's material.
-fn Roster.check(self, device: Device) -> Layout {
+pub fn Roster.check(self, device: Device) -> Layout {
   (label, measured) = layout.inspect(device)
   if label.origin.volume_id != @origin.volume_id
       or not @is_current(label)

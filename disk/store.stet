@@ -74,6 +74,11 @@ pub fn Store.add_device(edit self, added: Layout) {
   @allocator.add_device(added)
 }
 
+pub fn Store.remove_device(edit self, device: Device) {
+  @layouts[device] = layout.removed
+  @allocator.remove_device(device)
+}
+
 pub fn Store.room(self, permitted: DeviceSet) -> Size { @allocator.room(permitted) }
 
 pub fn Store.used(self, device: Device) -> Size {

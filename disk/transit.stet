@@ -8,7 +8,7 @@
 import ../devices { Device, DeviceSet, Devices }
 import ./entry { Entry, FileState, slot_size }
 import ./journal { Slot }
-import ./layout { Layout, transit_offset }
+import ./layout { Layout, devices_in, transit_offset }
 import ./records
 
 // Makes an entry for a new owner, before it has any block. So it does no harm if this is torn.
@@ -42,7 +42,7 @@ pub fn finish(slot: Slot) {
 // The owners whose creation or removal was interrupted.
 pub fn owners(layouts: [Layout]) -> List<u64> {
   var found = List<u64>()
-  for device in 0..layouts.size {
+  for device in devices_in(layouts) {
     if Entry.decode(read_slot(device)) is some(held) { found.push(held.id) }
   }
 
@@ -51,7 +51,7 @@ pub fn owners(layouts: [Layout]) -> List<u64> {
 
 // Wipes whatever an interrupted change left in these slots.
 pub fn finish_all(layouts: [Layout]) {
-  for device in 0..layouts.size {
+  for device in devices_in(layouts) {
     if not records.is_blank(read_slot(device)) { finish(slot_on(device)) }
   }
 }

@@ -2,7 +2,7 @@
 
 import homefs { Volume }
 import ../devices { DeviceFailure, Devices }
-import ./helpers { holders, only, rack_of, raw_bytes }
+import ./helpers { holders, images, only, rack_of, used_disk }
 
 with Devices = rack_of([10, 10])
 
@@ -18,9 +18,9 @@ test "an older volume doesn't write to a device that has since been forbidden" {
   _ = newer.set_rule("/iwi", only([0]))
   expect newer.relocate() == :done
 
-  images = [raw_bytes(0), raw_bytes(1)]
+  before = images()
   expect older.save("/iwi/new", "karakia") fails :needs_mount
-  expect [raw_bytes(0), raw_bytes(1)] == images and holders("karakia") == []
+  expect images() == before and holders("karakia") == []
 }
 
 test "an older volume doesn't write over what a newer one has saved" {
@@ -39,6 +39,19 @@ test "an older volume doesn't write over what a newer one has saved" {
 
   expect newer.read("/iwi/b") == "second".bytes
   expect Volume.mount().read("/iwi/b") == "second".bytes
+}
+
+test "an older volume can't take in a device, change a standing or remove one" {
+  var older = Volume.format(1)
+  _ = older.set_standing(1, :retiring)
+  Devices.plug(2, used_disk(10))
+  _ = Volume.mount()
+
+  before = images()
+  expect older.join(:shared) fails :needs_mount
+  expect older.set_standing(1, each(:shared, :retiring)) fails :needs_mount
+  expect older.remove_device(each(0, 1, 5)) fails :needs_mount
+  expect images() == before
 }
 
 test "an older volume doesn't read blocks that another file has taken" {

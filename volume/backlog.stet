@@ -1,7 +1,7 @@
 // The blocks that lie on a device which their rule forbids. This is never saved: a mount works it
 // out again from the rules and the tags, which is what lets a relocation resume.
 
-import ../devices { DeviceSet, max_devices }
+import ../devices { Device, DeviceSet, max_devices }
 import ../disk/allocator { Address, are_distinct }
 import ./packing { Need, Share }
 
@@ -39,6 +39,10 @@ pub fn Backlog.size(self) -> Size {
   }
 
   @groups.map((_, group) => group.size).sum()
+}
+
+pub fn Backlog.has_any_on(self, device: Device) -> Bool {
+  @groups.any((_, group) => group.any((address, _) => address.device == device))
 }
 
 // Adds those of an owner's blocks that aren't on its permitted devices.

@@ -52,8 +52,11 @@ pub fn Volume.remove(edit self, path: Str) fails DeviceFailure | Refusal uses De
   @is_changing = false
 }
 
+// A rule may name a removed device, but not a number that some other device could still be given.
 fn Volume.check_devices(self, rule: DeviceSet?) {
-  if rule is some(named) and not @devices.has_all(named) { fail Refusal.unknown_device }
+  if rule is some(named) and named.bits.bit_width() > @roster.next_number() {
+    fail Refusal.unknown_device
+  }
 }
 
 fn info_of(node: Node) -> Info {

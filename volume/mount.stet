@@ -38,7 +38,7 @@ pub fn Volume.mount() -> Volume fails DeviceFailure | Damage | BadDevices uses D
   layouts = roster.layouts()
 
   // If a device failed while the power stayed on, what's read here might not be durable yet.
-  for device in 0..layouts.size { Devices.flush(device) }
+  for device in roster.devices.list() { Devices.flush(device) }
   journal.recover(layouts)
 
   var volume = Volume {

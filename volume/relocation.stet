@@ -120,7 +120,7 @@ pub fn Volume.relocate(edit self, max_blocks: Size = 1 << 56) -> Progress
     invariant @is_accounted_for() and @has_no_spares()
 
     // Each share gets one batch, and then the room is shared out again, which spreads the blocks.
-    free = @devices.list().map(device => @store.room(DeviceSet.of([device])))
+    free = List.filled_by(@roster.next_number(), device => @store.room(DeviceSet.of([device])))
     for share in @backlog.shares(free) {
       invariant @tree.has_shape_of(old @tree) and (old @tree).relocates(@tree)
       invariant @is_accounted_for() and @has_no_spares()

@@ -64,6 +64,30 @@ pub fn Volume.join(edit self, first: FirstStanding) -> Device fails DeviceFailur
   device
 }
 
+// Removes a retiring device that holds no block. When this returns, all its bytes are zeros, and it
+// may be unplugged. If it has been unplugged or swapped too soon, this fails with `BadDevices`, and
+// changes nothing.
+pub fn Volume.remove_device(edit self, device: Device) fails DeviceFailure | Refusal | BadDevices
+    uses Devices {
+  @check_latest()
+  if device == 0 { fail Refusal.is_device_zero }
+  if @standing(device) != :retiring { fail Refusal.not_retiring }
+
+  // Every block on a retiring device is misplaced.
+  if @backlog.has_any_on(device) { fail Refusal.holds_blocks }
+  _ = @roster.check(device)
+
+  // A mount needs the label until the roster is saved, and never comes back for anything after it.
+  @is_changing = true
+  layout.wipe_all_but_label(device)
+  @roster = @roster.without(device)
+  @roster.save()
+  layout.wipe_label(device)
+  @devices = @roster.devices
+  @store.remove_device(device)
+  @is_changing = false
+}
+
 fn Volume.standing(self, device: Device) -> Standing {
   @roster.standing(device) else fail Refusal.unknown_device
 }
