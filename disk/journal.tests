@@ -54,6 +54,14 @@ test "an entry that points outside the devices is damage"
   expect recover(layout.measure()) fails Damage.bad_bytes(0, journal_offset)
 }
 
+test "an entry that points to a removed device is damage"
+    with Devices = rack_with(old_slot, old_bytes) {
+  var record = new_record(new_slot)
+  records.stamp(edit record)
+  Devices.write(0, journal_offset, record)
+  expect recover([layout.measure()[0], layout.removed]) fails Damage.bad_bytes(0, journal_offset)
+}
+
 test "an entry that would fill a slot past the device's end is damage"
     with Devices = rack_with(old_slot, old_bytes) {
   var record = new_record(none)

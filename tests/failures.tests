@@ -2,9 +2,9 @@
 
 import homefs { Volume }
 import ../devices { Device, DeviceFailure, Devices }
-import ./helpers { only, rack_of }
+import ./helpers { format_first, only, rack_of }
 
-with Devices = rack_of([8, 8, 8])
+with Devices = rack_of([8, 8, 8, 8, 8])
 
 type Change =
   | make_folder
@@ -20,10 +20,14 @@ type Change =
   | set_root_rule
   | relocate
   | set_standing
+  | join
+  | remove_device
 
-// The directory and the file in /iwi are waiting to be relocated.
+// The directory and the file in /iwi are waiting to be relocated. Device 3 is ready to be removed,
+// and device 4 to join.
 fn volume_in_mid_relocation() -> Volume {
-  var volume = Volume.format(1)
+  var volume = format_first(4)
+  _ = volume.set_standing(3, :retiring)
   volume.make_folder("/iwi", only([0]))
   volume.make_folder("/iwi/hapū")
   volume.save("/iwi/songs", "waiata")
@@ -46,6 +50,8 @@ fn make(edit volume: Volume, change: Change) {
     :set_root_rule => { _ = volume.set_rule("/", only([2])) }
     :relocate => { _ = volume.relocate() }
     :set_standing => { _ = volume.set_standing(2, :retiring) }
+    :join => { _ = volume.join(:shared) }
+    :remove_device => volume.remove_device(3)
   }
 }
 
@@ -129,9 +135,9 @@ Glitch is Devices {
   fn flush(edit self, device: Device) { @call(device, () => Devices.flush(device)) }
 }
 
-// Every name, rule and file below a folder.
+// Every name, rule and file below a folder, and every device's standing.
 fn describe(volume: Volume, path: Str = "") -> List<Text> {
-  var lines = List<Text>()
+  var lines = volume.list_devices().map(report => "{report.device} is {report.standing}")
   for info in volume.list("/{path}") {
     inner = "{path}/{info.name}"
     lines.push("{inner} may be on {info.permitted}")

@@ -4,7 +4,7 @@
 import codec
 import homefs { Damage, Volume }
 import ../devices { DeviceFailure, Devices }
-import ./helpers { holders, rack_of, slot_of }
+import ./helpers { holders, listing, rack_of, slot_of, used_disk }
 
 with Devices = rack_of([8])
 
@@ -57,6 +57,17 @@ test "a device of the first format mounts, and from then on its files are protec
   expect Volume.mount().read("/iwi/songs") == "waiata".bytes
   Devices.cut_power(each(0..3))
   expect_songs_protected()
+}
+
+test "a device of the first format is shared, and another can join it" {
+  restore(sample)
+  Devices.plug(1, used_disk(8))
+  var volume = Volume.mount()
+  expect listing(volume) == [(0, :shared, 3, 5)]
+
+  expect volume.join(:shared) == 1 and volume.set_standing(0, :retiring) == :pending(3)
+  expect volume.relocate() == :done and holders("waiata") == [1]
+  expect Volume.mount().read("/iwi/songs") == "waiata".bytes
 }
 
 test "one that has lost the entries of two owners is refused, as it always was" {

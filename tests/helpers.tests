@@ -22,6 +22,20 @@ pub fn listing(volume: Volume) -> List<(Int, Standing, Int, Int)> {
     .map(report => (Int(report.device), report.standing, Int(report.used), Int(report.free)))
 }
 
+// Hides all but the first positions.
+type FirstPositions { count: Size }
+
+FirstPositions is Devices {
+  forward read, write, wipe, flush
+
+  fn sizes(self) -> List<Size> { copy Devices.sizes()[..@count] }
+}
+
+// Makes a volume on the first few devices, and leaves the rest ready to join.
+pub fn format_first(count: Size, id: u64 = 1) -> Volume {
+  with Devices = FirstPositions { count } { Volume.format(id) }
+}
+
 // Every byte of a device, read without the volume's help.
 pub fn raw_bytes(device: Device) -> List<u8> {
   var bytes = List.filled(Devices.sizes()[device], u8(0))
