@@ -1,14 +1,16 @@
 // Random histories on small devices, which often fill up. Every name and every piece of contents
 // has a unique mark, so that the raw bytes of the devices, and of each write, show whose they are.
 
-import homefs { FolderReport, Refusal, Volume, block_size }
+import homefs { DeviceReport, FolderReport, Refusal, Volume, block_size }
 import random { Rng }
-import ../devices { Device, DeviceFailure, DeviceSet, Devices }
+import ../devices { Device, DeviceFailure, DeviceSet, Devices, Standing }
 import ../disk/layout { counts_end, counts_offset }
-import ./helpers { rack_of, raw_bytes }
-import ./model { Item, Model, Rule, Step, device_count, parent_of }
+import ../disk/records { is_blank }
+import ../disk/roster { Roster }
+import ./helpers { format_first, rack_of, raw_bytes, whole_blocks_on }
+import ./model { Item, Model, Rule, Step, device_count, first_count, parent_of }
 
-const capacities = [5, 6, 8, 9]
+const capacities = [5, 6, 8, 9, 4, 7]
 const mark_size = 10
 const piece_size = 1024
 
@@ -16,17 +18,17 @@ with Devices = rack_of(capacities)
 
 test "a volume agrees with the model, and keeps every rule" (seed: u32) {
   set_time_limit(120s)
-  var author = Author { rng: random.new(seed) }, model = Model {}, volume = Volume.format(1)
-  for _ in 0..80 {
+  var author = Author { rng: random.new(seed) }
+  var model = Model {}
+  var volume = format_first(first_count)
+  for _ in 0..100 {
     step = author.next_step(model)
     before = volume.audit()
     first_write = Devices.write.calls.size
     first_wipe = Devices.wipe.calls.size
     if try_step(edit volume, step) is some(refusal) {
       expect Devices.write.calls.size == first_write and Devices.wipe.calls.size == first_wipe
-      if model.after(step) is not none {
-        expect refusal == :no_space and room(volume, model, step) < most_blocks_needed(step)
-      }
+      if model.after(step) is not none { check_refusal(volume, model, step, refusal) }
     } else {
       model = model.after(step) else panic("{step} should have been refused")
     }
@@ -45,8 +47,10 @@ test "a volume agrees with the model, and keeps every rule" (seed: u32) {
 
 test "a failure at any point leaves the state before the step or after it" (seed: u32) {
   set_time_limit(120s)
-  var author = Author { rng: random.new(seed) }, model = Model {}, volume = Volume.format(1)
-  for _ in 0..80 {
+  var author = Author { rng: random.new(seed) }
+  var model = Model {}
+  var volume = format_first(first_count)
+  for _ in 0..100 {
     step = author.next_step(model)
     first_write = Devices.write.calls.size
     working_calls = author.rng.below(45)
@@ -55,7 +59,7 @@ test "a failure at any point leaves the state before the step or after it" (seed
       // The power may or may not have failed too, and the mount itself may be interrupted.
       loop {
         if author.rng.chance(0.7) { Devices.cut_power(author.rng.below(1000)) }
-        Devices.fail_after(author.rng.below(78))
+        Devices.fail_after(author.rng.below(100))
         volume = Volume.mount() catch DeviceFailure(_) { continue }
         break
       }
@@ -84,18 +88,25 @@ test "a failure at any point leaves the state before the step or after it" (seed
 
 test "of all the volumes that a program holds, only the latest uses the devices" (seed: u32) {
   set_time_limit(120s)
-  var author = Author { rng: random.new(seed) }, model = Model {}, volume = Volume.format(1)
+  var author = Author { rng: random.new(seed) }
+  var model = Model {}
+  var volume = format_first(first_count)
   var older = List<Volume>(), id: u64 = 1, may_be_stopped = false
-  for _ in 0..50 {
+  for _ in 0..60 {
     match author.rng.below(40) {
       0 => {
         // The ids go back and forth, so a format may bring back an older volume's.
         id = 3 - id
-        older.push(replace(edit volume, Volume.format(id)))
+        older.push(replace(edit volume, format_first(first_count, id)))
+        for spare in first_count..device_count {
+          Devices.wipe(spare, 0, Devices.sizes()[spare])
+          Devices.flush(spare)
+        }
+
         (model, may_be_stopped) = (Model {}, false)
       }
       1..=12 => {
-        if author.rng.chance(0.5) { Devices.fail_after(author.rng.below(61)) }
+        if author.rng.chance(0.5) { Devices.fail_after(author.rng.below(80)) }
         {
           older.push(replace(edit volume, Volume.mount()))
           may_be_stopped = false
@@ -120,7 +131,9 @@ test "of all the volumes that a program holds, only the latest uses the devices"
         expect_stopped(edit volume, step, model)
         continue
       }
-      some(refusal) => { expect refusal == :no_space or model.after(step) is none }
+      some(refusal) => if model.after(step) is not none {
+        check_refusal(volume, model, step, refusal)
+      }
     }
 
     check_writes(model, step, first_write)
@@ -152,8 +165,9 @@ fn Author.next_step(edit self, model: Model) -> Step {
 
   // Empty files in the root come first, so that its directory soon needs a second block.
   if model.items.size < 12 { return :save("/{@mark()}", []) }
+  if @rng.chance(0.2) { return @device_step(model) }
   match @rng.below(14) {
-    0 | 1 => :make_folder(fresh, @rule())
+    0 | 1 => :make_folder(fresh, @rule(model))
     2 | 3 => :save(fresh, @pieces())
     4 => :save(file, @pieces())
     5 => :write_at(file, @rng.below(10) * piece_size, @pieces())
@@ -161,8 +175,19 @@ fn Author.next_step(edit self, model: Model) -> Step {
     7 => :remove(if @rng.chance(0.5) { path } else { file })
     8 => :move(if @rng.chance(0.5) { path } else { file }, fresh)
     9 => :move(@pick(model, item => item is :folder(_)), fresh)
-    10 | 11 => :set_rule(folder, @rule())
+    10 | 11 => :set_rule(folder, @rule(model))
     else => :relocate(if @rng.chance(0.5) { @rng.below(4) } else { 100 })
+  }
+}
+
+fn Author.device_step(edit self, model: Model) -> Step {
+  device = @rng.below(model.standings.size + 1)
+  retiring = model.standings.find(:retiring)
+  match @rng.below(8) {
+    0 => :join(if @rng.chance(0.5) { :shared } else { :reserved })
+    1 => :remove_device(device)
+    2 | 3 => :remove_device(retiring else device)
+    else => :set_standing(device, Standing.all[@rng.below(3)])
   }
 }
 
@@ -182,10 +207,12 @@ fn Author.pieces(edit self) -> List<u8> {
   bytes
 }
 
-fn Author.rule(edit self) -> Rule? {
+// A few of these name a number that hasn't been used.
+fn Author.rule(edit self, model: Model) -> Rule? {
   if @rng.chance(0.2) { return none }
-  count = @rng.between(1, device_count - 1)
-  Rule { devices: @rng.sample([0, 1, 2, 3], count).sorted() }
+  numbers = List.filled_by(model.standings.size + Int(@rng.chance(0.1)), device => Int(device))
+  count = @rng.between(1, numbers.size - 1)
+  Rule { devices: @rng.sample(numbers, count).sorted() }
 }
 
 // Running them
@@ -201,6 +228,11 @@ fn try_step(edit volume: Volume, step: Step) -> Refusal? {
       :move(source, target) => { _ = volume.move("/{source}", "/{target}") }
       :set_rule(path, rule) => { _ = volume.set_rule("/{path}", set_of(rule)) }
       :relocate(limit) => { _ = volume.relocate(limit) }
+      :join(standing) => {
+        _ = volume.join(if standing == :shared { :shared } else { :reserved })
+      }
+      :set_standing(device, standing) => { _ = volume.set_standing(device, standing) }
+      :remove_device(device) => volume.remove_device(device)
     }
   } catch Refusal(refusal) {
     return refusal
@@ -227,13 +259,15 @@ fn contents_of(volume: Volume) -> Model {
     }
   }
 
-  Model { items }
+  var standings = List<Standing?>.filled(Roster.load().next_number(), none)
+  for report in volume.list_devices() { standings[report.device] = report.standing }
+  Model { items, standings }
 }
 
 // The folder whose directory a step changes. The root's rule is in no folder's.
 fn changed_folder(step: Step) -> Text? {
   match step {
-    :relocate(_) | :set_rule("", _) => none
+    :relocate(_) | :set_rule("", _) | :join(_) | :set_standing(_, _) | :remove_device(_) => none
     :make_folder(path, _) | :set_rule(path, _) | :save(path, _) | :write_at(path, _, _) =>
       copy parent_of(path)
     :resize(path, _) | :remove(path) | :move(_, path) => copy parent_of(path)
@@ -248,7 +282,7 @@ fn room(volume: Volume, model: Model, step: Step) -> Size {
 // Any step but a removal may need one block for its directory.
 fn most_blocks_needed(step: Step) -> Size {
   match step {
-    :remove(_) | :relocate(_) => 0
+    :remove(_) | :relocate(_) | :join(_) | :set_standing(_, _) | :remove_device(_) => 0
     :make_folder(_, _) | :move(_, _) | :set_rule(_, _) => 1
     :save(_, bytes) => 1 + bytes.size.ceil_div(block_size)
     :write_at(_, offset, bytes) => 1 + (offset + bytes.size).ceil_div(block_size)
@@ -257,6 +291,15 @@ fn most_blocks_needed(step: Step) -> Size {
 }
 
 // Checking the rules
+
+// A step that the model allows can only be refused because of where the blocks lie.
+fn check_refusal(volume: Volume, model: Model, step: Step, refusal: Refusal) {
+  if step is :remove_device(device) {
+    expect refusal == :holds_blocks and whole_blocks_on(device) > 0
+  } else {
+    expect refusal == :no_space and room(volume, model, step) < most_blocks_needed(step)
+  }
+}
 
 fn marks_in(bytes: [u8]) -> List<(Size, Text)> {
   bytes.find_all_bytes("<mark").map(at => (Size(at), bytes[at..at + mark_size].utf8_lossy()))
@@ -285,6 +328,11 @@ fn check_writes(model: Model, step: Step, first_write: Size) {
       and counts_offset <= call.args.offset <= counts_end - call.args.bytes.size
     if changed_folder(step) is some(folder) and not is_mount_count {
       expect model.permits(folder, call.args.device)
+    }
+
+    // Only the volume's own records, in device 0's header, go on a device that no one may use.
+    if model.standing(call.args.device) is none | some(:retiring) {
+      expect call.args.device == 0 and call.args.offset + call.args.bytes.size <= block_size
     }
 
     for (_, mark) in marks_in(call.args.bytes) {
@@ -338,7 +386,14 @@ fn check_devices(volume: Volume, model: Model) {
     }
 
     used = reports.values().sum(report => report.blocks_on(device))
-    expect used + volume.free_blocks(DeviceSet.of([device])) == capacities[device]
+    free = volume.free_blocks(DeviceSet.of([device]))
+    if model.standing(device) is some(standing) {
+      expect used + free == capacities[device]
+      expect volume.list_devices().has(DeviceReport { device, standing, used, free })
+    } else {
+      expect used == 0 and free == 0 and is_blank(raw_bytes(device)[32..])
+    }
+
     for folder, report in reports {
       expect report.permitted.has(device) == model.permits(folder, device)
       if not model.permits(folder, device) { misplaced += report.blocks_on(device) }

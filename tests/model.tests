@@ -1,6 +1,8 @@
 // A plain version of the file system, written from the spec. It keeps whole paths in a Map, and
 // works out what's permitted by looking at every folder above.
 
+import ../devices { Standing }
+
 pub data Rule { devices: List<Int> }
 pub type Item = file(List<u8>) | folder(Rule?)
 
@@ -13,31 +15,52 @@ pub type Step =
   | move(Text, Text)
   | set_rule(Text, Rule?)
   | relocate(Size)
+  | join(Standing)
+  | set_standing(Int, Standing)
+  | remove_device(Int)
 
-pub const device_count = 4
+// How many devices are formatted, and how many are plugged in.
+pub const first_count = 4
+pub const device_count = 6
 
-// The root's path is "".
-pub data Model { items: Map<Text, Item> = Map.of_pairs([("", Item.folder(none))]) }
+pub data Model {
+  items: Map<Text, Item> = Map.of_pairs([("", Item.folder(none))]),  // The root's path is "".
+
+  // There's one for each number that has been used. A removed device has none.
+  standings: List<Standing?> = List.filled(first_count, :shared),
+}
+
+pub fn Model.standing(self, device: Int) -> Standing? { try @standings.get(device) }
 
 pub fn parent_of(path: Str) -> Str { path.cut_last('/').0 }
 
 fn is_at_or_below(path: Str, top: Str) -> Bool { path == top or path.starts_with("{top}/") }
 
 pub fn Model.permits(self, path: Str, device: Int) -> Bool {
-  @items.all((above, item) => {
-    item is not :folder(some(_))
-      or not is_at_or_below(path, above)
-      or (item is :folder(some(rule)) and rule.devices.has(device))
-  })
+  var has_rule = false
+  for above, item in @items {
+    if item is :folder(some(rule)) and is_at_or_below(path, above) {
+      if not rule.devices.has(device) { return false }
+      has_rule = true
+    }
+  }
+
+  @standing(device) == :shared or (@standing(device) == :reserved and has_rule)
 }
 
 pub fn Model.permitted(self, path: Str) -> List<Int> {
   List.filled_by(device_count, device => device).filter(device => @permits(path, device))
 }
 
-// Returns the state after a step, or none if the step has to be refused. It knows nothing of space.
+// Returns the state after a step, or none if the step has to be refused. It knows nothing of space,
+// or of which blocks a device holds.
 pub fn Model.after(self, step: Step) -> Model? {
-  var items = copy @items
+  if step is :make_folder(_, some(rule)) | :set_rule(_, some(rule))
+      and rule.devices.any(device => device >= @standings.size) {
+    return none
+  }
+
+  var items = copy @items, standings = copy @standings
   match step {
     :make_folder(path, rule) => {
       if not @is_free(path) { return none }
@@ -82,9 +105,21 @@ pub fn Model.after(self, step: Step) -> Model? {
       items[path] = :folder(rule)
     }
     :relocate(_) => {}
+    :join(standing) => {
+      if standings.size == device_count { return none }
+      standings.push(standing)
+    }
+    :set_standing(device, standing) => {
+      if @standing(device) is none { return none }
+      standings[device] = standing
+    }
+    :remove_device(device) => {
+      if device == 0 or @standing(device) != :retiring { return none }
+      standings[device] = none
+    }
   }
 
-  next = Model { items }
+  next = Model { items, standings }
   if next.items.any((path, item) => item is :folder(_) and next.permitted(path).is_empty()) {
     return none
   }
