@@ -121,6 +121,13 @@ pub unique type Volume {
     (old self).is_known_latest() or (fails and @is_untouched_since(old self))
   }
 
+  // A number that has been removed never comes back, so no rule comes to mean another device.
+  claim every pub method {
+    every device: Device {
+      if (old @roster).has_removed(device) { @roster.has_removed(device) }
+    }
+  }
+
 // How many blocks are free on these devices.
 pub fn Volume.free_blocks(self, devices: DeviceSet) -> Size fails Refusal {
   @check_mounted()
@@ -137,10 +144,9 @@ fn Volume.check_mounted(self) {
 // what a path leads to.
 fn Volume.check_latest(self) {
   @check_mounted()
-  if not @held_lease().is_current() { fail Refusal.needs_mount }
+  held = @lease else panic("the mount has finished")
+  if not held.is_current() { fail Refusal.needs_mount }
 }
-
-fn Volume.held_lease(self) -> Lease { @lease else panic("the mount has finished") }
 
 // Whether the call so far has found this volume's lease on the devices.
 spec fn Volume.is_known_latest(self) -> Bool {

@@ -16,6 +16,8 @@ pub spec fn Allocator.is_free(self, address: Address) -> Bool {
   @devices.get(address.device) is some(free) and free.blocks.has(address.block)
 }
 
+pub spec fn Allocator.device_count(self) -> Int { @devices.size }
+
 // Starts with every block free.
 pub fn Allocator.new(layouts: [Layout]) -> Allocator {
   Allocator { devices: layouts.map(all_free) }

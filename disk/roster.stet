@@ -29,6 +29,17 @@ pub data Roster {
 // The first number that has never been used.
 pub fn Roster.next_number(self) -> Size { @joined_in.size }
 
+pub spec fn Roster.has_removed(self, device: Device) -> Bool {
+  device < @next_number() and not @devices.has(device)
+}
+
+// Whether `after` gives a device this standing, and every other the one that it has here.
+pub spec fn Roster.changes_only(self, device: Device, standing: Standing?, after: Roster) -> Bool {
+  every other: Device {
+    after.standing(other) == if other == device { standing } else { @standing(other) }
+  }
+}
+
 // Returns none if the device isn't in the volume.
 pub fn Roster.standing(self, device: Device) -> Standing? {
   if not @devices.has(device) { return none }
@@ -42,9 +53,7 @@ pub fn Roster.standing(self, device: Device) -> Standing? {
 }
 
 pub fn Roster.with_standing(self, device: Device, standing: Standing) -> Roster {
-  claim every other: Device {
-    result.standing(other) == if other == device { some(standing) } else { @standing(other) }
-  }
+  claim @changes_only(device, standing, result) and result.joined_in == @joined_in
 
   var changed = copy self
   changed.devices.add(device)
@@ -56,12 +65,16 @@ pub fn Roster.with_standing(self, device: Device, standing: Standing) -> Roster 
 // Gives the next number to a device with this label.
 pub fn Roster.with_newcomer(self, label: Label, standing: Standing) -> Roster {
   require @next_number() < max_devices
+  claim @changes_only(@next_number(), standing, result)
+  claim result.next_number() == @next_number() + 1
 
   Roster { ..@with_standing(@next_number(), standing), joined_in: @joined_in + [label.joined_in] }
 }
 
 // The number stays used.
 pub fn Roster.without(self, device: Device) -> Roster {
+  claim @changes_only(device, none, result) and result.joined_in == @joined_in
+
   var changed = copy self
   changed.devices.remove(device)
   changed

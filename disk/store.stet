@@ -48,6 +48,9 @@ pub type Store {
   // So none of those can be handed out again.
   claim every address, _ in @tags { not @allocator.is_free(address) }
 
+  // Nor is any on a device that's still to join.
+  claim every address, _ in @tags { address.device < @allocator.device_count() }
+
   // The only way for a block to lose its tag is `release`, which wipes it.
   claim every pub method except [release] {
     every address, _ in old @tags { @tags.has(address) }

@@ -63,3 +63,10 @@ spec fn Volume.has_spares_of(self, other: Volume) -> Bool {
 spec fn Volume.is_all_home(self) -> Bool {
   every address, tag in @store.tags { @permits(tag.owner, address.device) }
 }
+
+// Whether no file or directory has a block on a device, and no draft or old copy is there either.
+spec fn Volume.has_nothing_on(self, device: Device) -> Bool {
+  every address, _ in @store.tags { address.device != device } and every _, node in @tree.nodes {
+    every address in node.blocks { address.device != device }
+  }
+}

@@ -42,6 +42,10 @@ pub fn Backlog.size(self) -> Size {
 }
 
 pub fn Backlog.has_any_on(self, device: Device) -> Bool {
+  claim result or every permitted: DeviceSet, address: Address {
+    address.device != device or @get(permitted, address) is none
+  }
+
   @groups.any((_, group) => group.any((address, _) => address.device == device))
 }
 

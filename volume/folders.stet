@@ -13,6 +13,7 @@ pub data Info { name: Text, kind: Kind, permitted: DeviceSet }
 pub fn Volume.make_folder(edit self, path: Str, rule: DeviceSet? = none)
     fails DeviceFailure | Refusal uses Devices {
   claim before Devices.write(device, _, _) { (old self).permits_parent(path, device) }
+  claim if succeeds { Volume.check_devices(_, rule) returned _ }
 
   @check_latest()
   (folder, name) = @find_parent(path)
@@ -54,6 +55,10 @@ pub fn Volume.remove(edit self, path: Str) fails DeviceFailure | Refusal uses De
 
 // A rule may name a removed device, but not a number that some other device could still be given.
 fn Volume.check_devices(self, rule: DeviceSet?) {
+  claim if succeeds and rule is some(named) {
+    every device: Device { not named.has(device) or device < @roster.next_number() }
+  }
+
   if rule is some(named) and named.bits.bit_width() > @roster.next_number() {
     fail Refusal.unknown_device
   }

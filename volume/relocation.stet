@@ -21,6 +21,9 @@ pub fn Volume.set_rule(edit self, path: Str, rule: DeviceSet?) -> Progress
 
   claim if succeeds { (result == :done) == @is_all_home() }
 
+  // The rule names no number that a device could still be given.
+  claim if succeeds { Volume.check_devices(_, rule) returned _ }
+
   // It changes this folder's rule, and no other.
   claim if succeeds {
     (old @tree).find(path) returns id
@@ -53,7 +56,16 @@ pub fn Volume.set_rule(edit self, path: Str, rule: DeviceSet?) -> Progress
   spec unadopted = @tree
   @adopt(plan)
   proof if place is some(inside) { tree.inner_is_deeper(old @tree, inside.folder, id) }
-  proof tree.adoption_follows_rules(old @tree, @outermost(), plan, id, access, unadopted, @tree)
+  proof tree.adoption_follows_rules(
+    old @tree,
+    @outermost(),
+    plan,
+    id,
+    access,
+    unadopted,
+    @tree,
+    @outermost(),
+  )
   @is_changing = false
   @progress()
 }
@@ -94,11 +106,22 @@ pub fn Volume.move(edit self, from_path: Str, to_path: Str) -> Progress
   proof tree.same_shape_lies_within(old @tree, @tree, folder, id)
   spec access = narrow((old @tree).nodes[folder].access(), changed.body)
   spec written = self
+  spec new_name = changed.name
   @tree.relink(id, changed, folder)
+  proof move_keeps_blocks(written.tree, id, folder, new_name, @tree)
   proof same_blocks_are_accounted_for(written, self)
   spec unadopted = @tree
   @adopt(plan)
-  proof tree.adoption_follows_rules(old @tree, @outermost(), plan, id, access, unadopted, @tree)
+  proof tree.adoption_follows_rules(
+    old @tree,
+    @outermost(),
+    plan,
+    id,
+    access,
+    unadopted,
+    @tree,
+    @outermost(),
+  )
   @is_changing = false
   @progress()
 }

@@ -53,7 +53,7 @@ fn Volume.create(edit self, folder: u64, name: Str, body: Body, contents: [u8]) 
   proved require not @is_changing and @tree.nodes.has(folder)
   proved require not @tree.nodes[folder].children.has(name)
   proved require not narrow(@tree.nodes[folder].access(), body).permitted.is_empty()
-  proved require if body is :file(file) { file.size == contents.size }
+  proved require contents.size == if body is :file(file) { file.size } else { 0 }
   claim before Devices.write(device, _, _) { (old self).permits(folder, device) }
   claim if succeeds { not @is_changing }
   claim if fails Refusal(_) { @is_untouched_since(old self) }
@@ -65,9 +65,12 @@ fn Volume.create(edit self, folder: u64, name: Str, body: Body, contents: [u8]) 
   @is_changing = true
   id = @tree.next_id
   @tree.next_id += 1
-  Access { permitted, nameable } = narrow(@tree.nodes[folder].access(), body)
-  slot = transit.begin_creation(@tree.nodes[folder].permitted, id)
-  blocks = @store.put(permitted, Tag { owner: id, index: 0, version: 0 }, contents)
+  outer = @tree.nodes[folder].access()
+  Access { permitted, nameable } = narrow(outer, body)
+  slot = transit.begin_creation(outer.permitted, id)
+
+  // Only a file has contents, and it's permitted the same devices as its folder.
+  blocks = @store.put(outer.permitted, Tag { owner: id, index: 0, version: 0 }, contents)
   node = Node { entry: Entry { id, name, body }, place, permitted, nameable, blocks }
   proof same_blocks_are_accounted_for(old self, self)
   prove every address: Address { @is_spare(address) == node.blocks.has(address) }

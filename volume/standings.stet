@@ -26,6 +26,12 @@ pub fn Volume.list_devices(self) -> List<DeviceReport> fails Refusal {
 // already break it stay readable until `relocate` moves them.
 pub fn Volume.set_standing(edit self, device: Device, standing: Standing) -> Progress
     fails DeviceFailure | Refusal uses Devices {
+  claim before Devices.write(written, _, _) { written == 0 }
+  claim if succeeds { (result == :done) == @is_all_home() }
+  claim if succeeds {
+    (old @roster).changes_only(device, standing, @roster) and (old @tree).keeps_everything(@tree)
+  }
+
   @check_latest()
   if @standing(device) == standing { return @progress() }
 
@@ -43,13 +49,28 @@ pub fn Volume.set_standing(edit self, device: Device, standing: Standing) -> Pro
 // It wipes whatever the device held. No block moves, and no rule changes.
 pub fn Volume.join(edit self, first: FirstStanding) -> Device fails DeviceFailure | Refusal
     uses Devices {
+  claim before Devices.write(written, _, _) {
+    written == 0 or written == (old @roster).next_number()
+  }
+
+  claim before layout.prepare(wiped, _) { wiped == (old @roster).next_number() }
+  claim if succeeds {
+    result == (old @roster).next_number() and @roster.next_number() == result + 1
+  }
+
+  claim if succeeds {
+    (old @roster).changes_only(result, first.standing, @roster)
+      and (old @tree).keeps_everything(@tree)
+  }
+
   @check_latest()
   (device, measured) = @roster.check_newcomer()
+  held = @lease else panic("it has just been checked")
   label = Label {
     origin: @roster.origin,
     number: u8(device),
     block_count: u32(measured.block_count),
-    joined_in: u32.wrap(@held_lease().mount_number()),  // It only has to differ between attempts.
+    joined_in: u32.wrap(held.mount_number()),  // It only has to differ between attempts.
   }
 
   changed = @roster.with_newcomer(label, first.standing)
@@ -69,21 +90,34 @@ pub fn Volume.join(edit self, first: FirstStanding) -> Device fails DeviceFailur
 // changes nothing.
 pub fn Volume.remove_device(edit self, device: Device) fails DeviceFailure | Refusal | BadDevices
     uses Devices {
+  claim before Devices.write(written, _, _) { written == 0 }
+  claim if succeeds { device != 0 and (old @roster).standing(device) == :retiring }
+  claim if succeeds {
+    (old @roster).changes_only(device, none, @roster) and identical(@tree, old @tree)
+  }
+
+  // Nobody loses a block, either to the wipe or when the device is unplugged.
+  claim before layout.wipe_all_but_label(wiped) { (old self).has_nothing_on(wiped) }
+  claim if succeeds { @has_nothing_on(device) }
+
   @check_latest()
   if device == 0 { fail Refusal.is_device_zero }
   if @standing(device) != :retiring { fail Refusal.not_retiring }
 
   // Every block on a retiring device is misplaced.
   if @backlog.has_any_on(device) { fail Refusal.holds_blocks }
+  proof retired_device_is_empty(self, device)
   _ = @roster.check(device)
 
   // A mount needs the label until the roster is saved, and never comes back for anything after it.
   @is_changing = true
   layout.wipe_all_but_label(device)
-  @roster = @roster.without(device)
-  @roster.save()
+  changed = @roster.without(device)
+  proof removal_keeps_access(@roster, device)
+  changed.save()
   layout.wipe_label(device)
-  @devices = @roster.devices
+  @devices = changed.devices
+  @roster = changed
   @store.remove_device(device)
   @is_changing = false
 }
@@ -99,11 +133,35 @@ fn access_under(roster: Roster) -> Access {
 }
 
 fn Volume.plan_under(self, roster: Roster) -> List<(u64, Access)> {
+  proved require not @is_changing
+  claim if succeeds { @is_plan_under(roster, result) }
+
   @tree.plan(root, narrow(access_under(roster), @tree.nodes[root].entry.body))
 }
 
+spec fn Volume.is_plan_under(self, roster: Roster, plan: [(u64, Access)]) -> Bool {
+  @tree.nodes.get(root) is some(top)
+    and @tree.is_plan(plan, root, narrow(access_under(roster), top.entry.body))
+}
+
 fn Volume.adopt_roster(edit self, take roster: Roster, plan: [(u64, Access)]) {
+  proved require @is_changing and @tree.is_sound(@outermost()) and @is_plan_under(roster, plan)
+  proved require @is_accounted_for() and @has_no_spares()
+  claim @tree.is_sound(@outermost()) and @is_accounted_for() and @has_no_spares()
+  claim @roster == roster and (old @tree).keeps_everything(@tree)
+
+  spec access = narrow(access_under(roster), @tree.nodes[root].entry.body)
   @devices = roster.devices
   @roster = roster
   @adopt(plan)
+  proof tree.adoption_follows_rules(
+    old @tree,
+    (old self).outermost(),
+    plan,
+    root,
+    access,
+    old @tree,
+    @tree,
+    @outermost(),
+  )
 }

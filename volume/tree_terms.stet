@@ -122,6 +122,16 @@ pub spec fn Tree.keeps_other_rules(self, id: u64, after: Tree) -> Bool {
   }
 }
 
+// Whether every node has the same entry, place and blocks in `after`, whatever it's now permitted.
+pub spec fn Tree.keeps_everything(self, after: Tree) -> Bool {
+  every id, was in @nodes {
+    after.nodes.get(id) is some(node)
+      and node.entry == was.entry
+      and node.place == was.place
+      and node.blocks == was.blocks
+  }
+}
+
 // Whether `after` differs only in where its misplaced blocks lie.
 pub spec fn Tree.relocates(self, after: Tree) -> Bool {
   every id, was in @nodes {

@@ -51,6 +51,11 @@ spec fn have_same_blocks(before: Tree, after: Tree) -> Bool {
   }
 }
 
+proof fn move_keeps_blocks(before: Tree, id: u64, folder: u64, name: Text, after: Tree) {
+  require before.moves(id, folder, name, after)
+  claim have_same_blocks(before, after)
+}
+
 proof fn same_blocks_are_accounted_for(before: Volume, after: Volume) {
   require before.is_accounted_for(), have_same_blocks(before.tree, after.tree)
   require identical(after.backlog, before.backlog)
@@ -94,4 +99,28 @@ proof fn removal_is_accounted_for(before: Volume, id: u64, after: Volume) {
   gone = before.tree.nodes[id]
   prove after.is_tagged()
   trade_keeps_backlog(before, gone.permitted, gone.blocks, after)
+}
+
+// No folder is permitted a retiring device, so any block on it would be in the backlog.
+proof fn retired_device_is_empty(volume: Volume, device: Device) {
+  require not volume.is_changing, volume.roster.standing(device) == :retiring
+  require every permitted: DeviceSet, address: Address {
+    address.device != device or volume.backlog.get(permitted, address) is none
+  }
+
+  claim volume.has_nothing_on(device)
+
+  prove every id, _ in volume.tree.nodes { not volume.permits(id, device) } by {
+    record_matches_rules(volume, id, device)
+  }
+
+  prove every address, _ in volume.store.tags { not volume.is_spare(address) }
+}
+
+proof fn removal_keeps_access(roster: Roster, device: Device) {
+  require roster.standing(device) == :retiring
+  claim access_under(roster.without(device)) == access_under(roster)
+
+  prove (roster.devices.bits & ~(u64(1) << device) & ~roster.retiring.bits)
+    == (roster.devices.bits & ~roster.retiring.bits) by bits
 }

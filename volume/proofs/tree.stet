@@ -37,7 +37,8 @@ pub spec fn Tree.has_shape_of(self, other: Tree) -> Bool {
   @has_links_of(other) and every id, node in @nodes {
     other.nodes.get(id) is some(same)
       and node.rule() == same.rule()
-      and node.access() == same.access()
+      and node.permitted == same.permitted
+      and node.nameable == same.nameable
   }
 }
 
@@ -80,7 +81,8 @@ pub spec fn Tree.gains(self, id: u64, folder: u64, after: Tree) -> Bool {
         and node.entry.name == was.entry.name
         and node.rule() == was.rule()
         and node.place == was.place
-        and node.access() == was.access()
+        and node.permitted == was.permitted
+        and node.nameable == was.nameable
         and (other == folder or identical(node.children, was.children))
     }
     and after.nodes[folder].children.get(new.entry.name) == id
@@ -133,7 +135,8 @@ pub spec fn Tree.loses(self, id: u64, after: Tree) -> Bool {
         and node.entry == was.entry
         and node.blocks == was.blocks
         and node.place == was.place
-        and node.access() == was.access()
+        and node.permitted == was.permitted
+        and node.nameable == was.nameable
         and if other == place.folder {
           not node.children.has(gone.entry.name) and every name: Text {
             name == gone.entry.name or node.children.get(name) == was.children.get(name)
@@ -157,7 +160,8 @@ pub spec fn Tree.moves(self, id: u64, folder: u64, new_name: Text, after: Tree) 
       @nodes.get(other) is some(was)
         and node.entry.body == was.entry.body
         and node.blocks == was.blocks
-        and node.access() == was.access()
+        and node.permitted == was.permitted
+        and node.nameable == was.nameable
         and after.depth(other)
           == @depth(other) + if @lies_within(other, id) { @depth(folder) + 1 } else { 0 }
         and if other == id {
@@ -256,7 +260,8 @@ pub proof fn inner_is_deeper(tree: Tree, id: u64, top: u64) {
 pub spec fn Tree.changes_only(self, top: u64, after: Tree) -> Bool {
   every id: u64 { after.nodes.has(id) == @nodes.has(id) } and every id, node in after.nodes {
     @nodes.get(id) is some(was)
-      and node.access() == was.access()
+      and node.permitted == was.permitted
+      and node.nameable == was.nameable
       and (id == top or (node.rule() == was.rule() and node.place == was.place))
   }
 }
@@ -274,7 +279,8 @@ pub spec fn Tree.adopts(self, plan: [(u64, Access)], after: Tree) -> Bool {
     }
 }
 
-// A plan is made for `before`. Then `top` gets its new place or rule, and the plan is adopted.
+// A plan is made for `before`. Then `top` gets its new place or rule, or the root gets new
+// standings around it, and the plan is adopted.
 pub proof fn adoption_follows_rules(
   before: Tree,
   outermost: Access,
@@ -283,13 +289,15 @@ pub proof fn adoption_follows_rules(
   access: Access,
   changed: Tree,
   after: Tree,
+  new_outermost: Access,
 ) {
   require before.is_sound(outermost), before.is_plan(plan, top, access)
   require before.changes_only(top, changed), changed.is_linked(), changed.adopts(plan, after)
+  require top == root or new_outermost == outermost
   require changed.nodes.get(top) is some(node)
-    and access == narrow(before.around(node.place, outermost), node.entry.body)
+    and access == narrow(before.around(node.place, new_outermost), node.entry.body)
     and if node.place is some(place) { not before.lies_within(place.folder, top) }
-  claim after.is_sound(outermost)
+  claim after.is_sound(new_outermost)
   claim before.keeps_other_rules(top, after)
 
   same_links_are_linked(changed, after)
@@ -304,13 +312,22 @@ pub proof fn adoption_follows_rules(
   }
 
   prove every id, node in after.nodes {
-    node.access() == narrow(after.around(node.place, outermost), node.entry.body)
+    node.access() == narrow(after.around(node.place, new_outermost), node.entry.body)
   } by {
     prove changed.nodes.has(id) and before.nodes.has(id)
+    prove node.place == changed.nodes[id].place and node.entry == changed.nodes[id].entry
+    prove node.access() == before.would_have(id, top, access)
+    prove (node.place is none) == (id == root)
     if node.place is some(place) {
       prove changed.nodes.has(place.folder)
       prove after.nodes[place.folder].access() == before.would_have(place.folder, top, access)
       prove id == top or before.folder_above(id) == place.folder
+    }
+
+    if id == top {
+      prove after.around(node.place, new_outermost) == before.around(node.place, new_outermost)
+    } else {
+      prove node.rule() == before.nodes[id].rule() and node.place == before.nodes[id].place
     }
 
     cases id == top
