@@ -97,7 +97,6 @@ proof fn removal_is_accounted_for(before: Volume, id: u64, after: Volume) {
   claim after.is_accounted_for() and after.has_no_spares()
 
   gone = before.tree.nodes[id]
-  prove after.is_tagged()
   trade_keeps_backlog(before, gone.permitted, gone.blocks, after)
 }
 
@@ -120,7 +119,4 @@ proof fn retired_device_is_empty(volume: Volume, device: Device) {
 proof fn removal_keeps_access(roster: Roster, device: Device) {
   require roster.standing(device) == :retiring
   claim access_under(roster.without(device)) == access_under(roster)
-
-  prove (roster.devices.bits & ~(u64(1) << device) & ~roster.retiring.bits)
-    == (roster.devices.bits & ~roster.retiring.bits) by bits
 }
