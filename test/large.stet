@@ -1,9 +1,11 @@
-// Takes a tree of 22,000 folders and 20,000 files through a relocation and a power cut, and then
-// searches the raw devices. It's too large for an ordinary test, which records every call.
+// Takes a tree of 22,000 folders and 20,000 files through a relocation, a power cut and a change of
+// disk, and searches the raw devices. It's too large for an ordinary test, which records every
+// call.
 
 import homefs { Volume, block_size, device_size }
 import ../devices { DeviceSet, Devices }
 import ../disk/layout { counts_end, counts_offset }
+import ../disk/records { is_blank }
 import ../simulator { Rack }
 
 const capacity = 50_000
@@ -41,6 +43,28 @@ fn audit(volume: Volume) -> Size {
   reports.sum(report => report.misplaced_blocks())
 }
 
+fn check_files(volume: Volume) {
+  for n in 0..width {
+    check(volume.read("/iwi/hapū {n}/songs") == "waiata {n}".bytes, "file {n} is unchanged")
+  }
+}
+
+fn replace_device_1(edit rack: Rack) {
+  rack.plug(2, List.filled(device_size(capacity), u8(7)))
+  with Devices = edit rack {
+    var volume = Volume.mount()
+    check(volume.join(:reserved) == 2, "the new disk gets the next number")
+    _ = volume.set_rule("/iwi", DeviceSet.of([1, 2]))
+    used = volume.list_devices()[1].used
+    check(volume.set_standing(1, :retiring) == :pending(used), "every block on the old disk waits")
+    check(volume.relocate() == :done, "the old disk empties")
+    volume.remove_device(1)
+  }
+
+  check(is_blank(rack.unplug(1)), "the old disk is blank")
+  with Devices = edit rack { check_files(Volume.mount()) }
+}
+
 fn main() {
   var rack = Rack.new([device_size(capacity), device_size(capacity)]), left = 0
   with Devices = edit rack {
@@ -59,12 +83,11 @@ fn main() {
     var volume = Volume.mount()
     check(volume.progress() == :pending(left), "the relocation resumes where it stopped")
     check(volume.relocate() == :done and audit(volume) == 0, "the relocation finishes")
-    for n in 0..width {
-      check(volume.read("/iwi/hapū {n}/songs") == "waiata {n}".bytes, "file {n} is unchanged")
-    }
+    check_files(volume)
   }
 
   check(rack.bytes_written(0) == written, "nothing else is written to the forbidden device")
+  replace_device_1(edit rack)
   for text in ["hapū", "songs", "waiata"] {
     check(not rack.image(0).contains(text), "the forbidden device has no trace of {text}")
   }
