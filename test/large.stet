@@ -1,6 +1,5 @@
 // Takes a tree of 22,000 folders and 20,000 files through a relocation, a power cut and a change of
-// disk, and searches the raw devices. It's too large for an ordinary test, which records every
-// call.
+// disk, and searches the raw devices. It's too large for an ordinary test, which records its calls.
 
 import homefs { Volume, block_size, device_size }
 import ../devices { DeviceSet, Devices }
