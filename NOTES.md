@@ -14,6 +14,8 @@ None.
 8. A mount never takes a lost entry for a removal. It wipes only what a change had given up or left unfinished.
 9. Our rule never comes to permit a device that it didn't name.
 10. A removed device holds nothing of anyone's, and unplugging it loses nothing.
+11. When a removal returns, none of the names or contents that it removed is left on any device.
+12. A removal takes nothing outside its path, and changes nothing there.
 
 ## Other rules
 - A folder is permitted the shared devices that its own rule and every rule above it name. If there's any such rule, it's permitted the reserved ones that they all name too. It's never permitted one that's retiring or removed.
@@ -27,6 +29,8 @@ None.
 - A change in a folder is refused for lack of space if the directory block that it needs is misplaced and can't move yet. That includes changing an inner folder's rule.
 - Progress is for the whole volume. One folder's relocation is finished when its audit has no misplaced blocks.
 - Changing a file needs room for the new blocks beside the old ones, even to cut it short in the middle of a block. Files have no holes, and a directory keeps its blocks until it's removed.
+- Removing a folder with everything in it is one change, so rule 4 covers all of it. If it's interrupted once the folder has left the tree, the next mount wipes the rest. Until then, an earlier package may refuse the volume as damaged, and then wipes no block.
+- Such a removal needs no free space and moves no block, whatever the inner folders' rules, and even while a relocation is pending or stalled. Its misplaced blocks stop counting in progress, and the room that they leave is counted once, as free.
 - A move never replaces what's at its destination.
 - Paths start with `/`, and can't use `.` or `..`. Names are compared byte for byte, so two ways of encoding a macron make two names.
 - A name may hold control characters. A printed report shows those, and backslashes, as `\xHH`.
@@ -40,7 +44,7 @@ None.
 - Joining, changing a standing and removing need no free space. Giving a device the standing that it has writes nothing.
 - A retiring device's free blocks are still counted as free, though no folder may use them.
 - A format that's interrupted leaves the old volume whole, an empty one, or devices that can't be mounted. Those may still hold old material until they're formatted again.
-- A damaged block fails the reads that touch it. A damaged seal, tag, directory or record of the standings fails the mount, which then wipes no block, and there's no repair tool. README.md gives the two kinds of zeros that may go unnoticed.
+- A damaged block fails the reads that touch it. A damaged seal, tag, directory or record of the standings fails the mount, which then wipes no block, and there's no repair tool. That includes damage inside a folder whose removal was interrupted. README.md gives the two kinds of zeros that may go unnoticed.
 - Once a mount has upgraded devices of the first format, the package that wrote them refuses them as not formatted. It couldn't keep rules 1, 7 and 8 on them.
 - Once a device has joined or changed its standing, both earlier packages refuse the volume as not formatted. Until then it stays in the second format, even if it's new.
 - No error holds a name or a path, since logs may be kept anywhere.
