@@ -3,7 +3,7 @@
 import homefs { FolderReport, Volume, block_size }
 import random { Rng }
 import ../devices { Device, DeviceSet, Devices }
-import ./helpers { only, rack_of }
+import ./helpers { filling, only, rack_of }
 
 const shared_devices: List<Device> = [1, 2, 3, 4]
 
@@ -85,4 +85,35 @@ test "a relocation never takes room that another will need in the end" (seed: u3
     relocate_in_steps(edit volume, edit rng)
     expect fits_in_the_end(volume)
   }
+}
+
+type WayOut = relocated | removed | overwritten
+
+// Few seeds lead to this, so the tests above can't be relied on to try it.
+test "a relocation doesn't count on room from blocks that have already left"
+    with Devices = rack_of([20, 1, 2, 2, 2]) {
+  var volume = Volume.format(1)
+  for (path, device, blocks) in [("/old", 2, 1), ("/b", 3, 1), ("/c", 0, 2)] {
+    volume.make_folder(path, only([device]))
+    volume.save("{path}/songs", filling(blocks))
+  }
+
+  expect volume.set_rule("/old", only([4])) == :pending(2)
+  match each(WayOut.all) {
+    :relocated => { _ = volume.relocate() }
+    :removed => for path in ["/old/songs", "/old"] { volume.remove(path) }
+    :overwritten => volume.save("/old/songs", "haka")
+  }
+
+  expect volume.progress() == :done and volume.free_blocks(only([2])) == 2
+
+  // /c needs device 3, which /b can only leave if /c spares it a block of device 2.
+  var rules = [("/b", only([1, 2])), ("/c", only([2, 3]))]
+  if each(false, true) { rules.reverse() }
+  for (path, rule) in rules { _ = volume.set_rule(path, rule) }
+  expect volume.progress() == :pending(5)
+
+  step = each(1, 1000)
+  while volume.relocate(step) is :pending(_) {}
+  expect volume.progress() == :done
 }
