@@ -3,10 +3,11 @@
 // moves the entry there, and then wipes the blocks. The journal makes each move atomic, so whoever
 // owns a block always has an entry somewhere, and a block without one is a sign of damage.
 //
-// The entry here has only an id, so a removal never copies a name.
+// The entry here has only an id and a kind, so a removal never copies a name or a rule. It's a
+// folder's only if that folder is leaving with things still in it, and then it stands for them too.
 
 import ../devices { Device, DeviceSet, Devices }
-import ./entry { Entry, FileState, slot_size }
+import ./entry { Body, Entry, FileState, slot_size }
 import ./journal { Slot }
 import ./layout { Layout, devices_in, transit_offset }
 import ./records
@@ -24,12 +25,17 @@ pub fn begin_creation(permitted: DeviceSet, owner: u64) -> Slot {
 
 // Takes an entry out of its directory. That may be on a device that's now forbidden, since the old
 // slot is only wiped.
-pub fn begin_removal(permitted: DeviceSet, owner: u64, vacated: Slot) -> Slot {
+pub fn begin_removal(
+  permitted: DeviceSet,
+  owner: u64,
+  vacated: Slot,
+  has_children: Bool = false,
+) -> Slot {
   require not permitted.is_empty()
   claim before Devices.write(device, _, _) { permitted.has(device) }
 
   slot = slot_on(if permitted.has(vacated.device) { vacated.device } else { permitted.list()[0] })
-  journal.fill(permitted, slot, encode(owner), vacated)
+  journal.fill(permitted, slot, encode(owner, has_children), vacated)
   slot
 }
 
@@ -39,11 +45,11 @@ pub fn finish(slot: Slot) {
   Devices.flush(slot.device)
 }
 
-// The owners whose creation or removal was interrupted.
-pub fn owners(layouts: [Layout]) -> List<u64> {
-  var found = List<u64>()
+// The entries of the owners whose creation or removal was interrupted.
+pub fn entries(layouts: [Layout]) -> List<Entry> {
+  var found = List<Entry>()
   for device in devices_in(layouts) {
-    if Entry.decode(read_slot(device)) is some(held) { found.push(held.id) }
+    if Entry.decode(read_slot(device)) is some(held) { found.push(held) }
   }
 
   found
@@ -58,8 +64,9 @@ pub fn finish_all(layouts: [Layout]) {
 
 fn slot_on(device: Device) -> Slot { Slot { device, offset: transit_offset } }
 
-fn encode(owner: u64) -> [u8; slot_size] {
-  Entry { id: owner, name: "", body: :file(FileState {}) }.encode()
+fn encode(owner: u64, has_children: Bool = false) -> [u8; slot_size] {
+  body: Body = if has_children { :folder(none) } else { :file(FileState {}) }
+  Entry { id: owner, name: "", body }.encode()
 }
 
 fn read_slot(device: Device) -> [u8; slot_size] {

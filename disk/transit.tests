@@ -7,10 +7,12 @@ with Devices = Rack.new([layout.device_size(1), layout.device_size(1)])
 
 fn is_blank(device: Device) -> Bool { records.is_blank(Devices.image(device)) }
 
+fn owners() -> List<u64> { entries(layout.measure()).map(held => held.id) }
+
 test "a removal from a forbidden device writes only to a permitted one, and leaves nothing" {
   Devices.write(0, old_slot.offset, encode(7))
   slot = begin_removal(DeviceSet.of([1]), 7, old_slot)
-  expect is_blank(0) and owners(layout.measure()) == [7]
+  expect is_blank(0) and owners() == [7]
 
   finish(slot)
   Devices.cut_power(each(0..3))
@@ -26,7 +28,7 @@ test "a creation's entry is durable once it has been made, and is wiped even if 
   } catch DeviceFailure(_) {}
 
   Devices.cut_power(each(0..8))
-  found = owners(layout.measure())
+  found = owners()
   expect found == [7] or (found.is_empty() and not has_returned)
 
   finish_all(layout.measure())

@@ -23,12 +23,16 @@ pub fn Volume.mount() -> Volume fails DeviceFailure | Damage | BadDevices uses D
   claim if fails Damage(_) { Store.release never called }
 
   // Whoever owned a whole block is still in the tree, unless it was on its way in or out.
-  claim if succeeds { Store.survey returned _ and transit.owners returned _ }
+  claim if succeeds {
+    Store.survey returned _ and Volume.find_unfinished returned _
+  }
+
+  claim before Volume.find_unfinished(_, in_transit, _) { transit.entries returned in_transit }
   claim if succeeds and not layout.is_first_format returned true {
     every Store.survey(_) returned survey {
-      every transit.owners(_) returned in_transit {
+      every Volume.find_unfinished(_, _, _) returned unfinished {
         every found in survey.whole {
-          result.tree.nodes.has(found.tag.owner) or in_transit.has(found.tag.owner)
+          result.tree.nodes.has(found.tag.owner) or unfinished.has(found.tag.owner)
         }
       }
     }
@@ -58,30 +62,17 @@ pub fn Volume.mount() -> Volume fails DeviceFailure | Damage | BadDevices uses D
   }
 
   is_first_format = layout.is_first_format()
-  in_transit = transit.owners(layouts)
-  volume.check_leftovers(loader.unclaimed.keys(), survey, in_transit, is_first_format)
+  unfinished = volume.find_unfinished(transit.entries(layouts), loader)
+  volume.check_leftovers(loader.unclaimed.keys(), survey, unfinished, is_first_format)
   prove is_first_format or every found in survey.whole {
-    volume.tree.nodes.has(found.tag.owner) or in_transit.has(found.tag.owner)
+    volume.tree.nodes.has(found.tag.owner) or unfinished.has(found.tag.owner)
   }
 
   // This comes late, so that a mount which finds damage leaves an older volume able to read. The
   // replay can't have misled one, since a volume that left a journal entry already needs a mount.
   volume.lease = Lease.acquire()
 
-  spec loaded = loader
-  for _, stranded in loader.unclaimed {
-    invariant every address in loader.stale { volume.is_spare(address) }
-    invariant every address in loaded.stale { loader.stale.has(address) }
-    invariant every owner, blocks in loaded.unclaimed {
-      _rest.has(owner) or every found in blocks { loader.stale.has(found.address) }
-    }
-
-    loader.stale.append(stranded.map(found => found.address))
-  }
-
-  prove every address: Address { loader.stale.has(address) == volume.is_spare(address) }
-  volume.store.release(survey.scraps + loader.stale)
-  prove volume.is_accounted_for() and volume.has_no_spares()
+  volume.wipe_leftovers(survey.scraps, loader, unfinished)
 
   // These come last, so that the next mount can still account for the leftovers if this one fails.
   transit.finish_all(layouts)
@@ -90,17 +81,63 @@ pub fn Volume.mount() -> Volume fails DeviceFailure | Damage | BadDevices uses D
   volume
 }
 
+// The owners in transit, and whatever is still listed below a folder among them. Each comes after
+// the folder that it's in.
+fn Volume.find_unfinished(self, in_transit: [Entry], loader: Loader) -> Set<u64> {
+  var owners = Set<u64>(), unvisited = copy in_transit
+  while unvisited.pop() is some(next) {
+    if not owners.add(next.id) or next.body is :file(_) { continue }
+
+    // These are only the whole blocks. One that's being wiped lists nothing that still has any.
+    blocks = loader.unclaimed.get(next.id) else continue
+    for found in blocks { unvisited.append(@read_entries(found.address)) }
+  }
+
+  owners
+}
+
+// The entries in a block of a directory.
+fn Volume.read_entries(self, address: Address) -> List<Entry> {
+  var block = [u8(0); block_size], entries = List<Entry>()
+  start = @store.offset_of(address)
+  Devices.read(address.device, start, edit block)
+  for at in 0..slots_per_block {
+    bytes = block.chunk(at, slot_size)
+    if records.is_blank(bytes) { continue }
+
+    entries.push(decode(Slot { device: address.device, offset: start + at * slot_size }, bytes))
+  }
+
+  entries
+}
+
+// Wipes every block that isn't in the tree. A directory goes only after all that it lists, so that
+// if this is interrupted, the next mount can still tell what's left from what has lost its entry.
+fn Volume.wipe_leftovers(edit self, scraps: [Address], loader: Loader, unfinished: Set<u64>) {
+  proved require @is_changing and loader.agrees_with(self)
+  proved require every address in scraps { not @store.tags.has(address) }
+  claim if succeeds { @is_accounted_for() and @has_no_spares() }
+
+  @store.release(scraps + loader.stale)
+
+  // In the first format, an owner that's unclaimed isn't in transit.
+  for owner in reverse unfinished.union(Set.of(loader.unclaimed.keys())).keys() {
+    blocks = loader.unclaimed.get(owner) else continue
+    @store.release(blocks.map(found => found.address))
+  }
+}
+
 // Fails unless an interrupted change left what the mount is about to wipe. Otherwise an entry or a
 // directory has been lost, and wiping would destroy what could still be rescued.
 fn Volume.check_leftovers(
   self,
   unclaimed_owners: [u64],
   survey: Survey,
-  in_transit: [u64],
+  unfinished: Set<u64>,
   is_first_format: Bool,
 ) {
   claim if succeeds and not is_first_format {
-    every owner in unclaimed_owners { in_transit.has(owner) }
+    every owner in unclaimed_owners { unfinished.has(owner) }
   }
 
   for tag in survey.at_stake {
@@ -120,7 +157,7 @@ fn Volume.check_leftovers(
   if is_first_format {
     // All that's known is that a change creates or removes one owner at most.
     if stranded.size > 1 { fail Damage.inconsistent }
-  } else if stranded.any(owner => not in_transit.has(owner)) {
+  } else if stranded.any(owner => not unfinished.has(owner)) {
     fail Damage.inconsistent
   }
 }

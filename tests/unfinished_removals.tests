@@ -1,0 +1,104 @@
+// A folder that leaves the tree with things still in it has one entry in transit for all of them.
+// A mount has to wipe everything below that entry, and nothing else.
+
+import homefs { Damage, Volume, block_size }
+import ../devices { DeviceFailure, Devices }
+import ../disk/entry { Entry, slot_size }
+import ../disk/records { is_blank }
+import ../disk/transit
+import ./helpers { holders, images, listing, only, rack_of, raw_bytes, slot_of }
+
+with Devices = rack_of([8, 8, 8])
+
+const removed_texts: List<Text> = ["iwi", "songs", "waiata", "tapu", "later", "prayers", "karakia"]
+
+// /iwi has blocks on every device, and those on device 1 are waiting to be relocated.
+fn sample() -> Volume {
+  var volume = Volume.format(1)
+  _ = volume.set_rule("/", only([0]))
+  volume.save("/news", "pānui")
+  _ = volume.set_rule("/", none)
+  volume.make_folder("/iwi", only([1, 2]))
+  volume.make_folder("/iwi/tapu", only([1]))
+  volume.make_folder("/iwi/tapu/later")
+  volume.save("/iwi/tapu/prayers", "karakia".repeat(block_size / 4))
+  _ = volume.set_rule("/iwi", none)
+  _ = volume.set_rule("/iwi/tapu", only([2]))
+  _ = volume.set_rule("/iwi", only([0, 2]))
+  volume.save("/iwi/songs", "waiata")
+  volume
+}
+
+fn entry_of(name: Str) -> Entry {
+  slot = slot_of(name)
+  Entry.decode(raw_bytes(slot.device)[slot.offset..][..slot_size]) else panic("it's whole")
+}
+
+// Leaves the devices as if the power had failed as soon as /iwi was out of the tree.
+fn take_out_iwi() {
+  _ = transit.begin_removal(only([0]), entry_of("iwi").id, slot_of("iwi"), has_children: true)
+}
+
+fn expect_only_news(volume: Volume) {
+  expect volume.list("/").size == 1 and volume.read("/news") == "pānui".bytes
+  expect listing(volume) == [(0, :shared, 2, 6), (1, :shared, 0, 8), (2, :shared, 0, 8)]
+  expect volume.progress() == :done and removed_texts.all(text => holders(text) == [])
+  expect is_blank(raw_bytes(1)[32..]) and is_blank(raw_bytes(2)[32..])
+}
+
+test "a mount wipes all that's below a folder in transit, even if it's interrupted at any call" {
+  seed = each(none, 0, 1, 2, 3)
+  for working_calls in 0..1000 {
+    _ = sample()
+    take_out_iwi()
+    Devices.fail_after(working_calls)
+    has_returned = Volume.mount() succeeds
+    if seed is some(loss) { Devices.cut_power(loss + working_calls) } else { Devices.reconnect() }
+    expect_only_news(Volume.mount())
+    if has_returned { return }
+  }
+
+  panic("the mount should have finished by now")
+}
+
+test "a lost entry isn't taken for part of a removal, even if a removed file has a copy of it" {
+  var volume = sample()
+  volume.save("/stories", "pūrākau")
+  slot = slot_of("stories")
+  volume.save("/iwi/forgery", entry_of("stories").encode())
+  take_out_iwi()
+
+  Devices.wipe(slot.device, slot.offset, slot_size)
+  damaged = images()
+  expect Volume.mount() fails Damage.inconsistent
+  expect images() == damaged
+}
+
+test "damage below a folder in transit fails the mount, which wipes nothing" {
+  _ = sample()
+  take_out_iwi()
+  slot = slot_of(each("tapu", "prayers"))
+  if each(true, false) {
+    Devices.wipe(slot.device, slot.offset, slot_size)
+  } else {
+    Devices.write(slot.device, slot.offset + 26, "?")
+  }
+
+  damaged = images()
+  expect Volume.mount() fails Damage(_)
+  expect images() == damaged
+}
+
+test "a mount isn't led in circles or into the tree by the entries below a folder in transit" {
+  _ = sample()
+  forged = Entry {
+    id: each(0, entry_of("iwi").id, entry_of("news").id),
+    name: "a",
+    body: :folder(none),
+  }
+
+  slot = slot_of("later")
+  take_out_iwi()
+  Devices.write(slot.device, slot.offset, forged.encode())
+  expect_only_news(Volume.mount())
+}
