@@ -48,7 +48,7 @@ claim never uses journal.fill except [
 ]
 
 claim never uses transit.begin_creation except [Volume.create]
-claim never uses transit.begin_removal except [Volume.remove]
+claim never uses transit.begin_removal except [Volume.take_out]
 
 // These write to device 0 whatever the rules say, so no change to a folder may use them.
 claim never uses Lease.acquire except [Volume.format, Volume.mount]

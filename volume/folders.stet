@@ -8,6 +8,10 @@ pub type Kind = file(Size) | folder(DeviceSet?)
 // `permitted` is what's left after the rules of all the folders above.
 pub data Info { name: Text, kind: Kind, permitted: DeviceSet }
 
+// What `remove_all` took. The folders include the one that was named, and the blocks include those
+// of directories.
+pub data Removed { files: Size, folders: Size, blocks: Size }
+
 // Makes a folder. What's in it may only lie on the devices that both `rule` and the folder around
 // it permit. Its own name belongs to the folder around it.
 pub fn Volume.make_folder(edit self, path: Str, rule: DeviceSet? = none)
@@ -41,16 +45,50 @@ pub fn Volume.remove(edit self, path: Str) fails DeviceFailure | Refusal uses De
   id = @find(path)
   place = @tree.nodes[id].place else fail Refusal.is_root
   if not @tree.nodes[id].children.is_empty() { fail Refusal.not_empty }
+  _ = @take_out(id, place)
+}
 
+// Removes a file, or a folder with everything below it, and wipes all of their names and blocks.
+// It's one atomic change, which needs no free space and moves no block.
+pub fn Volume.remove_all(edit self, path: Str) -> Removed fails DeviceFailure | Refusal
+    uses Devices {
+  claim before Devices.write(device, _, _) { (old self).permits_holder(path, device) }
+
+  @check_latest()
+  id = @find(path)
+  place = @tree.nodes[id].place else fail Refusal.is_root
+  @take_out(id, place)
+}
+
+// It all takes effect when the entry of `top` leaves its directory. After that there are only
+// wipes, and each folder goes after all that's in it, so that a mount can find whatever is left.
+fn Volume.take_out(edit self, top: u64, place: Place) -> Removed {
   @is_changing = true
-  slot = transit.begin_removal(@tree.nodes[place.folder].permitted, id, @slot_at(place))
+  has_children = not @tree.nodes[top].children.is_empty()
+  slot =
+    transit.begin_removal(@tree.nodes[place.folder].permitted, top, @slot_at(place), has_children)
+  var removed = Removed { files: 0, folders: 0, blocks: 0 }, next = top
+  loop {
+    id = @tree.leaf_below(next)
+    next = @tree.place_of(id).folder
+    @discard(id, edit removed)
+    if id == top { break }
+  }
+
+  transit.finish(slot)
+  @is_changing = false
+  removed
+}
+
+// Forgets a file or an empty folder, wipes its blocks, and counts them.
+fn Volume.discard(edit self, id: u64, edit removed: Removed) {
   @tree.unlink(id)
   node = @tree.nodes.swap_remove(id) else panic("the node was just found")
   proof tree.removal_is_sound(old @tree, @outermost(), id, @tree)
   @release(node.permitted, node.blocks)
-  transit.finish(slot)
   proof removal_is_accounted_for(old self, id, self)
-  @is_changing = false
+  if node.entry.body is :file(_) { removed.files += 1 } else { removed.folders += 1 }
+  removed.blocks += node.blocks.size
 }
 
 // A rule may name a removed device, but not a number that some other device could still be given.

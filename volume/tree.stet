@@ -149,6 +149,13 @@ pub fn Tree.is_within(self, id: u64, ancestor: u64) -> Bool {
   true
 }
 
+// A file or an empty folder that's at or below a node.
+pub fn Tree.leaf_below(self, top: u64) -> u64 {
+  var id = top
+  while not @nodes[id].children.is_empty() { id = @nodes[id].children.value_at(0) }
+  id
+}
+
 // Works out the access at and below a node, if the node itself had this. The result has only the
 // nodes that would change.
 pub fn Tree.plan(self, id: u64, access: Access) -> List<(u64, Access)> {
