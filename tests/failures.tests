@@ -14,6 +14,7 @@ type Change =
   | append
   | resize
   | remove
+  | remove_all
   | rename
   | move
   | set_rule
@@ -44,6 +45,7 @@ fn make(edit volume: Volume, change: Change) {
     :append => volume.append("/iwi/songs", "haka")
     :resize => volume.resize("/iwi/songs", 3)
     :remove => volume.remove("/iwi/songs")
+    :remove_all => { _ = volume.remove_all("/iwi") }
     :rename => { _ = volume.move("/iwi/songs", "/iwi/chants") }
     :move => { _ = volume.move("/iwi/songs", "/iwi/hapū/songs") }
     :set_rule => { _ = volume.set_rule("/iwi/hapū", only([2])) }

@@ -1,8 +1,8 @@
 // A folder that leaves the tree with things still in it has one entry in transit for all of them.
 // A mount has to wipe everything below that entry, and nothing else.
 
-import homefs { Damage, Volume, block_size }
-import ../devices { DeviceFailure, Devices }
+import homefs { Damage, Removed, Volume, block_size }
+import ../devices { Devices }
 import ../disk/entry { Entry, slot_size }
 import ../disk/records { is_blank }
 import ../disk/transit
@@ -10,6 +10,7 @@ import ./helpers { holders, images, listing, only, rack_of, raw_bytes, slot_of }
 
 with Devices = rack_of([8, 8, 8])
 
+const prayers = "karakia".repeat(block_size / 4)
 const removed_texts: List<Text> = ["iwi", "songs", "waiata", "tapu", "later", "prayers", "karakia"]
 
 // /iwi has blocks on every device, and those on device 1 are waiting to be relocated.
@@ -21,11 +22,12 @@ fn sample() -> Volume {
   volume.make_folder("/iwi", only([1, 2]))
   volume.make_folder("/iwi/tapu", only([1]))
   volume.make_folder("/iwi/tapu/later")
-  volume.save("/iwi/tapu/prayers", "karakia".repeat(block_size / 4))
+  volume.save("/iwi/tapu/prayers", prayers)
   _ = volume.set_rule("/iwi", none)
   _ = volume.set_rule("/iwi/tapu", only([2]))
   _ = volume.set_rule("/iwi", only([0, 2]))
   volume.save("/iwi/songs", "waiata")
+  expect volume.progress() is :pending(_) and listing(volume).all(device => device.2 > 0)
   volume
 }
 
@@ -59,6 +61,45 @@ test "a mount wipes all that's below a folder in transit, even if it's interrupt
   }
 
   panic("the mount should have finished by now")
+}
+
+test "a removal that's interrupted at any call leaves the whole folder, or none of it" {
+  seed = each(none, 0, 1, 2, 3)
+  for working_calls in 0..1000 {
+    var volume = sample()
+    before = volume.audit()
+    written = Devices.bytes_written(1) + Devices.bytes_written(2)
+    Devices.fail_after(working_calls)
+    has_returned = volume.remove_all("/iwi") succeeds
+    if seed is some(loss) { Devices.cut_power(loss + working_calls) } else { Devices.reconnect() }
+
+    volume = Volume.mount()
+    if volume.info("/iwi") succeeds {
+      expect not has_returned and volume.audit() == before
+      expect volume.read("/iwi/songs") == "waiata".bytes and volume.list("/iwi/tapu").size == 2
+      expect volume.read("/iwi/tapu/prayers") == prayers.bytes
+      expect volume.remove_all("/iwi") == Removed { files: 2, folders: 3, blocks: 5 }
+    }
+
+    expect_only_news(volume)
+    expect Devices.bytes_written(1) + Devices.bytes_written(2) == written
+    if has_returned { return }
+  }
+
+  panic("the removal should have finished by now")
+}
+
+test "an interrupted removal of a file never reads its contents as a directory" {
+  var volume = sample()
+  slot = slot_of("news")
+  volume.save("/forgery", entry_of("news").encode())
+  Devices.fail_after(each(0..20))
+  _ = volume.remove_all("/forgery") succeeds
+  Devices.reconnect()
+
+  Devices.wipe(slot.device, slot.offset, slot_size)
+  expect Volume.mount() fails Damage.inconsistent
+  expect holders("pānui") == [0]
 }
 
 test "a lost entry isn't taken for part of a removal, even if a removed file has a copy of it" {
