@@ -1,7 +1,7 @@
 // Random histories on small devices, which often fill up. Every name and every piece of contents
 // has a unique mark, so that the raw bytes of the devices, and of each write, show whose they are.
 
-import homefs { DeviceReport, FolderReport, Refusal, Volume, block_size }
+import homefs { DeviceReport, FolderReport, Refusal, Removed, Volume, block_size }
 import random { Rng }
 import ../devices { Device, DeviceFailure, DeviceSet, Devices, Standing }
 import ../disk/layout { counts_end, counts_offset }
@@ -166,7 +166,7 @@ fn Author.next_step(edit self, model: Model) -> Step {
   // Empty files in the root come first, so that its directory soon needs a second block.
   if model.items.size < 12 { return :save("/{@mark()}", []) }
   if @rng.chance(0.2) { return @device_step(model) }
-  match @rng.below(14) {
+  match @rng.below(15) {
     0 | 1 => :make_folder(fresh, @rule(model))
     2 | 3 => :save(fresh, @pieces())
     4 => :save(file, @pieces())
@@ -176,6 +176,7 @@ fn Author.next_step(edit self, model: Model) -> Step {
     8 => :move(if @rng.chance(0.5) { path } else { file }, fresh)
     9 => :move(@pick(model, item => item is :folder(_)), fresh)
     10 | 11 => :set_rule(folder, @rule(model))
+    12 => :remove_all(if @rng.chance(0.8) { folder } else { path })
     else => :relocate(if @rng.chance(0.5) { @rng.below(4) } else { 100 })
   }
 }
@@ -225,6 +226,7 @@ fn try_step(edit volume: Volume, step: Step) -> Refusal? {
       :write_at(path, offset, bytes) => volume.write_at("/{path}", offset, bytes)
       :resize(path, size) => volume.resize("/{path}", size)
       :remove(path) => volume.remove("/{path}")
+      :remove_all(path) => remove_and_count(edit volume, "/{path}")
       :move(source, target) => { _ = volume.move("/{source}", "/{target}") }
       :set_rule(path, rule) => { _ = volume.set_rule("/{path}", set_of(rule)) }
       :relocate(limit) => { _ = volume.relocate(limit) }
@@ -239,6 +241,27 @@ fn try_step(edit volume: Volume, step: Step) -> Refusal? {
   }
 
   none
+}
+
+// The counts are what the volume has lost, and every block that's left is where it was.
+fn remove_and_count(edit volume: Volume, path: Str) {
+  before = totals(volume)
+  blocks = volume.audit().flat_map(blocks_of)
+  removed = volume.remove_all(path)
+  after = totals(volume)
+  expect removed.files == before.files - after.files
+  expect removed.folders == before.folders - after.folders
+  expect removed.blocks == before.blocks - after.blocks
+  expect volume.audit().flat_map(blocks_of).all(block => blocks.has(block))
+}
+
+fn totals(volume: Volume) -> Removed {
+  reports = volume.audit()
+  Removed {
+    files: reports.sum(report => volume.list(report.path).count(info => info.kind is :file(_))),
+    folders: reports.size,
+    blocks: volume.list_devices().sum(report => report.used),
+  }
 }
 
 fn set_of(rule: Rule?) -> DeviceSet? {
@@ -270,7 +293,7 @@ fn changed_folder(step: Step) -> Text? {
     :relocate(_) | :set_rule("", _) | :join(_) | :set_standing(_, _) | :remove_device(_) => none
     :make_folder(path, _) | :set_rule(path, _) | :save(path, _) | :write_at(path, _, _) =>
       copy parent_of(path)
-    :resize(path, _) | :remove(path) | :move(_, path) => copy parent_of(path)
+    :resize(path, _) | :remove(path) | :remove_all(path) | :move(_, path) => copy parent_of(path)
   }
 }
 
@@ -282,7 +305,8 @@ fn room(volume: Volume, model: Model, step: Step) -> Size {
 // Any step but a removal may need one block for its directory.
 fn most_blocks_needed(step: Step) -> Size {
   match step {
-    :remove(_) | :relocate(_) | :join(_) | :set_standing(_, _) | :remove_device(_) => 0
+    :remove(_) | :remove_all(_) => 0
+    :relocate(_) | :join(_) | :set_standing(_, _) | :remove_device(_) => 0
     :make_folder(_, _) | :move(_, _) | :set_rule(_, _) => 1
     :save(_, bytes) => 1 + bytes.size.ceil_div(block_size)
     :write_at(_, offset, bytes) => 1 + (offset + bytes.size).ceil_div(block_size)

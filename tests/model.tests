@@ -12,6 +12,7 @@ pub type Step =
   | write_at(Text, Size, List<u8>)
   | resize(Text, Size)
   | remove(Text)
+  | remove_all(Text)
   | move(Text, Text)
   | set_rule(Text, Rule?)
   | relocate(Size)
@@ -88,6 +89,10 @@ pub fn Model.after(self, step: Step) -> Model? {
     :remove(path) => {
       if path == "" or items.count((other, _) => is_at_or_below(other, path)) != 1 { return none }
       items.swap_remove(path)
+    }
+    :remove_all(path) => {
+      if path == "" or not items.has(path) { return none }
+      items.retain((other, _) => not is_at_or_below(other, path))
     }
     :move(source, target) => {
       if not items.has(source) or not @is_free(target) or is_at_or_below(target, source) {
