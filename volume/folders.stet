@@ -12,6 +12,13 @@ pub data Info { name: Text, kind: Kind, permitted: DeviceSet }
 // of directories.
 pub data Removed { files: Size, folders: Size, blocks: Size }
 
+// Whether these are how many more of each there are in `before` than in `after`.
+spec fn Removed.is_difference(self, before: Tree, after: Tree) -> Bool {
+  @files == before.file_count() - after.file_count()
+    and @folders == before.folder_count() - after.folder_count()
+    and @blocks == before.block_count() - after.block_count()
+}
+
 // Makes a folder. What's in it may only lie on the devices that both `rule` and the folder around
 // it permit. Its own name belongs to the folder around it.
 pub fn Volume.make_folder(edit self, path: Str, rule: DeviceSet? = none)
@@ -54,6 +61,22 @@ pub fn Volume.remove_all(edit self, path: Str) -> Removed fails DeviceFailure | 
     uses Devices {
   claim before Devices.write(device, _, _) { (old self).permits_holder(path, device) }
 
+  // Everything at or below the path goes, and nothing else is removed, changed or moved.
+  claim if succeeds {
+    (old @tree).find(path) returns id and (old @tree).removes(id, @tree)
+  }
+
+  claim if succeeds { result.is_difference(old @tree, @tree) }
+
+  // So the blocks that have been wiped are just theirs.
+  claim if succeeds {
+    every address, tag in old @store.tags { @store.tags.has(address) == @tree.nodes.has(tag.owner) }
+  }
+
+  // Neither full devices nor what a folder holds can stop it.
+  claim never fails Refusal.no_space
+  claim never fails Refusal.not_empty
+
   @check_latest()
   id = @find(path)
   place = @tree.nodes[id].place else fail Refusal.is_root
@@ -63,16 +86,38 @@ pub fn Volume.remove_all(edit self, path: Str) -> Removed fails DeviceFailure | 
 // It all takes effect when the entry of `top` leaves its directory. After that there are only
 // wipes, and each folder goes after all that's in it, so that a mount can find whatever is left.
 fn Volume.take_out(edit self, top: u64, place: Place) -> Removed {
+  proved require not @is_changing and @tree.nodes.get(top) is some(node) and node.place == place
+  claim before Devices.write(device, _, _) { (old self).permits(place.folder, device) }
+  claim @is_changing == fails
+  claim if succeeds {
+    (old @tree).removes(top, @tree) and result.is_difference(old @tree, @tree)
+  }
+
   @is_changing = true
   has_children = not @tree.nodes[top].children.is_empty()
   slot =
     transit.begin_removal(@tree.nodes[place.folder].permitted, top, @slot_at(place), has_children)
   var removed = Removed { files: 0, folders: 0, blocks: 0 }, next = top
   loop {
+    invariant @is_changing and @tree.is_sound(@outermost())
+    invariant @is_accounted_for() and @has_no_spares()
+    invariant (old @tree).includes(@tree) and removed.is_difference(old @tree, @tree)
+    invariant every id, _ in (old @tree).nodes {
+      @tree.nodes.has(id) or (old @tree).lies_within(id, top)
+    }
+
+    invariant @tree.nodes.has(next) and (old @tree).lies_within(next, top)
+
+    proof tree.ancestors_remain(old @tree, @tree, next, top)
     id = @tree.leaf_below(next)
+    proof tree.ancestors_remain(old @tree, @tree, id, top)
     next = @tree.place_of(id).folder
     @discard(id, edit removed)
     if id == top { break }
+  }
+
+  prove every id, _ in @tree.nodes { not (old @tree).lies_within(id, top) } by {
+    tree.ancestors_remain(old @tree, @tree, id, top)
   }
 
   transit.finish(slot)
@@ -82,6 +127,21 @@ fn Volume.take_out(edit self, top: u64, place: Place) -> Removed {
 
 // Forgets a file or an empty folder, wipes its blocks, and counts them.
 fn Volume.discard(edit self, id: u64, edit removed: Removed) {
+  proved require @is_changing and @tree.is_sound(@outermost())
+  proved require @is_accounted_for() and @has_no_spares()
+  proved require @tree.nodes.get(id) is some(leaf) and leaf.children.is_empty()
+  claim Devices.write never called
+  claim if succeeds {
+    (old @tree).loses(id, @tree) and @tree.is_sound(@outermost())
+  }
+
+  claim if succeeds { @is_accounted_for() and @has_no_spares() }
+  claim if succeeds {
+    removed.files + @tree.file_count() == old removed.files + (old @tree).file_count()
+      and removed.folders + @tree.folder_count() == old removed.folders + (old @tree).folder_count()
+      and removed.blocks + @tree.block_count() == old removed.blocks + (old @tree).block_count()
+  }
+
   @tree.unlink(id)
   node = @tree.nodes.swap_remove(id) else panic("the node was just found")
   proof tree.removal_is_sound(old @tree, @outermost(), id, @tree)

@@ -121,7 +121,15 @@ fn Volume.wipe_leftovers(edit self, scraps: [Address], loader: Loader, unfinishe
   @store.release(scraps + loader.stale)
 
   // In the first format, an owner that's unclaimed isn't in transit.
-  for owner in reverse unfinished.union(Set.of(loader.unclaimed.keys())).keys() {
+  owners = unfinished.union(Set.of(loader.unclaimed.keys())).keys()
+  for at, owner in reverse owners {
+    invariant @is_accounted_for()
+    invariant every address, tag in @store.tags {
+      (old @store.tags).get(address) == tag
+        and (not @is_spare(address)
+          or (loader.unclaimed.has(tag.owner) and not owners[at..].has(tag.owner)))
+    }
+
     blocks = loader.unclaimed.get(owner) else continue
     @store.release(blocks.map(found => found.address))
   }

@@ -150,9 +150,23 @@ pub fn Tree.is_within(self, id: u64, ancestor: u64) -> Bool {
 }
 
 // A file or an empty folder that's at or below a node.
-pub fn Tree.leaf_below(self, top: u64) -> u64 {
-  var id = top
-  while not @nodes[id].children.is_empty() { id = @nodes[id].children.value_at(0) }
+pub fn Tree.leaf_below(self, start: u64) -> u64 {
+  proved require @is_linked() and @nodes.has(start)
+  claim @nodes.get(result) is some(leaf) and leaf.children.is_empty()
+  claim every top: u64 {
+    if @lies_within(start, top) { @lies_within(result, top) }
+  }
+
+  var id = start
+  while not @nodes[id].children.is_empty() {
+    invariant @nodes.has(id)
+    invariant every top: u64 {
+      if @lies_within(start, top) { @lies_within(id, top) }
+    }
+
+    id = @nodes[id].children.value_at(0)
+  }
+
   id
 }
 

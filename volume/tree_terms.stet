@@ -96,6 +96,16 @@ pub spec fn Tree.block(self, id: u64, index: Int) -> Address? {
   }
 }
 
+pub spec fn Tree.file_count(self) -> Int {
+  @nodes.values().count(node => node.entry.body is :file(_))
+}
+
+pub spec fn Tree.folder_count(self) -> Int {
+  @nodes.values().count(node => node.entry.body is :folder(_))
+}
+
+pub spec fn Tree.block_count(self) -> Int { @nodes.values().sum(node => node.blocks.size) }
+
 // Whether a node is `top`, or is somewhere below it.
 pub spec fn Tree.lies_within(self, id: u64, top: u64) -> Bool {
   decreases @depth(id)
@@ -129,6 +139,22 @@ pub spec fn Tree.keeps_everything(self, after: Tree) -> Bool {
       and node.entry == was.entry
       and node.place == was.place
       and node.blocks == was.blocks
+  }
+}
+
+// Whether `after` lacks just the nodes at and below `top`, and has all the others as they were.
+pub spec fn Tree.removes(self, top: u64, after: Tree) -> Bool {
+  @includes(after) and every id, _ in @nodes { after.nodes.has(id) != @lies_within(id, top) }
+}
+
+// Whether each node in `after` is in this tree, with the same entry, place, blocks and devices.
+pub spec fn Tree.includes(self, after: Tree) -> Bool {
+  identical(after.depths, @depths) and every id, node in after.nodes {
+    @nodes.get(id) is some(was)
+      and node.entry == was.entry
+      and node.place == was.place
+      and node.blocks == was.blocks
+      and node.permitted == was.permitted
   }
 }
 

@@ -152,6 +152,16 @@ pub proof fn removal_is_sound(before: Tree, outermost: Access, id: u64, after: T
   claim after.is_sound(outermost)
 }
 
+// Whatever is left in a tree still has all the folders that were above it.
+pub proof fn ancestors_remain(before: Tree, after: Tree, id: u64, top: u64) {
+  require after.is_linked(), before.includes(after), after.nodes.has(id)
+  decreases after.depth(id)
+  claim after.lies_within(id, top) == before.lies_within(id, top)
+  claim if before.lies_within(id, top) { after.nodes.has(top) }
+
+  if after.folder_above(id) is some(folder) { ancestors_remain(before, after, folder, top) }
+}
+
 // Whether `after` is this tree with a node in another folder, or under another name.
 pub spec fn Tree.moves(self, id: u64, folder: u64, new_name: Text, after: Tree) -> Bool {
   after.next_id == @next_id
