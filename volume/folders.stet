@@ -88,6 +88,7 @@ pub fn Volume.remove_all(edit self, path: Str) -> Removed fails DeviceFailure | 
 fn Volume.take_out(edit self, top: u64, place: Place) -> Removed {
   proved require not @is_changing and @tree.nodes.get(top) is some(node) and node.place == place
   claim before Devices.write(device, _, _) { (old self).permits(place.folder, device) }
+  claim before Store.release(_, _) { transit.begin_removal(_, top, _, _) returned _ }
   claim @is_changing == fails
   claim if succeeds {
     (old @tree).removes(top, @tree) and result.is_difference(old @tree, @tree)

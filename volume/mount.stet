@@ -84,8 +84,28 @@ pub fn Volume.mount() -> Volume fails DeviceFailure | Damage | BadDevices uses D
 // The owners in transit, and whatever is still listed below a folder among them. Each comes after
 // the folder that it's in.
 fn Volume.find_unfinished(self, in_transit: [Entry], loader: Loader) -> Set<u64> {
+  claim if succeeds {
+    every owner in result {
+      any met: Entry { met.id == owner and has_met(met, in_transit) }
+    }
+  }
+
+  // So nothing that has lost its entry is among them, and no file can pass for a directory.
+  claim before Volume.read_entries(_, address) {
+    any met: Entry {
+      has_met(met, in_transit)
+        and met.body is :folder(_)
+        and any found in loader.candidates(met.id) { found.address == address }
+    }
+  }
+
   var owners = Set<u64>(), unvisited = copy in_transit
   while unvisited.pop() is some(next) {
+    invariant every waiting in unvisited { has_met(waiting, in_transit) }
+    invariant every owner in owners {
+      any met: Entry { met.id == owner and has_met(met, in_transit) }
+    }
+
     if not owners.add(next.id) or next.body is :file(_) { continue }
 
     // These are only the whole blocks. One that's being wiped lists nothing that still has any.
@@ -94,6 +114,11 @@ fn Volume.find_unfinished(self, in_transit: [Entry], loader: Loader) -> Set<u64>
   }
 
   owners
+}
+
+// Whether an entry is in transit, or is in a directory that the call so far has read.
+spec fn has_met(met: Entry, in_transit: [Entry]) -> Bool {
+  in_transit.has(met) or any Volume.read_entries(_, _) returned listed { listed.has(met) }
 }
 
 // The entries in a block of a directory.
