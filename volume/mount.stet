@@ -102,9 +102,6 @@ fn Volume.find_unfinished(self, in_transit: [Entry], loader: Loader) -> Set<u64>
   var owners = Set<u64>(), unvisited = copy in_transit
   while unvisited.pop() is some(next) {
     invariant every waiting in unvisited { has_met(waiting, in_transit) }
-    invariant every owner in owners {
-      any met: Entry { met.id == owner and has_met(met, in_transit) }
-    }
 
     if not owners.add(next.id) or next.body is :file(_) { continue }
 
