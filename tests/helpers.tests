@@ -11,6 +11,8 @@ pub fn rack_of(blocks: [Int]) -> Rack { Rack.new(blocks.map(count => device_size
 // The bytes of a device that has room for this many blocks, and is filled with the byte 7.
 pub fn used_disk(blocks: Int) -> List<u8> { List.filled(device_size(blocks), u8(7)) }
 
+pub fn blank_disk(blocks: Int) -> List<u8> { List.filled(device_size(blocks), u8(0)) }
+
 pub fn only(devices: [Device]) -> DeviceSet { DeviceSet.of(devices) }
 
 // Contents that fill this many blocks.

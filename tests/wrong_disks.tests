@@ -1,0 +1,66 @@
+// A disk may be put in the wrong position while a volume is mounted.
+
+import homefs { Volume }
+import ../devices { DeviceFailure, Devices }
+import ./helpers { blank_disk, holders, only, rack_of }
+
+with Devices = rack_of([10, 10, 10])
+
+fn volume_of_two_communities() -> Volume {
+  var volume = Volume.format(1)
+  volume.make_folder("/open", only([0]))
+  volume.make_folder("/iwi", only([1]))
+  volume.make_folder("/hapu", only([2]))
+  volume.save("/iwi/karakia", "waiata")
+  volume.save("/hapu/pepeha", "maunga")
+  volume
+}
+
+test "two disks in each other's positions are neither read nor written" {
+  var volume = volume_of_two_communities()
+  (iwi, hapu) = (Devices.unplug(1), Devices.unplug(2))
+  Devices.plug(1, hapu)
+  Devices.plug(2, iwi)
+  expect volume.read("/iwi/karakia") fails DeviceFailure { device: 1 }
+  expect volume.save("/iwi/second", "tapu") fails DeviceFailure { device: 1 }
+  expect Devices.unplug(1) == hapu and Devices.unplug(2) == iwi
+
+  Devices.plug(1, iwi)
+  Devices.plug(2, hapu)
+  volume = Volume.mount()
+  expect volume.list("/iwi").map(info => info.name) == ["karakia"]
+  expect volume.read("/iwi/karakia") == "waiata".bytes
+  expect volume.read("/hapu/pepeha") == "maunga".bytes
+}
+
+test "a relocation doesn't finish by way of a blank disk, which other folders don't need" {
+  var volume = volume_of_two_communities()
+  expect volume.set_rule("/iwi", only([2])) == :pending(2)
+  real = Devices.unplug(1)
+  Devices.plug(1, blank_disk(10))
+  volume.save("/open/news", "news")
+  expect volume.read("/open/news") == "news".bytes
+  expect volume.relocate() fails DeviceFailure { device: 1 }
+  expect Devices.unplug(1) == blank_disk(10)
+
+  Devices.plug(1, real)
+  volume = Volume.mount()
+  expect volume.relocate() == :done
+  expect volume.read("/iwi/karakia") == "waiata".bytes and holders("waiata") == [2]
+}
+
+test "nor does a removal" {
+  var volume = volume_of_two_communities()
+  real = Devices.unplug(1)
+  Devices.plug(1, blank_disk(10))
+  expect volume.remove_all("/iwi") fails DeviceFailure { device: 1 }
+  expect Devices.unplug(1) == blank_disk(10)
+
+  Devices.plug(1, real)
+  volume = Volume.mount()
+  if volume.info("/iwi") succeeds {
+    expect volume.read("/iwi/karakia") == "waiata".bytes
+  } else {
+    expect holders("karakia") == [] and holders("waiata") == []
+  }
+}
