@@ -1,13 +1,16 @@
 // Random histories on small devices, which often fill up. Every name and every piece of contents
 // has a unique mark, so that the raw bytes of the devices, and of each write, show whose they are.
 
-import homefs { DeviceReport, FolderReport, Refusal, Removed, Volume, block_size }
+import homefs { BadDevices, DeviceReport, FolderReport, Refusal, Removed, Volume, block_size }
 import random { Rng }
 import ../devices { Device, DeviceFailure, DeviceSet, Devices, Standing }
 import ../disk/layout { counts_end, counts_offset }
 import ../disk/records { is_blank }
 import ../disk/roster { Roster }
-import ./helpers { format_first, rack_of, raw_bytes, whole_blocks_on }
+import ../simulator { Rack }
+import ./helpers {
+  blank_disk, format_first, images, rack_of, raw_bytes, used_disk, whole_blocks_on,
+}
 import ./model { Item, Model, Rule, Step, device_count, first_count, parent_of }
 
 const capacities = [5, 6, 8, 9, 4, 7]
@@ -145,6 +148,74 @@ test "of all the volumes that a program holds, only the latest uses the devices"
   check_devices(volume, model)
 }
 
+test "any disk but a device's own is as good as none, and is left alone" (seed: u32) {
+  set_time_limit(120s)
+  var author = Author { rng: random.new(seed) }
+  var model = Model {}
+  var volume = format_first(first_count)
+  for at in 0..60 {
+    step = author.next_step(model)
+    if at >= 20 and author.rng.chance(0.25) {
+      device = volume.devices.list()[author.rng.below(volume.devices.count())]
+      if device != 0 { check_stranger(step, model, device, author.stranger(device)) }
+    }
+
+    if try_step(edit volume, step) is none {
+      model = model.after(step) else panic("{step} should have been refused")
+    }
+  }
+}
+
+type Answer = given(Refusal?) | failed
+
+// What came of reading each file and then of a step, and what the other positions held afterward.
+data Trial {
+  reads: List<List<u8>?>,
+  answer: Answer,
+  others: List<List<u8>>,
+  has_changed_disk: Bool,
+}
+
+// Mounts a copy of the devices, and then has this disk in a device's position, or with [], none.
+fn try_with_disk(step: Step, model: Model, device: Device, disk: [u8]) -> Trial {
+  var rack = Rack.from_images(images())
+  var volume = with Devices = edit rack { Volume.mount() }
+  _ = rack.unplug(device)
+  rack.plug(device, copy disk)
+  with Devices = edit rack {
+    files = model.items.filter_map((path, item) => if item is :file(_) { copy path } else { none })
+    reads = files.map(path => some(volume.read(path)) catch DeviceFailure(_) { none })
+    answer: Answer = Answer.given(try_step(edit volume, step)) catch e {
+      if e is DeviceFailure(failure) {
+        expect failure.device == device
+      } else {
+        expect e is BadDevices(_)
+      }
+
+      :failed
+    }
+
+    var others = images()
+    Trial { reads, answer, has_changed_disk: others.remove(device) != disk, others }
+  }
+}
+
+fn check_stranger(step: Step, model: Model, device: Device, stranger: [u8]) {
+  with_stranger = try_with_disk(step, model, device, stranger)
+  expect not with_stranger.has_changed_disk
+  expect with_stranger == try_with_disk(step, model, device, [])
+
+  // Whatever gets an answer gets the right one, so it can't have needed the disk.
+  with_own = try_with_disk(step, model, device, raw_bytes(device))
+  for at, bytes in with_stranger.reads { expect bytes is none or bytes == with_own.reads[at] }
+  if with_stranger.answer != :failed {
+    expect Trial { ..with_stranger, reads: with_own.reads } == with_own
+  }
+
+  // And a step that has no use for the disk doesn't fail.
+  if step is :join(_) | :set_standing(_, _) { expect with_stranger.answer != :failed }
+}
+
 // A volume that has been stopped refuses a step and every read, and leaves the devices alone.
 fn expect_stopped(edit volume: Volume, step: Step, model: Model) {
   changes = Devices.write.calls.size + Devices.wipe.calls.size
@@ -206,6 +277,25 @@ fn Author.pieces(edit self) -> List<u8> {
   var bytes = List<u8>()
   for _ in 0..@rng.below(11) { bytes.extend(@mark().pad_end(piece_size)) }
   bytes
+}
+
+// A disk that isn't this device: another of the rack's, a blank one of any size, a used one, or the
+// device of another volume.
+fn Author.stranger(edit self, device: Device) -> List<u8> {
+  match @rng.below(5) {
+    0 => raw_bytes((device + @rng.between(1, device_count - 1)) % device_count)
+    1 => blank_disk(capacities[device])
+    2 => List.filled([1, 31, 5000][@rng.below(3)], u8(0))
+    3 => used_disk(capacities[device])
+    else => {
+      // With the same id, only the size tells it apart.
+      (id, more_blocks) = if @rng.chance(0.5) { (u64(2), 0) } else { (u64(1), 1) }
+      with Devices = rack_of(capacities.map(blocks => blocks + more_blocks)) {
+        _ = format_first(first_count, id)
+        raw_bytes(device)
+      }
+    }
+  }
 }
 
 // A few of these name a number that hasn't been used.
