@@ -16,6 +16,7 @@ None.
 10. A removed device holds nothing of anyone's, and unplugging it loses nothing.
 11. When a removal returns, none of the names or contents that it removed is left on any device.
 12. A removal takes nothing outside its path, and changes nothing there.
+13. A disk in the wrong position is never written to, wiped or read as ours, and a relocation or a removal never succeeds by way of one, within the limits that README.md gives.
 
 ## Other rules
 - A folder is permitted the shared devices that its own rule and every rule above it name. If there's any such rule, it's permitted the reserved ones that they all name too. It's never permitted one that's retiring or removed.
@@ -38,6 +39,7 @@ None.
 - An older `Volume` is refused before its path is looked at, and even if the call would have changed nothing.
 - A mount that fails with `Damage` doesn't stop an older `Volume`, which may still be able to read the material.
 - A mount needs every device that hasn't been removed, each in its own position, and doesn't touch any other position. A volume that's mounted needs device 0 for each change and read.
+- To a volume that's mounted, a disk whose label isn't that device's counts as missing. A call that needs it fails with `DeviceFailure`, and then a change needs a mount, as it does after any other. But a changed device 0 gives `needs_mount`, and removing a swapped device gives `BadDevices`.
 - A format takes every position, so it's refused if one is empty.
 - A device joins at the first number that has never been used, and is wiped. It's refused if its label is another volume's, or that of a device that's still in this one. A label that an interrupted join or removal left doesn't stop it, and never passes for the device that has the number since.
 - Only a retiring device that holds no block can be removed, and never device 0. It has to be plugged in, since it's wiped. Rules may still name its number.

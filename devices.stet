@@ -26,6 +26,7 @@ pub port Devices {
   // position has size 0.
   sizes() readonly -> List<Size>
 
+  // This fails if the device ends before the range does.
   read(device: Device, offset: Size, edit into: [u8]) fails DeviceFailure
   write(device: Device, offset: Size, bytes: [u8]) fails DeviceFailure
 

@@ -77,7 +77,9 @@ pub Rack is Devices {
 
   fn read(edit self, device: Device, offset: Size, edit into: [u8]) {
     @count_call(device)
-    into.copy_from(@drives[device].bytes[offset..offset + into.size])
+    bytes = @drives[device].bytes.slice(offset, offset + into.size)
+      else fail DeviceFailure { device }
+    into.copy_from(bytes)
   }
 
   fn write(edit self, device: Device, offset: Size, bytes: [u8]) {

@@ -69,3 +69,9 @@ test "a device can be moved to another position, and calls to an empty one fail"
   rack.plug(1, ['d'])
   expect rack.image(1) == "d".bytes and rack.image(3) == "Bc".bytes
 }
+
+test "a read that goes past a device's end fails" with Devices = Rack.new([2]) {
+  var bytes = [u8(0); 2]
+  expect Devices.read(0, 0, edit bytes) succeeds
+  expect Devices.read(0, each(1, 5), edit bytes) fails DeviceFailure { device: 0 }
+}

@@ -57,6 +57,8 @@ pub data Label {
   version: u8 = second_version,
 }
 
+pub type RawLabel = [u8; label_size]
+
 pub type BadDevices = wrong_count | bad_size(Device) | not_formatted(Device) | out_of_place(Device)
 
 BadDevices is Shown {
@@ -164,10 +166,16 @@ fn write_label(device: Device, label: Label) {
   Devices.flush(device)
 }
 
-// Returns a device's label, whatever its version, or none if it has no label.
-pub fn read_label(device: Device) -> Label? {
+// The bytes where a device's label would be, whatever they hold.
+pub fn read_raw_label(device: Device) -> RawLabel {
   var bytes = [u8(0); label_size]
   Devices.read(device, 0, edit bytes)
+  bytes
+}
+
+// Returns a device's label, whatever its version, or none if it has no label.
+pub fn read_label(device: Device) -> Label? {
+  var bytes = read_raw_label(device)
   version = replace(edit bytes[version_offset], first_version)
   if not bytes.starts_with(magic) or not records.is_intact(bytes) { return none }
 

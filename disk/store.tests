@@ -58,10 +58,10 @@ test "damage to a block, a tag or a seal is reported" with Devices = new_rack() 
 
 test "after a power cut, sealed blocks are whole and every stray byte is in a scrap" {
   var rack = new_rack()
-  rack.fail_after(each(0..24))
+  var interrupted = with Devices = edit rack { Store.new(layout.measure()) }
+  rack.fail_after(each(0..26))
   with Devices = edit rack {
-    var store = Store.new(layout.measure())
-    store.release(store.put(both, first_tag, sample)) catch DeviceFailure(_) {}
+    interrupted.release(interrupted.put(both, first_tag, sample)) catch DeviceFailure(_) {}
   }
 
   rack.cut_power(each(0..6))

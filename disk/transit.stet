@@ -12,12 +12,24 @@ import ./journal { Slot }
 import ./layout { Layout, devices_in, transit_offset }
 import ./records
 
+// The device whose slot an entry uses. One that's leaving a directory stays on its device if it
+// may.
+pub fn host(permitted: DeviceSet, vacated: Slot? = none) -> Device {
+  require not permitted.is_empty()
+
+  if vacated is some(slot) and permitted.has(slot.device) {
+    slot.device
+  } else {
+    permitted.list()[0]
+  }
+}
+
 // Makes an entry for a new owner, before it has any block. So it does no harm if this is torn.
 pub fn begin_creation(permitted: DeviceSet, owner: u64) -> Slot {
   require not permitted.is_empty()
   claim before Devices.write(device, _, _) { permitted.has(device) }
 
-  slot = slot_on(permitted.list()[0])
+  slot = slot_on(host(permitted))
   Devices.write(slot.device, slot.offset, encode(owner))
   Devices.flush(slot.device)
   slot
@@ -34,7 +46,7 @@ pub fn begin_removal(
   require not permitted.is_empty()
   claim before Devices.write(device, _, _) { permitted.has(device) }
 
-  slot = slot_on(if permitted.has(vacated.device) { vacated.device } else { permitted.list()[0] })
+  slot = slot_on(host(permitted, vacated))
   journal.fill(permitted, slot, encode(owner, has_children), vacated)
   slot
 }

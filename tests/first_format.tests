@@ -82,7 +82,7 @@ test "one that lost power in a save mounts too, even if its first mount is inter
   is_committed = each(false, true)
   if is_committed { restore(journal_entry) }
 
-  Devices.fail_after(each(0..41))
+  Devices.fail_after(each(0..42))
   { _ = Volume.mount() } catch DeviceFailure(_) {}
   Devices.cut_power(each(0..3))
 

@@ -87,7 +87,7 @@ test "a mount is refused just if a lost entry had blocks, whatever else was goin
   volume.save("/<other name>", "<other contents>")
 
   // This may be interrupted, and then it leaves blocks that the mount does have to wipe.
-  Devices.fail_after(rng.below(30))
+  Devices.fail_after(rng.below(34))
   {
     if rng.chance(0.5) { volume.remove("/<other name>") } else { volume.save("/extra", "haka") }
   } catch DeviceFailure(_) {}
@@ -122,7 +122,7 @@ test "once a change has returned or a mount has dealt with it, its entry is prot
   is_removal = rng.chance(0.5)
   if is_removal { volume.save("/songs", "waiata") }
 
-  Devices.fail_after(rng.below(30))
+  Devices.fail_after(rng.below(34))
   {
     if is_removal { volume.remove("/songs") } else { volume.save("/songs", "waiata") }
   } catch DeviceFailure(_) {

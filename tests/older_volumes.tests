@@ -108,7 +108,7 @@ test "an older volume answers from what it last knew, where that takes no device
 
 test "after a mount that fails at any call, an older volume is refused or loses nothing" {
   var older = volume_with_songs()
-  Devices.fail_after(each(0..36))
+  Devices.fail_after(each(0..38))
   _ = Volume.mount() catch DeviceFailure(_) {
     if each(true, false) { Devices.cut_power(each(0..4)) } else { Devices.reconnect() }
     is_saved = older.save("/iwi/new", "karakia") succeeds

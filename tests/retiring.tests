@@ -156,6 +156,16 @@ test "a removal doesn't pass over a disk that was pulled too soon, or wipe one i
   expect volume.remove_device(1) fails BadDevices.not_formatted(1)
   expect Devices.unplug(1) == used_disk(10)
 
+  // This one's label differs only in its size.
+  other = with Devices = rack_of([10, 11]) {
+    _ = Volume.format(1)
+    raw_bytes(1)
+  }
+
+  Devices.plug(1, other)
+  expect volume.remove_device(1) fails BadDevices.out_of_place(1)
+  expect Devices.unplug(1) == other
+
   Devices.plug(1, disk)
   expect volume.remove_device(1) succeeds
 }

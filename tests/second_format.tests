@@ -56,7 +56,7 @@ table Change | before: Standing? | after: Standing? {
   remove     | :retiring         | none
 }
 
-const most_calls = 14
+const most_calls = 15
 
 fn make(edit volume: Volume, change: Change) {
   match change {
@@ -112,7 +112,7 @@ test "a removal that's interrupted, and then its mount, never needs a disk that 
   Devices.fail_after(each(0..=most_calls))
   make(edit volume, :remove) catch DeviceFailure(_) {}
   Devices.cut_power(each(0..2))
-  Devices.fail_after(each(4..=16))
+  Devices.fail_after(each(4..=19))
   { _ = Volume.mount() } catch DeviceFailure(_) {}
   Devices.cut_power(2)
 

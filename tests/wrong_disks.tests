@@ -58,9 +58,9 @@ test "nor does a removal" {
 
   Devices.plug(1, real)
   volume = Volume.mount()
-  if volume.info("/iwi") succeeds {
-    expect volume.read("/iwi/karakia") == "waiata".bytes
+  expect if volume.info("/iwi") succeeds {
+    volume.read("/iwi/karakia") == "waiata".bytes
   } else {
-    expect holders("karakia") == [] and holders("waiata") == []
+    holders("karakia") == [] and holders("waiata") == []
   }
 }

@@ -96,8 +96,10 @@ fn Volume.take_out(edit self, top: u64, place: Place) -> Removed {
 
   @is_changing = true
   has_children = not @tree.nodes[top].children.is_empty()
-  slot =
-    transit.begin_removal(@tree.nodes[place.folder].permitted, top, @slot_at(place), has_children)
+  permitted = @tree.nodes[place.folder].permitted
+  vacated = @slot_at(place)
+  @check_disks(transit.host(permitted, vacated), vacated)
+  slot = transit.begin_removal(permitted, top, vacated, has_children)
   var removed = Removed { files: 0, folders: 0, blocks: 0 }, next = top
   loop {
     invariant @is_changing and @tree.is_sound(@outermost())

@@ -108,6 +108,7 @@ pub fn Volume.remove_device(edit self, device: Device) fails DeviceFailure | Ref
   if @backlog.has_any_on(device) { fail Refusal.holds_blocks }
   proof retired_device_is_empty(self, device)
   _ = @roster.check(device)
+  if not @store.has_own_disk(device) { fail BadDevices.out_of_place(device) }
 
   // A mount needs the label until the roster is saved, and never comes back for anything after it.
   @is_changing = true
