@@ -2,7 +2,7 @@
 
 import homefs { Volume }
 import ../devices { DeviceFailure, Devices }
-import ./helpers { holders, images, only, rack_of, used_disk }
+import ./helpers { blank_disk, holders, images, only, rack_of, used_disk }
 
 with Devices = rack_of([10, 10])
 
@@ -77,6 +77,34 @@ test "each mount or format stops every volume before it, even if it changes noth
   expect first.save("/iwi/a", "first") fails :needs_mount
   expect second.save("/iwi/b", "second") fails :needs_mount
   expect third.save("/iwi/c", "third") fails :needs_mount
+}
+
+fn format_and_mount(mounts: Size) -> Volume {
+  var volume = Volume.format(1)
+  for _ in 0..mounts { volume = Volume.mount() }
+  volume
+}
+
+test "a format under the same id stops an older volume, though another disk is now device 0" {
+  var older = format_and_mount(each(0..=3))
+  older.save("/old", "old contents")
+  first = Devices.unplug(0)
+  if each(true, false) {
+    Devices.plug(0, Devices.unplug(1))
+    Devices.plug(1, first)
+  } else {
+    Devices.plug(0, blank_disk(10))
+  }
+
+  var newer = format_and_mount(each(0..=3))
+  newer.save("/new", "new contents")
+
+  before = images()
+  expect older.read("/old") fails :needs_mount
+  expect older.remove_all("/old") fails :needs_mount
+  expect older.save("/stale", "stale contents") fails :needs_mount
+  expect images() == before
+  expect Volume.mount().read("/new") == "new contents".bytes
 }
 
 test "an older volume is refused even where it would have done nothing, or found nothing" {
