@@ -35,7 +35,7 @@ None.
 - A move never replaces what's at its destination.
 - Paths start with `/`, and can't use `.` or `..`. Names are compared byte for byte, so two ways of encoding a macron make two names.
 - A name may hold control characters. A printed report shows those, and backslashes, as `\xHH`.
-- A mount counts itself on device 0, whatever the rules say, and the count is all that outlasts a format. So any format stops the older volumes, even under the same id.
+- A mount counts itself on device 0, whatever the rules say, and the count outlasts a format. A format also gives its labels a later generation than any of its disks had. So it stops each older volume that any of them belonged to, in any position, even under the same id and after an interrupted format. Generations wrap round after 65,535 formats, and then it's only the count that tells two with the same number apart.
 - An older `Volume` is refused before its path is looked at, and even if the call would have changed nothing.
 - A mount that fails with `Damage` doesn't stop an older `Volume`, which may still be able to read the material.
 - A mount needs every device that hasn't been removed, each in its own position, and doesn't touch any other position. A volume that's mounted needs device 0 for each change and read.

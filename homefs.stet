@@ -28,6 +28,7 @@ claim never uses Devices.write except [
   journal.fill,
   transit.begin_creation,
   journal.recover,
+  layout.erase,
   layout.write_labels,
   layout.prepare,
   layout.upgrade,
@@ -59,6 +60,7 @@ claim never uses Roster.save except [Volume.set_standing, Volume.join, Volume.re
 // These wipe a whole device.
 claim never uses layout.wipe_all_but_label except [Volume.remove_device]
 claim never uses layout.prepare except [Volume.join]
+claim never uses layout.erase except [Volume.format]
 
 pub type BlockCount = layout.BlockCount
 

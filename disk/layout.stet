@@ -24,6 +24,9 @@ pub const roster_offset = 2048
 const header_size = 4096
 const label_size = 32
 
+// A format keeps a device's old label here until it has written the new one.
+const old_label_offset = counts_end
+
 // The last byte of the magic is the format's version, and device 0's stands for the whole volume.
 // The checksum always takes it to be 1, so that an upgrade changes one byte, and can't be torn.
 const magic = "homefs 1"
@@ -53,6 +56,10 @@ pub data Label {
   // The mount in which the device joined, or 0 if it was formatted. An interrupted join may leave a
   // label on a device, and this tells it from that of another which then joins with its number.
   joined_in: u32 = 0,
+
+  // Each format gives its volume a later generation than any of its disks had, so that it differs
+  // from the volumes that they belonged to even under the same id. Earlier packages left this 0.
+  generation: u16,
 
   version: u8 = second_version,
 }
@@ -115,21 +122,41 @@ pub fn measure() -> List<Layout> {
   layouts
 }
 
-// Wipes every device, apart from the count of mounts. The labels go first, so that a volume that's
-// partly wiped can't be mounted.
-pub fn erase(layouts: [Layout]) {
+// Wipes every device, apart from the count of mounts and a copy of its label, and returns the next
+// generation. The labels go first, so that a volume that's partly wiped can't be mounted.
+pub fn erase(layouts: [Layout]) -> u16 {
+  old_labels = List.filled_by(layouts.size, device => set_label_aside(device))
   for device in 0..layouts.size { wipe_label(device) }
   for device, size in Devices.sizes() {
-    start = if device == 0 { counts_end } else { 0 }
+    if device != 0 {
+      Devices.wipe(device, counts_offset, counts_end - counts_offset)
+    }
+
+    start = old_label_offset + if old_labels[device] is none { 0 } else { label_size }
     Devices.wipe(device, start, size - start)
     Devices.flush(device)
   }
+
+  (old_labels.filter_map(label => label?.generation).max() else 0) +% 1
 }
 
-pub fn write_labels(volume_id: u64, layouts: [Layout]) {
+// Returns the last label that a device had, even if an interrupted format has wiped it.
+fn set_label_aside(device: Device) -> Label? {
+  // Such a format may have left its label unflushed, and then a power cut could tear both.
+  Devices.flush(device)
+  label = read_label(device) else return read_label(device, old_label_offset)
+  write_label(device, label, old_label_offset)
+  label
+}
+
+// Labels the devices that have been erased, and then wipes the copies of their old labels.
+pub fn write_labels(volume_id: u64, generation: u16, layouts: [Layout]) {
   origin = Origin { volume_id, device_count: u8(layouts.size) }
   for device, layout in layouts {
-    write_label(device, Label { origin, number: u8(device), block_count: u32(layout.block_count) })
+    block_count = u32(layout.block_count)
+    write_label(device, Label { origin, number: u8(device), block_count, generation })
+    Devices.wipe(device, old_label_offset, label_size)
+    Devices.flush(device)
   }
 }
 
@@ -152,7 +179,7 @@ pub fn wipe_label(device: Device) {
   Devices.flush(device)
 }
 
-fn write_label(device: Device, label: Label) {
+fn write_label(device: Device, label: Label, offset: Size = 0) {
   var bytes = [u8(0); label_size]
   bytes[..8].copy_from(magic)
   bytes.store_le64(volume_id_offset, label.origin.volume_id)
@@ -160,22 +187,23 @@ fn write_label(device: Device, label: Label) {
   bytes[20] = label.number
   bytes[21] = label.origin.device_count
   bytes.store_le32(22, label.joined_in)
+  bytes.store_le16(26, label.generation)
   records.stamp(edit bytes)
   bytes[version_offset] = label.version
-  Devices.write(device, 0, bytes)
+  Devices.write(device, offset, bytes)
   Devices.flush(device)
 }
 
 // The bytes where a device's label would be, whatever they hold.
-pub fn read_raw_label(device: Device) -> RawLabel {
+pub fn read_raw_label(device: Device, offset: Size = 0) -> RawLabel {
   var bytes = [u8(0); label_size]
-  Devices.read(device, 0, edit bytes)
+  Devices.read(device, offset, edit bytes)
   bytes
 }
 
 // Returns a device's label, whatever its version, or none if it has no label.
-pub fn read_label(device: Device) -> Label? {
-  var bytes = read_raw_label(device)
+pub fn read_label(device: Device, offset: Size = 0) -> Label? {
+  var bytes = read_raw_label(device, offset)
   version = replace(edit bytes[version_offset], first_version)
   if not bytes.starts_with(magic) or not records.is_intact(bytes) { return none }
 
@@ -184,6 +212,7 @@ pub fn read_label(device: Device) -> Label? {
     number: bytes[20],
     block_count: bytes.load_le32(16),
     joined_in: bytes.load_le32(22),
+    generation: bytes.load_le16(26),
     version,
   }
 }

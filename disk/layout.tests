@@ -21,7 +21,7 @@ test "a volume has 1 to 64 devices, each with room for a block" {
 
 fn labeled_images(volume_id: u64) -> List<List<u8>> {
   var rack = Rack.new([device_size(2), device_size(2)])
-  with Devices = edit rack { write_labels(volume_id, measure()) }
+  with Devices = edit rack { write_labels(volume_id, 1, measure()) }
   rack.cut_power(each(0..3))
   [copy rack.image(0), copy rack.image(1)]
 }
@@ -43,7 +43,7 @@ test "devices that are swapped, missing, foreign, resized or blank are refused" 
 
 test "erasing leaves nothing but the count of mounts"
     with Devices = Rack.from_images(List.filled(2, List.filled(9000, u8(7)))) {
-  erase(measure())
+  _ = erase(measure())
   Devices.cut_power(each(0..3))
   for at, byte in Devices.image(0) {
     expect byte == if counts_offset <= at < counts_end { 7 } else { 0 }
@@ -54,8 +54,8 @@ test "erasing leaves nothing but the count of mounts"
 
 test "erasing touches nothing else until every label has gone"
     with Devices = Rack.from_images(List.filled(2, List.filled(9000, u8(7)))) {
-  Devices.fail_after(each(0..=8))
-  erase(measure()) catch DeviceFailure(_) {}
+  Devices.fail_after(each(0..=15))
+  _ = erase(measure()) succeeds
   Devices.cut_power(each(0..3))
   expect [0, 1].all(device => not Devices.image(device)[label_size..].has(0))
     or [0, 1].all(device => records.is_blank(Devices.image(device)[..label_size]))

@@ -2,7 +2,8 @@
 // lease is what that count and the label beside it were once its own mount had been counted.
 //
 // The count never goes back, or an older volume would come to life again. So it outlasts a format,
-// and it's kept in two copies, since a power cut may tear the one that's being written.
+// and it's kept in two copies, since a power cut may tear the one that's being written. If a
+// format has another disk as device 0, it's the label's generation that differs.
 
 import ../devices { Devices }
 import ./layout { count_size, counts_end, counts_offset, volume_id_offset }

@@ -18,6 +18,7 @@ const joined_in_at = 28
 
 pub data Roster {
   origin: Origin,
+  generation: u16,
   devices: DeviceSet,
   reserved: DeviceSet = DeviceSet {},
   retiring: DeviceSet = DeviceSet {},
@@ -87,11 +88,15 @@ pub fn Roster.load() -> Roster {
   count = Int(label.origin.device_count)
   if not 1 <= count <= max_devices { fail BadDevices.wrong_count }
   if not label.has_roster() {
-    devices = DeviceSet.first(count)
-    return Roster { origin: label.origin, devices, joined_in: List.filled(count, 0) }
+    return Roster {
+      origin: label.origin,
+      generation: label.generation,
+      devices: DeviceSet.first(count),
+      joined_in: List.filled(count, 0),
+    }
   }
 
-  decode(label.origin, journal.peek(slot)) else fail Damage.bad_bytes(slot.device, slot.offset)
+  decode(label, journal.peek(slot)) else fail Damage.bad_bytes(slot.device, slot.offset)
 }
 
 // This is atomic. The first one takes effect with the label's version, since a roster is ignored
@@ -159,14 +164,15 @@ fn Roster.encode(self) -> [u8; slot_size] {
   bytes
 }
 
-fn decode(origin: Origin, bytes: [u8; slot_size]) -> Roster? {
+fn decode(label: Label, bytes: [u8; slot_size]) -> Roster? {
   devices = DeviceSet { bits: bytes.load_le64(devices_at) }
   count = Int(bytes[count_at])
   if not records.is_intact(bytes) or count > max_devices { return none }
   if not devices.has(0) or not DeviceSet.first(count).has_all(devices) { return none }
 
   Roster {
-    origin,
+    origin: label.origin,
+    generation: label.generation,
     devices,
     reserved: DeviceSet { bits: bytes.load_le64(reserved_at) },
     retiring: DeviceSet { bits: bytes.load_le64(retiring_at) },

@@ -11,7 +11,7 @@ test "an interrupted format leaves the old volume whole, an empty one, or none" 
   earlier.make_folder("/iwi", only([Devices.sizes().size - 1]))
   earlier.save("/iwi/songs", "waiata")
 
-  Devices.fail_after(each(0..54))
+  Devices.fail_after(each(0..68))
   {
     _ = Volume.format(1)
     has_returned = true

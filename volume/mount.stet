@@ -7,10 +7,10 @@ part of homefs
 pub fn Volume.format(id: u64) -> Volume fails DeviceFailure | Damage | BadDevices uses Devices {
   layouts = layout.measure()
   _ = Lease.acquire()  // This stops the older volumes before anything of theirs is wiped.
-  layout.erase(layouts)
+  generation = layout.erase(layouts)
   root_entry = Entry { id: root, name: "", body: :folder(none) }
   journal.fill(DeviceSet.first(layouts.size), root_slot, root_entry.encode())
-  layout.write_labels(id, layouts)
+  layout.write_labels(id, generation, layouts)
   Volume.mount()
 }
 
