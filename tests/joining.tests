@@ -1,7 +1,7 @@
 import homefs { Volume, device_size }
 import ../devices { DeviceFailure, Devices }
 import ../simulator { Rack }
-import ./helpers { filling, holders, images, listing, only, rack_of, used_disk }
+import ./helpers { filling, format_first, holders, images, listing, only, rack_of, used_disk }
 
 with Devices = rack_of([10])
 
@@ -88,6 +88,32 @@ test "each reason to refuse a device has its own error" with Devices = rack_of([
     expect images() == before and volume.devices == only([0, 1])
     _ = Devices.unplug(2)
   }
+}
+
+// The third disk of a volume with id 1, which has /iwi/karakia on it.
+fn disk_of_iwi() -> List<u8> {
+  var rack = rack_of([10, 10, 10])
+  with Devices = edit rack {
+    var volume = format_first(2)
+    _ = volume.join(:reserved)
+    volume.make_folder("/iwi", only([2]))
+    volume.save("/iwi/karakia", "waiata")
+  }
+
+  rack.unplug(2)
+}
+
+test "a disk with another volume's blocks is refused, even under our id or with a damaged label"
+    with Devices = rack_of([10, 10]) {
+  is_damaged = each(false, true)
+  var volume = Volume.format(if is_damaged { 2 } else { 1 }), disk = disk_of_iwi()
+  if is_damaged { disk[10] ^= 1 }
+  Devices.plug(2, disk)
+  expect volume.join(:shared) fails :foreign_device
+  expect Devices.unplug(2) == disk
+
+  Devices.plug(2, List.filled(device_size(10), u8(0xab)))
+  expect volume.join(:shared) == 2
 }
 
 test "a rule can't name a number before a device has joined with it" {
