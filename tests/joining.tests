@@ -1,5 +1,7 @@
-import homefs { Volume, device_size }
+import homefs { Volume, block_size, device_size }
+import random { Rng }
 import ../devices { DeviceFailure, Devices }
+import ../disk/records { is_blank }
 import ../simulator { Rack }
 import ./helpers { filling, format_first, holders, images, listing, only, rack_of, used_disk }
 
@@ -114,6 +116,39 @@ test "a disk with another volume's blocks is refused, even under our id or with 
 
   Devices.plug(2, List.filled(device_size(10), u8(0xab)))
   expect volume.join(:shared) == 2
+}
+
+// Such a disk with no block, or with blocks that are whole, half written or half wiped.
+fn disk_after_power_cut(edit rng: Rng) -> List<u8> {
+  var rack = rack_of([4, 4, rng.between(2, 6)])
+  var volume = with Devices = edit rack { format_first(2) }
+  with Devices = edit rack {
+    _ = volume.join(:reserved)
+    volume.make_folder("/iwi", only([2]))
+  }
+
+  rack.fail_after(rng.below(70))
+  with Devices = edit rack {
+    if volume.save("/iwi/karakia", "waiata") succeeds { _ = volume.remove_all("/iwi") succeeds }
+  }
+
+  rack.cut_power(rng.below(1000))
+  rack.unplug(2)
+}
+
+test "whatever its label says after homefs, a disk joins just if it holds no block" (seed: u32)
+    with Devices = rack_of([1, 1]) {
+  var rng = random.new(seed), volume = Volume.format(1), disk = disk_after_power_cut(edit rng)
+  if rng.chance(0.6) { disk[rng.between(6, 31)] ^= u8(rng.between(1, 255)) }
+  if rng.chance(0.2) { disk.grow_by(rng.below(20_000), 0) }
+
+  Devices.plug(2, disk)
+  if is_blank(disk[block_size..]) {
+    expect volume.join(:shared) == 2
+  } else {
+    expect volume.join(:shared) fails :foreign_device
+    expect Devices.image(2) == disk
+  }
 }
 
 test "a rule can't name a number before a device has joined with it" {
