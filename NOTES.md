@@ -1,7 +1,7 @@
 # Notes
 
 ## Open questions
-None.
+- Should a join refuse a disk whose damage is in the word "homefs" itself? The ticket refuses those that begin with it and lets other used disks join, so such a disk is wiped, though it may be another volume's. README.md lists this among the limits of rule 14.
 
 ## Rules that must always hold
 1. Nothing of ours is ever written to a device that our rule or its standing forbids: no contents, inner names, journal entries or temporary copies. That holds when our devices are full, in the middle of a relocation, and whichever `Volume` the program calls.
@@ -17,6 +17,7 @@ None.
 11. When a removal returns, none of the names or contents that it removed is left on any device.
 12. A removal takes nothing outside its path, and changes nothing there.
 13. A disk in the wrong position is never written to, wiped or read as ours, and a relocation or a removal never succeeds by way of one, within the limits that README.md gives.
+14. A join never destroys another volume's material, within those limits.
 
 ## Other rules
 - A folder is permitted the shared devices that its own rule and every rule above it name. If there's any such rule, it's permitted the reserved ones that they all name too. It's never permitted one that's retiring or removed.
@@ -41,7 +42,7 @@ None.
 - A mount needs every device that hasn't been removed, each in its own position, and doesn't touch any other position. A volume that's mounted needs device 0 for each change and read.
 - To a volume that's mounted, a disk whose label isn't that device's counts as missing. A call that needs it fails with `DeviceFailure`, and then a change needs a mount, as it does after any other. But a changed device 0 gives `needs_mount`, and removing a swapped device gives `BadDevices`.
 - A format takes every position, so it's refused if one is empty.
-- A device joins at the first number that has never been used, and is wiped. It's refused if its label is another volume's, or that of a device that's still in this one. A label that an interrupted join or removal left doesn't stop it, and never passes for the device that has the number since.
+- A device joins at the first number that has never been used, and is wiped. It's refused if its label is another volume's, or that of a device that's still in this one. Failing that, it's refused as foreign if it begins with "homefs" and has any seal or tag, even if it's an old copy of a device that we removed. A label that an interrupted join or removal left doesn't stop it, and never passes for the device that has the number since.
 - Only a retiring device that holds no block can be removed, and never device 0. It has to be plugged in, since it's wiped. Rules may still name its number.
 - Joining, changing a standing and removing need no free space. Giving a device the standing that it has writes nothing.
 - A retiring device's free blocks are still counted as free, though no folder may use them.

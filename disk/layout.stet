@@ -203,7 +203,11 @@ pub fn read_raw_label(device: Device, offset: Size = 0) -> RawLabel {
 
 // Returns a device's label, whatever its version, or none if it has no label.
 pub fn read_label(device: Device, offset: Size = 0) -> Label? {
-  var bytes = read_raw_label(device, offset)
+  Label.decode(read_raw_label(device, offset))
+}
+
+pub fn Label.decode(raw: RawLabel) -> Label? {
+  var bytes = raw
   version = replace(edit bytes[version_offset], first_version)
   if not bytes.starts_with(magic) or not records.is_intact(bytes) { return none }
 
@@ -215,6 +219,22 @@ pub fn read_label(device: Device, offset: Size = 0) -> Label? {
     generation: bytes.load_le16(26),
     version,
   }
+}
+
+// Whether these bytes begin as a label does, even if the rest is damaged.
+pub fn looks_like_label(raw: RawLabel) -> Bool { raw.starts_with("homefs") }
+
+// Whether any block has a seal or a tag. One that has neither is blank.
+pub fn Layout.finds_blocks_on(self, device: Device) -> Bool {
+  var buffer = [u8(0); block_size]
+  end = @block_offset(0)
+  for offset in @seal_offset(0)..end by block_size {
+    edit bytes = buffer.first_items(end - offset)
+    Devices.read(device, offset, edit bytes)
+    if not records.is_blank(bytes) { return true }
+  }
+
+  false
 }
 
 // Returns the label and the layout of a device that a volume needs.

@@ -138,9 +138,15 @@ pub fn Roster.check_newcomer(self) -> (Device, Layout) {
   size = Devices.sizes().get(device) else 0
   if size == 0 { fail Refusal.not_plugged_in }
   measured = Layout.fitting(size) else fail Refusal.unusable_size
-  if layout.read_label(device) is some(label) {
+  raw = layout.read_raw_label(device)
+  if Label.decode(raw) is some(label) {
     if label.origin != @origin { fail Refusal.foreign_device }
     if @is_current(label) { fail Refusal.already_joined }
+  }
+
+  // Another volume may have our id, or a damaged label. Our own joins and removals leave no block.
+  if layout.looks_like_label(raw) and measured.finds_blocks_on(device) {
+    fail Refusal.foreign_device
   }
 
   (device, measured)

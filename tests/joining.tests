@@ -1,6 +1,7 @@
 import homefs { Volume, block_size, device_size }
 import random { Rng }
 import ../devices { DeviceFailure, Devices }
+import ../disk/layout
 import ../disk/records { is_blank }
 import ../simulator { Rack }
 import ./helpers { filling, format_first, holders, images, listing, only, rack_of, used_disk }
@@ -149,6 +150,14 @@ test "whatever its label says after homefs, a disk joins just if it holds no blo
     expect volume.join(:shared) fails :foreign_device
     expect Devices.image(2) == disk
   }
+}
+
+test "a block is found at the far end of a large disk" with Devices = rack_of([1, 1000]) {
+  var volume = format_first(1)
+  place = layout.measure()[1]
+  Devices.write(1, 0, "homefs")
+  Devices.write(1, each(place.seal_offset(999), place.block_offset(0) - 1), "!")
+  expect volume.join(:shared) fails :foreign_device
 }
 
 test "a rule can't name a number before a device has joined with it" {

@@ -88,11 +88,14 @@ test "a removed number never comes back, though its disk may" {
   expect Volume.mount() succeeds
 }
 
-test "a copy of a removed device joins as a new one, with nothing of what it held" {
+test "a copy of a removed device is refused until its label is wiped, and then joins as a new one" {
   var volume = volume_with_songs()
   Devices.plug(2, used_disk(10))
   Devices.plug(3, raw_bytes(1))
   replace_device_1(edit volume)
+  expect volume.join(:shared) fails :foreign_device and holders("songs") == [2, 3]
+
+  Devices.wipe(3, 0, 32)
   expect volume.join(:shared) == 3 and holders("songs") == [2]
 }
 

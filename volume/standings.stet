@@ -46,7 +46,8 @@ pub fn Volume.set_standing(edit self, device: Device, standing: Standing) -> Pro
 }
 
 // Takes in the device at the first number that the volume has never used, and returns that number.
-// It wipes whatever the device held. No block moves, and no rule changes.
+// It wipes whatever the device held, but refuses one that holds a volume's blocks. No block moves,
+// and no rule changes.
 pub fn Volume.join(edit self, first: FirstStanding) -> Device fails DeviceFailure | Refusal
     uses Devices {
   claim before Devices.write(written, _, _) {
