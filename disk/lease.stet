@@ -41,6 +41,9 @@ pub fn Lease.mount_number(self) -> u64 {
   decode(@seen[counts_offset - volume_id_offset..][..count_size])
 }
 
+// Each mount has 2^32 ids of its own, from this one on, so none is given again once it's removed.
+pub fn Lease.first_id(self) -> u64 { @mount_number() <<% 32 }
+
 fn current() -> Lease {
   var seen = [u8(0); counts_end - volume_id_offset]
   Devices.read(0, volume_id_offset, edit seen)

@@ -111,15 +111,23 @@ pub fn Roster.save(self) {
 // Checks each of the volume's devices, and returns a layout for each number that has been used.
 // It reads no other position.
 pub fn Roster.layouts(self) -> List<Layout> {
-  List.filled_by(@next_number(), device => if @devices.has(device) {
-    @check(device)
-  } else {
-    layout.removed
+  List.filled_by(@next_number(), device => {
+    if not @devices.has(device) { return layout.removed }
+
+    // An image from before a format has ids that may since have been given again.
+    (label, measured) = @check(device)
+    if not @has_generation_of(label) { fail Damage.inconsistent }
+    measured
   })
 }
 
+// A device that an earlier package took in wasn't given the volume's generation.
+fn Roster.has_generation_of(self, label: Label) -> Bool {
+  label.generation == @generation or (label.generation == 0 and label.joined_in != 0)
+}
+
 // Rules name devices by number, so two that had changed places would each get the other's material.
-pub fn Roster.check(self, device: Device) -> Layout {
+pub fn Roster.check(self, device: Device) -> (Label, Layout) {
   (label, measured) = layout.inspect(device)
   if label.origin.volume_id != @origin.volume_id
       or not @is_current(label)
@@ -129,7 +137,7 @@ pub fn Roster.check(self, device: Device) -> Layout {
 
   if label.origin.device_count != @origin.device_count { fail BadDevices.wrong_count }
   if label.block_count != measured.block_count { fail BadDevices.bad_size(device) }
-  measured
+  (label, measured)
 }
 
 // Refuses unless the device at the next number may join. Returns that number, and its layout.

@@ -2,7 +2,7 @@ import homefs { BadDevices, Damage, Volume, block_size }
 import ../devices { Devices }
 import ../disk/entry { Entry, FileState, slot_size }
 import ../disk/layout { root_offset }
-import ./helpers { holders, only, rack_of, raw_bytes, uncounted_bytes }
+import ./helpers { entry_of, holders, only, rack_of, raw_bytes, uncounted_bytes }
 
 with Devices = rack_of([8])
 
@@ -98,7 +98,7 @@ test "a mount refuses entries that don't make a tree, and changes nothing"
   forged = match each(Forgery.all) {
     :repeated_name => Entry { ..fair, name: "songs" }
     :bad_name => Entry { ..fair, name: each("", "..", "a/b") }
-    :repeated_id => Entry { ..fair, id: each(0, 1) }
+    :repeated_id => Entry { ..fair, id: each(0, entry_of("iwi").id) }
     :last_id => Entry { ..fair, id: u64.max_value() }
     :no_device_left => Entry { ..fair, body: :folder(only([1])) }
     :huge_file => Entry { ..fair, body: :file(FileState { size: 1 << 56 }) }

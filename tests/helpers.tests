@@ -1,5 +1,6 @@
 import homefs { Volume, block_size, device_size }
 import ../devices { Device, DeviceSet, Devices, Standing, max_devices }
+import ../disk/entry { Entry, slot_size }
 import ../disk/journal { Slot }
 import ../disk/layout { counts_end, counts_offset }
 import ../disk/store { Store }
@@ -75,6 +76,11 @@ pub fn slot_of(name: Str) -> Slot {
   [device] = holders(name) else panic("one device has {name}")
   name_at = raw_bytes(device).find_bytes(name) else panic("it has just been found")
   Slot { device, offset: name_at - 26 }
+}
+
+pub fn entry_of(name: Str) -> Entry {
+  slot = slot_of(name)
+  Entry.decode(raw_bytes(slot.device)[slot.offset..][..slot_size]) else panic("it's whole")
 }
 
 // How many whole blocks a device holds, going by its tags alone. This repairs nothing.

@@ -160,6 +160,15 @@ test "a block is found at the far end of a large disk" with Devices = rack_of([1
   expect volume.join(:shared) fails :foreign_device
 }
 
+test "a device that an earlier package took in, with no generation in its label, still mounts" {
+  var volume = Volume.format(1)
+  Devices.plug(1, used_disk(10))
+  expect volume.join(:shared) == 1
+  label = layout.read_label(1) else panic("it has joined")
+  layout.prepare(1, layout.Label { ..label, generation: 0 })
+  expect Volume.mount().devices == only([0, 1])
+}
+
 test "a rule can't name a number before a device has joined with it" {
   var volume = Volume.format(1)
   Devices.plug(1, used_disk(10))

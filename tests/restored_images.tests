@@ -4,7 +4,7 @@ import homefs { Damage, Volume }
 import random { Rng }
 import ../devices { Devices }
 import ../simulator { Rack }
-import ./helpers { blank_disk, images, only, rack_of }
+import ./helpers { blank_disk, images, only, rack_of, raw_bytes }
 
 test "a withdrawn file doesn't come back in a folder that was made later"
     with Devices = rack_of([10, 10]) {
@@ -26,6 +26,22 @@ test "a withdrawn file doesn't come back in a folder that was made later"
   with Devices = Rack.from_images(earlier) {
     expect Volume.mount().read("/iwi/karakia") == "waiata".bytes
   }
+}
+
+test "nor does one from before a format, though the mounts are counted afresh"
+    with Devices = rack_of([10, 10]) {
+  var volume = Volume.format(1)
+  volume.make_folder("/iwi", only([1]))
+  volume.save("/iwi/karakia", "waiata")
+  earlier = raw_bytes(1)
+  _ = Devices.unplug(0)
+  Devices.plug(0, blank_disk(10))
+  volume = Volume.format(1)
+  volume.make_folder("/open")
+
+  Devices.write(1, 0, earlier)
+  expect Volume.mount() fails Damage.inconsistent
+  expect raw_bytes(1) == earlier
 }
 
 // Every folder that has been made, and all that has been saved at each path. No name is used twice.

@@ -6,7 +6,7 @@ import ../devices { Devices }
 import ../disk/entry { Entry, slot_size }
 import ../disk/records { is_blank }
 import ../disk/transit
-import ./helpers { holders, images, listing, only, rack_of, raw_bytes, slot_of }
+import ./helpers { entry_of, holders, images, listing, only, rack_of, raw_bytes, slot_of }
 
 with Devices = rack_of([8, 8, 8])
 
@@ -29,11 +29,6 @@ fn sample() -> Volume {
   volume.save("/iwi/songs", "waiata")
   expect volume.progress() is :pending(_) and listing(volume).all(device => device.2 > 0)
   volume
-}
-
-fn entry_of(name: Str) -> Entry {
-  slot = slot_of(name)
-  Entry.decode(raw_bytes(slot.device)[slot.offset..][..slot_size]) else panic("it's whole")
 }
 
 // Leaves the devices as if the power had failed as soon as /iwi was out of the tree.

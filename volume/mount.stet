@@ -70,7 +70,11 @@ pub fn Volume.mount() -> Volume fails DeviceFailure | Damage | BadDevices uses D
 
   // This comes late, so that a mount which finds damage leaves an older volume able to read. The
   // replay can't have misled one, since a volume that left a journal entry already needs a mount.
-  volume.lease = Lease.acquire()
+  lease = Lease.acquire()
+  volume.lease = lease
+
+  // An older image of a disk may still have the blocks of an id that's no longer in the tree.
+  volume.tree.next_id = max(volume.tree.next_id, lease.first_id())
 
   volume.wipe_leftovers(survey.scraps, loader, unfinished)
 
