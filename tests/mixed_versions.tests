@@ -1,6 +1,7 @@
 // While a file is being changed, the devices hold blocks of two versions of it.
 
 import homefs { Damage, Volume, block_size }
+import random { Rng }
 import ../devices { Devices }
 import ../disk/layout
 import ../simulator { Rack }
@@ -42,4 +43,41 @@ test "a seal that's zeroed after a power cut doesn't mix a file's old and new co
   disks[0][each(4099, 4100)] = 0
   found = mount_and_read(disks)
   expect found is none or found == undamaged
+}
+
+// Makes any kind of change to /f, which stays between 1 byte and 6 blocks. Some blocks are blank.
+fn change_file(edit volume: Volume, edit rng: Rng) {
+  byte = if rng.chance(0.2) { u8(0) } else { u8(rng.between(1, 255)) }
+  bytes = List.filled(rng.between(1, 3) * block_size - rng.below(2), byte)
+  offset = rng.below(7) * block_size / 2
+  match rng.below(4) {
+    0 => volume.save("/f", bytes)
+    1 => volume.resize("/f", offset + 1)
+    else => volume.write_at("/f", offset, bytes)
+  }
+}
+
+test "whichever block is damaged after any interrupted change, a mount is refused or unaffected" (
+  seed: u32,
+) with Devices = rack_of([8, 8]) {
+  set_time_limit(120s)
+  var rng = random.new(seed), volume = Volume.format(1)
+  volume.save("/f", all_a)
+  for _ in 0..rng.below(4) { change_file(edit volume, edit rng) }
+  Devices.fail_after(rng.below(40))
+  _ = change_file(edit volume, edit rng) succeeds
+  Devices.cut_power(rng.below(1000))
+
+  crashed = images()
+  undamaged = mount_and_read(crashed) else panic("a power cut is no damage")
+  for device, place in layout.measure() {
+    for block in 0..u32(place.block_count) {
+      if crashed[device][place.seal_offset(block)] == 0 { continue }
+
+      var disks = copy crashed
+      disks[device][place.seal_offset(block)] = 0
+      found = mount_and_read(disks)
+      expect found is none or found == undamaged
+    }
+  }
 }
