@@ -19,6 +19,7 @@
 13. A disk in the wrong position is never written to, wiped or read as ours, and a relocation or a removal never succeeds by way of one, within the limits that README.md gives.
 14. A join never destroys another volume's material, within those limits.
 15. What we have removed never becomes part of a file or a folder that's made later, within those limits.
+16. A mount never gives us a file that nobody saved there.
 
 ## Other rules
 - A folder is permitted the shared devices that its own rule and every rule above it name. If there's any such rule, it's permitted the reserved ones that they all name too. It's never permitted one that's retiring or removed.

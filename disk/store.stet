@@ -178,6 +178,22 @@ pub fn Store.get(self, addresses: [Address], size: Size) -> List<u8> {
   bytes
 }
 
+// The versions in these blocks' tags.
+pub fn Store.read_versions(self, addresses: [Address]) -> List<u64> {
+  var versions = List<u64>()
+  runs = runs_of(addresses)
+  @check_disks(runs)
+  for run in runs {
+    var tags = List.filled(run.count * tag_size, u8(0))
+    Devices.read(run.device, @layouts[run.device].tag_offset(run.first), edit tags)
+    for at in 0..run.count {
+      versions.push(@decode_tag(addresses[run.position + at], tags.chunk(at, tag_size)).version)
+    }
+  }
+
+  versions
+}
+
 // Copies blocks and their tags. A damaged block is copied as it is, so it can't hold up the rest.
 pub fn Store.duplicate(edit self, permitted: DeviceSet, addresses: [Address]) -> List<Address> {
   claim before Devices.write(device, _, _) { permitted.has(device) }

@@ -161,8 +161,8 @@ fn Volume.wipe_leftovers(edit self, scraps: [Address], loader: Loader, unfinishe
   }
 }
 
-// Fails unless an interrupted change left what the mount is about to wipe. Otherwise an entry or a
-// directory has been lost, and wiping would destroy what could still be rescued.
+// Fails unless an interrupted change left what the mount is about to wipe. Otherwise an entry, a
+// directory or a seal has been lost, and wiping would destroy what could still be rescued.
 fn Volume.check_leftovers(
   self,
   unclaimed_owners: [u64],
@@ -186,6 +186,7 @@ fn Volume.check_leftovers(
   var stranded = Set.of(unclaimed_owners)
   for tag in survey.at_stake + survey.emptied {
     if not @tree.nodes.has(tag.owner) { stranded.add(tag.owner) }
+    if @has_lost_seal(tag) { fail Damage.inconsistent }
   }
 
   if is_first_format {
@@ -194,6 +195,17 @@ fn Volume.check_leftovers(
   } else if stranded.any(owner => not unfinished.has(owner)) {
     fail Damage.inconsistent
   }
+}
+
+// Whether an unsealed block was saved as part of a file, which has been given an older one instead.
+// A block is sealed before its file's entry comes to its version, and until a later one replaces
+// it.
+fn Volume.has_lost_seal(self, unsealed: Tag) -> Bool {
+  @tree.nodes.get(unsealed.owner) is some(owner)
+    and owner.entry.body is :file(file)
+    and unsealed.index < owner.blocks.size
+    and unsealed.version <= file.version
+    and unsealed.version > @store.read_versions([owner.blocks[Int(unsealed.index)]])[0]
 }
 
 type Loader {
