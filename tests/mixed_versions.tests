@@ -2,10 +2,10 @@
 
 import homefs { Damage, Volume, block_size }
 import random { Rng }
-import ../devices { Devices }
-import ../disk/layout
+import ../devices { DeviceFailure, Devices }
+import ../disk/layout { tag_size }
 import ../simulator { Rack }
-import ./helpers { images, rack_of, raw_bytes }
+import ./helpers { images, only, rack_of, raw_bytes }
 
 with Devices = rack_of([10])
 
@@ -43,6 +43,34 @@ test "a seal that's zeroed after a power cut doesn't mix a file's old and new co
   disks[0][each(4099, 4100)] = 0
   found = mount_and_read(disks)
   expect found is none or found == undamaged
+}
+
+test "nor does a tag that's zeroed along with its seal" {
+  var volume = Volume.format(1)
+  volume.save("/f", all_a)
+  Devices.fail_after(13)
+  expect volume.save("/f", all_b) fails DeviceFailure(_)
+  Devices.cut_power(0)
+  expect mount_and_read(images()) == all_b
+
+  place = layout.measure()[0]
+  block = each(u32(3), 4)
+  Devices.wipe(0, place.seal_offset(block), 1)
+  Devices.wipe(0, place.tag_offset(block), tag_size)
+  expect mount_and_read(images()) is none
+}
+
+test "nor does an older image of one of the file's disks" with Devices = rack_of([10, 10]) {
+  var volume = Volume.format(1)
+  _ = volume.set_rule("/", only([1]))
+  volume.save("/f", all_a)
+  earlier = raw_bytes(1)
+  volume.save("/f", all_b)
+
+  // This takes the entry and the first block to device 0, and leaves the second on device 1.
+  _ = volume.set_rule("/", only([0]))
+  volume.write_at("/f", 0, "c")
+  expect mount_and_read([raw_bytes(0), earlier]) is none
 }
 
 // Makes any kind of change to /f, which stays between 1 byte and 6 blocks. Some blocks are blank.
