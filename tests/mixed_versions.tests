@@ -104,8 +104,34 @@ test "whichever block is damaged after any interrupted change, a mount is refuse
 
       var disks = copy crashed
       disks[device][place.seal_offset(block)] = 0
+      if rng.chance(0.5) { disks[device][place.tag_offset(block)..][..tag_size].fill(0) }
       found = mount_and_read(disks)
       expect found is none or found == undamaged
+    }
+  }
+}
+
+test "whichever older image is put back, a file is one that was saved, or the mount is refused" (
+  seed: u32,
+) with Devices = rack_of([8, 8]) {
+  set_time_limit(120s)
+  var rng = random.new(seed), volume = Volume.format(1)
+  volume.save("/f", all_a)
+  var saved: List<List<u8>> = [all_a], backups: List<List<List<u8>>> = [images()]
+  for _ in 0..8 {
+    // An image that's saved before the next mount may hold a draft, which was never the file's.
+    if rng.chance(0.3) { Devices.fail_after(rng.below(20)) }
+    is_changed = change_file(edit volume, edit rng) succeeds
+    Devices.cut_power(rng.below(1000))
+    backups.push(images())
+    if not is_changed { volume = Volume.mount() }
+
+    saved.push(volume.read("/f"))
+    for backup in backups.last_items(4) {
+      var disks = images()
+      device = rng.below(2)
+      disks[device] = backup[device]
+      if mount_and_read(disks) is some(found) { expect saved.has(found) }
     }
   }
 }
