@@ -9,6 +9,7 @@ import grants
 import ./devices { Device, DeviceFailure, DeviceSet, Devices, Standing }
 import ./disk/allocator { Address, runs_of }
 import ./disk/entry { Body, Entry, FileState, slot_size, slots_per_block }
+import ./disk/fingerprint { Fingerprint }
 import ./disk/journal { Slot }
 import ./disk/layout { Label }
 import ./disk/lease { Lease }

@@ -1,6 +1,7 @@
 // A directory is a row of blocks, each with 14 slots. A slot is blank, or holds one entry.
 
 import ../devices { DeviceSet }
+import ./fingerprint { Fingerprint }
 import ./layout { block_size }
 import ./records
 
@@ -15,9 +16,11 @@ const folder_code: u8 = 2
 const id_at = 2
 const body_at = 10
 const name_at = 26
+const fingerprint_at = name_at + max_name_size
 
 // Each change to a file raises its version. Blocks of a later version than the entry's are drafts.
-pub data FileState { size: Size = 0, version: u64 = 0 }
+// A file has no fingerprint if an earlier package wrote its entry, until it's next saved whole.
+pub data FileState { size: Size = 0, version: u64 = 0, fingerprint: Fingerprint? = none }
 
 // A folder holds its own rule, if it has one.
 pub type Body = file(FileState) | folder(DeviceSet?)
@@ -38,6 +41,7 @@ pub fn Entry.encode(self) -> [u8; slot_size] {
       slot[0] = file_code
       slot.store_le64(body_at, u64(file.size))
       slot.store_le64(body_at + 8, file.version)
+      if file.fingerprint is some(known) { slot[fingerprint_at..][..3].copy_from(known.encode()) }
     }
     :folder(rule) => {
       slot[0] = folder_code
@@ -59,8 +63,11 @@ pub fn Entry.decode(slot: [u8]) -> Entry? {
   if not records.is_intact(slot) { return none }
   word = slot.load_le64(body_at)
   body: Body = match slot[0] {
-    entry.file_code =>
-      :file(FileState { size: try Size.of(word), version: slot.load_le64(body_at + 8) })
+    entry.file_code => :file(FileState {
+      size: try Size.of(word),
+      version: slot.load_le64(body_at + 8),
+      fingerprint: Fingerprint.decode(slot[fingerprint_at..][..3]),
+    })
     entry.folder_code => :folder(if word == 0 { none } else { DeviceSet { bits: word } })
     else => return none
   }

@@ -3,16 +3,18 @@
 import homefs { Damage, Volume, block_size }
 import random { Rng }
 import ../devices { DeviceFailure, Devices }
+import ../disk/entry { Entry, FileState }
+import ../disk/journal
 import ../disk/layout { tag_size }
 import ../simulator { Rack }
-import ./helpers { images, only, rack_of, raw_bytes }
+import ./helpers { entry_of, images, only, rack_of, raw_bytes, slot_of }
 
 with Devices = rack_of([10])
 
 const all_a = List.filled(2 * block_size, u8('a'))
 const all_b = List.filled(2 * block_size, u8('b'))
 
-// Returns /f, or none if the mount is refused. That may replay the journal, but wipes no block.
+// Returns /file, or none if the mount is refused. That may replay the journal, but wipes no block.
 fn mount_and_read(disks: List<List<u8>>) -> List<u8>? {
   with Devices = Rack.from_images(disks) {
     volume = Volume.mount() catch Damage(_) {
@@ -24,16 +26,16 @@ fn mount_and_read(disks: List<List<u8>>) -> List<u8>? {
       return none
     }
 
-    volume.read("/f")
+    volume.read("/file")
   }
 }
 
 test "a seal that's zeroed after a power cut doesn't mix a file's old and new contents" {
   var volume = Volume.format(1)
-  volume.save("/f", all_a)
+  volume.save("/file", all_a)
   working_calls = each(0..=19)
   Devices.fail_after(working_calls)
-  expect (volume.save("/f", all_b) succeeds) == (working_calls == 19)
+  expect (volume.save("/file", all_b) succeeds) == (working_calls == 19)
   Devices.cut_power(each(0..3))
 
   var disks = images()
@@ -47,9 +49,9 @@ test "a seal that's zeroed after a power cut doesn't mix a file's old and new co
 
 test "nor does a tag that's zeroed along with its seal" {
   var volume = Volume.format(1)
-  volume.save("/f", all_a)
+  volume.save("/file", all_a)
   Devices.fail_after(13)
-  expect volume.save("/f", all_b) fails DeviceFailure(_)
+  expect volume.save("/file", all_b) fails DeviceFailure(_)
   Devices.cut_power(0)
   expect mount_and_read(images()) == all_b
 
@@ -63,26 +65,54 @@ test "nor does a tag that's zeroed along with its seal" {
 test "nor does an older image of one of the file's disks" with Devices = rack_of([10, 10]) {
   var volume = Volume.format(1)
   _ = volume.set_rule("/", only([1]))
-  volume.save("/f", all_a)
+  volume.save("/file", all_a)
   earlier = raw_bytes(1)
-  volume.save("/f", all_b)
+  volume.save("/file", all_b)
 
   // This takes the entry and the first block to device 0, and leaves the second on device 1.
   _ = volume.set_rule("/", only([0]))
-  volume.write_at("/f", 0, "c")
+  volume.write_at("/file", 0, "c")
   expect mount_and_read([raw_bytes(0), earlier]) is none
 }
 
-// Makes any kind of change to /f, which stays between 1 byte and 6 blocks. Some blocks are blank.
+// Makes any kind of change to /file, which stays between 1 byte and 6 blocks. Some blocks are
+// blank.
 fn change_file(edit volume: Volume, edit rng: Rng) {
   byte = if rng.chance(0.2) { u8(0) } else { u8(rng.between(1, 255)) }
   bytes = List.filled(rng.between(1, 3) * block_size - rng.below(2), byte)
   offset = rng.below(7) * block_size / 2
   match rng.below(4) {
-    0 => volume.save("/f", bytes)
-    1 => volume.resize("/f", offset + 1)
-    else => volume.write_at("/f", offset, bytes)
+    0 => volume.save("/file", bytes)
+    1 => volume.resize("/file", offset + 1)
+    else => volume.write_at("/file", offset, bytes)
   }
+}
+
+// Leaves the file's entry as an earlier package would have written it.
+fn drop_fingerprint() {
+  journal.recover(layout.measure())
+  (slot, saved) = (slot_of("file"), entry_of("file"))
+  :file(file) = saved.body else panic("it's a file")
+  earlier = Entry { ..saved, body: :file(FileState { ..file, fingerprint: none }) }
+  Devices.write(slot.device, slot.offset, earlier.encode())
+}
+
+test "a file from an earlier package can be changed, and has a fingerprint once it's saved whole" {
+  Volume.format(1).save("/file", all_a)
+  drop_fingerprint()
+  Volume.mount().write_at("/file", block_size, all_b)
+  expect mount_and_read(images()) == all_a[..block_size] + all_b
+
+  Volume.mount().save("/file", all_b)
+  expect entry_of("file").body is :file(file) and file.fingerprint is not none
+}
+
+test "a block whose tag is damaged can still be written over" {
+  var volume = Volume.format(1)
+  volume.save("/file", all_a)
+  Devices.write(0, layout.measure()[0].tag_offset(1) + 16, "!")
+  volume.write_at("/file", block_size, all_b)
+  expect mount_and_read(images()) == all_a[..block_size] + all_b
 }
 
 test "whichever block is damaged after any interrupted change, a mount is refused or unaffected" (
@@ -90,12 +120,14 @@ test "whichever block is damaged after any interrupted change, a mount is refuse
 ) with Devices = rack_of([8, 8]) {
   set_time_limit(120s)
   var rng = random.new(seed), volume = Volume.format(1)
-  volume.save("/f", all_a)
+  volume.save("/file", all_a)
   for _ in 0..rng.below(4) { change_file(edit volume, edit rng) }
   Devices.fail_after(rng.below(40))
   _ = change_file(edit volume, edit rng) succeeds
   Devices.cut_power(rng.below(1000))
 
+  has_fingerprint = rng.chance(0.5)
+  if not has_fingerprint { drop_fingerprint() }
   crashed = images()
   undamaged = mount_and_read(crashed) else panic("a power cut is no damage")
   for device, place in layout.measure() {
@@ -104,7 +136,10 @@ test "whichever block is damaged after any interrupted change, a mount is refuse
 
       var disks = copy crashed
       disks[device][place.seal_offset(block)] = 0
-      if rng.chance(0.5) { disks[device][place.tag_offset(block)..][..tag_size].fill(0) }
+      if has_fingerprint and rng.chance(0.5) {
+        disks[device][place.tag_offset(block)..][..tag_size].fill(0)
+      }
+
       found = mount_and_read(disks)
       expect found is none or found == undamaged
     }
@@ -116,7 +151,7 @@ test "whichever older image is put back, a file is one that was saved, or the mo
 ) with Devices = rack_of([8, 8]) {
   set_time_limit(120s)
   var rng = random.new(seed), volume = Volume.format(1)
-  volume.save("/f", all_a)
+  volume.save("/file", all_a)
   var saved: List<List<u8>> = [all_a], backups: List<List<List<u8>>> = [images()]
   for _ in 0..8 {
     // An image that's saved before the next mount may hold a draft, which was never the file's.
@@ -126,7 +161,7 @@ test "whichever older image is put back, a file is one that was saved, or the mo
     backups.push(images())
     if not is_changed { volume = Volume.mount() }
 
-    saved.push(volume.read("/f"))
+    saved.push(volume.read("/file"))
     for backup in backups.last_items(4) {
       var disks = images()
       device = rng.below(2)

@@ -13,7 +13,8 @@ pub fn Volume.save(edit self, path: Str, contents: [u8]) fails DeviceFailure | D
   if @tree.nodes[folder].children.get(name) is some(id) {
     @splice(id, 0, contents, contents.size)
   } else {
-    @create(folder, name, :file(FileState { size: contents.size }), contents)
+    fingerprint = Fingerprint {}.plus(contents.size.ceil_div(block_size), version: 0)
+    @create(folder, name, :file(FileState { size: contents.size, fingerprint }), contents)
   }
 }
 
@@ -127,10 +128,15 @@ fn Volume.replace_blocks(edit self, id: u64, first: Size, bytes: [u8], gap: Gap,
   claim if (old @tree).file(id) succeeds { never fails Refusal(_) }
 
   @is_changing = true
-  version = @tree.file(id).version + 1
+
+  // Like an id, a version is above any that an earlier mount used, even for a draft that it lost.
+  version = max(@tree.file(id).version + 1, @tree.next_id)
+  count = bytes.size.ceil_div(block_size) + gap.count
+  kept = @fingerprint_without(id, first, count, size.ceil_div(block_size))
+  fingerprint = kept.map(rest => rest.plus(count, version))
   first_tag = Tag { owner: id, index: u64(first), version }
   fresh = @store.put(@tree.nodes[id].permitted, first_tag, bytes, gap)
-  changed = Entry { ..@tree.nodes[id].entry, body: :file(FileState { size, version }) }
+  changed = Entry { ..@tree.nodes[id].entry, body: :file(FileState { size, version, fingerprint }) }
   proof same_blocks_are_accounted_for(old self, self)
   prove every address: Address { @is_spare(address) == fresh.has(address) }
   @write_entry(@tree.place_of(id), changed)
@@ -159,4 +165,25 @@ fn Volume.replace_blocks(edit self, id: u64, first: Size, bytes: [u8], gap: Gap,
   proof trade_keeps_backlog(written, @tree.nodes[id].permitted, stale, self)
   proof tree.same_shape_is_sound(old @tree, @outermost(), @tree)
   @is_changing = false
+}
+
+// The fingerprint of the blocks that a file keeps, if `count` are replaced from `first` on and it's
+// left with `total`. Returns none if that can't be known.
+fn Volume.fingerprint_without(
+  self,
+  id: u64,
+  first: Size,
+  count: Size,
+  total: Size,
+) -> Fingerprint? {
+  if count == total { return Fingerprint {} }
+
+  var fingerprint = try @tree.file(id).fingerprint
+  blocks = @tree.nodes[id].blocks
+  dropped = blocks[first..].first_items(count) + blocks[min(total, blocks.size)..]
+
+  // A damaged tag mustn't stop the change that gets rid of it.
+  versions = @store.read_versions(dropped) catch Damage(_) { return none }
+  for version in versions { fingerprint = fingerprint.plus(-1, version) }
+  fingerprint
 }

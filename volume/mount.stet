@@ -199,7 +199,7 @@ fn Volume.check_leftovers(
 
 // Whether an unsealed block was saved as part of a file, which has been given an older one instead.
 // A block is sealed before its file's entry comes to its version, and until a later one replaces
-// it.
+// it. This protects even a file that has no fingerprint.
 fn Volume.has_lost_seal(self, unsealed: Tag) -> Bool {
   @tree.nodes.get(unsealed.owner) is some(owner)
     and owner.entry.body is :file(file)
@@ -405,7 +405,19 @@ fn Loader.claim_blocks(edit self, owner: Entry, permitted: DeviceSet) -> List<Ad
     }
   }
 
+  if owner.body is :file(file) { check_fingerprint(file, chosen) }
   chosen.map(found => found?.address else fail Damage.inconsistent)
+}
+
+// Fails if a block of the file has been lost, and another version of it has been chosen instead.
+fn check_fingerprint(file: FileState, chosen: [Found?]) {
+  saved = file.fingerprint else return
+  var fingerprint = Fingerprint {}
+  for choice in chosen {
+    if choice is some(found) { fingerprint = fingerprint.plus(1, found.tag.version) }
+  }
+
+  if fingerprint != saved { fail Damage.inconsistent }
 }
 
 // The latest version wins, and of two copies of it, the one that has been relocated.
