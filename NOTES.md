@@ -19,7 +19,7 @@
 13. A disk in the wrong position is never written to, wiped or read as ours, and a relocation or a removal never succeeds by way of one, within the limits that README.md gives.
 14. A join never destroys another volume's material, within those limits.
 15. What we have removed never becomes part of a file or a folder that's made later, within those limits.
-16. A mount never gives us a file that nobody saved there.
+16. A mount never gives us a file that nobody saved there. README.md says how far that holds for what the earlier packages wrote.
 
 ## Other rules
 - A folder is permitted the shared devices that its own rule and every rule above it name. If there's any such rule, it's permitted the reserved ones that they all name too. It's never permitted one that's retiring or removed.
@@ -51,7 +51,7 @@
 - A format that's interrupted leaves the old volume whole, an empty one, or devices that can't be mounted. Those may still hold old material until they're formatted again.
 - A damaged block fails the reads that touch it. A damaged seal, tag, directory or record of the standings fails the mount, which then wipes no block, and there's no repair tool. That includes a damaged directory in a folder whose removal was interrupted. README.md gives the two kinds of zeros that may go unnoticed.
 - A mount fails with `Damage`, and wipes no block, if a disk is from another format under the same id, or is an older image with blocks that no directory lists any more.
-- It also fails if a file's blocks aren't the versions that its entry was saved with, even where they'd make up its earlier contents.
+- A mount fails in the same way if a file's blocks aren't the versions that its entry was saved with, even where they'd make up its earlier contents.
 - Once a mount has upgraded devices of the first format, the package that wrote them refuses them as not formatted. It couldn't keep rules 1, 7 and 8 on them.
 - Once a device has joined or changed its standing, both earlier packages refuse the volume as not formatted. Until then it stays in the second format, even if it's new.
 - No error holds a name or a path, since logs may be kept anywhere.
