@@ -42,7 +42,6 @@
 - An older `Volume` is refused before its path is looked at, and even if the call would have changed nothing.
 - A mount that fails with `Damage` doesn't stop an older `Volume`, which may still be able to read the material.
 - A mount needs every device that hasn't been removed, each in its own position, and doesn't touch any other position. A volume that's mounted needs device 0 for each change and read.
-- To a volume that's mounted, a disk whose label isn't that device's counts as missing. A call that needs it fails with `DeviceFailure`, and then a change needs a mount, as it does after any other. But a changed device 0 gives `needs_mount`, and removing a swapped device gives `BadDevices`.
 - A format takes every position, so it's refused if one is empty.
 - A device joins at the first number that has never been used, and is wiped. It's refused if its label is another volume's, or that of a device that's still in this one. Failing that, it's refused as foreign if it begins with "homefs" and has any seal or tag, even if it's an old copy of a device that we removed. A label that an interrupted join or removal left doesn't stop it, and never passes for the device that has the number since.
 - Only a retiring device that holds no block can be removed, and never device 0. It has to be plugged in, since it's wiped. Rules may still name its number.
@@ -50,8 +49,7 @@
 - A retiring device's free blocks are still counted as free, though no folder may use them.
 - A format that's interrupted leaves the old volume whole, an empty one, or devices that can't be mounted. Those may still hold old material until they're formatted again.
 - A damaged block fails the reads that touch it. A damaged seal, tag, directory or record of the standings fails the mount, which then wipes no block, and there's no repair tool. That includes a damaged directory in a folder whose removal was interrupted. README.md gives the two kinds of zeros that may go unnoticed.
-- A mount fails with `Damage`, and wipes no block, if a disk is from another format under the same id, or is an older image with blocks that no directory lists any more.
-- A mount fails in the same way if a file's blocks aren't the versions that its entry was saved with, even where they'd make up its earlier contents.
+- A mount fails with `Damage` if a file's blocks aren't the versions that its entry was saved with, even where they'd make up its earlier contents.
 - Once a mount has upgraded devices of the first format, the package that wrote them refuses them as not formatted. It couldn't keep rules 1, 7 and 8 on them.
 - Once a device has joined or changed its standing, both earlier packages refuse the volume as not formatted. Until then it stays in the second format, even if it's new.
 - No error holds a name or a path, since logs may be kept anywhere.
