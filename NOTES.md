@@ -1,25 +1,17 @@
 # Notes
 
-## Open questions
-- Should a join refuse a disk whose damage is in the word "homefs" itself? The ticket refuses those that begin with it and lets other used disks join, so such a disk is wiped, though it may be another volume's. README.md lists this among the limits of rule 14.
-
 ## Rules that must always hold
+README.md's "Limits" says where damage, a wrong disk or an older image can defeat these.
+
 1. Nothing of ours is ever written to a device that our rule or its standing forbids: no contents, inner names, journal entries or temporary copies. That holds when our devices are full, in the middle of a relocation, and whichever `Volume` the program calls.
-2. When the latest `Volume` tells us that a relocation is done, no copy of our material is left on a device that we forbid, not even of what we had deleted or overwritten.
-3. A relocation moves only the blocks that break the rule.
-4. A power cut never loses or garbles our material. A change that returned is kept, one that was interrupted happens wholly or not at all, and a relocation carries on from where it stopped.
-5. The latest `Volume`'s audit tells us every place where our bytes lie.
-6. A change that's refused changes nothing.
-7. No saved file is lost, whichever `Volume` the program calls.
-8. A mount never takes a lost entry for a removal. It wipes only what a change had given up or left unfinished.
-9. Our rule never comes to permit a device that it didn't name.
-10. A removed device holds nothing of anyone's, and unplugging it loses nothing.
-11. When a removal returns, none of the names or contents that it removed is left on any device.
-12. A removal takes nothing outside its path, and changes nothing there.
-13. A disk in the wrong position is never written to, wiped or read as ours, and a relocation or a removal never succeeds by way of one, within the limits that README.md gives.
-14. A join never destroys another volume's material, within those limits.
-15. What we have removed never becomes part of a file or a folder that's made later, within those limits.
-16. A mount never gives us a file that nobody saved there. README.md says how far that holds for what the earlier packages wrote.
+2. Our rule never comes to permit a device that it didn't name.
+3. What we're told has gone is gone. When the latest `Volume` says that a relocation is done, no copy of our material is left on a device that we forbid, not even of what we had deleted or overwritten. When a removal returns, none of the names or contents that it removed is left on any device. A removed device holds nothing of anyone's.
+4. The latest `Volume`'s audit tells us every place where our bytes lie.
+5. A call changes only what it has to. A relocation moves only the blocks that break the rule, a removal takes and changes nothing outside its path, and a change that's refused changes nothing.
+6. Nothing that we saved is lost or garbled by a power cut, by a call to an older `Volume`, or by unplugging a removed device. A change that returned is kept, one that was interrupted happens wholly or not at all, and a relocation carries on from where it stopped.
+7. A mount never takes a lost entry for a removal. It wipes only what a change had given up or left unfinished.
+8. A mount never gives us a file that nobody saved there, and what we have removed never becomes part of a file or a folder that's made later.
+9. One disk is never taken for another. A disk in the wrong position is never written to, wiped or read as ours, no relocation or removal succeeds by way of one, and a join never destroys another volume's material.
 
 ## Other rules
 - A folder is permitted the shared devices that its own rule and every rule above it name. If there's any such rule, it's permitted the reserved ones that they all name too. It's never permitted one that's retiring or removed.
@@ -33,11 +25,11 @@
 - A change in a folder is refused for lack of space if the directory block that it needs is misplaced and can't move yet. That includes changing an inner folder's rule.
 - Progress is for the whole volume. One folder's relocation is finished when its audit has no misplaced blocks.
 - Changing a file needs room for the new blocks beside the old ones, even to cut it short in the middle of a block. Files have no holes, and a directory keeps its blocks until it's removed.
-- Removing a folder with everything in it is one change, so rule 4 covers all of it. If it's interrupted once the folder has left the tree, the next mount wipes the rest. Until then, an earlier package may refuse the volume as damaged, and then wipes no block.
+- Removing a folder with everything in it is one change, so rule 6 covers all of it. If it's interrupted once the folder has left the tree, the next mount wipes the rest. Until then, an earlier package may refuse the volume as damaged, and then wipes no block.
 - Such a removal needs no free space and moves no block, whatever the inner folders' rules, and even while a relocation is pending or stalled. Its misplaced blocks stop counting in progress, and the room that they leave is counted once, as free.
 - A move never replaces what's at its destination.
 - Paths start with `/`, and can't use `.` or `..`. Names are compared byte for byte, so two ways of encoding a macron make two names.
-- A name may hold control characters. A printed report shows those, and backslashes, as `\xHH`.
+- A name may hold control characters. A printed report shows those as `\xHH`. It shows a backslash as `\x5c`, unless that backslash already begins such an escape.
 - A mount counts itself on device 0, whatever the rules say, and the count outlasts a format. A format also gives its labels a later generation than any of its disks had. So it stops each older volume that any of them belonged to, in any position, even under the same id and after an interrupted format. Generations wrap round after 65,535 formats, and then it's only the count that tells two with the same number apart.
 - An older `Volume` is refused before its path is looked at, and even if the call would have changed nothing.
 - A mount that fails with `Damage` doesn't stop an older `Volume`, which may still be able to read the material.
@@ -50,6 +42,6 @@
 - A format that's interrupted leaves the old volume whole, an empty one, or devices that can't be mounted. Those may still hold old material until they're formatted again.
 - A damaged block fails the reads that touch it. A damaged seal, tag, directory or record of the standings fails the mount, which then wipes no block, and there's no repair tool. That includes a damaged directory in a folder whose removal was interrupted. README.md gives the two kinds of zeros that may go unnoticed.
 - A mount fails with `Damage` if a file's blocks aren't the versions that its entry was saved with, even where they'd make up its earlier contents.
-- Once a mount has upgraded devices of the first format, the package that wrote them refuses them as not formatted. It couldn't keep rules 1, 7 and 8 on them.
+- Once a mount has upgraded devices of the first format, the package that wrote them refuses them as not formatted. It couldn't keep rules 1, 6 and 7 on them.
 - Once a device has joined or changed its standing, both earlier packages refuse the volume as not formatted. Until then it stays in the second format, even if it's new.
 - No error holds a name or a path, since logs may be kept anywhere.
