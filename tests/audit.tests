@@ -73,3 +73,11 @@ test "a folder's name can't add a line of its own to the printed audit" {
   expect reports.map(report => "{report}").join("\n").lines().size == reports.size
   expect reports[1].path == "/x\n"
 }
+
+test "a backslash is printed as an escape, unless it already begins one" {
+  var volume = Volume.format(1)
+  path = each(`/c\d`, `/c\x5cd`)
+  volume.make_folder(path, only([1]))
+  report = volume.audit(path)[0]
+  expect report.path == path and "{report}" == `/c\x5cd may be on [1]`
+}

@@ -1,6 +1,6 @@
 import homefs { Info, Refusal, Volume }
 import ../devices { DeviceFailure, Devices }
-import ./helpers { holders, only, rack_of }
+import ./helpers { holders, listing, only, rack_of }
 
 with Devices = rack_of([8, 8, 8])
 
@@ -42,6 +42,15 @@ test "a directory fills its own devices and no others, and reuses its slots" {
   volume = Volume.mount()
   volume.make_folder("/iwi/inner extra")
   expect volume.list("/iwi").size == 8 * 14
+}
+
+test "a directory keeps its blocks when it's emptied" with Devices = rack_of([10]) {
+  var volume = Volume.format(1)
+  for n in 0..15 { volume.save("/{n}", "") }
+  for n in 0..15 { volume.remove("/{n}") }
+
+  if each(false, true) { volume = Volume.mount() }
+  expect volume.list("/").is_empty() and listing(volume) == [(0, :shared, 2, 8)]
 }
 
 test "bad paths and rules are refused" {

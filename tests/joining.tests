@@ -119,7 +119,22 @@ test "a disk with another volume's blocks is refused, even under our id or with 
   expect volume.join(:shared) == 2
 }
 
-// Such a disk with no block, or with blocks that are whole, half written or half wiped.
+test "a disk whose word homefs is damaged joins like any other used disk" {
+  var disk = with Devices = rack_of([10, 10]) {
+    var theirs = Volume.format(1)
+    theirs.make_folder("/iwi", only([1]))
+    theirs.save("/iwi/songs", "waiata")
+    images()[1]
+  }
+
+  disk[0] = 'H'
+  var volume = Volume.format(2)
+  Devices.plug(1, disk)
+  expect holders("waiata") == [1]
+  expect volume.join(:shared) == 1 and holders("waiata") == []
+}
+
+// The disk of /iwi with no block, or with blocks that are whole, half written or half wiped.
 fn disk_after_power_cut(edit rng: Rng) -> List<u8> {
   var rack = rack_of([4, 4, rng.between(2, 6)])
   var volume = with Devices = edit rack { format_first(2) }

@@ -133,3 +133,28 @@ test "a relocation doesn't count twice on the room that it frees"
 
   expect used(volume) == [1, 1, 2, 2]
 }
+
+test "a file that's saved and then removed leaves every byte as it was, without a mount"
+    with Devices = rack_of([10, 10]) {
+  var volume = Volume.format(1)
+  volume.make_folder("/iwi", only([1]))
+  volume.save("/iwi/notes", "")
+  before = images()
+
+  volume.save("/iwi/songs", "waiata")
+  if each(true, false) { volume.remove("/iwi/songs") } else { _ = volume.remove_all("/iwi/songs") }
+  expect images() == before
+}
+
+test "two spellings of a macron make two folders, and only the one that's named goes"
+    with Devices = rack_of([10, 10]) {
+  (composed, decomposed) = ("/wh\u{101}nau", "/wha\u{304}nau")
+  var volume = Volume.format(1)
+  volume.make_folder(composed, only([1]))
+  volume.make_folder(decomposed)
+  volume.save("{decomposed}/songs", "waiata")
+  expect volume.list("/").map(info => info.kind is :folder(_)) == [true, true]
+
+  expect volume.remove_all(composed) == Removed { files: 0, folders: 1, blocks: 0 }
+  expect volume.read("{decomposed}/songs") == "waiata".bytes
+}

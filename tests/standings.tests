@@ -44,6 +44,17 @@ test "a rule reaches a reserved device from inside open folders, unless one abov
   expect Volume.mount().audit() == volume.audit()
 }
 
+test "a rule on the root opens a reserved device that it names to the folders that have no rule"
+    with Devices = rack_of([10, 10, 10]) {
+  var volume = Volume.format(1)
+  for device in [1, 2] { _ = volume.set_standing(device, :reserved) }
+  volume.make_folder("/open")
+  expect volume.info("/open").permitted == only([0])
+
+  expect volume.set_rule("/", only([0, 1])) == :done
+  expect volume.info("/open").permitted == only([0, 1])
+}
+
 test "a standing is refused if it would leave any folder no device" {
   var volume = volume_with_reserved_songs()
   before = images()

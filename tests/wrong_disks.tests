@@ -2,7 +2,7 @@
 
 import homefs { Volume }
 import ../devices { DeviceFailure, Devices }
-import ./helpers { blank_disk, holders, only, rack_of }
+import ./helpers { blank_disk, holders, images, only, rack_of, raw_bytes }
 
 with Devices = rack_of([10, 10, 10])
 
@@ -63,4 +63,45 @@ test "nor does a removal" {
   } else {
     holders("karakia") == [] and holders("waiata") == []
   }
+}
+
+test "cutting a file short doesn't take its blocks' versions from another disk" {
+  var volume = Volume.format(1)
+  volume.make_folder("/iwi", only([1]))
+  volume.make_folder("/hapu", only([2]))
+  volume.save("/iwi/songs", "a".repeat(8192))
+  expect volume.move("/iwi/songs", "/songs") == :done
+  expect holders("songs") == [0] and holders("aaaa") == [1]
+  volume.save("/hapu/pepeha", "b".repeat(8192))
+  volume.save("/hapu/pepeha", "c".repeat(8192))
+
+  real = Devices.unplug(1)
+  Devices.plug(1, raw_bytes(2))
+  before = images()
+  expect volume.resize("/songs", 4096) fails DeviceFailure { device: 1 }
+  expect images() == before
+
+  _ = Devices.unplug(1)
+  Devices.plug(1, real)
+  expect Volume.mount().read("/songs") == "a".repeat(8192).bytes
+}
+
+test "another disk in position 0 stops the volume, but only until its own is back"
+    with Devices = rack_of([10, 10]) {
+  var volume = Volume.format(1)
+  volume.make_folder("/iwi", only([1]))
+  volume.save("/iwi/songs", "waiata")
+
+  real = Devices.unplug(0)
+  Devices.plug(0, blank_disk(10))
+  before = images()
+  expect volume.read("/iwi/songs") fails :needs_mount
+  expect volume.save("/iwi/new", "haka") fails :needs_mount
+  expect images() == before
+
+  _ = Devices.unplug(0)
+  Devices.plug(0, real)
+  expect volume.read("/iwi/songs") == "waiata".bytes
+  volume.save("/iwi/new", "haka")
+  expect volume.read("/iwi/new") == "haka".bytes
 }
