@@ -11,7 +11,7 @@ import ./disk/allocator { Address, runs_of }
 import ./disk/entry { Body, Entry, FileState, slot_size, slots_per_block }
 import ./disk/fingerprint { Fingerprint }
 import ./disk/journal { Slot }
-import ./disk/layout { Label }
+import ./disk/layout { Label, Origin }
 import ./disk/lease { Lease }
 import ./disk/records
 import ./disk/roster { Roster }

@@ -46,7 +46,19 @@ pub data Layout { block_count: Int where 0 <= it < 1 << 32 }
 pub const removed = Layout { block_count: 0 }
 
 // The format that made a volume. Every label of that volume has the same.
-pub data Origin { volume_id: u64, device_count: u8 }
+pub data Origin {
+  volume_id: u64,
+  device_count: u8,
+
+  // Each format gives its volume a later generation than any of its disks had, so that it differs
+  // from the volumes that they belonged to even under the same id. Earlier packages left this 0.
+  generation: u16,
+}
+
+// Whether the two are the same but for their generations, as two formats of one rack may be.
+pub fn Origin.resembles(self, other: Origin) -> Bool {
+  @volume_id == other.volume_id and @device_count == other.device_count
+}
 
 pub data Label {
   origin: Origin,
@@ -56,10 +68,6 @@ pub data Label {
   // The mount in which the device joined, or 0 if it was formatted. An interrupted join may leave a
   // label on a device, and this tells it from that of another which then joins with its number.
   joined_in: u32 = 0,
-
-  // Each format gives its volume a later generation than any of its disks had, so that it differs
-  // from the volumes that they belonged to even under the same id. Earlier packages left this 0.
-  generation: u16,
 
   version: u8 = second_version,
 }
@@ -137,7 +145,7 @@ pub fn erase(layouts: [Layout]) -> u16 {
     Devices.flush(device)
   }
 
-  (old_labels.filter_map(label => label?.generation).max() else 0) +% 1
+  (old_labels.filter_map(label => label?.origin.generation).max() else 0) +% 1
 }
 
 // Returns the last label that a device had, even if an interrupted format has wiped it.
@@ -150,11 +158,10 @@ fn set_label_aside(device: Device) -> Label? {
 }
 
 // Labels the devices that have been erased, and then wipes the copies of their old labels.
-pub fn write_labels(volume_id: u64, generation: u16, layouts: [Layout]) {
-  origin = Origin { volume_id, device_count: u8(layouts.size) }
+pub fn write_labels(origin: Origin, layouts: [Layout]) {
   for device, layout in layouts {
     block_count = u32(layout.block_count)
-    write_label(device, Label { origin, number: u8(device), block_count, generation })
+    write_label(device, Label { origin, number: u8(device), block_count })
     Devices.wipe(device, old_label_offset, label_size)
     Devices.flush(device)
   }
@@ -187,7 +194,7 @@ fn write_label(device: Device, label: Label, offset: Size = 0) {
   bytes[20] = label.number
   bytes[21] = label.origin.device_count
   bytes.store_le32(22, label.joined_in)
-  bytes.store_le16(26, label.generation)
+  bytes.store_le16(26, label.origin.generation)
   records.stamp(edit bytes)
   bytes[version_offset] = label.version
   Devices.write(device, offset, bytes)
@@ -212,11 +219,14 @@ pub fn Label.decode(raw: RawLabel) -> Label? {
   if not bytes.starts_with(magic) or not records.is_intact(bytes) { return none }
 
   Label {
-    origin: Origin { volume_id: bytes.load_le64(volume_id_offset), device_count: bytes[21] },
+    origin: Origin {
+      volume_id: bytes.load_le64(volume_id_offset),
+      device_count: bytes[21],
+      generation: bytes.load_le16(26),
+    },
     number: bytes[20],
     block_count: bytes.load_le32(16),
     joined_in: bytes.load_le32(22),
-    generation: bytes.load_le16(26),
     version,
   }
 }

@@ -21,7 +21,8 @@ test "a volume has 1 to 64 devices, each with room for a block" {
 
 fn labeled_images(volume_id: u64) -> List<List<u8>> {
   var rack = Rack.new([device_size(2), device_size(2)])
-  with Devices = edit rack { write_labels(volume_id, 1, measure()) }
+  origin = Origin { volume_id, device_count: 2, generation: 1 }
+  with Devices = edit rack { write_labels(origin, measure()) }
   rack.cut_power(each(0..3))
   [copy rack.image(0), copy rack.image(1)]
 }

@@ -18,7 +18,6 @@ const joined_in_at = 28
 
 pub data Roster {
   origin: Origin,
-  generation: u16,
   devices: DeviceSet,
   reserved: DeviceSet = DeviceSet {},
   retiring: DeviceSet = DeviceSet {},
@@ -90,7 +89,6 @@ pub fn Roster.load() -> Roster {
   if not label.has_roster() {
     return Roster {
       origin: label.origin,
-      generation: label.generation,
       devices: DeviceSet.first(count),
       joined_in: List.filled(count, 0),
     }
@@ -123,7 +121,8 @@ pub fn Roster.layouts(self) -> List<Layout> {
 
 // A device that an earlier package took in wasn't given the volume's generation.
 fn Roster.has_generation_of(self, label: Label) -> Bool {
-  label.generation == @generation or (label.generation == 0 and label.joined_in != 0)
+  generation = label.origin.generation
+  generation == @origin.generation or (generation == 0 and label.joined_in != 0)
 }
 
 // Rules name devices by number, so two that had changed places would each get the other's material.
@@ -148,7 +147,7 @@ pub fn Roster.check_newcomer(self) -> (Device, Layout) {
   measured = Layout.fitting(size) else fail Refusal.unusable_size
   raw = layout.read_raw_label(device)
   if Label.decode(raw) is some(label) {
-    if label.origin != @origin { fail Refusal.foreign_device }
+    if not label.origin.resembles(@origin) { fail Refusal.foreign_device }
     if @is_current(label) { fail Refusal.already_joined }
   }
 
@@ -186,7 +185,6 @@ fn decode(label: Label, bytes: [u8; slot_size]) -> Roster? {
 
   Roster {
     origin: label.origin,
-    generation: label.generation,
     devices,
     reserved: DeviceSet { bits: bytes.load_le64(reserved_at) },
     retiring: DeviceSet { bits: bytes.load_le64(retiring_at) },

@@ -180,8 +180,23 @@ test "a device that an earlier package took in, with no generation in its label,
   Devices.plug(1, used_disk(10))
   expect volume.join(:shared) == 1
   label = layout.read_label(1) else panic("it has joined")
-  layout.prepare(1, layout.Label { ..label, generation: 0 })
+  origin = layout.Origin { ..label.origin, generation: 0 }
+  layout.prepare(1, layout.Label { ..label, origin })
   expect Volume.mount().devices == only([0, 1])
+}
+
+test "a join doesn't take an empty disk from an earlier format of the same rack for a foreign one"
+    with Devices = rack_of([10, 10]) {
+  _ = format_first(1).join(:shared)
+  earlier = images()
+  var volume = format_first(1)
+  expect volume.join(:shared) == 1
+
+  Devices.plug(2, earlier[0])
+  expect volume.join(:shared) fails :already_joined
+  _ = Devices.unplug(2)
+  Devices.plug(2, earlier[1])
+  expect volume.join(:shared) == 2
 }
 
 test "a rule can't name a number before a device has joined with it" {

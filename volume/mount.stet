@@ -10,7 +10,7 @@ pub fn Volume.format(id: u64) -> Volume fails DeviceFailure | Damage | BadDevice
   generation = layout.erase(layouts)
   root_entry = Entry { id: root, name: "", body: :folder(none) }
   journal.fill(DeviceSet.first(layouts.size), root_slot, root_entry.encode())
-  layout.write_labels(id, generation, layouts)
+  layout.write_labels(Origin { volume_id: id, device_count: u8(layouts.size), generation }, layouts)
   Volume.mount()
 }
 

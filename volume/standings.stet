@@ -72,7 +72,6 @@ pub fn Volume.join(edit self, first: FirstStanding) -> Device fails DeviceFailur
     number: u8(device),
     block_count: u32(measured.block_count),
     joined_in: u32.wrap(held.mount_number()),  // It only has to differ between attempts.
-    generation: @roster.generation,
   }
 
   changed = @roster.with_newcomer(label, first.standing)
