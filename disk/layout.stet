@@ -72,6 +72,10 @@ pub data Label {
   version: u8 = second_version,
 }
 
+pub fn Label.new(origin: Origin, device: Device, layout: Layout, joined_in: u32 = 0) -> Label {
+  Label { origin, number: u8(device), block_count: u32(layout.block_count), joined_in }
+}
+
 pub type RawLabel = [u8; label_size]
 
 pub type BadDevices = wrong_count | bad_size(Device) | not_formatted(Device) | out_of_place(Device)
@@ -160,8 +164,7 @@ fn set_label_aside(device: Device) -> Label? {
 // Labels the devices that have been erased, and then wipes the copies of their old labels.
 pub fn write_labels(origin: Origin, layouts: [Layout]) {
   for device, layout in layouts {
-    block_count = u32(layout.block_count)
-    write_label(device, Label { origin, number: u8(device), block_count })
+    write_label(device, Label.new(origin, device, layout))
     Devices.wipe(device, old_label_offset, label_size)
     Devices.flush(device)
   }
@@ -187,17 +190,7 @@ pub fn wipe_label(device: Device) {
 }
 
 fn write_label(device: Device, label: Label, offset: Size = 0) {
-  var bytes = [u8(0); label_size]
-  bytes[..8].copy_from(magic)
-  bytes.store_le64(volume_id_offset, label.origin.volume_id)
-  bytes.store_le32(16, label.block_count)
-  bytes[20] = label.number
-  bytes[21] = label.origin.device_count
-  bytes.store_le32(22, label.joined_in)
-  bytes.store_le16(26, label.origin.generation)
-  records.stamp(edit bytes)
-  bytes[version_offset] = label.version
-  Devices.write(device, offset, bytes)
+  Devices.write(device, offset, label.encode())
   Devices.flush(device)
 }
 
@@ -211,6 +204,20 @@ pub fn read_raw_label(device: Device, offset: Size = 0) -> RawLabel {
 // Returns a device's label, whatever its version, or none if it has no label.
 pub fn read_label(device: Device, offset: Size = 0) -> Label? {
   Label.decode(read_raw_label(device, offset))
+}
+
+pub fn Label.encode(self) -> RawLabel {
+  var bytes = [u8(0); label_size]
+  bytes[..8].copy_from(magic)
+  bytes.store_le64(volume_id_offset, @origin.volume_id)
+  bytes.store_le32(16, @block_count)
+  bytes[20] = @number
+  bytes[21] = @origin.device_count
+  bytes.store_le32(22, @joined_in)
+  bytes.store_le16(26, @origin.generation)
+  records.stamp(edit bytes)
+  bytes[version_offset] = @version
+  bytes
 }
 
 pub fn Label.decode(raw: RawLabel) -> Label? {

@@ -28,7 +28,7 @@ fn labeled_images(volume_id: u64) -> List<List<u8>> {
 }
 
 fn check(take images: List<List<u8>>) {
-  with Devices = Rack.from_images(images) { _ = Roster.load().layouts() }
+  with Devices = Rack.from_images(images) { _ = Roster.load().identify_disks() }
 }
 
 test "devices that are swapped, missing, foreign, resized or blank are refused" {

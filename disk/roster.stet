@@ -4,6 +4,7 @@
 
 import ../devices { Device, DeviceSet, Devices, Standing, max_devices }
 import ../errors { Damage, Refusal }
+import ./disks { Disks }
 import ./entry { slot_size }
 import ./journal { Slot }
 import ./layout { BadDevices, Label, Layout, Origin, roster_offset }
@@ -106,37 +107,15 @@ pub fn Roster.save(self) {
   layout.require_roster()
 }
 
-// Checks each of the volume's devices, and returns a layout for each number that has been used.
-// It reads no other position.
-pub fn Roster.layouts(self) -> List<Layout> {
-  List.filled_by(@next_number(), device => {
-    if not @devices.has(device) { return layout.removed }
-
-    // An image from before a format has ids that may since have been given again.
-    (label, measured) = @check(device)
-    if not @has_generation_of(label) { fail Damage.inconsistent }
-    measured
-  })
-}
-
-// A device that an earlier package took in wasn't given the volume's generation.
-fn Roster.has_generation_of(self, label: Label) -> Bool {
-  generation = label.origin.generation
-  generation == @origin.generation or (generation == 0 and label.joined_in != 0)
-}
-
-// Rules name devices by number, so two that had changed places would each get the other's material.
-pub fn Roster.check(self, device: Device) -> (Label, Layout) {
-  (label, measured) = layout.inspect(device)
-  if label.origin.volume_id != @origin.volume_id
-      or not @is_current(label)
-      or label.number != device {
-    fail BadDevices.out_of_place(device)
+// Checks that each of the volume's devices has its own disk. Returns those, and a layout for each
+// number that has been used. It reads no other position.
+pub fn Roster.identify_disks(self) -> (Disks, List<Layout>) {
+  var disks = Disks.new(), layouts = List.filled(@next_number(), layout.removed)
+  for device in @devices.list() {
+    layouts[device] = disks.identify(device, @origin, @joined_in[device])
   }
 
-  if label.origin.device_count != @origin.device_count { fail BadDevices.wrong_count }
-  if label.block_count != measured.block_count { fail BadDevices.bad_size(device) }
-  (label, measured)
+  (disks, layouts)
 }
 
 // Refuses unless the device at the next number may join. Returns that number, and its layout.

@@ -9,10 +9,11 @@
 
 part proofs/store
 
-import ../devices { Device, DeviceFailure, DeviceSet, Devices }
+import ../devices { Device, DeviceSet, Devices }
 import ../errors { Damage }
 import ./allocator { Address, Allocator, Run, are_distinct, runs_of }
-import ./layout { Layout, RawLabel, block_size, tag_size }
+import ./disks { Disks }
+import ./layout { Label, Layout, block_size, tag_size }
 import ./records
 
 const sealed: u8 = 0xff
@@ -40,7 +41,7 @@ pub data Survey {
 
 pub type Store {
   layouts: List<Layout>,
-  labels: List<RawLabel?>,  // What each device's disk began with, when the store took it in.
+  pub readonly disks: Disks,
   allocator: Allocator,
 
   // For proofs, the tag of each block that has been stored whole and hasn't been wiped since.
@@ -66,17 +67,15 @@ pub spec fn Store.grows_by(self, addresses: [Address], after: Store) -> Bool {
 }
 
 // Takes every block to be free, until `survey` finds otherwise.
-pub fn Store.new(take layouts: List<Layout>) -> Store {
-  claim if succeeds { result.tags.is_empty() }
+pub fn Store.new(take disks: Disks, take layouts: List<Layout>) -> Store {
+  claim result.tags.is_empty()
 
-  var labels = List<RawLabel?>.filled(layouts.size, none)
-  for device in layout.devices_in(layouts) { labels[device] = layout.read_raw_label(device) }
-  Store { allocator: Allocator.new(layouts), layouts, labels }
+  Store { allocator: Allocator.new(layouts), layouts, disks }
 }
 
 // Takes in a blank device, at the next number.
-pub fn Store.add_device(edit self, added: Layout) {
-  @labels.push(layout.read_raw_label(@layouts.size))
+pub fn Store.add_device(edit self, own: Label, added: Layout) {
+  @disks.add(own)
   @layouts.push(added)
   @allocator.add_device(added)
 }
@@ -86,24 +85,17 @@ pub fn Store.remove_device(edit self, device: Device) {
   @allocator.remove_device(device)
 }
 
-// Whether the disk in a device's position still has that device's label. Device 0's may change, and
-// the volume's lease vouches for it.
-pub fn Store.has_own_disk(self, device: Device) -> Bool {
-  device == 0 or @labels[device] == layout.read_raw_label(device)
-}
-
-// Fails as an empty position does, unless the device's own disk is there. Disks may be changed
-// between any two of a volume's calls, so each call does this before it uses a device.
-pub fn Store.check_disk(self, device: Device) {
-  if not @has_own_disk(device) { fail DeviceFailure { device } }
-}
-
-fn Store.check_disks(self, runs: [Run]) {
+// The runs that these blocks make, once each of their disks has been checked. Whatever reads, fills
+// or wipes blocks for a mounted volume starts here.
+fn Store.checked_runs(self, addresses: [Address]) -> List<Run> {
+  runs = runs_of(addresses)
   var checked = DeviceSet {}
   for run in runs {
-    if not checked.has(run.device) { @check_disk(run.device) }
+    if not checked.has(run.device) { @disks.check(run.device) }
     checked.add(run.device)
   }
+
+  runs
 }
 
 pub fn Store.room(self, permitted: DeviceSet) -> Size { @allocator.room(permitted) }
@@ -181,9 +173,7 @@ pub fn Store.get(self, addresses: [Address], size: Size) -> List<u8> {
 // The versions in these blocks' tags.
 pub fn Store.read_versions(self, addresses: [Address]) -> List<u64> {
   var versions = List<u64>()
-  runs = runs_of(addresses)
-  @check_disks(runs)
-  for run in runs {
+  for run in @checked_runs(addresses) {
     var tags = List.filled(run.count * tag_size, u8(0))
     Devices.read(run.device, @layouts[run.device].tag_offset(run.first), edit tags)
     for at in 0..run.count {
@@ -228,8 +218,7 @@ pub fn Store.release(edit self, addresses: [Address]) {
     }
   }
 
-  runs = runs_of(addresses)
-  @check_disks(runs)
+  runs = @checked_runs(addresses)
   for run in runs {
     Devices.wipe(run.device, @layouts[run.device].seal_offset(run.first), run.count)
   }
@@ -375,8 +364,7 @@ fn Store.fill(edit self, permitted: DeviceSet, tags: [u8], bytes: [u8], gap: Gap
   }
 
   addresses = @allocator.allocate(permitted, tags.size / tag_size)
-  runs = runs_of(addresses)
-  @check_disks(runs)
+  runs = @checked_runs(addresses)
   for run in runs {
     part = tags[run.position * tag_size..][..run.count * tag_size]
     Devices.write(run.device, @layouts[run.device].tag_offset(run.first), part)
@@ -403,9 +391,7 @@ fn Store.fill(edit self, permitted: DeviceSet, tags: [u8], bytes: [u8], gap: Gap
 // Returns the blocks' tags, and their first `size` bytes.
 fn Store.read_unchecked(self, addresses: [Address], size: Size) -> (List<u8>, List<u8>) {
   var tags = List.filled(addresses.size * tag_size, u8(0)), bytes = List.filled(size, u8(0))
-  runs = runs_of(addresses)
-  @check_disks(runs)
-  for run in runs {
+  for run in @checked_runs(addresses) {
     layout = @layouts[run.device]
     edit run_tags = tags[run.position * tag_size..][..run.count * tag_size]
     Devices.read(run.device, layout.tag_offset(run.first), edit run_tags)

@@ -8,12 +8,14 @@ const sample = random.new(1).bytes(2 * block_size + 100)
 
 fn new_rack() -> Rack { Rack.new([layout.device_size(2), layout.device_size(2)]) }
 
+fn new_store() -> Store { Store.new(disks.as_found(), layout.measure()) }
+
 test "bytes are spread over the devices, read back and found again" with Devices = new_rack() {
-  var store = Store.new(layout.measure())
+  var store = new_store()
   addresses = store.put(both, first_tag, sample)
   expect store.get(addresses, sample.size) == sample
 
-  var reopened = Store.new(layout.measure())
+  var reopened = new_store()
   survey = reopened.survey()
   expect survey.whole.map(found => found.address) == addresses and survey.scraps.is_empty()
   expect survey.whole[2].tag == Tag { owner: 7, index: 4, version: 5 }
@@ -22,7 +24,7 @@ test "bytes are spread over the devices, read back and found again" with Devices
 
 test "a gap reads back as zeros, even from a free block that was damaged"
     with Devices = new_rack() {
-  var store = Store.new(layout.measure())
+  var store = new_store()
   for device, place in layout.measure() {
     for block in 0..2 {
       Devices.write(device, place.block_offset(u32(block)), "oops")
@@ -38,7 +40,7 @@ test "a gap reads back as zeros, even from a free block that was damaged"
 }
 
 test "releasing blocks leaves no trace of them, even after a power cut" with Devices = new_rack() {
-  var store = Store.new(layout.measure())
+  var store = new_store()
   store.release(store.put(both, first_tag, sample))
   Devices.cut_power(each(0..4))
   expect records.is_blank(Devices.image(0)) and records.is_blank(Devices.image(1))
@@ -46,7 +48,7 @@ test "releasing blocks leaves no trace of them, even after a power cut" with Dev
 }
 
 test "damage to a block, a tag or a seal is reported" with Devices = new_rack() {
-  var store = Store.new(layout.measure()), reopened = Store.new(layout.measure())
+  var store = new_store(), reopened = new_store()
   addresses = store.put(both, first_tag, sample)
   place = layout.measure()[0]
   Devices.write(0, place.block_offset(1) + 9, "oops")
@@ -58,7 +60,7 @@ test "damage to a block, a tag or a seal is reported" with Devices = new_rack() 
 
 test "after a power cut, sealed blocks are whole and every stray byte is in a scrap" {
   var rack = new_rack()
-  var interrupted = with Devices = edit rack { Store.new(layout.measure()) }
+  var interrupted = with Devices = edit rack { new_store() }
   rack.fail_after(each(0..26))
   with Devices = edit rack {
     interrupted.release(interrupted.put(both, first_tag, sample)) catch DeviceFailure(_) {}
@@ -66,7 +68,7 @@ test "after a power cut, sealed blocks are whole and every stray byte is in a sc
 
   rack.cut_power(each(0..6))
   with Devices = edit rack {
-    var store = Store.new(layout.measure())
+    var store = new_store()
     survey = store.survey()
     for found in survey.whole {
       expected = sample.chunk_up_to(Int(found.tag.index - first_tag.index), block_size)

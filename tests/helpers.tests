@@ -1,5 +1,6 @@
 import homefs { Volume, block_size, device_size }
 import ../devices { Device, DeviceSet, Devices, Standing, max_devices }
+import ../disk/disks
 import ../disk/entry { Entry, slot_size }
 import ../disk/journal { Slot }
 import ../disk/layout { counts_end, counts_offset }
@@ -85,6 +86,6 @@ pub fn entry_of(name: Str) -> Entry {
 
 // How many whole blocks a device holds, going by its tags alone. This repairs nothing.
 pub fn whole_blocks_on(device: Device) -> Size {
-  var unmounted = Store.new(layout.measure())
+  var unmounted = Store.new(disks.as_found(), layout.measure())
   unmounted.survey().whole.count(found => found.address.device == device)
 }

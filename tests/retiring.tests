@@ -173,6 +173,19 @@ test "a removal doesn't pass over a disk that was pulled too soon, or wipe one i
   expect volume.remove_device(1) succeeds
 }
 
+test "nor does it wipe an image from an earlier format, or its own disk at another size" {
+  _ = Volume.format(1)
+  earlier = raw_bytes(1)
+  var volume = Volume.format(1)
+  _ = volume.set_standing(1, :retiring)
+  grown = Devices.unplug(1) + used_disk(1)
+
+  (disk, problem) = each((earlier, BadDevices.out_of_place(1)), (grown, BadDevices.bad_size(1)))
+  Devices.plug(1, disk)
+  expect volume.remove_device(1) fails BadDevices(problem)
+  expect Devices.image(1) == disk
+}
+
 test "a volume that has used all 64 numbers takes no more, even after a removal"
     with Devices = rack_of(List.filled(64, 1)) {
   var volume = Volume.format(1)

@@ -39,7 +39,7 @@ pub fn Volume.mount() -> Volume fails DeviceFailure | Damage | BadDevices uses D
   }
 
   roster = Roster.load()
-  layouts = roster.layouts()
+  (disks, layouts) = roster.identify_disks()
 
   // If a device failed while the power stayed on, what's read here might not be durable yet.
   for device in roster.devices.list() { Devices.flush(device) }
@@ -48,7 +48,7 @@ pub fn Volume.mount() -> Volume fails DeviceFailure | Damage | BadDevices uses D
   var volume = Volume {
     devices: roster.devices,
     roster,
-    store: Store.new(layouts),
+    store: Store.new(disks, layouts),
     is_changing: true,
   }
 

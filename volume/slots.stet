@@ -12,8 +12,8 @@ fn Volume.slot_at(self, place: Place) -> Slot {
 
 // Checks the disks that an entry is about to be written to and to leave.
 fn Volume.check_disks(self, written: Device, vacated: Slot?) {
-  @store.check_disk(written)
-  if vacated is some(slot) and slot.device != written { @store.check_disk(slot.device) }
+  @store.disks.check(written)
+  if vacated is some(slot) and slot.device != written { @store.disks.check(slot.device) }
 }
 
 fn Volume.next_place(self, folder: u64) -> Place {
@@ -75,7 +75,7 @@ fn Volume.create(edit self, folder: u64, name: Str, body: Body, contents: [u8]) 
   @tree.next_id += 1
   outer = @tree.nodes[folder].access()
   Access { permitted, nameable } = narrow(outer, body)
-  @store.check_disk(transit.host(outer.permitted))
+  @store.disks.check(transit.host(outer.permitted))
   slot = transit.begin_creation(outer.permitted, id)
 
   // Only a file has contents, and it's permitted the same devices as its folder.

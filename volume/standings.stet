@@ -67,20 +67,15 @@ pub fn Volume.join(edit self, first: FirstStanding) -> Device fails DeviceFailur
   @check_latest()
   (device, measured) = @roster.check_newcomer()
   held = @lease else panic("it has just been checked")
-  label = Label {
-    origin: @roster.origin,
-    number: u8(device),
-    block_count: u32(measured.block_count),
-    joined_in: u32.wrap(held.mount_number()),  // It only has to differ between attempts.
-  }
-
+  joined_in = u32.wrap(held.mount_number())  // It only has to differ between attempts.
+  label = Label.new(@roster.origin, device, measured, joined_in)
   changed = @roster.with_newcomer(label, first.standing)
   plan = @plan_under(changed)
 
   @is_changing = true
   layout.prepare(device, label)
   changed.save()
-  @store.add_device(measured)
+  @store.add_device(label, measured)
   @adopt_roster(changed, plan)
   @is_changing = false
   device
@@ -108,8 +103,7 @@ pub fn Volume.remove_device(edit self, device: Device) fails DeviceFailure | Ref
   // Every block on a retiring device is misplaced.
   if @backlog.has_any_on(device) { fail Refusal.holds_blocks }
   proof retired_device_is_empty(self, device)
-  _ = @roster.check(device)
-  if not @store.has_own_disk(device) { fail BadDevices.out_of_place(device) }
+  @store.disks.check_leaving(device)
 
   // A mount needs the label until the roster is saved, and never comes back for anything after it.
   @is_changing = true
