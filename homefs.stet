@@ -8,6 +8,7 @@ part volume/standings, volume/accounts, volume/proofs/accounts
 import grants
 import ./devices { Device, DeviceFailure, DeviceSet, Devices, Standing }
 import ./disk/allocator { Address, runs_of }
+import ./disk/disks { Disks }
 import ./disk/entry { Body, Entry, FileState, slot_size, slots_per_block }
 import ./disk/fingerprint { Fingerprint }
 import ./disk/journal { Slot }

@@ -1,7 +1,14 @@
 // Answers "is this our disk?". A disk is a device's own just if it has that device's label.
 //
 // A mount and a join put each device's label on record here. Disks may be changed between any two
-// of a volume's calls, so each call compares the label again before it uses a device.
+// of a volume's calls, so each call compares the label again before it uses a device. No call has
+// to remember that, since the check is in each of the ways that it has to reach one:
+//
+//   a block              Store.checked_runs
+//   a directory's slot   journal.fill, which can't be called without the Disks
+//   a transit slot       transit.begin_creation and begin_removal, likewise
+//   device 0             the lease, which the call checks before anything else
+//   a whole disk         check_leaving for a removal, and Roster.check_newcomer for a join
 
 import ../devices { Device, DeviceFailure }
 import ../errors { Damage }
@@ -10,6 +17,7 @@ import ./layout { BadDevices, Label, Layout, Origin, RawLabel }
 // The labels are kept encoded, so that a check needn't work out a checksum.
 pub type Disks { labels: List<RawLabel?> }
 
+// With no label on record, this will only do for device 0, which has the volume's own records.
 pub fn Disks.new() -> Disks { Disks { labels: [] } }
 
 pub fn Disks.add(edit self, own: Label) {

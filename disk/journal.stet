@@ -6,6 +6,7 @@
 
 import ../devices { Device, DeviceSet, Devices }
 import ../errors { Damage }
+import ./disks { Disks }
 import ./entry { slot_size }
 import ./layout { Layout, devices_in, journal_offset }
 import ./records
@@ -21,9 +22,18 @@ const record_size = bytes_at + slot_size + records.checksum_size
 pub data Slot { device: Device, offset: Size }
 
 // Fills a slot, and in the same step empties the one that the entry has left, if any.
-pub fn fill(permitted: DeviceSet, slot: Slot, bytes: [u8; slot_size], vacated: Slot? = none) {
+pub fn fill(
+  disks: Disks,
+  permitted: DeviceSet,
+  slot: Slot,
+  bytes: [u8; slot_size],
+  vacated: Slot? = none,
+) {
   require permitted.has(slot.device)
   claim before Devices.write(device, _, _) { permitted.has(device) }
+
+  disks.check(slot.device)
+  if vacated is some(left) and left.device != slot.device { disks.check(left.device) }
 
   var record = new_record(vacated)
   record.store_le64(fill_at, u64(slot.offset))

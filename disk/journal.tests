@@ -16,10 +16,11 @@ fn are_same(a: Rack, b: Rack) -> Bool { a.image(0) == b.image(0) and a.image(1) 
 
 test "an entry moves wholly or not at all, and the device that it leaves is never written" {
   var rack = rack_with(old_slot, old_bytes), has_returned = false
-  rack.fail_after(each(0..=8))
+  own = with Devices = edit rack { disks.as_found() }
+  rack.fail_after(each(0..=9))
   with Devices = edit rack {
     {
-      fill(DeviceSet.of([1]), new_slot, new_bytes, old_slot)
+      fill(own, DeviceSet.of([1]), new_slot, new_bytes, old_slot)
       has_returned = true
     } catch DeviceFailure(_) {}
   }

@@ -103,7 +103,7 @@ pub fn Roster.load() -> Roster {
 pub fn Roster.save(self) {
   claim before Devices.write(device, _, _) { device == 0 }
 
-  journal.fill(DeviceSet.of([0]), slot, @encode())
+  journal.fill(Disks.new(), DeviceSet.of([0]), slot, @encode())
   layout.require_roster()
 }
 

@@ -7,37 +7,28 @@
 // folder's only if that folder is leaving with things still in it, and then it stands for them too.
 
 import ../devices { Device, DeviceSet, Devices }
+import ./disks { Disks }
 import ./entry { Body, Entry, FileState, slot_size }
 import ./journal { Slot }
 import ./layout { Layout, devices_in, transit_offset }
 import ./records
 
-// The device whose slot an entry uses. One that's leaving a directory stays on its device if it
-// may.
-pub fn host(permitted: DeviceSet, vacated: Slot? = none) -> Device {
-  require not permitted.is_empty()
-
-  if vacated is some(slot) and permitted.has(slot.device) {
-    slot.device
-  } else {
-    permitted.list()[0]
-  }
-}
-
 // Makes an entry for a new owner, before it has any block. So it does no harm if this is torn.
-pub fn begin_creation(permitted: DeviceSet, owner: u64) -> Slot {
+pub fn begin_creation(disks: Disks, permitted: DeviceSet, owner: u64) -> Slot {
   require not permitted.is_empty()
   claim before Devices.write(device, _, _) { permitted.has(device) }
 
-  slot = slot_on(host(permitted))
+  slot = slot_on(permitted.list()[0])
+  disks.check(slot.device)
   Devices.write(slot.device, slot.offset, encode(owner))
   Devices.flush(slot.device)
   slot
 }
 
-// Takes an entry out of its directory. That may be on a device that's now forbidden, since the old
-// slot is only wiped.
+// Takes an entry out of its directory, and keeps it on the same device if it may. That device may
+// now be forbidden, since the old slot is only wiped.
 pub fn begin_removal(
+  disks: Disks,
   permitted: DeviceSet,
   owner: u64,
   vacated: Slot,
@@ -46,12 +37,12 @@ pub fn begin_removal(
   require not permitted.is_empty()
   claim before Devices.write(device, _, _) { permitted.has(device) }
 
-  slot = slot_on(host(permitted, vacated))
-  journal.fill(permitted, slot, encode(owner, has_children), vacated)
+  slot = slot_on(if permitted.has(vacated.device) { vacated.device } else { permitted.list()[0] })
+  journal.fill(disks, permitted, slot, encode(owner, has_children), vacated)
   slot
 }
 
-// Wipes an entry, once its blocks have all been wiped.
+// Wipes an entry, once its blocks have all been wiped. Its disk was checked earlier in this call.
 pub fn finish(slot: Slot) {
   Devices.wipe(slot.device, slot.offset, slot_size)
   Devices.flush(slot.device)

@@ -11,7 +11,7 @@ fn owners() -> List<u64> { entries(layout.measure()).map(held => held.id) }
 
 test "a removal from a forbidden device writes only to a permitted one, and leaves nothing" {
   Devices.write(0, old_slot.offset, encode(7))
-  slot = begin_removal(DeviceSet.of([1]), 7, old_slot)
+  slot = begin_removal(disks.as_found(), DeviceSet.of([1]), 7, old_slot)
   expect is_blank(0) and owners() == [7]
 
   finish(slot)
@@ -21,9 +21,10 @@ test "a removal from a forbidden device writes only to a permitted one, and leav
 
 test "a creation's entry is durable once it has been made, and is wiped even if it's torn" {
   var has_returned = false
-  Devices.fail_after(each(0..=2))
+  own = disks.as_found()
+  Devices.fail_after(each(0..=3))
   {
-    _ = begin_creation(DeviceSet.of([1]), 7)
+    _ = begin_creation(own, DeviceSet.of([1]), 7)
     has_returned = true
   } catch DeviceFailure(_) {}
 

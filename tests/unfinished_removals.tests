@@ -3,6 +3,7 @@
 
 import homefs { Damage, Removed, Volume, block_size }
 import ../devices { Devices }
+import ../disk/disks
 import ../disk/entry { Entry, slot_size }
 import ../disk/records { is_blank }
 import ../disk/transit
@@ -33,7 +34,8 @@ fn sample() -> Volume {
 
 // Leaves the devices as if the power had failed as soon as /iwi was out of the tree.
 fn take_out_iwi() {
-  _ = transit.begin_removal(only([0]), entry_of("iwi").id, slot_of("iwi"), has_children: true)
+  (id, slot) = (entry_of("iwi").id, slot_of("iwi"))
+  _ = transit.begin_removal(disks.as_found(), only([0]), id, slot, has_children: true)
 }
 
 fn expect_only_news(volume: Volume) {

@@ -88,7 +88,7 @@ pub fn Volume.remove_all(edit self, path: Str) -> Removed fails DeviceFailure | 
 fn Volume.take_out(edit self, top: u64, place: Place) -> Removed {
   proved require not @is_changing and @tree.nodes.get(top) is some(node) and node.place == place
   claim before Devices.write(device, _, _) { (old self).permits(place.folder, device) }
-  claim before Store.release(_, _) { transit.begin_removal(_, top, _, _) returned _ }
+  claim before Store.release(_, _) { transit.begin_removal(owner: top) returned _ }
   claim @is_changing == fails
   claim if succeeds {
     (old @tree).removes(top, @tree) and result.is_difference(old @tree, @tree)
@@ -97,9 +97,7 @@ fn Volume.take_out(edit self, top: u64, place: Place) -> Removed {
   @is_changing = true
   has_children = not @tree.nodes[top].children.is_empty()
   permitted = @tree.nodes[place.folder].permitted
-  vacated = @slot_at(place)
-  @check_disks(transit.host(permitted, vacated), vacated)
-  slot = transit.begin_removal(permitted, top, vacated, has_children)
+  slot = transit.begin_removal(@store.disks, permitted, top, @slot_at(place), has_children)
   var removed = Removed { files: 0, folders: 0, blocks: 0 }, next = top
   loop {
     invariant @is_changing and @tree.is_sound(@outermost())

@@ -9,7 +9,7 @@ pub fn Volume.format(id: u64) -> Volume fails DeviceFailure | Damage | BadDevice
   _ = Lease.acquire()  // This stops the older volumes before anything of theirs is wiped.
   generation = layout.erase(layouts)
   root_entry = Entry { id: root, name: "", body: :folder(none) }
-  journal.fill(DeviceSet.first(layouts.size), root_slot, root_entry.encode())
+  journal.fill(Disks.new(), DeviceSet.first(layouts.size), root_slot, root_entry.encode())
   layout.write_labels(Origin { volume_id: id, device_count: u8(layouts.size), generation }, layouts)
   Volume.mount()
 }

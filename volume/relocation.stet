@@ -45,7 +45,7 @@ pub fn Volume.set_rule(edit self, path: Str, rule: DeviceSet?) -> Progress
   if place is some(inside) {
     @write_entry(inside, changed)
   } else {
-    journal.fill(@devices, root_slot, changed.encode())
+    journal.fill(@store.disks, @devices, root_slot, changed.encode())
   }
 
   spec access = narrow(outer, changed.body)

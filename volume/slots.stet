@@ -10,12 +10,6 @@ fn Volume.slot_at(self, place: Place) -> Slot {
   Slot { device: address.device, offset }
 }
 
-// Checks the disks that an entry is about to be written to and to leave.
-fn Volume.check_disks(self, written: Device, vacated: Slot?) {
-  @store.disks.check(written)
-  if vacated is some(slot) and slot.device != written { @store.disks.check(slot.device) }
-}
-
 fn Volume.next_place(self, folder: u64) -> Place {
   Place { folder, position: @tree.nodes[folder].next_position() }
 }
@@ -51,9 +45,7 @@ fn Volume.write_entry(edit self, place: Place, written: Entry, vacated: Slot? = 
     @move_blocks(permitted, [Stray { owner: place.folder, index }], @devices)
   }
 
-  slot = @slot_at(place)
-  @check_disks(slot.device, vacated)
-  journal.fill(permitted, slot, written.encode(), vacated)
+  journal.fill(@store.disks, permitted, @slot_at(place), written.encode(), vacated)
 }
 
 // Adds a file or a folder, with these contents.
@@ -75,8 +67,7 @@ fn Volume.create(edit self, folder: u64, name: Str, body: Body, contents: [u8]) 
   @tree.next_id += 1
   outer = @tree.nodes[folder].access()
   Access { permitted, nameable } = narrow(outer, body)
-  @store.disks.check(transit.host(outer.permitted))
-  slot = transit.begin_creation(outer.permitted, id)
+  slot = transit.begin_creation(@store.disks, outer.permitted, id)
 
   // Only a file has contents, and it's permitted the same devices as its folder.
   blocks = @store.put(outer.permitted, Tag { owner: id, index: 0, version: 0 }, contents)
