@@ -2,8 +2,9 @@
 
 pub module
 
-part volume/audit, volume/files, volume/folders, volume/mount, volume/relocation, volume/slots
-part volume/standings, volume/accounts, volume/proofs/accounts
+part volume/audit, volume/files, volume/folders, volume/relocation, volume/slots, volume/standings
+part volume/format, volume/mount, volume/loading, volume/versions, volume/leftovers
+part volume/accounts, volume/proofs/accounts
 
 import grants
 import ./devices { Device, DeviceFailure, DeviceSet, Devices, Standing }
