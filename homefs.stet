@@ -17,7 +17,7 @@ import ./disk/layout { Label, Origin }
 import ./disk/lease { Lease }
 import ./disk/records
 import ./disk/roster { Roster }
-import ./disk/store { Found, Gap, Store, Survey, Tag }
+import ./disk/store { Found, Gap, Store, Tag, Unsealed }
 import ./disk/transit
 import ./errors
 import ./volume/backlog { Backlog, Stray }

@@ -31,13 +31,12 @@ pub data Found { address: Address, tag: Tag }
 // of written, so that their zeros needn't be in memory.
 pub data Gap { position: Size = 0, count: Size = 0 }
 
-// What the tags say.
-pub data Survey {
-  whole: List<Found> = [],
-  scraps: List<Address> = [],  // These were being filled or emptied, or else have lost their seals.
-  at_stake: List<Tag> = [],    // The tags of the scraps that aren't blank.
-  emptied: List<Tag> = [],     // Those of the blank ones, if they're intact.
-}
+// A block that has a tag and no seal. It was being filled or emptied, or else has lost its seal.
+// `tag` is none if the tag is torn, which it can only be while the block is blank.
+pub data Unsealed { address: Address, tag: Tag?, is_blank: Bool }
+
+// Every block that's in use, as either sealed or not.
+pub data Survey { whole: List<Found> = [], unsealed: List<Unsealed> = [] }
 
 pub type Store {
   layouts: List<Layout>,
@@ -285,13 +284,13 @@ pub fn Store.survey(edit self) -> Survey {
   survey
 }
 
-// Whether a survey lists each tagged block once, and has none of them among its scraps.
+// Whether a survey lists each tagged block once, and has none of them among the unsealed.
 pub spec fn Store.is_described_by(self, survey: Survey) -> Bool {
   every found in survey.whole { @tags.get(found.address) == found.tag }
     and every address, tag in @tags { survey.whole.has(Found { address, tag }) }
     and lists_each_once(survey.whole)
-    and every address in survey.scraps {
-      not @tags.has(address) and not @allocator.is_free(address)
+    and every block in survey.unsealed {
+      not @tags.has(block.address) and not @allocator.is_free(block.address)
     }
 }
 
@@ -320,14 +319,7 @@ fn Store.survey_from(edit self, first: Address, edit survey: Survey) {
     address = Address { device, block: first.block + u32(at) }
     @allocator.mark_used(address)
     if seal == 0 {
-      survey.scraps.push(address)
-
-      // A tag is complete for as long as its block holds anything.
-      if not @is_blank(address) {
-        survey.at_stake.push(@decode_tag(address, bytes))
-      } else if records.is_intact(bytes) {
-        survey.emptied.push(@decode_tag(address, bytes))
-      }
+      survey.unsealed.push(@examine_unsealed(address, bytes))
     } else if seal == sealed {
       tag = @decode_tag(address, bytes)
       survey.whole.push(Found { address, tag })
@@ -346,10 +338,14 @@ fn Store.decode_tag(self, address: Address, bytes: [u8]) -> Tag {
   Tag { owner: bytes.load_le64(0), index: bytes.load_le64(8), version: bytes.load_le64(16) }
 }
 
-fn Store.is_blank(self, address: Address) -> Bool {
+fn Store.examine_unsealed(self, address: Address, tag_bytes: [u8]) -> Unsealed {
   var bytes = [u8(0); block_size]
   Devices.read(address.device, @offset_of(address), edit bytes)
-  records.is_blank(bytes)
+  is_blank = records.is_blank(bytes)
+
+  // A tag is complete for as long as its block holds anything.
+  is_torn = is_blank and not records.is_intact(tag_bytes)
+  Unsealed { address, tag: if is_torn { none } else { @decode_tag(address, tag_bytes) }, is_blank }
 }
 
 fn Store.fill(edit self, permitted: DeviceSet, tags: [u8], bytes: [u8], gap: Gap) -> List<Address> {

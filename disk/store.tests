@@ -17,7 +17,7 @@ test "bytes are spread over the devices, read back and found again" with Devices
 
   var reopened = new_store()
   survey = reopened.survey()
-  expect survey.whole.map(found => found.address) == addresses and survey.scraps.is_empty()
+  expect survey.whole.map(found => found.address) == addresses and survey.unsealed.is_empty()
   expect survey.whole[2].tag == Tag { owner: 7, index: 4, version: 5 }
   expect reopened.room(both) == 1
 }
@@ -58,7 +58,7 @@ test "damage to a block, a tag or a seal is reported" with Devices = new_rack() 
   expect reopened.survey() fails Damage.bad_bytes(0, place.tag_offset(1))
 }
 
-test "after a power cut, sealed blocks are whole and every stray byte is in a scrap" {
+test "after a power cut, sealed blocks are whole and every stray byte is in an unsealed one" {
   var rack = new_rack()
   var interrupted = with Devices = edit rack { new_store() }
   rack.fail_after(each(0..26))
@@ -75,7 +75,8 @@ test "after a power cut, sealed blocks are whole and every stray byte is in a sc
       expect store.get([found.address], expected.size) == expected
     }
 
-    store.release(survey.scraps + survey.whole.map(found => found.address))
+    unsealed = survey.unsealed.map(block => block.address)
+    store.release(unsealed + survey.whole.map(found => found.address))
   }
 
   expect records.is_blank(rack.image(0)) and records.is_blank(rack.image(1))

@@ -55,12 +55,12 @@ fn Volume.read_entries(self, address: Address) -> List<Entry> {
   entries
 }
 
-// Fails unless an interrupted change left what the mount is about to wipe. Otherwise an entry, a
-// directory or a seal has been lost, and wiping would destroy what could still be rescued.
+// Fails unless an interrupted change left what the mount is about to wipe. Otherwise a directory's
+// block, a seal or an entry has been lost, and wiping would destroy what could still be rescued.
 fn Volume.check_leftovers(
   self,
   unclaimed_owners: [u64],
-  survey: Survey,
+  unsealed: [Unsealed],
   unfinished: Set<u64>,
   is_first_format: Bool,
 ) {
@@ -68,48 +68,61 @@ fn Volume.check_leftovers(
     every owner in unclaimed_owners { unfinished.has(owner) }
   }
 
-  for tag in survey.at_stake {
-    // A directory never shrinks, and a block is blank when it's added to one.
-    if @tree.nodes.get(tag.owner) is some(owner)
-        and owner.entry.body is :folder(_)
-        and tag.index >= owner.blocks.size {
-      fail Damage.inconsistent
-    }
-  }
+  if unsealed.any(block => @is_lost_from_directory(block)) { fail Damage.inconsistent }
+  if unsealed.any(block => @is_lost_from_file(block)) { fail Damage.inconsistent }
 
-  var stranded = Set.of(unclaimed_owners)
-  for tag in survey.at_stake + survey.emptied {
-    if not @tree.nodes.has(tag.owner) { stranded.add(tag.owner) }
-    if @has_lost_seal(tag) { fail Damage.inconsistent }
-  }
+  stranded = @stranded_owners(unclaimed_owners, unsealed)
+  if has_lost_entry(stranded, unfinished, is_first_format) { fail Damage.inconsistent }
+}
 
-  if is_first_format {
-    // All that's known is that a change creates or removes one owner at most.
-    if stranded.size > 1 { fail Damage.inconsistent }
-  } else if stranded.any(owner => not unfinished.has(owner)) {
-    fail Damage.inconsistent
-  }
+// Whether an unsealed block was part of a directory, which now seems to end before it. A directory
+// never shrinks, and a block is blank when it's added to one.
+fn Volume.is_lost_from_directory(self, block: Unsealed) -> Bool {
+  not block.is_blank
+    and block.tag is some(tag)
+    and @tree.nodes.get(tag.owner) is some(owner)
+    and owner.entry.body is :folder(_)
+    and tag.index >= owner.blocks.size
 }
 
 // Whether an unsealed block was saved as part of a file, which has been given an older one instead.
 // A block is sealed before its file's entry comes to its version, and until a later one replaces
 // it. This protects even a file that has no fingerprint.
-fn Volume.has_lost_seal(self, unsealed: Tag) -> Bool {
-  @tree.nodes.get(unsealed.owner) is some(owner)
+fn Volume.is_lost_from_file(self, block: Unsealed) -> Bool {
+  block.tag is some(tag)
+    and @tree.nodes.get(tag.owner) is some(owner)
     and owner.entry.body is :file(file)
-    and unsealed.index < owner.blocks.size
-    and unsealed.version <= file.version
-    and unsealed.version > @store.read_versions([owner.blocks[Int(unsealed.index)]])[0]
+    and tag.index < owner.blocks.size
+    and tag.version <= file.version
+    and tag.version > @store.read_versions([owner.blocks[Int(tag.index)]])[0]
+}
+
+// The owners that have a block, whole or unsealed, and aren't in the tree.
+fn Volume.stranded_owners(self, unclaimed_owners: [u64], unsealed: [Unsealed]) -> Set<u64> {
+  claim every owner in unclaimed_owners { result.has(owner) }
+
+  var stranded = Set.of(unclaimed_owners)
+  for block in unsealed {
+    if block.tag is some(tag) and not @tree.nodes.has(tag.owner) { stranded.add(tag.owner) }
+  }
+
+  stranded
+}
+
+// Whether any owner is stranded that wasn't being created or removed. The first format didn't
+// record who was, so all that's known there is that a change strands one owner at most.
+fn has_lost_entry(stranded: Set<u64>, unfinished: Set<u64>, is_first_format: Bool) -> Bool {
+  if is_first_format { stranded.size > 1 } else { stranded.any(owner => not unfinished.has(owner)) }
 }
 
 // Wipes every block that isn't in the tree. A directory goes only after all that it lists, so that
 // if this is interrupted, the next mount can still tell what's left from what has lost its entry.
-fn Volume.wipe_leftovers(edit self, scraps: [Address], loader: Loader, unfinished: Set<u64>) {
+fn Volume.wipe_leftovers(edit self, unsealed: [Unsealed], loader: Loader, unfinished: Set<u64>) {
   proved require @is_changing and loader.agrees_with(self)
-  proved require every address in scraps { not @store.tags.has(address) }
+  proved require every block in unsealed { not @store.tags.has(block.address) }
   claim if succeeds { @is_accounted_for() and @has_no_spares() }
 
-  @store.release(scraps + loader.stale)
+  @store.release(unsealed.map(block => block.address) + loader.stale)
 
   // In the first format, an owner that's unclaimed isn't in transit.
   owners = unfinished.union(Set.of(loader.unclaimed.keys())).keys()

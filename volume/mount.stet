@@ -52,7 +52,7 @@ pub fn Volume.mount() -> Volume fails DeviceFailure | Damage | BadDevices uses D
 
   is_first_format = layout.is_first_format()
   unfinished = volume.find_unfinished(transit.entries(layouts), loader)
-  volume.check_leftovers(loader.unclaimed.keys(), survey, unfinished, is_first_format)
+  volume.check_leftovers(loader.unclaimed.keys(), survey.unsealed, unfinished, is_first_format)
   prove is_first_format or every found in survey.whole {
     volume.tree.nodes.has(found.tag.owner) or unfinished.has(found.tag.owner)
   }
@@ -65,7 +65,7 @@ pub fn Volume.mount() -> Volume fails DeviceFailure | Damage | BadDevices uses D
   // An older image of a disk may still have the blocks of an id that's no longer in the tree.
   volume.tree.next_id = max(volume.tree.next_id, lease.first_id())
 
-  volume.wipe_leftovers(survey.scraps, loader, unfinished)
+  volume.wipe_leftovers(survey.unsealed, loader, unfinished)
 
   // These come last, so that the next mount can still account for the leftovers if this one fails.
   transit.finish_all(layouts)
