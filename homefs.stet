@@ -9,13 +9,13 @@ part volume/accounts, volume/proofs/accounts
 import grants
 import ./devices { Device, DeviceFailure, DeviceSet, Devices, Standing }
 import ./disk/allocator { Address, runs_of }
+import ./disk/directory { DirectoryBlock }
 import ./disk/disks { Disks }
 import ./disk/entry { Body, Entry, FileState, slot_size, slots_per_block }
 import ./disk/fingerprint { Fingerprint }
 import ./disk/journal { Slot }
 import ./disk/layout { Label, Origin }
 import ./disk/lease { Lease }
-import ./disk/records
 import ./disk/roster { Roster }
 import ./disk/store { Found, Gap, Store, Tag, Unsealed }
 import ./disk/transit

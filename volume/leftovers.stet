@@ -42,17 +42,7 @@ spec fn has_met(met: Entry, in_transit: [Entry]) -> Bool {
 
 // The entries in a block of a directory.
 fn Volume.read_entries(self, address: Address) -> List<Entry> {
-  var block = [u8(0); block_size], entries = List<Entry>()
-  start = @store.offset_of(address)
-  Devices.read(address.device, start, edit block)
-  for at in 0..slots_per_block {
-    bytes = block.chunk(at, slot_size)
-    if records.is_blank(bytes) { continue }
-
-    entries.push(decode(Slot { device: address.device, offset: start + at * slot_size }, bytes))
-  }
-
-  entries
+  DirectoryBlock.read(Slot { device: address.device, offset: @store.offset_of(address) }).entries()
 }
 
 // Fails unless an interrupted change left what the mount is about to wipe. Otherwise a directory's

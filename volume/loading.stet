@@ -33,9 +33,7 @@ fn Volume.load_tree(edit self, edit loader: Loader) {
   proved require loader.agrees_with(self)
   claim if succeeds { @tree.is_sound(@outermost()) and loader.agrees_with(self) }
 
-  var bytes = [u8(0); slot_size]
-  Devices.read(root_slot.device, root_slot.offset, edit bytes)
-  root_entry = decode(root_slot, bytes)
+  root_entry = directory.read_entry(root_slot)
   if root_entry.id != root or root_entry.body is :file(_) { fail Damage.inconsistent }
 
   @load_node(root_entry, none, @outermost(), edit loader)
@@ -52,25 +50,21 @@ fn Volume.load_directory(edit self, folder: u64, edit loader: Loader) {
   claim if succeeds { @tree.is_sound(@outermost()) and loader.agrees_with(self) }
 
   access = @tree.nodes[folder].access()
-  var block = [u8(0); block_size]
   for index in reverse 0..@tree.nodes[folder].blocks.size {
     invariant @tree.nodes.get(folder) is some(node) and node.access() == access
     invariant @tree.is_sound(@outermost()) and loader.agrees_with(self)
 
-    start = @slot_at(Place { folder, position: index * slots_per_block })
-    Devices.read(start.device, start.offset, edit block)
+    block = DirectoryBlock.read(@slot_at(Place { folder, position: index * slots_per_block }))
     for at in reverse 0..slots_per_block {
       invariant @tree.nodes.get(folder) is some(node) and node.access() == access
       invariant @tree.is_sound(@outermost()) and loader.agrees_with(self)
 
       place = Place { folder, position: index * slots_per_block + at }
-      bytes = block.chunk(at, slot_size)
-      if records.is_blank(bytes) {
+      child = block.entry(at) else {
         @tree.nodes[folder].vacant.push(place.position)
         continue
       }
 
-      child = decode(Slot { ..start, offset: start.offset + at * slot_size }, bytes)
       spec before = @tree
       spec id = child.id
       is_repeated = @tree.nodes[folder].children.put(copy child.name, child.id) is not none
@@ -80,10 +74,6 @@ fn Volume.load_directory(edit self, folder: u64, edit loader: Loader) {
       proof tree.addition_is_sound(before, @outermost(), id, folder, @tree)
     }
   }
-}
-
-fn decode(slot: Slot, bytes: [u8]) -> Entry {
-  Entry.decode(bytes) else fail Damage.bad_bytes(slot.device, slot.offset)
 }
 
 fn Volume.load_node(
