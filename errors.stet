@@ -1,6 +1,6 @@
 // No error holds a name or a path, since a log may be kept where the folder's rule forbids.
 
-import ./devices { Device }
+import ./devices { Device, max_devices }
 
 // Why a call was refused. Such a call has changed nothing.
 pub table Refusal | message: Str {
@@ -38,6 +38,21 @@ Damage is Shown {
     match self {
       :bad_bytes(device, offset) => "device {device} is damaged at byte {offset}"
       :inconsistent => "the directories don't match the blocks that the devices hold"
+    }
+  }
+}
+
+// The disks aren't the ones that a format, a mount or the removal of a device needs.
+pub type BadDevices = wrong_count | bad_size(Device) | not_formatted(Device) | out_of_place(Device)
+
+BadDevices is Shown {
+  fn text(self) -> Text {
+    match self {
+      :wrong_count => "a volume needs 1 to {max_devices} devices, and a mount needs all of its own"
+      :bad_size(device) =>
+        "device {device} is missing, too small or too large, or has changed its size"
+      :not_formatted(device) => "device {device} has no label"
+      :out_of_place(device) => "device {device} belongs in another position or another volume"
     }
   }
 }

@@ -12,9 +12,11 @@ import ./disk/allocator { Address, runs_of }
 import ./disk/directory { DirectoryBlock }
 import ./disk/disks { Disks }
 import ./disk/entry { Body, Entry, FileState, slot_size, slots_per_block }
+import ./disk/erasing
 import ./disk/fingerprint { Fingerprint }
 import ./disk/journal { Slot }
-import ./disk/layout { Label, Origin }
+import ./disk/labels { Label, Origin }
+import ./disk/layout
 import ./disk/lease { Lease }
 import ./disk/roster { Roster }
 import ./disk/store { Found, Gap, Store, Tag, Unsealed }
@@ -31,11 +33,11 @@ claim never uses Devices.write except [
   journal.fill,
   transit.begin_creation,
   journal.recover,
-  layout.erase,
-  layout.write_labels,
-  layout.prepare,
-  layout.upgrade,
-  layout.require_roster,
+  erasing.erase,
+  erasing.write_labels,
+  erasing.prepare,
+  labels.upgrade,
+  labels.require_roster,
   Lease.acquire,
 ]
 
@@ -56,20 +58,20 @@ claim never uses transit.begin_removal except [Volume.take_out]
 
 // These write to device 0 whatever the rules say, so no change to a folder may use them.
 claim never uses Lease.acquire except [Volume.format, Volume.mount]
-claim never uses layout.upgrade except [Volume.mount]
-claim never uses layout.require_roster except [Roster.save]
+claim never uses labels.upgrade except [Volume.mount]
+claim never uses labels.require_roster except [Roster.save]
 claim never uses Roster.save except [Volume.set_standing, Volume.join, Volume.remove_device]
 
 // These wipe a whole device.
-claim never uses layout.wipe_all_but_label except [Volume.remove_device]
-claim never uses layout.prepare except [Volume.join]
-claim never uses layout.erase except [Volume.format]
+claim never uses erasing.wipe_all_but_label except [Volume.remove_device]
+claim never uses erasing.prepare except [Volume.join]
+claim never uses erasing.erase except [Volume.format]
 
 pub type BlockCount = layout.BlockCount
 
 pub type Refusal = errors.Refusal
 pub type Damage = errors.Damage
-pub type BadDevices = layout.BadDevices
+pub type BadDevices = errors.BadDevices
 
 pub const block_size = layout.block_size
 

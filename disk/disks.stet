@@ -11,8 +11,9 @@
 //   a whole disk         check_leaving for a removal, and Roster.check_newcomer for a join
 
 import ../devices { Device, DeviceFailure }
-import ../errors { Damage }
-import ./layout { BadDevices, Label, Layout, Origin, RawLabel }
+import ../errors { BadDevices, Damage }
+import ./labels { Label, Origin, RawLabel }
+import ./layout { Layout }
 
 // The labels are kept encoded, so that a check needn't work out a checksum.
 pub type Disks { labels: List<RawLabel?> }
@@ -28,7 +29,7 @@ pub fn Disks.add(edit self, own: Label) {
 // For a mount, which knows a device only by its volume's origin and by when it joined. Adds the
 // device if its own disk is there, and returns its layout.
 pub fn Disks.identify(edit self, device: Device, origin: Origin, joined_in: u32) -> Layout {
-  (found, measured) = layout.inspect(device)
+  (found, measured) = labels.inspect(device)
   own = Label {
     ..Label.new(origin_for(found, origin), device, measured, joined_in),
     version: found.version,
@@ -49,15 +50,13 @@ fn origin_for(found: Label, origin: Origin) -> Origin {
 // For each use of a device. Fails as an empty position does, unless its own disk is there. Device
 // 0's label may change, so it's left to the lease, which every such call has already checked.
 pub fn Disks.check(self, device: Device) {
-  if device != 0 and @labels[device] != layout.read_raw_label(device) {
-    fail DeviceFailure { device }
-  }
+  if device != 0 and @labels[device] != labels.read_raw(device) { fail DeviceFailure { device } }
 }
 
 // For the removal of a device, whose caller is about to unplug it, and is told what's wrong.
 pub fn Disks.check_leaving(self, device: Device) {
   own = Label.decode(@labels[device] else panic("it's on record")) else panic("it was encoded")
-  (found, measured) = layout.inspect(device)
+  (found, measured) = labels.inspect(device)
   if not is_own(found, measured, own) { fail BadDevices.out_of_place(device) }
 }
 

@@ -6,7 +6,8 @@
 // format has another disk as device 0, it's the label's generation that differs.
 
 import ../devices { Devices }
-import ./layout { count_size, counts_end, counts_offset, volume_id_offset }
+import ./labels { volume_id_offset }
+import ./layout { count_size, counts_end, counts_offset }
 import ./records
 
 pub type Lease { seen: [u8; counts_end - volume_id_offset] }

@@ -3,11 +3,12 @@
 // with, all shared.
 
 import ../devices { Device, DeviceSet, Devices, Standing, max_devices }
-import ../errors { Damage, Refusal }
+import ../errors { BadDevices, Damage, Refusal }
 import ./disks { Disks }
 import ./entry { slot_size }
 import ./journal { Slot }
-import ./layout { BadDevices, Label, Layout, Origin, roster_offset }
+import ./labels { Label, Origin }
+import ./layout { Layout, block_size, roster_offset }
 import ./records
 
 const slot = Slot { device: 0, offset: roster_offset }
@@ -83,7 +84,7 @@ pub fn Roster.without(self, device: Device) -> Roster {
 
 // Reads device 0 alone, and changes nothing, since the other devices haven't been checked yet.
 pub fn Roster.load() -> Roster {
-  (label, _) = layout.inspect(0)
+  (label, _) = labels.inspect(0)
   if label.number != 0 { fail BadDevices.out_of_place(0) }
   count = Int(label.origin.device_count)
   if not 1 <= count <= max_devices { fail BadDevices.wrong_count }
@@ -104,7 +105,7 @@ pub fn Roster.save(self) {
   claim before Devices.write(device, _, _) { device == 0 }
 
   journal.fill(Disks.new(), DeviceSet.of([0]), slot, @encode())
-  layout.require_roster()
+  labels.require_roster()
 }
 
 // Checks that each of the volume's devices has its own disk. Returns those, and a layout for each
@@ -124,18 +125,29 @@ pub fn Roster.check_newcomer(self) -> (Device, Layout) {
   size = Devices.sizes().get(device) else 0
   if size == 0 { fail Refusal.not_plugged_in }
   measured = Layout.fitting(size) else fail Refusal.unusable_size
-  raw = layout.read_raw_label(device)
+  raw = labels.read_raw(device)
   if Label.decode(raw) is some(label) {
     if not label.origin.resembles(@origin) { fail Refusal.foreign_device }
     if @is_current(label) { fail Refusal.already_joined }
   }
 
   // Another volume may have our id, or a damaged label. Our own joins and removals leave no block.
-  if layout.looks_like_label(raw) and measured.finds_blocks_on(device) {
-    fail Refusal.foreign_device
-  }
+  if labels.looks_like_label(raw) and holds_blocks(device, measured) { fail Refusal.foreign_device }
 
   (device, measured)
+}
+
+// Whether any block has a seal or a tag. One that has neither is blank.
+fn holds_blocks(device: Device, measured: Layout) -> Bool {
+  var buffer = [u8(0); block_size]
+  end = measured.block_offset(0)
+  for offset in measured.seal_offset(0)..end by block_size {
+    edit bytes = buffer.first_items(end - offset)
+    Devices.read(device, offset, edit bytes)
+    if not records.is_blank(bytes) { return true }
+  }
+
+  false
 }
 
 // Whether one of this volume's labels is that of a device that's in it now.

@@ -13,7 +13,8 @@ import ../devices { Device, DeviceSet, Devices }
 import ../errors { Damage }
 import ./allocator { Address, Allocator, Run, are_distinct, runs_of }
 import ./disks { Disks }
-import ./layout { Label, Layout, block_size, tag_size }
+import ./labels { Label }
+import ./layout { Layout, block_size, tag_size }
 import ./records
 
 const sealed: u8 = 0xff

@@ -1,6 +1,8 @@
 import homefs { Volume, block_size, device_size }
 import random { Rng }
 import ../devices { DeviceFailure, Devices }
+import ../disk/erasing
+import ../disk/labels
 import ../disk/layout
 import ../disk/records { is_blank }
 import ../simulator { Rack }
@@ -179,9 +181,9 @@ test "a device that an earlier package took in, with no generation in its label,
   var volume = Volume.format(1)
   Devices.plug(1, used_disk(10))
   expect volume.join(:shared) == 1
-  label = layout.read_label(1) else panic("it has joined")
-  origin = layout.Origin { ..label.origin, generation: 0 }
-  layout.prepare(1, layout.Label { ..label, origin })
+  label = labels.read(1) else panic("it has joined")
+  origin = labels.Origin { ..label.origin, generation: 0 }
+  erasing.prepare(1, labels.Label { ..label, origin })
   expect Volume.mount().devices == only([0, 1])
 }
 

@@ -7,9 +7,12 @@ part of homefs
 pub fn Volume.format(id: u64) -> Volume fails DeviceFailure | Damage | BadDevices uses Devices {
   layouts = layout.measure()
   _ = Lease.acquire()  // This stops the older volumes before anything of theirs is wiped.
-  generation = layout.erase(layouts)
+  generation = erasing.erase(layouts)
   root_entry = Entry { id: root, name: "", body: :folder(none) }
   journal.fill(Disks.new(), DeviceSet.first(layouts.size), root_slot, root_entry.encode())
-  layout.write_labels(Origin { volume_id: id, device_count: u8(layouts.size), generation }, layouts)
+  erasing.write_labels(
+    Origin { volume_id: id, device_count: u8(layouts.size), generation },
+    layouts,
+  )
   Volume.mount()
 }

@@ -17,7 +17,7 @@ pub fn Volume.mount() -> Volume fails DeviceFailure | Damage | BadDevices uses D
   }
 
   claim before Volume.find_unfinished(_, in_transit, _) { transit.entries returned in_transit }
-  claim if succeeds and not layout.is_first_format returned true {
+  claim if succeeds and not labels.is_first_format returned true {
     every Store.survey(_) returned survey {
       every Volume.find_unfinished(_, _, _) returned unfinished {
         every found in survey.whole {
@@ -50,7 +50,7 @@ pub fn Volume.mount() -> Volume fails DeviceFailure | Damage | BadDevices uses D
     volume.tree.nodes.has(found.tag.owner) or loader.unclaimed.has(found.tag.owner)
   }
 
-  is_first_format = layout.is_first_format()
+  is_first_format = labels.is_first_format()
   unfinished = volume.find_unfinished(transit.entries(layouts), loader)
   volume.check_leftovers(loader.unclaimed.keys(), survey.unsealed, unfinished, is_first_format)
   prove is_first_format or every found in survey.whole {
@@ -69,7 +69,7 @@ pub fn Volume.mount() -> Volume fails DeviceFailure | Damage | BadDevices uses D
 
   // These come last, so that the next mount can still account for the leftovers if this one fails.
   transit.finish_all(layouts)
-  if is_first_format { layout.upgrade() }
+  if is_first_format { labels.upgrade() }
   volume.is_changing = false
   volume
 }

@@ -54,7 +54,7 @@ pub fn Volume.join(edit self, first: FirstStanding) -> Device fails DeviceFailur
     written == 0 or written == (old @roster).next_number()
   }
 
-  claim before layout.prepare(wiped, _) { wiped == (old @roster).next_number() }
+  claim before erasing.prepare(wiped, _) { wiped == (old @roster).next_number() }
   claim if succeeds {
     result == (old @roster).next_number() and @roster.next_number() == result + 1
   }
@@ -73,7 +73,7 @@ pub fn Volume.join(edit self, first: FirstStanding) -> Device fails DeviceFailur
   plan = @plan_under(changed)
 
   @is_changing = true
-  layout.prepare(device, label)
+  erasing.prepare(device, label)
   changed.save()
   @store.add_device(label, measured)
   @adopt_roster(changed, plan)
@@ -93,7 +93,7 @@ pub fn Volume.remove_device(edit self, device: Device) fails DeviceFailure | Ref
   }
 
   // Nobody loses a block, either to the wipe or when the device is unplugged.
-  claim before layout.wipe_all_but_label(wiped) { (old self).has_nothing_on(wiped) }
+  claim before erasing.wipe_all_but_label(wiped) { (old self).has_nothing_on(wiped) }
   claim if succeeds { @has_nothing_on(device) }
 
   @check_latest()
@@ -107,11 +107,11 @@ pub fn Volume.remove_device(edit self, device: Device) fails DeviceFailure | Ref
 
   // A mount needs the label until the roster is saved, and never comes back for anything after it.
   @is_changing = true
-  layout.wipe_all_but_label(device)
+  erasing.wipe_all_but_label(device)
   changed = @roster.without(device)
   proof removal_keeps_access(@roster, device)
   changed.save()
-  layout.wipe_label(device)
+  labels.wipe(device)
   @devices = changed.devices
   @roster = changed
   @store.remove_device(device)

@@ -1,0 +1,140 @@
+// The label at the start of each device, which says which device of which volume it is.
+
+import ../devices { Device, Devices }
+import ../errors { BadDevices }
+import ./layout { Layout, label_size }
+import ./records
+
+pub const volume_id_offset = 8
+
+// The last byte of the magic is the format's version, and device 0's stands for the whole volume.
+// The checksum always takes it to be 1, so that an upgrade changes one byte, and can't be torn.
+const magic = "homefs 1"
+const version_offset = 7
+const first_version: u8 = '1'
+const second_version: u8 = '2'
+
+// This says that device 0 has a roster. A '3' would be one flipped bit from an earlier version,
+// and then a mount would take every device to be shared.
+const roster_version: u8 = '4'
+
+// The format that made a volume. Every label of that volume has the same.
+pub data Origin {
+  volume_id: u64,
+  device_count: u8,
+
+  // Each format gives its volume a later generation than any of its disks had, so that it differs
+  // from the volumes that they belonged to even under the same id. Earlier packages left this 0.
+  generation: u16,
+}
+
+// Whether the two are the same but for their generations, as two formats of one rack may be.
+pub fn Origin.resembles(self, other: Origin) -> Bool {
+  @volume_id == other.volume_id and @device_count == other.device_count
+}
+
+pub data Label {
+  origin: Origin,
+  number: u8,
+  block_count: u32,
+
+  // The mount in which the device joined, or 0 if it was formatted. An interrupted join may leave a
+  // label on a device, and this tells it from that of another which then joins with its number.
+  joined_in: u32 = 0,
+
+  version: u8 = second_version,
+}
+
+pub fn Label.new(origin: Origin, device: Device, layout: Layout, joined_in: u32 = 0) -> Label {
+  Label { origin, number: u8(device), block_count: u32(layout.block_count), joined_in }
+}
+
+pub type RawLabel = [u8; label_size]
+
+pub fn wipe(device: Device) {
+  Devices.wipe(device, 0, label_size)
+  Devices.flush(device)
+}
+
+pub fn write(device: Device, label: Label, offset: Size = 0) {
+  Devices.write(device, offset, label.encode())
+  Devices.flush(device)
+}
+
+// The bytes where a device's label would be, whatever they hold.
+pub fn read_raw(device: Device, offset: Size = 0) -> RawLabel {
+  var bytes = [u8(0); label_size]
+  Devices.read(device, offset, edit bytes)
+  bytes
+}
+
+// Returns a device's label, whatever its version, or none if it has no label.
+pub fn read(device: Device, offset: Size = 0) -> Label? { Label.decode(read_raw(device, offset)) }
+
+pub fn Label.encode(self) -> RawLabel {
+  var bytes = [u8(0); label_size]
+  bytes[..8].copy_from(magic)
+  bytes.store_le64(volume_id_offset, @origin.volume_id)
+  bytes.store_le32(16, @block_count)
+  bytes[20] = @number
+  bytes[21] = @origin.device_count
+  bytes.store_le32(22, @joined_in)
+  bytes.store_le16(26, @origin.generation)
+  records.stamp(edit bytes)
+  bytes[version_offset] = @version
+  bytes
+}
+
+pub fn Label.decode(raw: RawLabel) -> Label? {
+  var bytes = raw
+  version = replace(edit bytes[version_offset], first_version)
+  if not bytes.starts_with(magic) or not records.is_intact(bytes) { return none }
+
+  Label {
+    origin: Origin {
+      volume_id: bytes.load_le64(volume_id_offset),
+      device_count: bytes[21],
+      generation: bytes.load_le16(26),
+    },
+    number: bytes[20],
+    block_count: bytes.load_le32(16),
+    joined_in: bytes.load_le32(22),
+    version,
+  }
+}
+
+// Whether these bytes begin as a label does, even if the rest is damaged.
+pub fn looks_like_label(raw: RawLabel) -> Bool { raw.starts_with("homefs") }
+
+// Returns the label and the layout of a device that a volume needs.
+pub fn inspect(device: Device) -> (Label, Layout) {
+  size = Devices.sizes().get(device) else fail BadDevices.wrong_count
+  layout = Layout.fitting(size) else fail BadDevices.bad_size(device)
+  label = read(device) else fail BadDevices.not_formatted(device)
+  if not [first_version, second_version, roster_version].has(label.version) {
+    fail BadDevices.not_formatted(device)
+  }
+
+  (label, layout)
+}
+
+// The first format had no transit slots, so it kept no record of who was being created or removed.
+pub fn is_first_format() -> Bool {
+  var found = [u8(0)]
+  Devices.read(0, version_offset, edit found)
+  found[0] == first_version
+}
+
+// This also keeps out a package that only knows the first format.
+pub fn upgrade() {
+  Devices.write(0, version_offset, [second_version])
+  Devices.flush(0)
+}
+
+pub fn Label.has_roster(self) -> Bool { @version == roster_version }
+
+// Makes the saved roster count, and keeps out the packages that would ignore it.
+pub fn require_roster() {
+  Devices.write(0, version_offset, [roster_version])
+  Devices.flush(0)
+}
