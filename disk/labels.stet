@@ -5,12 +5,18 @@ import ../errors { BadDevices }
 import ./layout { Layout, label_size }
 import ./records
 
-pub const volume_id_offset = 8
-
-// The last byte of the magic is the format's version, and device 0's stands for the whole volume.
-// The checksum always takes it to be 1, so that an upgrade changes one byte, and can't be torn.
+// A label begins with the magic, whose last byte is replaced by the version. The checksum covers
+// the magic as it is here, so that a change of version is one byte, and can't be torn.
 const magic = "homefs 1"
-const version_offset = 7
+const version_at = 7
+pub const volume_id_at = 8
+const block_count_at = 16
+const number_at = 20
+const device_count_at = 21
+const joined_in_at = 22
+const generation_at = 26
+
+// These are the versions, as they're saved.
 const first_version: u8 = '1'
 const second_version: u8 = '2'
 
@@ -73,32 +79,32 @@ pub fn read(device: Device, offset: Size = 0) -> Label? { Label.decode(read_raw(
 
 pub fn Label.encode(self) -> RawLabel {
   var bytes = [u8(0); label_size]
-  bytes[..8].copy_from(magic)
-  bytes.store_le64(volume_id_offset, @origin.volume_id)
-  bytes.store_le32(16, @block_count)
-  bytes[20] = @number
-  bytes[21] = @origin.device_count
-  bytes.store_le32(22, @joined_in)
-  bytes.store_le16(26, @origin.generation)
+  bytes[..magic.size].copy_from(magic)
+  bytes.store_le64(volume_id_at, @origin.volume_id)
+  bytes.store_le32(block_count_at, @block_count)
+  bytes[number_at] = @number
+  bytes[device_count_at] = @origin.device_count
+  bytes.store_le32(joined_in_at, @joined_in)
+  bytes.store_le16(generation_at, @origin.generation)
   records.stamp(edit bytes)
-  bytes[version_offset] = @version
+  bytes[version_at] = @version
   bytes
 }
 
 pub fn Label.decode(raw: RawLabel) -> Label? {
   var bytes = raw
-  version = replace(edit bytes[version_offset], first_version)
+  version = replace(edit bytes[version_at], magic[version_at])
   if not bytes.starts_with(magic) or not records.is_intact(bytes) { return none }
 
   Label {
     origin: Origin {
-      volume_id: bytes.load_le64(volume_id_offset),
-      device_count: bytes[21],
-      generation: bytes.load_le16(26),
+      volume_id: bytes.load_le64(volume_id_at),
+      device_count: bytes[device_count_at],
+      generation: bytes.load_le16(generation_at),
     },
-    number: bytes[20],
-    block_count: bytes.load_le32(16),
-    joined_in: bytes.load_le32(22),
+    number: bytes[number_at],
+    block_count: bytes.load_le32(block_count_at),
+    joined_in: bytes.load_le32(joined_in_at),
     version,
   }
 }
@@ -119,15 +125,11 @@ pub fn inspect(device: Device) -> (Label, Layout) {
 }
 
 // The first format had no transit slots, so it kept no record of who was being created or removed.
-pub fn is_first_format() -> Bool {
-  var found = [u8(0)]
-  Devices.read(0, version_offset, edit found)
-  found[0] == first_version
-}
+pub fn is_first_format() -> Bool { read(0)?.version == first_version }
 
 // This also keeps out a package that only knows the first format.
 pub fn upgrade() {
-  Devices.write(0, version_offset, [second_version])
+  Devices.write(0, version_at, [second_version])
   Devices.flush(0)
 }
 
@@ -135,6 +137,6 @@ pub fn Label.has_roster(self) -> Bool { @version == roster_version }
 
 // Makes the saved roster count, and keeps out the packages that would ignore it.
 pub fn require_roster() {
-  Devices.write(0, version_offset, [roster_version])
+  Devices.write(0, version_at, [roster_version])
   Devices.flush(0)
 }

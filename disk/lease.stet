@@ -6,11 +6,11 @@
 // format has another disk as device 0, it's the label's generation that differs.
 
 import ../devices { Devices }
-import ./labels { volume_id_offset }
+import ./labels { volume_id_at }
 import ./layout { count_size, counts_end, counts_offset }
 import ./records
 
-pub type Lease { seen: [u8; counts_end - volume_id_offset] }
+pub type Lease { seen: [u8; counts_end - volume_id_at] }
 
 // Ends every earlier lease, durably.
 pub fn Lease.acquire() -> Lease {
@@ -39,15 +39,15 @@ pub fn Lease.is_current(self) -> Bool { self == current() }
 
 // The number of the mount that acquired this lease.
 pub fn Lease.mount_number(self) -> u64 {
-  decode(@seen[counts_offset - volume_id_offset..][..count_size])
+  decode(@seen[counts_offset - volume_id_at..][..count_size])
 }
 
 // Each mount has 2^32 ids of its own, from this one on, so none is given again once it's removed.
 pub fn Lease.first_id(self) -> u64 { @mount_number() <<% 32 }
 
 fn current() -> Lease {
-  var seen = [u8(0); counts_end - volume_id_offset]
-  Devices.read(0, volume_id_offset, edit seen)
+  var seen = [u8(0); counts_end - volume_id_at]
+  Devices.read(0, volume_id_at, edit seen)
   Lease { seen }
 }
 

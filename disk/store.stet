@@ -17,6 +17,12 @@ import ./labels { Label }
 import ./layout { Layout, block_size, tag_size }
 import ./records
 
+// Where a tag has each of its fields.
+const owner_at = 0
+const index_at = 8
+const version_at = 16
+const block_checksum_at = 24
+
 const sealed: u8 = 0xff
 const blank_checksum = records.checksum([u8(0); block_size])
 
@@ -137,10 +143,10 @@ pub fn Store.put(
   var tags = List.filled(count * tag_size, u8(0))
   for at in 0..count {
     edit tag = tags.chunk(at, tag_size)
-    tag.store_le64(0, first.owner)
-    tag.store_le64(8, first.index + u64(at))
-    tag.store_le64(16, first.version)
-    tag.store_le32(24, block_checksum(bytes, gap, at))
+    tag.store_le64(owner_at, first.owner)
+    tag.store_le64(index_at, first.index + u64(at))
+    tag.store_le64(version_at, first.version)
+    tag.store_le32(block_checksum_at, block_checksum(bytes, gap, at))
     records.stamp(edit tag)
   }
 
@@ -162,7 +168,8 @@ pub fn Store.get(self, addresses: [Address], size: Size) -> List<u8> {
 
   (tags, bytes) = @read_unchecked(addresses, size)
   for at, address in addresses {
-    if records.checksum(bytes.chunk_up_to(at, block_size)) != tags.load_le32(at * tag_size + 24) {
+    saved = tags.load_le32(at * tag_size + block_checksum_at)
+    if records.checksum(bytes.chunk_up_to(at, block_size)) != saved {
       fail Damage.bad_bytes(address.device, @offset_of(address))
     }
   }
@@ -336,7 +343,11 @@ fn Store.decode_tag(self, address: Address, bytes: [u8]) -> Tag {
     fail Damage.bad_bytes(address.device, @layouts[address.device].tag_offset(address.block))
   }
 
-  Tag { owner: bytes.load_le64(0), index: bytes.load_le64(8), version: bytes.load_le64(16) }
+  Tag {
+    owner: bytes.load_le64(owner_at),
+    index: bytes.load_le64(index_at),
+    version: bytes.load_le64(version_at),
+  }
 }
 
 fn Store.examine_unsealed(self, address: Address, tag_bytes: [u8]) -> Unsealed {
