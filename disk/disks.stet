@@ -41,7 +41,7 @@ pub fn Disks.identify(edit self, device: Device, origin: Origin, joined_in: u32)
   measured
 }
 
-// A device that an earlier package took in wasn't given the volume's generation.
+// A device that joined before there were generations wasn't given the volume's (see formats.stet).
 fn origin_for(found: Label, origin: Origin) -> Origin {
   is_missing = found.origin.generation == 0 and found.joined_in != 0
   if is_missing { Origin { ..origin, generation: 0 } } else { origin }

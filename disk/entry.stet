@@ -19,7 +19,8 @@ const name_at = 26
 const fingerprint_at = name_at + max_name_size
 
 // Each change to a file raises its version. Blocks of a later version than the entry's are drafts.
-// A file has no fingerprint if an earlier package wrote its entry, until it's next saved whole.
+// A file has no fingerprint if its entry was written without one (see formats.stet), or a change
+// met a damaged tag, until it's next saved whole.
 pub data FileState { size: Size = 0, version: u64 = 0, fingerprint: Fingerprint? = none }
 
 // A folder holds its own rule, if it has one.

@@ -15,7 +15,7 @@ pub fn Fingerprint.plus(self, blocks: Int, version: u64) -> Fingerprint {
   Fingerprint { sum: (@sum + blocks % modulus * weight).floor_mod(modulus) }
 }
 
-// This is never zeros, which is what the earlier packages left.
+// This is never zeros, which stand for no fingerprint.
 pub fn Fingerprint.encode(self) -> [u8; 3] {
   bytes = u32(@sum + 1).le_bytes()
   [bytes[0], bytes[1], bytes[2]]

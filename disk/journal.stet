@@ -89,6 +89,7 @@ fn commit(device: Device, edit record: [u8; record_size]) {
 }
 
 fn apply(device: Device, record: [u8; record_size]) {
+  // Only the first format wrote entries that fill no slot (see formats.stet).
   to_fill = Int(record.load_le64(fill_at))
   if to_fill != 0 {
     Devices.write(device, to_fill, record[bytes_at..bytes_at + slot_size])

@@ -2,6 +2,7 @@
 
 import ../devices { Device, Devices }
 import ../errors { BadDevices }
+import ./formats
 import ./layout { Layout, label_size }
 import ./records
 
@@ -16,21 +17,13 @@ const device_count_at = 21
 const joined_in_at = 22
 const generation_at = 26
 
-// These are the versions, as they're saved.
-const first_version: u8 = '1'
-const second_version: u8 = '2'
-
-// This says that device 0 has a roster. A '3' would be one flipped bit from an earlier version,
-// and then a mount would take every device to be shared.
-const roster_version: u8 = '4'
-
-// The format that made a volume. Every label of that volume has the same.
+// Which call of `format` made a volume. Every label of that volume has the same.
 pub data Origin {
   volume_id: u64,
   device_count: u8,
 
   // Each format gives its volume a later generation than any of its disks had, so that it differs
-  // from the volumes that they belonged to even under the same id. Earlier packages left this 0.
+  // from the volumes that they belonged to even under the same id.
   generation: u16,
 }
 
@@ -48,7 +41,7 @@ pub data Label {
   // label on a device, and this tells it from that of another which then joins with its number.
   joined_in: u32 = 0,
 
-  version: u8 = second_version,
+  version: u8 = formats.second,
 }
 
 pub fn Label.new(origin: Origin, device: Device, layout: Layout, joined_in: u32 = 0) -> Label {
@@ -117,26 +110,21 @@ pub fn inspect(device: Device) -> (Label, Layout) {
   size = Devices.sizes().get(device) else fail BadDevices.wrong_count
   layout = Layout.fitting(size) else fail BadDevices.bad_size(device)
   label = read(device) else fail BadDevices.not_formatted(device)
-  if not [first_version, second_version, roster_version].has(label.version) {
-    fail BadDevices.not_formatted(device)
-  }
+  if not formats.is_known(label.version) { fail BadDevices.not_formatted(device) }
 
   (label, layout)
 }
 
-// The first format had no transit slots, so it kept no record of who was being created or removed.
-pub fn is_first_format() -> Bool { read(0)?.version == first_version }
+pub fn is_first_format() -> Bool { read(0)?.version == formats.first }
 
-// This also keeps out a package that only knows the first format.
-pub fn upgrade() {
-  Devices.write(0, version_at, [second_version])
-  Devices.flush(0)
-}
+pub fn upgrade() { set_version(formats.second) }
 
-pub fn Label.has_roster(self) -> Bool { @version == roster_version }
+pub fn Label.has_roster(self) -> Bool { @version == formats.third }
 
-// Makes the saved roster count, and keeps out the packages that would ignore it.
-pub fn require_roster() {
-  Devices.write(0, version_at, [roster_version])
+// Makes the saved roster count, and keeps out the releases that would ignore it.
+pub fn require_roster() { set_version(formats.third) }
+
+fn set_version(version: u8) {
+  Devices.write(0, version_at, [version])
   Devices.flush(0)
 }

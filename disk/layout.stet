@@ -6,6 +6,8 @@
 //   seals    one byte for each block
 //   tags     32 bytes for each block
 //   blocks   files' contents and folders' directories
+//
+// formats.stet says which of these the earlier formats had.
 
 import ../devices { Device, DeviceSet, Devices, max_devices }
 import ../errors { BadDevices }
