@@ -42,8 +42,8 @@ pub fn Lease.mount_number(self) -> u64 {
   decode(@seen[counts_offset - volume_id_at..][..count_size])
 }
 
-// Each mount has 2^32 ids of its own, from this one on, so none is given again once it's removed.
-pub fn Lease.first_id(self) -> u64 { @mount_number() <<% 32 }
+// The start of this mount's own range, which has 2^32 ids and versions (see `Tree.next_serial`).
+pub fn Lease.first_serial(self) -> u64 { @mount_number() <<% 32 }
 
 fn current() -> Lease {
   var seen = [u8(0); counts_end - volume_id_at]

@@ -128,9 +128,7 @@ fn Volume.replace_blocks(edit self, id: u64, first: Size, bytes: [u8], gap: Gap,
   claim if (old @tree).file(id) succeeds { never fails Refusal(_) }
 
   @is_changing = true
-
-  // Like an id, a version is above any that an earlier mount used, even for a draft that it lost.
-  version = max(@tree.file(id).version + 1, @tree.next_id)
+  version = @tree.next_version(id)
   count = bytes.size.ceil_div(block_size) + gap.count
   kept = @fingerprint_without(id, first, count, size.ceil_div(block_size))
   fingerprint = kept.map(rest => rest.plus(count, version))

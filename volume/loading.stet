@@ -95,7 +95,7 @@ fn Volume.load_node(
   id = loaded.id
   Access { permitted, nameable } = narrow(outer, loaded.body)
   if permitted.is_empty() or @tree.nodes.has(id) { fail Damage.inconsistent }
-  @tree.next_id = max(@tree.next_id, id.checked_add(1) else fail Damage.inconsistent)
+  @tree.skip_serials_below(id.checked_add(1) else fail Damage.inconsistent)
 
   if loaded.body is :folder(_) { loader.unread.push(id) }
   blocks = loader.claim_blocks(loaded, permitted)

@@ -61,10 +61,7 @@ pub fn Volume.mount() -> Volume fails DeviceFailure | Damage | BadDevices uses D
   // replay can't have misled one, since a volume that left a journal entry already needs a mount.
   lease = Lease.acquire()
   volume.lease = lease
-
-  // An older image of a disk may still have the blocks of an id that's no longer in the tree.
-  volume.tree.next_id = max(volume.tree.next_id, lease.first_id())
-
+  volume.tree.skip_serials_below(lease.first_serial())
   volume.wipe_leftovers(survey.unsealed, loader, unfinished)
 
   // These come last, so that the next mount can still account for the leftovers if this one fails.

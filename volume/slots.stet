@@ -63,8 +63,7 @@ fn Volume.create(edit self, folder: u64, name: Str, body: Body, contents: [u8]) 
   @check_room(place, contents.size.ceil_div(block_size))
 
   @is_changing = true
-  id = @tree.next_id
-  @tree.next_id += 1
+  id = @tree.take_id()
   outer = @tree.nodes[folder].access()
   Access { permitted, nameable } = narrow(outer, body)
   slot = transit.begin_creation(@store.disks, outer.permitted, id)

@@ -86,11 +86,27 @@ pub fn Node.splice_blocks(edit self, first: Size, fresh: [Address], count: Size)
 
 pub data Tree {
   nodes: Map<u64, Node> = Map(),
-  next_id: u64 = root + 1,
+
+  // The next id, and the lowest version that a change may give a file. Neither may repeat one that
+  // an earlier mount gave out, even if the tree shows no sign of it, since an older image of a disk
+  // may still have the blocks of a removed file or a lost draft. So each mount skips past every id
+  // in the tree, and on to a range that's its own.
+  next_serial: u64 = root + 1,
 
   // Each node is deeper than its folder, which is how a proof knows that no folder is in itself.
   depths: ProofOnly<SpecMap<u64, Depth>> = proof_only(SpecMap<u64, Depth>()),
 }
+
+pub fn Tree.skip_serials_below(edit self, floor: u64) { @next_serial = max(@next_serial, floor) }
+
+pub fn Tree.take_id(edit self) -> u64 {
+  id = @next_serial
+  @next_serial += 1
+  id
+}
+
+// Versions only have to differ within a file, so this takes no serial.
+pub fn Tree.next_version(self, id: u64) -> u64 { max(@file(id).version + 1, @next_serial) }
 
 pub fn Tree.find(self, path: Str) -> u64 {
   if not path.starts_with("/") { fail Refusal.bad_path }

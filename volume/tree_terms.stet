@@ -30,7 +30,7 @@ pub spec fn Tree.is_linked(self) -> Bool {
 
   @nodes.get(root) is some(top)
     and top.place is none
-    and every id, node in @nodes { id < @next_id and (id == root or @is_listed(id, node)) }
+    and every id, node in @nodes { id < @next_serial and (id == root or @is_listed(id, node)) }
     and every id, node in @nodes {
       every name, child in node.children { @is_called(child, name, id) }
     }

@@ -21,7 +21,7 @@ pub spec fn Tree.depths_after_move(self, top: u64, folder: u64, ids: [u64]) -> S
 
 // Whether two trees have the same nodes, with the same names and in the same places.
 pub spec fn Tree.has_links_of(self, other: Tree) -> Bool {
-  @next_id >= other.next_id
+  @next_serial >= other.next_serial
     and identical(@depths, other.depths)
     and every id: u64 { @nodes.has(id) == other.nodes.has(id) }
     and every id, node in @nodes {
@@ -73,7 +73,7 @@ pub spec fn Tree.gains(self, id: u64, folder: u64, after: Tree) -> Bool {
     and new.children.is_empty()
     and new.access() == narrow(outer.access(), new.entry.body)
     and not new.permitted.is_empty()
-    and after.next_id >= max(@next_id, id + 1)
+    and after.next_serial >= max(@next_serial, id + 1)
     and identical(after.depths, @depths_with(id, folder))
     and every other: u64 { after.nodes.has(other) == (@nodes.has(other) or other == id) }
     and every other, was in @nodes {
@@ -125,7 +125,7 @@ pub spec fn Tree.loses(self, id: u64, after: Tree) -> Bool {
   @nodes.get(id) is some(gone)
     and gone.place is some(place)
     and gone.children.is_empty()
-    and after.next_id == @next_id
+    and after.next_serial == @next_serial
     and identical(after.depths, @depths)
     and every other: u64 {
       after.nodes.has(other) == (@nodes.has(other) and other != id)
@@ -164,7 +164,7 @@ pub proof fn ancestors_remain(before: Tree, after: Tree, id: u64, top: u64) {
 
 // Whether `after` is this tree with a node in another folder, or under another name.
 pub spec fn Tree.moves(self, id: u64, folder: u64, new_name: Text, after: Tree) -> Bool {
-  after.next_id == @next_id
+  after.next_serial == @next_serial
     and every other: u64 { after.nodes.has(other) == @nodes.has(other) }
     and every other, node in after.nodes {
       @nodes.get(other) is some(was)
@@ -278,7 +278,7 @@ pub spec fn Tree.changes_only(self, top: u64, after: Tree) -> Bool {
 
 // Whether `after` is this tree with the devices that a plan gives.
 pub spec fn Tree.adopts(self, plan: [(u64, Access)], after: Tree) -> Bool {
-  after.next_id == @next_id
+  after.next_serial == @next_serial
     and identical(after.depths, @depths)
     and every id: u64 { after.nodes.has(id) == @nodes.has(id) }
     and every id, node in after.nodes {
