@@ -1,8 +1,9 @@
 // Each kind of change, with a device failing at each of its calls.
 
 import homefs { Volume }
-import ../devices { Device, DeviceFailure, Devices }
+import ../devices { DeviceFailure, Devices }
 import ./helpers { format_first, only, rack_of }
+import ./interruptions { Interruption, finishes }
 
 with Devices = rack_of([8, 8, 8, 8, 8])
 
@@ -77,24 +78,16 @@ fn expect_every_call_refused(edit volume: Volume) {
 
 test "once a change has failed on a device, every call is refused until the next mount" {
   change = each(Change.all)
-  for working_calls in 0..1000 {
-    var volume = volume_in_mid_relocation()
-    calls = calls_that_change_devices()
-    Devices.fail_after(working_calls)
-    make(edit volume, change) catch DeviceFailure(_) {
-      Devices.reconnect()
-
-      // A failure while the change was still only reading needs no mount.
-      if calls_that_change_devices() > calls { expect_every_call_refused(edit volume) }
-      expect Volume.mount().relocate() == :done
-      continue
-    }
-
-    expect working_calls > 0 and volume.progress() succeeds
+  var volume = volume_in_mid_relocation(), interruption = Interruption {}
+  has_returned = with Devices = edit interruption { finishes(() => make(edit volume, change)) }
+  if has_returned {
+    expect interruption.working_calls > 0 and volume.progress() succeeds
     return
   }
 
-  panic("{change} should have finished by now")
+  // A failure while the change was still only reading needs no mount.
+  if not interruption.has_only_read { expect_every_call_refused(edit volume) }
+  expect Volume.mount().relocate() == :done
 }
 
 test "a failure that only a read meets leaves the volume usable" {
@@ -106,35 +99,6 @@ test "a failure that only a read meets leaves the volume usable" {
   Devices.reconnect()
   volume.append("/iwi/songs", "!")
   expect volume.read("/iwi/songs") == "waiata!".bytes
-}
-
-// A Rack fails every call from some point on, which would hide a failure that's ignored. This wraps
-// one, and fails a single call, which may have taken effect anyway.
-type Glitch { working_calls: Int, takes_effect: Bool }
-
-fn Glitch.call(edit self, device: Device, work: fn() fails DeviceFailure) {
-  is_failing = @working_calls == 0
-  @working_calls -= 1
-  if @takes_effect or not is_failing { work() }
-  if is_failing { fail DeviceFailure { device } }
-}
-
-Glitch is Devices {
-  forward sizes
-
-  fn read(edit self, device: Device, offset: Size, edit into: [u8]) {
-    @call(device, () => Devices.read(device, offset, edit into))
-  }
-
-  fn write(edit self, device: Device, offset: Size, bytes: [u8]) {
-    @call(device, () => Devices.write(device, offset, bytes))
-  }
-
-  fn wipe(edit self, device: Device, offset: Size, size: Size) {
-    @call(device, () => Devices.wipe(device, offset, size))
-  }
-
-  fn flush(edit self, device: Device) { @call(device, () => Devices.flush(device)) }
 }
 
 // Every name, rule and file below a folder, and every device's standing.
@@ -154,21 +118,18 @@ fn describe(volume: Volume, path: Str = "") -> List<Text> {
 
 test "a single call that fails is reported, and the change is made wholly or not at all" {
   change = each(Change.all)
-  takes_effect = each(false, true)
   var volume = volume_in_mid_relocation()
   before = describe(volume)
-  first_call = calls_that_change_devices() + Devices.read.calls.size
   make(edit volume, change)
-  call_count = calls_that_change_devices() + Devices.read.calls.size - first_call
   after = describe(volume)
 
-  for working_calls in 0..call_count {
-    volume = volume_in_mid_relocation()
-    with Devices = Glitch { working_calls, takes_effect } {
-      expect make(edit volume, change) fails DeviceFailure(_)
-    }
-
-    recovered = describe(Volume.mount())
-    expect recovered == before or recovered == after
+  volume = volume_in_mid_relocation()
+  var interruption = Interruption { fault: each(:lost_call, :lost_reply) }
+  is_reported = with Devices = edit interruption {
+    make(edit volume, change) fails DeviceFailure(_)
   }
+
+  expect is_reported == interruption.has_struck
+  recovered = describe(Volume.mount())
+  expect recovered == after or (is_reported and recovered == before)
 }

@@ -2,10 +2,11 @@
 // entry to damage. A mount has to wipe the first kind, and never the second.
 
 import homefs { Damage, Volume, block_size }
-import ../devices { DeviceFailure, Devices }
+import ../devices { Devices }
 import ../disk/entry { slot_size }
 import ../disk/layout
 import ./helpers { holders, mount_bytes, only, rack_of, raw_bytes, slot_of }
+import ./interruptions { Interruption, finishes }
 
 with Devices = rack_of([8])
 
@@ -51,10 +52,11 @@ test "an entry that's lost in the middle of its own change isn't taken for a rem
   is_removal = each(false, true)
   var volume = Volume.format(1)
   if is_removal { volume.save("/songs", "waiata") }
-  Devices.fail_after(each(0..26))
-  {
-    if is_removal { volume.remove("/songs") } else { volume.save("/songs", "waiata") }
-  } catch DeviceFailure(_) {}
+  _ = with Devices = Interruption {} {
+    finishes(() => {
+      if is_removal { volume.remove("/songs") } else { volume.save("/songs", "waiata") }
+    })
+  }
 
   Devices.cut_power(each(0..3))
   image = raw_bytes(0)
@@ -72,41 +74,33 @@ test "an entry that's lost in the middle of its own change isn't taken for a rem
 test "a save or a stalled removal that's interrupted leaves the file whole or wiped"
     with Devices = rack_of([8, 8, 1]) {
   is_removal = each(false, true)
-  seed = each(0..4)
   contents = "waiata".repeat(block_size / 4)
-  for working_calls in 0..1000 {
-    var volume = Volume.format(1), has_returned = false
-    volume.make_folder("/iwi", only([1]))
-    volume.make_folder("/full", only([2]))
-    volume.save("/full/filler", "")
-    if is_removal {
-      volume.save("/iwi/songs", contents)
-      expect volume.set_rule("/iwi", only([2])) == :stalled(3)
-    }
-
-    forbidden = only([0, if is_removal { 1 } else { 2 }]).list()
-    written = forbidden.sum(device => Devices.bytes_written(device))
-    Devices.fail_after(working_calls)
-    {
-      if is_removal { volume.remove("/iwi/songs") } else { volume.save("/iwi/songs", contents) }
-      has_returned = true
-    } catch DeviceFailure(_) {}
-
-    Devices.cut_power(seed)
-    volume = Volume.mount()
-    is_gone = volume.list("/iwi").is_empty()
-    if is_gone {
-      expect holders("songs") == [] and holders("waiata") == []
-    } else {
-      expect volume.read("/iwi/songs") == contents.bytes
-    }
-
-    expect forbidden.sum(device => Devices.bytes_written(device)) == written + mount_bytes
-    if has_returned {
-      expect is_gone == is_removal
-      return
-    }
+  var volume = Volume.format(1)
+  volume.make_folder("/iwi", only([1]))
+  volume.make_folder("/full", only([2]))
+  volume.save("/full/filler", "")
+  if is_removal {
+    volume.save("/iwi/songs", contents)
+    expect volume.set_rule("/iwi", only([2])) == :stalled(3)
   }
 
-  panic("the change should have finished by now")
+  forbidden = only([0, if is_removal { 1 } else { 2 }]).list()
+  written = forbidden.sum(device => Devices.bytes_written(device))
+  has_returned = with Devices = Interruption {} {
+    finishes(() => {
+      if is_removal { volume.remove("/iwi/songs") } else { volume.save("/iwi/songs", contents) }
+    })
+  }
+
+  Devices.cut_power(each(0..4))
+  volume = Volume.mount()
+  is_gone = volume.list("/iwi").is_empty()
+  if is_gone {
+    expect holders("songs") == [] and holders("waiata") == []
+  } else {
+    expect volume.read("/iwi/songs") == contents.bytes
+  }
+
+  expect forbidden.sum(device => Devices.bytes_written(device)) == written + mount_bytes
+  if has_returned { expect is_gone == is_removal }
 }

@@ -8,6 +8,7 @@ import ../disk/entry { Entry, slot_size }
 import ../disk/records { is_blank }
 import ../disk/transit
 import ./helpers { entry_of, holders, images, listing, only, rack_of, raw_bytes, slot_of }
+import ./interruptions { Interruption, finishes }
 
 with Devices = rack_of([8, 8, 8])
 
@@ -46,53 +47,45 @@ fn expect_only_news(volume: Volume) {
 }
 
 test "a mount wipes all that's below a folder in transit, even if it's interrupted at any call" {
-  seed = each(none, 0, 1, 2, 3)
-  for working_calls in 0..1000 {
-    _ = sample()
-    take_out_iwi()
-    Devices.fail_after(working_calls)
-    has_returned = Volume.mount() succeeds
-    if seed is some(loss) { Devices.cut_power(loss + working_calls) } else { Devices.reconnect() }
-    expect_only_news(Volume.mount())
-    if has_returned { return }
+  _ = sample()
+  take_out_iwi()
+  var interruption = Interruption {}
+  _ = with Devices = edit interruption {
+    finishes(() => { _ = Volume.mount() })
   }
 
-  panic("the mount should have finished by now")
+  if each(none, 0, 1, 2, 3) is some(loss) { Devices.cut_power(loss + interruption.working_calls) }
+  expect_only_news(Volume.mount())
 }
 
 test "a removal that's interrupted at any call leaves the whole folder, or none of it" {
-  seed = each(none, 0, 1, 2, 3)
-  for working_calls in 0..1000 {
-    var volume = sample()
-    before = volume.audit()
-    written = Devices.bytes_written(1) + Devices.bytes_written(2)
-    Devices.fail_after(working_calls)
-    has_returned = volume.remove_all("/iwi") succeeds
-    if seed is some(loss) { Devices.cut_power(loss + working_calls) } else { Devices.reconnect() }
-
-    volume = Volume.mount()
-    if volume.info("/iwi") succeeds {
-      expect not has_returned and volume.audit() == before
-      expect volume.read("/iwi/songs") == "waiata".bytes and volume.list("/iwi/tapu").size == 2
-      expect volume.read("/iwi/tapu/prayers") == prayers.bytes
-      expect volume.remove_all("/iwi") == Removed { files: 2, folders: 3, blocks: 5 }
-    }
-
-    expect_only_news(volume)
-    expect Devices.bytes_written(1) + Devices.bytes_written(2) == written
-    if has_returned { return }
+  var volume = sample(), interruption = Interruption {}
+  before = volume.audit()
+  written = Devices.bytes_written(1) + Devices.bytes_written(2)
+  has_returned = with Devices = edit interruption {
+    finishes(() => { _ = volume.remove_all("/iwi") })
   }
 
-  panic("the removal should have finished by now")
+  if each(none, 0, 1, 2, 3) is some(loss) { Devices.cut_power(loss + interruption.working_calls) }
+  volume = Volume.mount()
+  if volume.info("/iwi") succeeds {
+    expect not has_returned and volume.audit() == before
+    expect volume.read("/iwi/songs") == "waiata".bytes and volume.list("/iwi/tapu").size == 2
+    expect volume.read("/iwi/tapu/prayers") == prayers.bytes
+    expect volume.remove_all("/iwi") == Removed { files: 2, folders: 3, blocks: 5 }
+  }
+
+  expect_only_news(volume)
+  expect Devices.bytes_written(1) + Devices.bytes_written(2) == written
 }
 
 test "an interrupted removal of a file never reads its contents as a directory" {
   var volume = sample()
   slot = slot_of("news")
   volume.save("/forgery", entry_of("news").encode())
-  Devices.fail_after(each(0..20))
-  _ = volume.remove_all("/forgery") succeeds
-  Devices.reconnect()
+  _ = with Devices = Interruption {} {
+    finishes(() => { _ = volume.remove_all("/forgery") })
+  }
 
   Devices.wipe(slot.device, slot.offset, slot_size)
   expect Volume.mount() fails Damage.inconsistent
