@@ -1,6 +1,7 @@
 import ../simulator { Rack }
 import ./layout { measure }
 import ./records
+import ../tests/interruptions { Interruption, finishes }
 
 test "erasing leaves nothing but the count of mounts"
     with Devices = Rack.from_images(List.filled(2, List.filled(9000, u8(7)))) {
@@ -15,8 +16,10 @@ test "erasing leaves nothing but the count of mounts"
 
 test "erasing touches nothing else until every label has gone"
     with Devices = Rack.from_images(List.filled(2, List.filled(9000, u8(7)))) {
-  Devices.fail_after(each(0..=15))
-  _ = erase(measure()) succeeds
+  _ = with Devices = Interruption {} {
+    finishes(() => { _ = erase(measure()) })
+  }
+
   Devices.cut_power(each(0..3))
   expect [0, 1].all(device => not Devices.image(device)[label_size..].has(0))
     or [0, 1].all(device => records.is_blank(Devices.image(device)[..label_size]))

@@ -1,40 +1,35 @@
-import ../devices { DeviceFailure }
 import ../simulator { Rack }
+import ../tests/interruptions { Interruption, finishes }
 
 const old_slot = Slot { device: 0, offset: 5000 }
 const new_slot = Slot { device: 1, offset: 6000 }
 const old_bytes = [u8('o'); slot_size]
 const new_bytes = [u8('n'); slot_size]
 
-fn rack_with(slot: Slot, bytes: [u8]) -> Rack {
+fn images_with(slot: Slot, bytes: [u8]) -> List<List<u8>> {
   var images = List.filled(2, List.filled(layout.device_size(1), u8(0)))
   images[slot.device][slot.offset..slot.offset + slot_size].copy_from(bytes)
-  Rack.from_images(images)
+  images
 }
 
-fn are_same(a: Rack, b: Rack) -> Bool { a.image(0) == b.image(0) and a.image(1) == b.image(1) }
+fn rack_with(slot: Slot, bytes: [u8]) -> Rack { Rack.from_images(images_with(slot, bytes)) }
 
-test "an entry moves wholly or not at all, and the device that it leaves is never written" {
-  var rack = rack_with(old_slot, old_bytes), has_returned = false
-  own = with Devices = edit rack { disks.as_found() }
-  rack.fail_after(each(0..=9))
-  with Devices = edit rack {
-    {
-      fill(own, DeviceSet.of([1]), new_slot, new_bytes, old_slot)
-      has_returned = true
-    } catch DeviceFailure(_) {}
+test "an entry moves wholly or not at all, and the device that it leaves is never written"
+    with Devices = rack_with(old_slot, old_bytes) {
+  own = disks.as_found()
+  has_returned = with Devices = Interruption {} {
+    finishes(() => fill(own, DeviceSet.of([1]), new_slot, new_bytes, old_slot))
   }
 
-  rack.cut_power(each(0..8))
-  with Devices = edit rack {
-    foreseen = peek(new_slot)
-    recover(layout.measure())
-    expect peek(new_slot) == foreseen
-  }
+  Devices.cut_power(each(0..8))
+  foreseen = peek(new_slot)
+  recover(layout.measure())
+  expect peek(new_slot) == foreseen
 
-  expect are_same(rack, rack_with(new_slot, new_bytes))
-    or (not has_returned and are_same(rack, rack_with(old_slot, old_bytes)))
-  expect rack.bytes_written(0) == 0
+  images = [copy Devices.image(0), copy Devices.image(1)]
+  expect images == images_with(new_slot, new_bytes)
+    or (not has_returned and images == images_with(old_slot, old_bytes))
+  expect Devices.bytes_written(0) == 0
 }
 
 // That's how the first format removed an entry.

@@ -1,6 +1,7 @@
 import random
 import ../devices { DeviceFailure }
 import ../simulator { Rack }
+import ../tests/interruptions { Interruption, finishes }
 
 with Devices = Rack.new([layout.device_size(1)])
 
@@ -26,11 +27,12 @@ test "a lease outlasts a power cut, and damage to either copy doesn't turn the c
   for lease in earlier { expect not lease.is_current() }
 }
 
-test "two attempts that fail before their flushes can't leave both copies torn" {
+test "two attempts that are interrupted can't leave both copies torn" {
   earlier = [Lease.acquire(), Lease.acquire()]
   for _ in 0..2 {
-    Devices.fail_after(each(0..5))
-    expect Lease.acquire() fails DeviceFailure(_)
+    _ = with Devices = Interruption {} {
+      finishes(() => { _ = Lease.acquire() })
+    }
   }
 
   Devices.cut_power(each(0..20))

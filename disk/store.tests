@@ -1,6 +1,6 @@
 import random
-import ../devices { DeviceFailure }
 import ../simulator { Rack }
+import ../tests/interruptions { Interruption, finishes }
 
 const both = DeviceSet.of([0, 1])
 const first_tag = Tag { owner: 7, index: 2, version: 5 }
@@ -58,26 +58,22 @@ test "damage to a block, a tag or a seal is reported" with Devices = new_rack() 
   expect reopened.survey() fails Damage.bad_bytes(0, place.tag_offset(1))
 }
 
-test "after a power cut, sealed blocks are whole and every stray byte is in an unsealed one" {
-  var rack = new_rack()
-  var interrupted = with Devices = edit rack { new_store() }
-  rack.fail_after(each(0..26))
-  with Devices = edit rack {
-    interrupted.release(interrupted.put(both, first_tag, sample)) catch DeviceFailure(_) {}
+test "after a power cut, sealed blocks are whole and every stray byte is in an unsealed one"
+    with Devices = new_rack() {
+  var interrupted = new_store()
+  _ = with Devices = Interruption {} {
+    finishes(() => interrupted.release(interrupted.put(both, first_tag, sample)))
   }
 
-  rack.cut_power(each(0..6))
-  with Devices = edit rack {
-    var store = new_store()
-    survey = store.survey()
-    for found in survey.whole {
-      expected = sample.chunk_up_to(Int(found.tag.index - first_tag.index), block_size)
-      expect store.get([found.address], expected.size) == expected
-    }
-
-    unsealed = survey.unsealed.map(block => block.address)
-    store.release(unsealed + survey.whole.map(found => found.address))
+  Devices.cut_power(each(0..6))
+  var store = new_store()
+  survey = store.survey()
+  for found in survey.whole {
+    expected = sample.chunk_up_to(Int(found.tag.index - first_tag.index), block_size)
+    expect store.get([found.address], expected.size) == expected
   }
 
-  expect records.is_blank(rack.image(0)) and records.is_blank(rack.image(1))
+  unsealed = survey.unsealed.map(block => block.address)
+  store.release(unsealed + survey.whole.map(found => found.address))
+  expect records.is_blank(Devices.image(0)) and records.is_blank(Devices.image(1))
 }

@@ -1,5 +1,5 @@
-import ../devices { DeviceFailure }
 import ../simulator { Rack }
+import ../tests/interruptions { Interruption, finishes }
 
 const old_slot = Slot { device: 0, offset: 5000 }
 
@@ -20,13 +20,10 @@ test "a removal from a forbidden device writes only to a permitted one, and leav
 }
 
 test "a creation's entry is durable once it has been made, and is wiped even if it's torn" {
-  var has_returned = false
   own = disks.as_found()
-  Devices.fail_after(each(0..=3))
-  {
-    _ = begin_creation(own, DeviceSet.of([1]), 7)
-    has_returned = true
-  } catch DeviceFailure(_) {}
+  has_returned = with Devices = Interruption {} {
+    finishes(() => { _ = begin_creation(own, DeviceSet.of([1]), 7) })
+  }
 
   Devices.cut_power(each(0..8))
   found = owners()

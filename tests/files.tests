@@ -1,7 +1,8 @@
 import homefs { Damage, Volume, block_size }
 import random
-import ../devices { DeviceFailure, Devices }
+import ../devices { Devices }
 import ./helpers { holders, only, rack_of, raw_bytes }
+import ./interruptions { Interruption, finishes }
 
 with Devices = rack_of([10, 10, 10])
 
@@ -84,8 +85,7 @@ test "what's overwritten, cut off or removed is wiped" {
 test "a save that's interrupted leaves the old contents or the new, and no trace of the other" {
   var volume = Volume.format(1)
   volume.save("/file", "older".repeat(1000))
-  Devices.fail_after(each(0..21))
-  volume.save("/file", "newer") catch DeviceFailure(_) {}
+  _ = with Devices = Interruption {} { finishes(() => volume.save("/file", "newer")) }
   Devices.cut_power(each(0..3))
 
   contents = Volume.mount().read("/file")

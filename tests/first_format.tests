@@ -3,8 +3,9 @@
 
 import codec
 import homefs { Damage, Volume }
-import ../devices { DeviceFailure, Devices }
+import ../devices { Devices }
 import ./helpers { holders, listing, rack_of, slot_of, used_disk }
+import ./interruptions { Interruption, finishes }
 
 with Devices = rack_of([8])
 
@@ -82,8 +83,10 @@ test "one that lost power in a save mounts too, even if its first mount is inter
   is_committed = each(false, true)
   if is_committed { restore(journal_entry) }
 
-  Devices.fail_after(each(0..42))
-  { _ = Volume.mount() } catch DeviceFailure(_) {}
+  _ = with Devices = Interruption {} {
+    finishes(() => { _ = Volume.mount() })
+  }
+
   Devices.cut_power(each(0..3))
 
   var volume = Volume.mount()

@@ -3,19 +3,18 @@ import random
 import ../devices { DeviceFailure, Devices }
 import ../simulator { Rack }
 import ./helpers { blank_disk, holders, only, rack_of, raw_bytes }
+import ./interruptions { Interruption, finishes }
 
 with Devices = rack_of(List.filled(each(1, 2), 3))
 
 test "an interrupted format leaves the old volume whole, an empty one, or none" {
-  var earlier = Volume.format(1), has_returned = false
+  var earlier = Volume.format(1)
   earlier.make_folder("/iwi", only([Devices.sizes().size - 1]))
   earlier.save("/iwi/songs", "waiata")
 
-  Devices.fail_after(each(0..68))
-  {
-    _ = Volume.format(1)
-    has_returned = true
-  } catch DeviceFailure(_) {}
+  has_returned = with Devices = Interruption {} {
+    finishes(() => { _ = Volume.format(1) })
+  }
 
   Devices.cut_power(each(0..6))
 

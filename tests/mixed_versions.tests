@@ -8,6 +8,7 @@ import ../disk/journal
 import ../disk/layout { tag_size }
 import ../simulator { Rack }
 import ./helpers { entry_of, images, only, rack_of, raw_bytes, slot_of }
+import ./interruptions { Interruption, finishes }
 
 with Devices = rack_of([10])
 
@@ -33,9 +34,7 @@ fn mount_and_read(disks: List<List<u8>>) -> List<u8>? {
 test "a seal that's zeroed after a power cut doesn't mix a file's old and new contents" {
   var volume = Volume.format(1)
   volume.save("/file", all_a)
-  working_calls = each(0..=19)
-  Devices.fail_after(working_calls)
-  expect (volume.save("/file", all_b) succeeds) == (working_calls == 19)
+  _ = with Devices = Interruption {} { finishes(() => volume.save("/file", all_b)) }
   Devices.cut_power(each(0..3))
 
   var disks = images()

@@ -1,6 +1,7 @@
 import homefs { Volume }
-import ../devices { DeviceFailure, Devices }
+import ../devices { Devices }
 import ./helpers { holders, only, rack_of }
+import ./interruptions { Interruption, finishes }
 
 with Devices = rack_of([8, 8, 8])
 
@@ -53,8 +54,10 @@ test "moves that make no sense, or would leave a folder no device, are refused" 
 
 test "a move that's interrupted leaves the folder in exactly one place" {
   var volume = volume_with_taonga()
-  Devices.fail_after(each(0..17))
-  _ = volume.move("/open/taonga", "/home/taonga") catch DeviceFailure(_) { :done }
+  _ = with Devices = Interruption {} {
+    finishes(() => { _ = volume.move("/open/taonga", "/home/taonga") })
+  }
+
   Devices.cut_power(each(0..4))
 
   volume = Volume.mount()

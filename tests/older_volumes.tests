@@ -1,8 +1,9 @@
 // A program that mounts again may still hold the Volume that it had before.
 
 import homefs { Volume }
-import ../devices { DeviceFailure, Devices }
+import ../devices { Devices }
 import ./helpers { blank_disk, holders, images, only, rack_of, used_disk }
+import ./interruptions { Interruption, finishes }
 
 with Devices = rack_of([10, 10])
 
@@ -136,9 +137,12 @@ test "an older volume answers from what it last knew, where that takes no device
 
 test "after a mount that fails at any call, an older volume is refused or loses nothing" {
   var older = volume_with_songs()
-  Devices.fail_after(each(0..38))
-  _ = Volume.mount() catch DeviceFailure(_) {
-    if each(true, false) { Devices.cut_power(each(0..4)) } else { Devices.reconnect() }
+  has_returned = with Devices = Interruption {} {
+    finishes(() => { _ = Volume.mount() })
+  }
+
+  if not has_returned {
+    if each(true, false) { Devices.cut_power(each(0..4)) }
     is_saved = older.save("/iwi/new", "karakia") succeeds
     expect is_saved or older.read("/iwi/songs") fails :needs_mount
 
@@ -149,11 +153,7 @@ test "after a mount that fails at any call, an older volume is refused or loses 
     } else {
       holders("karakia") == []
     }
-
-    expect older.read("/iwi/songs") fails :needs_mount
-    return
   }
 
-  Devices.reconnect()
   expect older.read("/iwi/songs") fails :needs_mount
 }

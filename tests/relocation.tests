@@ -1,6 +1,7 @@
 import homefs { Volume, block_size }
-import ../devices { DeviceFailure, Devices }
+import ../devices { Devices }
 import ./helpers { holders, mount_bytes, only, rack_of, raw_bytes, whole_blocks_on }
+import ./interruptions { Interruption, finishes }
 
 with Devices = rack_of([10, 10, 10])
 
@@ -122,8 +123,10 @@ test "a relocation survives a power cut at any point" {
   var volume = volume_with_songs()
   _ = volume.set_rule("/iwi", only([1]))
   written = Devices.bytes_written(0)
-  Devices.fail_after(each(0..27))
-  _ = volume.relocate() catch DeviceFailure(_) { :done }
+  _ = with Devices = Interruption {} {
+    finishes(() => { _ = volume.relocate() })
+  }
+
   Devices.cut_power(each(0..3))
 
   volume = Volume.mount()
@@ -141,9 +144,11 @@ test "a mount keeps every block that an interrupted relocation had copied" {
   volume.make_folder("/iwi", only([source]))
   volume.save("/iwi/songs", blocks_of("waiata", 3))
   _ = volume.set_rule("/iwi", only([target]))
-  Devices.fail_after(each(0..27))
-  _ = volume.relocate() catch DeviceFailure(_) { :done }
-  if each(true, false) { Devices.cut_power(each(0..3)) } else { Devices.reconnect() }
+  _ = with Devices = Interruption {} {
+    finishes(() => { _ = volume.relocate() })
+  }
+
+  if each(true, false) { Devices.cut_power(each(0..3)) }
 
   copied = whole_blocks_on(target)
   volume = Volume.mount()

@@ -3,10 +3,11 @@
 
 import codec
 import homefs { Volume }
-import ../devices { Device, DeviceFailure, Devices, Standing }
+import ../devices { Device, Devices, Standing }
 import ../disk/records { is_blank }
 import ../simulator { Rack }
 import ./helpers { listing, rack_of, raw_bytes, used_disk }
+import ./interruptions { Interruption, finishes }
 
 // /iwi has the rule {1}, and holds /iwi/songs with "waiata" in it. /news has "pānui".
 const sample: List<(Device, Size, Text)> = [
@@ -56,8 +57,6 @@ table Change | before: Standing? | after: Standing? {
   remove     | :retiring         | none
 }
 
-const most_calls = 15
-
 fn make(edit volume: Volume, change: Change) {
   match change {
     :join => { _ = volume.join(:shared) }
@@ -79,25 +78,17 @@ test "full devices of the second format mount as shared, and stay in that format
 
 test "joining, retiring and removing each happen wholly or not at all, and can be tried again" {
   change = each(Change.all)
-  var volume = Volume.mount(), has_returned = false
+  var volume = Volume.mount(), interruption = Interruption {}
   for earlier in Change.all[..Int(change)] { make(edit volume, earlier) }
 
-  working_calls = each(0..=most_calls)
-  Devices.fail_after(working_calls)
-  {
-    make(edit volume, change)
-    has_returned = true
-  } catch DeviceFailure(_) {
-    expect working_calls < most_calls
-  }
-
-  if each(true, false) { Devices.cut_power(each(0..8)) } else { Devices.reconnect() }
+  has_returned = with Devices = edit interruption { finishes(() => make(edit volume, change)) }
+  if each(true, false) { Devices.cut_power(each(0..8)) }
   standing = check(Volume.mount())
   expect standing == change.after or (standing == change.before and not has_returned)
   expect is_open_to_earlier_packages() == (change == :join and standing is none)
 
   // What that mount found is durable.
-  Devices.cut_power(working_calls)
+  Devices.cut_power(interruption.working_calls)
   volume = Volume.mount()
   expect check(volume) == standing
 
@@ -109,11 +100,12 @@ test "joining, retiring and removing each happen wholly or not at all, and can b
 test "a removal that's interrupted, and then its mount, never needs a disk that has gone" {
   var volume = Volume.mount()
   for change in Change.all[..2] { make(edit volume, change) }
-  Devices.fail_after(each(0..=most_calls))
-  make(edit volume, :remove) catch DeviceFailure(_) {}
+  _ = with Devices = Interruption {} { finishes(() => make(edit volume, :remove)) }
   Devices.cut_power(each(0..2))
-  Devices.fail_after(each(4..=19))
-  { _ = Volume.mount() } catch DeviceFailure(_) {}
+  _ = with Devices = Interruption {} {
+    finishes(() => { _ = Volume.mount() })
+  }
+
   Devices.cut_power(2)
 
   volume = Volume.mount()
