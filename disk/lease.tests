@@ -1,7 +1,6 @@
 import random
-import ../devices { DeviceFailure }
 import ../simulator { Rack }
-import ../tests/interruptions { Interruption, finishes }
+import ../tests/interruptions { Interruption, draw_point, finishes }
 
 with Devices = Rack.new([layout.device_size(1)])
 
@@ -10,8 +9,8 @@ test "a lease that has been followed by another never comes back, however many a
 ) {
   var rng = random.new(seed), latest = Lease.acquire(), ended = List<Lease>()
   for _ in 0..30 {
-    Devices.fail_after(rng.below(9))
-    { ended.push(replace(edit latest, Lease.acquire())) } catch DeviceFailure(_) {}
+    Devices.fail_after(draw_point(edit rng, usual: 9))
+    _ = finishes(() => ended.push(replace(edit latest, Lease.acquire())))
     if rng.chance(0.8) { Devices.cut_power(rng.below(1000)) } else { Devices.reconnect() }
     for lease in ended { expect not lease.is_current() }
   }

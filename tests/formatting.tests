@@ -3,7 +3,7 @@ import random
 import ../devices { DeviceFailure, Devices }
 import ../simulator { Rack }
 import ./helpers { blank_disk, holders, only, rack_of, raw_bytes }
-import ./interruptions { Interruption, finishes }
+import ./interruptions { Interruption, draw_point, finishes }
 
 with Devices = rack_of(List.filled(each(1, 2), 3))
 
@@ -54,7 +54,7 @@ test "a format stops each volume that any of its disks belonged to, whatever cam
     var disks =
       rng.sample(List.filled_by(shelf.size, at => Size(at)).last_items(4), min(shelf.size, 2))
     var rack = Rack.from_images(disks.map(at => copy shelf[at]))
-    if rng.chance(0.4) { rack.fail_after(rng.below(80)) }
+    if rng.chance(0.4) { rack.fail_after(draw_point(edit rng, usual: 80)) }
     made = with Devices = edit rack {
       some(Volume.format(1)) catch DeviceFailure(_) { none }
     }

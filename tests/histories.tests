@@ -11,6 +11,7 @@ import ../simulator { Rack }
 import ./helpers {
   blank_disk, format_first, images, rack_of, raw_bytes, used_disk, whole_blocks_on,
 }
+import ./interruptions { draw_point, finishes }
 import ./model { Item, Model, Rule, Step, device_count, first_count, parent_of }
 
 const capacities = [5, 6, 8, 9, 4, 7]
@@ -56,15 +57,14 @@ test "a failure at any point leaves the state before the step or after it" (seed
   for _ in 0..100 {
     step = author.next_step(model)
     first_write = Devices.write.calls.size
-    working_calls = author.rng.below(45)
+    working_calls = draw_point(edit author.rng, usual: 45)
     Devices.fail_after(working_calls)
     refusal = try_step(edit volume, step) catch DeviceFailure(_) {
       // The power may or may not have failed too, and the mount itself may be interrupted.
       loop {
         if author.rng.chance(0.7) { Devices.cut_power(author.rng.below(1000)) }
-        Devices.fail_after(author.rng.below(100))
-        volume = Volume.mount() catch DeviceFailure(_) { continue }
-        break
+        Devices.fail_after(draw_point(edit author.rng, usual: 100))
+        if finishes(() => { volume = Volume.mount() }) { break }
       }
 
       // This shows whether the mount left anything that wasn't durable.
@@ -109,14 +109,8 @@ test "of all the volumes that a program holds, only the latest uses the devices"
         (model, may_be_stopped) = (Model {}, false)
       }
       1..=12 => {
-        if author.rng.chance(0.5) { Devices.fail_after(author.rng.below(80)) }
-        {
-          older.push(replace(edit volume, Volume.mount()))
-          may_be_stopped = false
-        } catch DeviceFailure(_) {
-          may_be_stopped = true
-        }
-
+        if author.rng.chance(0.5) { Devices.fail_after(draw_point(edit author.rng, usual: 80)) }
+        may_be_stopped = not finishes(() => older.push(replace(edit volume, Volume.mount())))
         Devices.reconnect()
       }
       13..=20 => Devices.cut_power(author.rng.below(1000))

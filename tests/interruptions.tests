@@ -3,9 +3,12 @@
 //   has_returned = with Devices = Interruption {} { finishes(() => volume.save(path, bytes)) }
 //
 // The test is then run once for each of those calls, and once more with no interruption. Nothing
-// counts the calls, so no test can stop short of the last. A random test draws just one point
-// instead, with `Rack.fail_after`.
+// counts the calls, so no test can stop short of the last. A random test tries just one point:
+//
+//   Devices.fail_after(draw_point(edit rng, usual: 30))
+//   has_returned = finishes(() => volume.save(path, bytes))
 
+import random { Rng }
 import ../devices { Device, DeviceFailure, Devices }
 
 pub type Fault =
@@ -56,6 +59,14 @@ pub Interruption is Devices {
   }
 
   fn flush(edit self, device: Device) { @change(device, () => Devices.flush(device)) }
+}
+
+// How many calls to let through. It's mostly fewer than `usual`, but it has no limit, so work that
+// comes to make more calls can still be interrupted at its last.
+pub fn draw_point(edit rng: Rng, usual: Size) -> Size {
+  var calls = rng.below(usual)
+  while rng.chance(0.1) { calls += rng.below(usual) }
+  calls
 }
 
 // Returns false if an outage cuts the work off. Any other failure fails the test.

@@ -7,6 +7,7 @@ import ../disk/layout
 import ../disk/records { is_blank }
 import ../simulator { Rack }
 import ./helpers { filling, format_first, holders, images, listing, only, rack_of, used_disk }
+import ./interruptions { draw_point }
 
 with Devices = rack_of([10])
 
@@ -145,7 +146,7 @@ fn disk_after_power_cut(edit rng: Rng) -> List<u8> {
     volume.make_folder("/iwi", only([2]))
   }
 
-  rack.fail_after(rng.below(70))
+  rack.fail_after(draw_point(edit rng, usual: 70))
   with Devices = edit rack {
     if volume.save("/iwi/karakia", "waiata") succeeds { _ = volume.remove_all("/iwi") succeeds }
   }

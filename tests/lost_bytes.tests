@@ -3,10 +3,11 @@
 
 import homefs { Damage, Volume }
 import random { Rng }
-import ../devices { DeviceFailure, Devices }
+import ../devices { Devices }
 import ../disk/entry { slot_size }
 import ../disk/layout
 import ./helpers { only, rack_of, raw_bytes, slot_of }
+import ./interruptions { draw_point, finishes }
 
 const capacity = 40
 
@@ -87,10 +88,10 @@ test "a mount is refused just if a lost entry had blocks, whatever else was goin
   volume.save("/<other name>", "<other contents>")
 
   // This may be interrupted, and then it leaves blocks that the mount does have to wipe.
-  Devices.fail_after(rng.below(34))
-  {
+  Devices.fail_after(draw_point(edit rng, usual: 34))
+  _ = finishes(() => {
     if rng.chance(0.5) { volume.remove("/<other name>") } else { volume.save("/extra", "haka") }
-  } catch DeviceFailure(_) {}
+  })
 
   Devices.cut_power(rng.below(1000))
   paths = texts.entry_list()
@@ -122,10 +123,12 @@ test "once a change has returned or a mount has dealt with it, its entry is prot
   is_removal = rng.chance(0.5)
   if is_removal { volume.save("/songs", "waiata") }
 
-  Devices.fail_after(rng.below(34))
-  {
+  Devices.fail_after(draw_point(edit rng, usual: 34))
+  has_returned = finishes(() => {
     if is_removal { volume.remove("/songs") } else { volume.save("/songs", "waiata") }
-  } catch DeviceFailure(_) {
+  })
+
+  if not has_returned {
     if rng.chance(0.5) { Devices.cut_power(rng.below(1000)) } else { Devices.reconnect() }
     volume = Volume.mount()
   }

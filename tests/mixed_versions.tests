@@ -8,7 +8,7 @@ import ../disk/journal
 import ../disk/layout { tag_size }
 import ../simulator { Rack }
 import ./helpers { entry_of, images, only, rack_of, raw_bytes, slot_of }
-import ./interruptions { Interruption, finishes }
+import ./interruptions { Interruption, draw_point, finishes }
 
 with Devices = rack_of([10])
 
@@ -121,7 +121,7 @@ test "whichever block is damaged after any interrupted change, a mount is refuse
   var rng = random.new(seed), volume = Volume.format(1)
   volume.save("/file", all_a)
   for _ in 0..rng.below(4) { change_file(edit volume, edit rng) }
-  Devices.fail_after(rng.below(40))
+  Devices.fail_after(draw_point(edit rng, usual: 40))
   _ = change_file(edit volume, edit rng) succeeds
   Devices.cut_power(rng.below(1000))
 
@@ -154,7 +154,7 @@ test "whichever older image is put back, a file is one that was saved, or the mo
   var saved: List<List<u8>> = [all_a], backups: List<List<List<u8>>> = [images()]
   for _ in 0..8 {
     // An image that's saved before the next mount may hold a draft, which was never the file's.
-    if rng.chance(0.3) { Devices.fail_after(rng.below(20)) }
+    if rng.chance(0.3) { Devices.fail_after(draw_point(edit rng, usual: 20)) }
     is_changed = change_file(edit volume, edit rng) succeeds
     Devices.cut_power(rng.below(1000))
     backups.push(images())
