@@ -15,7 +15,7 @@ const file_code: u8 = 1
 const folder_code: u8 = 2
 const id_at = 2
 const body_at = 10
-const name_at = 26
+pub const name_at = 26
 const fingerprint_at = name_at + max_name_size
 
 // Each change to a file raises its version. Blocks of a later version than the entry's are drafts.

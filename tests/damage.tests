@@ -1,31 +1,24 @@
 import homefs { BadDevices, Damage, Volume, block_size }
 import ../devices { Devices }
-import ../disk/entry { Entry, FileState, slot_size }
+import ../disk/entry { Entry, FileState, name_at, slot_size }
 import ../disk/layout { root_offset }
-import ./helpers { entry_of, holders, only, rack_of, raw_bytes, uncounted_bytes }
+import ./helpers {
+  entry_of, holders, images, locate, only, rack_of, raw_bytes, slot_of, uncounted_bytes,
+  volume_with_songs,
+}
 
 with Devices = rack_of([8])
 
-fn make_sample() {
-  var volume = Volume.format(1)
-  volume.make_folder("/iwi", only([0]))
-  volume.save("/iwi/songs", "waiata")
-}
-
-fn offset_of(text: Str) -> Size {
-  raw_bytes(0).find_bytes(text) else panic("it's in the sample")
-}
-
 test "blank devices can't be mounted, and formatting wipes an old volume" {
   expect Volume.mount() fails BadDevices.not_formatted(0)
-  make_sample()
+  _ = volume_with_songs(0)
   expect Volume.format(2).list("/").is_empty() and holders("waiata") == []
 }
 
 test "a mount refuses a damaged or lost entry, and doesn't wipe what it led to" {
-  make_sample()
-  slot = offset_of("iwi") - 26
-  Devices.write(0, offset_of("iwi"), "I")
+  _ = volume_with_songs(0)
+  slot = slot_of("iwi").offset
+  Devices.write(0, slot + name_at, "I")
   expect Volume.mount() fails Damage.bad_bytes(0, slot)
 
   Devices.wipe(0, slot, slot_size)
@@ -34,7 +27,7 @@ test "a mount refuses a damaged or lost entry, and doesn't wipe what it led to" 
 }
 
 test "a mount refuses a device whose seals have been zeroed, and doesn't wipe its blocks" {
-  make_sample()
+  _ = volume_with_songs(0)
   Devices.wipe(0, layout.measure()[0].seal_offset(0), 8)
   damaged = raw_bytes(0)
   expect Volume.mount() fails Damage.inconsistent
@@ -54,7 +47,7 @@ test "a mount doesn't wipe the unsealed files of a directory that has lost its t
 }
 
 test "no flipped bit makes a mount give wrong answers or destroy anything" {
-  make_sample()
+  _ = volume_with_songs(0)
   original = raw_bytes(0)
   uncounted = uncounted_bytes()
   for offset, byte in original {
@@ -76,8 +69,8 @@ test "no flipped bit makes a mount give wrong answers or destroy anything" {
 
 test "a damaged block doesn't hold up a relocation, and is still known to be damaged"
     with Devices = rack_of([8, 8]) {
-  make_sample()
-  Devices.write(0, offset_of("waiata"), "W")
+  _ = volume_with_songs(0)
+  Devices.write(0, locate("waiata").1, "W")
   var volume = Volume.mount()
   _ = volume.set_rule("/iwi", only([1]))
   expect volume.relocate() == :done and holders("Waiata") == [1]
@@ -89,8 +82,8 @@ type Forgery = repeated_name | bad_name | repeated_id | last_id | no_device_left
 
 test "a mount refuses entries that don't make a tree, and changes nothing"
     with Devices = rack_of([8, 8]) {
-  make_sample()
-  beside_songs = offset_of("songs") - 26 + slot_size
+  _ = volume_with_songs(0)
+  beside_songs = slot_of("songs").offset + slot_size
   fair = Entry { id: 9, name: "hapū", body: :folder(none) }
   Devices.write(0, beside_songs, fair.encode())
   expect Volume.mount().list("/iwi").size == 2
@@ -105,16 +98,16 @@ test "a mount refuses entries that don't make a tree, and changes nothing"
   }
 
   Devices.write(0, beside_songs, forged.encode())
-  images = [raw_bytes(0), raw_bytes(1)]
+  before = images()
   expect Volume.mount() fails Damage.inconsistent
-  expect [raw_bytes(0), raw_bytes(1)] == images
+  expect images() == before
 }
 
 test "a mount refuses a root that has another id, or is a file" {
   // With one owner of blocks, nothing else looks wrong, and the root's directory would be wiped.
   var volume = Volume.format(1)
   volume.make_folder("/iwi")
-  if each(true, false) { make_sample() }
+  if each(true, false) { _ = volume_with_songs(0) }
   forged = each(
     Entry { id: 10, name: "", body: :folder(none) },
     Entry { id: 0, name: "", body: :file(FileState {}) },
@@ -126,10 +119,9 @@ test "a mount refuses a root that has another id, or is a file" {
 }
 
 test "a mount refuses a file whose entry is older than one of its blocks, and has no other" {
-  make_sample()
-  var volume = Volume.mount()
+  var volume = volume_with_songs(0)
   volume.resize("/iwi/songs", 2 * block_size)
-  slot = offset_of("songs") - 26
+  slot = slot_of("songs").offset
   earlier = copy raw_bytes(0)[slot..][..slot_size]
   volume.write_at("/iwi/songs", block_size, "haka")
 

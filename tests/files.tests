@@ -1,7 +1,7 @@
 import homefs { Damage, Volume, block_size }
 import random
 import ../devices { Devices }
-import ./helpers { holders, only, rack_of, raw_bytes }
+import ./helpers { blocks_of, holders, images, locate, only, rack_of }
 import ./interruptions { Interruption, finishes }
 
 with Devices = rack_of([10, 10, 10])
@@ -40,13 +40,13 @@ test "when the permitted devices are full, nothing spills onto the others" {
   var volume = Volume.format(1)
   volume.make_folder("/iwi", only([1, 2]))
   written = Devices.bytes_written(0)
-  volume.save("/iwi/songs", "waiata..".repeat(19 * block_size / 8))
+  volume.save("/iwi/songs", blocks_of("waiata", 19))
 
-  images = [raw_bytes(1), raw_bytes(2)]
+  before = images()
   expect volume.save("/iwi/more", "x") fails :no_space
   expect volume.append("/iwi/songs", "x") fails :no_space
   expect volume.write_at("/iwi/songs", 0, "x") fails :no_space
-  expect [raw_bytes(1), raw_bytes(2)] == images
+  expect images() == before
 
   volume.remove("/iwi/songs")
   volume.save("/iwi/more", "x")
@@ -56,7 +56,7 @@ test "when the permitted devices are full, nothing spills onto the others" {
 test "a change needs room only for the blocks that it touches" {
   var volume = Volume.format(1)
   volume.make_folder("/iwi", only([1]))
-  volume.save("/iwi/songs", "waiata..".repeat(8 * block_size / 8))
+  volume.save("/iwi/songs", blocks_of("waiata", 8))
   expect volume.write_at("/iwi/songs", 7 * block_size - 1, "xx") fails :no_space
 
   volume.write_at("/iwi/songs", 7 * block_size, "xx")
@@ -114,8 +114,7 @@ test "folders and files aren't mistaken for each other, and huge offsets are ref
 test "damaged contents are reported, and the file can still be replaced" {
   var volume = Volume.format(1)
   volume.save("/file", "precious")
-  device = holders("precious")[0]
-  offset = raw_bytes(device).find_bytes("precious") else panic("it was just found")
+  (device, offset) = locate("precious")
   Devices.write(device, offset, "P")
   expect volume.read("/file") fails Damage.bad_bytes(device, offset)
   expect volume.append("/file", "!") fails Damage.bad_bytes(device, offset)

@@ -2,16 +2,13 @@ import homefs { BadDevices, Volume }
 import random
 import ../devices { DeviceFailure, Devices }
 import ../simulator { Rack }
-import ./helpers { blank_disk, holders, only, rack_of, raw_bytes }
+import ./helpers { blank_disk, holders, images, rack_of, volume_with_songs }
 import ./interruptions { Interruption, draw_point, finishes }
 
 with Devices = rack_of(List.filled(each(1, 2), 3))
 
 test "an interrupted format leaves the old volume whole, an empty one, or none" {
-  var earlier = Volume.format(1)
-  earlier.make_folder("/iwi", only([Devices.sizes().size - 1]))
-  earlier.save("/iwi/songs", "waiata")
-
+  earlier = volume_with_songs(Devices.sizes().size - 1)
   has_returned = with Devices = Interruption {} {
     finishes(() => { _ = Volume.format(1) })
   }
@@ -34,11 +31,11 @@ test "an interrupted format leaves the old volume whole, an empty one, or none" 
 
 test "a format leaves nothing of what the devices held, even where it counts the mounts" {
   _ = Volume.format(1)
-  images = List.filled_by(Devices.sizes().size, device => raw_bytes(device))
-  for device, image in images { Devices.write(device, 0, List.filled(image.size, u8(7))) }
+  formatted = images()
+  for device, image in formatted { Devices.write(device, 0, List.filled(image.size, u8(7))) }
 
   _ = Volume.format(1)
-  for device, image in images { expect raw_bytes(device) == image }
+  expect images() == formatted
 }
 
 // A volume, and its disks' places on the shelf.

@@ -1,9 +1,10 @@
-import homefs { Volume, block_size, device_size }
+import homefs { Damage, Volume, block_size, device_size }
 import ../devices { Device, DeviceSet, Devices, Standing, max_devices }
 import ../disk/disks
-import ../disk/entry { Entry, slot_size }
+import ../disk/entry { Entry, name_at, slot_size }
 import ../disk/journal { Slot }
-import ../disk/layout { counts_end, counts_offset }
+import ../disk/layout { counts_end, counts_offset, label_size }
+import ../disk/records { is_blank }
 import ../disk/store { Store }
 import ../simulator { Rack }
 
@@ -19,6 +20,17 @@ pub fn only(devices: [Device]) -> DeviceSet { DeviceSet.of(devices) }
 
 // Contents that fill this many blocks.
 pub fn filling(blocks: Size) -> List<u8> { List.filled(blocks * block_size, u8('x')) }
+
+// The same, with a word of up to 8 bytes all through them.
+pub fn blocks_of(word: Str, count: Size) -> Text { word.pad_end(8).repeat(count * block_size / 8) }
+
+// Formats the devices, and saves /iwi/songs in a folder whose rule names just this device.
+pub fn volume_with_songs(device: Device, contents: [u8] = "waiata") -> Volume {
+  var volume = Volume.format(1)
+  volume.make_folder("/iwi", only([device]))
+  volume.save("/iwi/songs", contents)
+  volume
+}
 
 // Each device's number and standing, and its blocks used and free.
 pub fn listing(volume: Volume) -> List<(Int, Standing, Int, Int)> {
@@ -52,6 +64,23 @@ pub fn images() -> List<List<u8>> {
   List.filled_by(min(Devices.sizes().size, max_devices), device => raw_bytes(device))
 }
 
+pub fn is_blank_past_label(image: [u8]) -> Bool { is_blank(image[label_size..]) }
+
+// Mounts the volume, or returns none if that finds damage, and then it has to change nothing. If it
+// `may_replay` a journal first, it only has to leave every seal and tag.
+pub fn try_mount(may_replay: Bool = false) -> Volume? {
+  before = images()
+  Volume.mount() catch Damage(_) {
+    if not may_replay { expect images() == before }
+    for device, place in layout.measure() {
+      (start, end) = (place.seal_offset(0), place.block_offset(0))
+      expect raw_bytes(device)[start..end] == before[device][start..end]
+    }
+
+    return none
+  }
+}
+
 // How many bytes a mount writes to device 0, to count itself.
 pub const mount_bytes = counts_end - counts_offset
 
@@ -72,11 +101,16 @@ pub fn holders(text: Str) -> List<Device> {
   found
 }
 
+// The one device that has this text, and the offset where it first appears.
+pub fn locate(text: Str) -> (Device, Size) {
+  [device] = holders(text) else panic("one device has {text}")
+  (device, raw_bytes(device).find_bytes(text) else panic("it has just been found"))
+}
+
 // Where the entry with this name lies. The name has to appear nowhere else.
 pub fn slot_of(name: Str) -> Slot {
-  [device] = holders(name) else panic("one device has {name}")
-  name_at = raw_bytes(device).find_bytes(name) else panic("it has just been found")
-  Slot { device, offset: name_at - 26 }
+  (device, offset) = locate(name)
+  Slot { device, offset: offset - name_at }
 }
 
 pub fn entry_of(name: Str) -> Entry {

@@ -5,11 +5,11 @@ import homefs { BadDevices, DeviceReport, FolderReport, Refusal, Removed, Volume
 import random { Rng }
 import ../devices { Device, DeviceFailure, DeviceSet, Devices, Standing }
 import ../disk/layout { counts_end, counts_offset }
-import ../disk/records { is_blank }
 import ../disk/roster { Roster }
 import ../simulator { Rack }
 import ./helpers {
-  blank_disk, format_first, images, rack_of, raw_bytes, used_disk, whole_blocks_on,
+  blank_disk, format_first, images, is_blank_past_label, rack_of, raw_bytes, used_disk,
+  whole_blocks_on,
 }
 import ./interruptions { draw_point, finishes }
 import ./model { Item, Model, Rule, Step, device_count, first_count, parent_of }
@@ -330,13 +330,13 @@ fn try_step(edit volume: Volume, step: Step) -> Refusal? {
 // The counts are what the volume has lost, and every block that's left is where it was.
 fn remove_and_count(edit volume: Volume, path: Str) {
   before = totals(volume)
-  blocks = volume.audit().flat_map(blocks_of)
+  blocks = volume.audit().flat_map(block_positions)
   removed = volume.remove_all(path)
   after = totals(volume)
   expect removed.files == before.files - after.files
   expect removed.folders == before.folders - after.folders
   expect removed.blocks == before.blocks - after.blocks
-  expect volume.audit().flat_map(blocks_of).all(block => blocks.has(block))
+  expect volume.audit().flat_map(block_positions).all(block => blocks.has(block))
 }
 
 fn totals(volume: Volume) -> Removed {
@@ -455,7 +455,7 @@ fn check_writes(model: Model, step: Step, first_write: Size) {
 }
 
 // Each of a report's blocks, as its device and offset.
-fn blocks_of(report: FolderReport) -> List<(Device, Int)> {
+fn block_positions(report: FolderReport) -> List<(Device, Int)> {
   report.extents.flat_map(extent => {
     List.filled_by(extent.size / block_size, at => (extent.device, extent.offset + at * block_size))
   })
@@ -465,8 +465,8 @@ fn blocks_of(report: FolderReport) -> List<(Device, Int)> {
 fn check_relocation(volume: Volume, before: [FolderReport], limit: Size, first_write: Size) {
   var moved = 0
   for at, report in volume.audit() {
-    for block in blocks_of(before[at]) {
-      if blocks_of(report).has(block) { continue }
+    for block in block_positions(before[at]) {
+      if block_positions(report).has(block) { continue }
       expect not report.permitted.has(block.0)
       moved += 1
     }
@@ -499,7 +499,7 @@ fn check_devices(volume: Volume, model: Model) {
       expect used + free == capacities[device]
       expect volume.list_devices().has(DeviceReport { device, standing, used, free })
     } else {
-      expect used == 0 and free == 0 and is_blank(raw_bytes(device)[32..])
+      expect used == 0 and free == 0 and is_blank_past_label(raw_bytes(device))
     }
 
     for folder, report in reports {

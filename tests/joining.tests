@@ -6,7 +6,10 @@ import ../disk/labels
 import ../disk/layout
 import ../disk/records { is_blank }
 import ../simulator { Rack }
-import ./helpers { filling, format_first, holders, images, listing, only, rack_of, used_disk }
+import ./helpers {
+  filling, format_first, holders, images, is_blank_past_label, listing, only, rack_of, used_disk,
+  volume_with_songs,
+}
 import ./interruptions { draw_point }
 
 with Devices = rack_of([10])
@@ -26,7 +29,7 @@ test "a device that joins as shared is wiped, and serves only the open folders" 
     volume = Volume.mount()
   }
 
-  expect Devices.image(1)[32..].all(byte => byte == 0) and volume.progress() == :done
+  expect is_blank_past_label(Devices.image(1)) and volume.progress() == :done
   expect listing(volume) == [(0, :shared, 3, 7), (1, :shared, 0, 100)]
   expect volume.devices == only([0, 1])
   expect volume.info("/open").permitted == only([0, 1])
@@ -124,9 +127,7 @@ test "a disk with another volume's blocks is refused, even under our id or with 
 
 test "a disk whose word homefs is damaged joins like any other used disk" {
   var disk = with Devices = rack_of([10, 10]) {
-    var theirs = Volume.format(1)
-    theirs.make_folder("/iwi", only([1]))
-    theirs.save("/iwi/songs", "waiata")
+    _ = volume_with_songs(1)
     images()[1]
   }
 

@@ -5,8 +5,8 @@ import homefs { Damage, Volume }
 import random { Rng }
 import ../devices { Devices }
 import ../disk/entry { slot_size }
-import ../disk/layout
-import ./helpers { only, rack_of, raw_bytes, slot_of }
+import ../disk/layout { tag_size }
+import ./helpers { images, only, rack_of, slot_of, try_mount }
 import ./interruptions { draw_point, finishes }
 
 const capacity = 40
@@ -35,15 +35,6 @@ fn grow_tree(edit rng: Rng) -> Map<Text, List<Text>> {
   texts
 }
 
-// Mounts the volume, or returns none if that's refused, which has to change nothing.
-fn try_mount() -> Volume? {
-  images = [raw_bytes(0), raw_bytes(1)]
-  Volume.mount() catch Damage(_) {
-    expect [raw_bytes(0), raw_bytes(1)] == images
-    return none
-  }
-}
-
 test "whichever seals are lost, a mount finds everything or is refused" (seed: u32) {
   var rng = random.new(seed)
   _ = grow_tree(edit rng)
@@ -61,19 +52,19 @@ test "whichever seals are lost, a mount finds everything or is refused" (seed: u
 test "whichever range is lost, a mount wipes nothing that was saved" (seed: u32) {
   var rng = random.new(seed)
   texts = grow_tree(edit rng)
-  originals = [raw_bytes(0), raw_bytes(1)]
+  originals = images()
   place = layout.measure()[0]
 
   // A range starts and ends among the seals, the first tags, all the tags or the first blocks.
-  spans = [1, capacity, 8 * capacity, 33 * capacity, 20_000]
+  spans = [1, capacity, 8 * capacity, (1 + tag_size) * capacity, 20_000]
   for start_span in spans {
     for size_span in spans[1..] {
       for device, image in originals { Devices.write(device, 0, image) }
       Devices.wipe(0, place.seal_offset(0) + rng.below(start_span), rng.below(size_span))
-      damaged = raw_bytes(0) + raw_bytes(1)
+      damaged = images()
       if try_mount() is none { continue }
 
-      mounted = raw_bytes(0) + raw_bytes(1)
+      mounted = images()
       for _, held in texts {
         expect not held.any(text => was_wiped(text, damaged, mounted))
       }
@@ -103,14 +94,14 @@ test "a mount is refused just if a lost entry had blocks, whatever else was goin
     Devices.wipe(slot.device, slot.offset, slot_size)
   }
 
-  damaged = raw_bytes(0) + raw_bytes(1)
+  damaged = images()
   if lost.any(path => texts.has(path) or texts.has("{path}/")) {
     for _ in 0..2 { expect Volume.mount() fails Damage.inconsistent }
   } else {
     expect Volume.mount() succeeds
   }
 
-  mounted = raw_bytes(0) + raw_bytes(1)
+  mounted = images()
   for _, held in texts {
     expect not held.any(text => was_wiped(text, damaged, mounted))
   }
@@ -141,6 +132,6 @@ test "once a change has returned or a mount has dealt with it, its entry is prot
   expect try_mount() is none
 }
 
-fn was_wiped(text: Str, before: [u8], after: [u8]) -> Bool {
-  before.contains(text) and not after.contains(text)
+fn was_wiped(text: Str, before: [List<u8>], after: [List<u8>]) -> Bool {
+  before.any(image => image.contains(text)) and not after.any(image => image.contains(text))
 }

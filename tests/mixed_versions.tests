@@ -1,13 +1,13 @@
 // While a file is being changed, the devices hold blocks of two versions of it.
 
-import homefs { Damage, Volume, block_size }
+import homefs { Volume, block_size }
 import random { Rng }
 import ../devices { DeviceFailure, Devices }
 import ../disk/entry { Entry, FileState }
 import ../disk/journal
 import ../disk/layout { tag_size }
 import ../simulator { Rack }
-import ./helpers { entry_of, images, only, rack_of, raw_bytes, slot_of }
+import ./helpers { entry_of, images, only, rack_of, raw_bytes, slot_of, try_mount }
 import ./interruptions { Interruption, draw_point, finishes }
 
 with Devices = rack_of([10])
@@ -15,20 +15,9 @@ with Devices = rack_of([10])
 const all_a = List.filled(2 * block_size, u8('a'))
 const all_b = List.filled(2 * block_size, u8('b'))
 
-// Returns /file, or none if the mount is refused. That may replay the journal, but wipes no block.
-fn mount_and_read(disks: List<List<u8>>) -> List<u8>? {
-  with Devices = Rack.from_images(disks) {
-    volume = Volume.mount() catch Damage(_) {
-      for device, place in layout.measure() {
-        (start, end) = (place.seal_offset(0), place.block_offset(0))
-        expect raw_bytes(device)[start..end] == disks[device][start..end]
-      }
-
-      return none
-    }
-
-    volume.read("/file")
-  }
+// Returns /file as these disks have it, or none if the mount is refused.
+fn read_file(disks: List<List<u8>>) -> List<u8>? {
+  with Devices = Rack.from_images(disks) { (try try_mount(may_replay: true)).read("/file") }
 }
 
 test "a seal that's zeroed after a power cut doesn't mix a file's old and new contents" {
@@ -38,11 +27,11 @@ test "a seal that's zeroed after a power cut doesn't mix a file's old and new co
   Devices.cut_power(each(0..3))
 
   var disks = images()
-  undamaged = mount_and_read(disks)
+  undamaged = read_file(disks)
   expect undamaged == all_a or undamaged == all_b
 
-  disks[0][each(4099, 4100)] = 0
-  found = mount_and_read(disks)
+  disks[0][layout.measure()[0].seal_offset(each(3, 4))] = 0
+  found = read_file(disks)
   expect found is none or found == undamaged
 }
 
@@ -52,13 +41,13 @@ test "nor does a tag that's zeroed along with its seal" {
   Devices.fail_after(13)
   expect volume.save("/file", all_b) fails DeviceFailure(_)
   Devices.cut_power(0)
-  expect mount_and_read(images()) == all_b
+  expect read_file(images()) == all_b
 
   place = layout.measure()[0]
   block = each(u32(3), 4)
   Devices.wipe(0, place.seal_offset(block), 1)
   Devices.wipe(0, place.tag_offset(block), tag_size)
-  expect mount_and_read(images()) is none
+  expect read_file(images()) is none
 }
 
 test "nor does an older image of one of the file's disks" with Devices = rack_of([10, 10]) {
@@ -71,7 +60,7 @@ test "nor does an older image of one of the file's disks" with Devices = rack_of
   // This takes the entry and the first block to device 0, and leaves the second on device 1.
   _ = volume.set_rule("/", only([0]))
   volume.write_at("/file", 0, "c")
-  expect mount_and_read([raw_bytes(0), earlier]) is none
+  expect read_file([raw_bytes(0), earlier]) is none
 }
 
 // Makes any kind of change to /file, which stays between 1 byte and 6 blocks. Some blocks are
@@ -100,7 +89,7 @@ test "a file from an earlier package can be changed, and has a fingerprint once 
   Volume.format(1).save("/file", all_a)
   drop_fingerprint()
   Volume.mount().write_at("/file", block_size, all_b)
-  expect mount_and_read(images()) == all_a[..block_size] + all_b
+  expect read_file(images()) == all_a[..block_size] + all_b
 
   Volume.mount().save("/file", all_b)
   expect entry_of("file").body is :file(file) and file.fingerprint is not none
@@ -111,7 +100,7 @@ test "a block whose tag is damaged can still be written over" {
   volume.save("/file", all_a)
   Devices.write(0, layout.measure()[0].tag_offset(1) + 16, "!")
   volume.write_at("/file", block_size, all_b)
-  expect mount_and_read(images()) == all_a[..block_size] + all_b
+  expect read_file(images()) == all_a[..block_size] + all_b
 }
 
 test "whichever block is damaged after any interrupted change, a mount is refused or unaffected" (
@@ -128,7 +117,7 @@ test "whichever block is damaged after any interrupted change, a mount is refuse
   has_fingerprint = rng.chance(0.5)
   if not has_fingerprint { drop_fingerprint() }
   crashed = images()
-  undamaged = mount_and_read(crashed) else panic("a power cut is no damage")
+  undamaged = read_file(crashed) else panic("a power cut is no damage")
   for device, place in layout.measure() {
     for block in 0..u32(place.block_count) {
       if crashed[device][place.seal_offset(block)] == 0 { continue }
@@ -139,7 +128,7 @@ test "whichever block is damaged after any interrupted change, a mount is refuse
         disks[device][place.tag_offset(block)..][..tag_size].fill(0)
       }
 
-      found = mount_and_read(disks)
+      found = read_file(disks)
       expect found is none or found == undamaged
     }
   }
@@ -165,7 +154,7 @@ test "whichever older image is put back, a file is one that was saved, or the mo
       var disks = images()
       device = rng.below(2)
       disks[device] = backup[device]
-      if mount_and_read(disks) is some(found) { expect saved.has(found) }
+      if read_file(disks) is some(found) { expect saved.has(found) }
     }
   }
 }

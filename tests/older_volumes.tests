@@ -2,20 +2,13 @@
 
 import homefs { Volume }
 import ../devices { Devices }
-import ./helpers { blank_disk, holders, images, only, rack_of, used_disk }
+import ./helpers { blank_disk, holders, images, only, rack_of, used_disk, volume_with_songs }
 import ./interruptions { Interruption, finishes }
 
 with Devices = rack_of([10, 10])
 
-fn volume_with_songs() -> Volume {
-  var volume = Volume.format(1)
-  volume.make_folder("/iwi", only([1]))
-  volume.save("/iwi/songs", "waiata")
-  volume
-}
-
 test "an older volume doesn't write to a device that has since been forbidden" {
-  var older = volume_with_songs(), newer = Volume.mount()
+  var older = volume_with_songs(1), newer = Volume.mount()
   _ = newer.set_rule("/iwi", only([0]))
   expect newer.relocate() == :done
 
@@ -25,7 +18,7 @@ test "an older volume doesn't write to a device that has since been forbidden" {
 }
 
 test "an older volume doesn't write over what a newer one has saved" {
-  var older = volume_with_songs(), newer = Volume.mount()
+  var older = volume_with_songs(1), newer = Volume.mount()
   newer.save("/iwi/b", "second")
 
   expect older.save("/iwi/a", "first") fails :needs_mount
@@ -56,7 +49,7 @@ test "an older volume can't take in a device, change a standing or remove one" {
 }
 
 test "an older volume doesn't read blocks that another file has taken" {
-  var older = volume_with_songs(), newer = Volume.mount()
+  var older = volume_with_songs(1), newer = Volume.mount()
   newer.remove("/iwi/songs")
   for n in 0..8 { newer.save("/iwi/{n}", "secret") }
 
@@ -65,7 +58,7 @@ test "an older volume doesn't read blocks that another file has taken" {
 }
 
 test "each mount or format stops every volume before it, even if it changes nothing" {
-  var first = volume_with_songs(), second = Volume.mount()
+  var first = volume_with_songs(1), second = Volume.mount()
   expect first.save("/iwi/a", "first") fails :needs_mount
   second.save("/iwi/b", "second")
 
@@ -109,7 +102,7 @@ test "a format under the same id stops an older volume, though another disk is n
 }
 
 test "an older volume is refused even where it would have done nothing, or found nothing" {
-  var older = volume_with_songs()
+  var older = volume_with_songs(1)
   older.save("/iwi/empty", "")
   _ = Volume.mount()
 
@@ -123,7 +116,7 @@ test "an older volume is refused even where it would have done nothing, or found
 }
 
 test "an older volume answers from what it last knew, where that takes no device" {
-  var older = volume_with_songs(), newer = Volume.mount()
+  var older = volume_with_songs(1), newer = Volume.mount()
   before = newer.audit()
   newer.remove("/iwi/songs")
   expect newer.set_rule("/iwi", only([0])) == :pending(1)
@@ -136,7 +129,7 @@ test "an older volume answers from what it last knew, where that takes no device
 }
 
 test "after a mount that fails at any call, an older volume is refused or loses nothing" {
-  var older = volume_with_songs()
+  var older = volume_with_songs(1)
   has_returned = with Devices = Interruption {} {
     finishes(() => { _ = Volume.mount() })
   }

@@ -1,22 +1,17 @@
-import homefs { Volume, block_size }
+import homefs { Volume }
 import ../devices { Devices }
-import ./helpers { holders, mount_bytes, only, rack_of, raw_bytes, whole_blocks_on }
+import ./helpers {
+  blocks_of, holders, mount_bytes, only, rack_of, raw_bytes, volume_with_songs, whole_blocks_on,
+}
 import ./interruptions { Interruption, finishes }
 
 with Devices = rack_of([10, 10, 10])
 
-fn blocks_of(word: Str, count: Size) -> Text { word.pad_end(8).repeat(count * block_size / 8) }
-
-// /iwi has a directory block and three blocks of contents, all on device 0.
-fn volume_with_songs() -> Volume {
-  var volume = Volume.format(1)
-  volume.make_folder("/iwi", only([0]))
-  volume.save("/iwi/songs", blocks_of("waiata", 3))
-  volume
-}
+// With these, /iwi has four blocks, counting its directory's.
+const songs = blocks_of("waiata", 3)
 
 test "a relocation goes in steps, resumes after a mount, and leaves nothing behind" {
-  var volume = volume_with_songs()
+  var volume = volume_with_songs(0, songs)
   volume.save("/iwi/draft", "deleted")
   volume.remove("/iwi/draft")
   expect volume.set_rule("/iwi", only([1])) == :pending(4)
@@ -26,7 +21,7 @@ test "a relocation goes in steps, resumes after a mount, and leaves nothing behi
 
   volume = Volume.mount()
   expect volume.progress() == :pending(1)
-  expect volume.read("/iwi/songs") == blocks_of("waiata", 3).bytes
+  expect volume.read("/iwi/songs") == songs.bytes
   expect volume.relocate() == :done
   expect holders("waiata") == [1] and holders("songs") == [1]
   expect holders("draft") == [] and holders("deleted") == []
@@ -48,7 +43,7 @@ test "only the blocks that break the new rule move" {
 }
 
 test "a new rule binds at once, even in a directory block that hasn't moved yet" {
-  var volume = volume_with_songs()
+  var volume = volume_with_songs(0, songs)
   _ = volume.set_rule("/iwi", only([1]))
   written = Devices.bytes_written(0)
   volume.save("/iwi/stories", "pūrākau")
@@ -61,7 +56,7 @@ test "a new rule binds at once, even in a directory block that hasn't moved yet"
 }
 
 test "a relocation stalls when its devices are full, and others go on" {
-  var volume = volume_with_songs()
+  var volume = volume_with_songs(0, songs)
   volume.make_folder("/full", only([1]))
   volume.save("/full/filler", blocks_of("filler", 9))
   volume.make_folder("/other", only([0]))
@@ -106,7 +101,7 @@ test "a folder that has a choice of devices leaves the room that another one nee
 }
 
 test "a rule reaches inner folders, and can be taken back before anything moves" {
-  var volume = volume_with_songs()
+  var volume = volume_with_songs(0, songs)
   _ = volume.set_rule("/iwi", none)
   volume.make_folder("/iwi/inner", only([0, 2]))
   expect volume.set_rule("/", only([1])) fails :no_device_left
@@ -120,7 +115,7 @@ test "a rule reaches inner folders, and can be taken back before anything moves"
 }
 
 test "a relocation survives a power cut at any point" {
-  var volume = volume_with_songs()
+  var volume = volume_with_songs(0, songs)
   _ = volume.set_rule("/iwi", only([1]))
   written = Devices.bytes_written(0)
   _ = with Devices = Interruption {} {
@@ -131,7 +126,7 @@ test "a relocation survives a power cut at any point" {
 
   volume = Volume.mount()
   expect volume.relocate() == :done
-  expect volume.read("/iwi/songs") == blocks_of("waiata", 3).bytes
+  expect volume.read("/iwi/songs") == songs.bytes
   expect holders("waiata") == [1] and holders("songs") == [1]
   expect volume.free_blocks(only([0, 1])) == 15
     and Devices.bytes_written(0) == written + mount_bytes
@@ -140,9 +135,7 @@ test "a relocation survives a power cut at any point" {
 test "a mount keeps every block that an interrupted relocation had copied" {
   // A mount meets the lower device's copy first, so the blocks go in both directions.
   (source, target) = each((1, 2), (2, 1))
-  var volume = Volume.format(1)
-  volume.make_folder("/iwi", only([source]))
-  volume.save("/iwi/songs", blocks_of("waiata", 3))
+  var volume = volume_with_songs(source, songs)
   _ = volume.set_rule("/iwi", only([target]))
   _ = with Devices = Interruption {} {
     finishes(() => { _ = volume.relocate() })
@@ -157,7 +150,7 @@ test "a mount keeps every block that an interrupted relocation had copied" {
 }
 
 test "the last of 64 devices can be named" with Devices = rack_of(List.filled(64, 5)) {
-  var volume = volume_with_songs()
+  var volume = volume_with_songs(0, songs)
   expect volume.set_rule("/iwi", only([63])) == :pending(4)
 
   volume = Volume.mount()

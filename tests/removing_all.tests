@@ -1,16 +1,14 @@
 // Removing a folder with everything in it.
 
-import homefs { Removed, Volume, block_size }
+import homefs { Removed, Volume }
 import ../devices { Devices }
-import ./helpers { filling, holders, images, listing, only, rack_of }
+import ./helpers { blocks_of, filling, holders, images, listing, only, rack_of }
 
 with Devices = rack_of([20, 20])
 
 const iwi_texts: List<Text> = [
   "iwi", "songs", "notes", "later", "tapu", "karakia", "waiata", "inoi",
 ]
-
-fn blocks_of(text: Str, count: Size) -> Text { text.pad_end(block_size).repeat(count) }
 
 fn used(volume: Volume) -> List<Int> { listing(volume).map(device => device.2) }
 

@@ -4,7 +4,7 @@ import homefs { Damage, Volume }
 import random { Rng }
 import ../devices { Devices }
 import ../simulator { Rack }
-import ./helpers { blank_disk, images, only, rack_of, raw_bytes }
+import ./helpers { blank_disk, images, only, rack_of, raw_bytes, try_mount }
 
 test "a withdrawn file doesn't come back in a folder that was made later"
     with Devices = rack_of([10, 10]) {
@@ -64,13 +64,9 @@ fn Ledger.change(edit self, edit volume: Volume, edit rng: Rng, number: Int) {
 }
 
 // Mounts these disks. That's either refused, or finds only what was once put at each path.
-fn Ledger.check_mount(self, disks: List<List<u8>>) {
+fn Ledger.check_paths(self, disks: List<List<u8>>) {
   with Devices = Rack.from_images(disks) {
-    volume = Volume.mount() catch Damage(_) {
-      expect images() == disks
-      return
-    }
-
+    volume = try_mount() else return
     for report in volume.audit() {
       for info in volume.list(report.path) {
         path = "{report.path.trim_suffix("/")}/{info.name}"
@@ -106,7 +102,7 @@ test "whichever older image is put back, nothing turns up where it was never put
       var disks = images()
       device = rng.below(3)
       disks[device] = backup[device]
-      ledger.check_mount(disks)
+      ledger.check_paths(disks)
     }
 
     backups.push(images())

@@ -2,18 +2,20 @@
 
 import homefs { BadDevices, Volume, device_size }
 import ../devices { Devices }
+import ../disk/layout { label_size }
 import ../disk/records { is_blank }
 import ../simulator { Rack }
-import ./helpers { filling, holders, images, listing, only, rack_of, raw_bytes, used_disk }
+import ./helpers {
+  blank_disk, filling, holders, images, listing, only, rack_of, raw_bytes, used_disk,
+  volume_with_songs,
+}
 
 with Devices = rack_of([10, 10])
 
-// /iwi has 4 blocks on device 1, which is reserved.
-fn volume_with_songs() -> Volume {
-  var volume = Volume.format(1)
-  _ = volume.set_standing(1, :reserved)
-  volume.make_folder("/iwi", only([1]))
-  volume.save("/iwi/songs", filling(3))
+// /iwi has 4 blocks on device 1.
+fn reserve_device_1_for_iwi() -> Volume {
+  var volume = volume_with_songs(1, filling(3))
+  expect volume.set_standing(1, :reserved) == :done
   expect volume.set_standing(1, :retiring) fails :no_device_left
   volume
 }
@@ -43,11 +45,11 @@ fn expect_both_files(volume: Volume) {
 }
 
 test "a community replaces its disk, and the old one is left blank" {
-  var volume = volume_with_songs()
+  var volume = reserve_device_1_for_iwi()
   Devices.plug(2, used_disk(10))
   replace_device_1(edit volume)
   Devices.cut_power(each(0..3))
-  expect Devices.unplug(1) == List.filled(device_size(10), u8(0))
+  expect Devices.unplug(1) == blank_disk(10)
 
   if each(false, true) { volume = Volume.mount() }
   expect listing(volume) == [(0, :shared, 1, 9), (2, :reserved, 5, 5)]
@@ -66,7 +68,7 @@ fn expect_number_1_unused(edit volume: Volume) {
 }
 
 test "a removed number never comes back, though its disk may" {
-  var volume = volume_with_songs()
+  var volume = reserve_device_1_for_iwi()
   Devices.plug(2, used_disk(10))
   earlier = raw_bytes(1)
   replace_device_1(edit volume)
@@ -89,18 +91,18 @@ test "a removed number never comes back, though its disk may" {
 }
 
 test "a copy of a removed device is refused until its label is wiped, and then joins as a new one" {
-  var volume = volume_with_songs()
+  var volume = reserve_device_1_for_iwi()
   Devices.plug(2, used_disk(10))
   Devices.plug(3, raw_bytes(1))
   replace_device_1(edit volume)
   expect volume.join(:shared) fails :foreign_device and holders("songs") == [2, 3]
 
-  Devices.wipe(3, 0, 32)
+  Devices.wipe(3, 0, label_size)
   expect volume.join(:shared) == 3 and holders("songs") == [2]
 }
 
 test "a new rule may name a removed number, and relocations go round the gap" {
-  var volume = volume_with_songs()
+  var volume = reserve_device_1_for_iwi()
   Devices.plug(2, used_disk(10))
   replace_device_1(edit volume)
   volume.make_folder("/hapū", only([0, 1]))
@@ -110,7 +112,7 @@ test "a new rule may name a removed number, and relocations go round the gap" {
 }
 
 test "a retirement may stall and be called off, and device 0 may retire but not leave" {
-  var volume = volume_with_songs()
+  var volume = reserve_device_1_for_iwi()
   Devices.plug(2, used_disk(2))
   give_iwi_device_2(edit volume)
   expect volume.set_standing(1, :retiring) == :pending(4) and volume.relocate() == :stalled(2)

@@ -4,9 +4,8 @@
 import codec
 import homefs { Volume }
 import ../devices { Device, Devices, Standing }
-import ../disk/records { is_blank }
 import ../simulator { Rack }
-import ./helpers { listing, rack_of, raw_bytes, used_disk }
+import ./helpers { is_blank_past_label, listing, rack_of, raw_bytes, used_disk }
 import ./interruptions { Interruption, finishes }
 
 // /iwi has the rule {1}, and holds /iwi/songs with "waiata" in it. /news has "pānui".
@@ -94,7 +93,7 @@ test "joining, retiring and removing each happen wholly or not at all, and can b
 
   if standing == change.before { make(edit volume, change) }
   expect check(Volume.mount()) == change.after and not is_open_to_earlier_packages()
-  expect is_blank(raw_bytes(2)[32..])
+  expect is_blank_past_label(raw_bytes(2))
 }
 
 test "a removal that's interrupted, and then its mount, never needs a disk that has gone" {
@@ -111,7 +110,7 @@ test "a removal that's interrupted, and then its mount, never needs a disk that 
   volume = Volume.mount()
   if check(volume) == :retiring { make(edit volume, :remove) }
   disk = Devices.unplug(2)
-  expect is_blank(disk[32..]) and check(Volume.mount()) is none
+  expect is_blank_past_label(disk) and check(Volume.mount()) is none
 
   // Any label that was left on it doesn't keep it out.
   Devices.plug(3, disk)

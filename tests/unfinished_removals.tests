@@ -4,10 +4,11 @@
 import homefs { Damage, Removed, Volume, block_size }
 import ../devices { Devices }
 import ../disk/disks
-import ../disk/entry { Entry, slot_size }
-import ../disk/records { is_blank }
+import ../disk/entry { Entry, name_at, slot_size }
 import ../disk/transit
-import ./helpers { entry_of, holders, images, listing, only, rack_of, raw_bytes, slot_of }
+import ./helpers {
+  entry_of, holders, images, is_blank_past_label, listing, only, rack_of, raw_bytes, slot_of,
+}
 import ./interruptions { Interruption, finishes }
 
 with Devices = rack_of([8, 8, 8])
@@ -43,7 +44,7 @@ fn expect_only_news(volume: Volume) {
   expect volume.list("/").size == 1 and volume.read("/news") == "pānui".bytes
   expect listing(volume) == [(0, :shared, 2, 6), (1, :shared, 0, 8), (2, :shared, 0, 8)]
   expect volume.progress() == :done and removed_texts.all(text => holders(text) == [])
-  expect is_blank(raw_bytes(1)[32..]) and is_blank(raw_bytes(2)[32..])
+  expect is_blank_past_label(raw_bytes(1)) and is_blank_past_label(raw_bytes(2))
 }
 
 test "a mount wipes all that's below a folder in transit, even if it's interrupted at any call" {
@@ -112,7 +113,7 @@ test "damage below a folder in transit fails the mount, which wipes nothing" {
   if each(true, false) {
     Devices.wipe(slot.device, slot.offset, slot_size)
   } else {
-    Devices.write(slot.device, slot.offset + 26, "?")
+    Devices.write(slot.device, slot.offset + name_at, "?")
   }
 
   damaged = images()

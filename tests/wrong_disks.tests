@@ -2,7 +2,7 @@
 
 import homefs { Volume }
 import ../devices { DeviceFailure, Devices }
-import ./helpers { blank_disk, holders, images, only, rack_of, raw_bytes }
+import ./helpers { blank_disk, holders, images, only, rack_of, raw_bytes, volume_with_songs }
 
 with Devices = rack_of([10, 10, 10])
 
@@ -88,10 +88,7 @@ test "cutting a file short doesn't take its blocks' versions from another disk" 
 
 test "another disk in position 0 stops the volume, but only until its own is back"
     with Devices = rack_of([10, 10]) {
-  var volume = Volume.format(1)
-  volume.make_folder("/iwi", only([1]))
-  volume.save("/iwi/songs", "waiata")
-
+  var volume = volume_with_songs(1)
   real = Devices.unplug(0)
   Devices.plug(0, blank_disk(10))
   before = images()
