@@ -1,4 +1,4 @@
-import homefs { Info, Refusal, Volume }
+import homefs { Info, Volume }
 import ../devices { DeviceFailure, Devices }
 import ./helpers { holders, listing, only, rack_of }
 

@@ -5,7 +5,6 @@ import ../disk/erasing
 import ../disk/labels
 import ../disk/layout
 import ../disk/records { is_blank }
-import ../simulator { Rack }
 import ./helpers {
   filling, format_first, holders, images, is_blank_past_label, listing, only, rack_of, used_disk,
   volume_with_songs,

@@ -1,7 +1,7 @@
 // A plain version of the file system, written from the spec. It keeps whole paths in a Map, and
 // works out what's permitted by looking at every folder above.
 
-import ../devices { Standing }
+import ../../devices { Standing }
 
 pub data Rule { devices: List<Int> }
 pub type Item = file(List<u8>) | folder(Rule?)
