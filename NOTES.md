@@ -14,34 +14,31 @@ README.md's "Limits" says where damage, a wrong disk or an older image can defea
 9. One disk is never taken for another. A disk in the wrong position is never written to, wiped or read as ours, no relocation or removal succeeds by way of one, and a join never destroys another volume's material.
 
 ## Other rules
-- A folder is permitted the shared devices that its own rule and every rule above it name. If there's any such rule, it's permitted the reserved ones that they all name too. It's never permitted one that's retiring or removed.
-- What's moved out keeps its own rule, and loses those that it inherited. A file has no rule of its own, so moving it to a more open folder opens it up.
+**Rules and standings**
 - The importing program decides who may change a rule or a standing. The package has no users.
-- A folder's own name and rule belong to the folder around it, so they may lie on a device that the folder itself forbids. The root's rule and the standings, and the journal entries that change them, lie on device 0 whatever the rules and its standing say.
-- A new name belongs to the folder that it's given in, from the moment that the move is tried.
+- What's moved out keeps its own rule, and loses those that it inherited. A file has no rule of its own, so moving it to a more open folder opens it up.
+- A folder's own name and rule belong to the folder around it, so they may lie on a device that the folder itself forbids. A new name belongs to the folder that it's given in, from the moment that the move is tried.
+- The volume's own records, and the journal entries that change them, lie on device 0 whatever the rules and its standing say. So every change and read needs device 0.
 - A rule, a standing or a move that would leave any folder no device is refused.
-- A rule, a standing or a move is accepted even if there's no room to relocate into. The relocation then stalls, and goes on when space is freed or more devices are permitted. It never moves a well-placed block to make room.
-- A relocation finishes if all the misplaced blocks fit in the room that's free. It also counts on the room that they'll leave, but folders that have to trade places on full devices can stall. No room is held back for it from other changes.
-- A change in a folder is refused for lack of space if the directory block that it needs is misplaced and can't move yet. That includes changing an inner folder's rule.
+
+**Space**
+- A rule, a standing or a move is accepted even if there's no room to relocate into. The relocation then stalls, and goes on when space is freed or more devices are permitted. It never moves a well-placed block to make room, so folders that have to trade places on full devices can stall. No room is held back for it from other changes, and room that's been freed is counted only once.
 - Progress is for the whole volume. One folder's relocation is finished when its audit has no misplaced blocks.
+- A change in a folder is refused for lack of space if the directory block that it needs is misplaced and can't move yet. That includes changing an inner folder's rule.
 - Changing a file needs room for the new blocks beside the old ones, even to cut it short in the middle of a block. Files have no holes, and a directory keeps its blocks until it's removed.
-- Removing a folder with everything in it is one change, so rule 6 covers all of it. If it's interrupted once the folder has left the tree, the next mount wipes the rest. Until then, an earlier package may refuse the volume as damaged, and then wipes no block.
-- Such a removal needs no free space and moves no block, whatever the inner folders' rules, and even while a relocation is pending or stalled. Its misplaced blocks stop counting in progress, and the room that they leave is counted once, as free.
-- A move never replaces what's at its destination.
+- Joining, changing a standing and removing a device need no free space. Giving a device the standing that it has writes nothing.
+- A retiring device's free blocks are still counted as free, though no folder may use them.
+
+**Names**
 - Paths start with `/`, and can't use `.` or `..`. Names are compared byte for byte, so two ways of encoding a macron make two names.
+- A move never replaces what's at its destination.
 - A name may hold control characters. A printed report shows those as `\xHH`. It shows a backslash as `\x5c`, unless that backslash already begins such an escape.
-- A mount counts itself on device 0, whatever the rules say, and the count outlasts a format. A format also gives its labels a later generation than any of its disks had. So it stops each older volume that any of them belonged to, in any position, even under the same id and after an interrupted format. Generations wrap round after 65,535 formats, and then it's only the count that tells two with the same number apart.
+- No error holds a name or a path, since logs may be kept anywhere.
+
+**Mounts, formats and joins**
 - An older `Volume` is refused before its path is looked at, and even if the call would have changed nothing.
 - A mount that fails with `Damage` doesn't stop an older `Volume`, which may still be able to read the material.
-- A mount needs every device that hasn't been removed, each in its own position, and doesn't touch any other position. A volume that's mounted needs device 0 for each change and read.
-- A format takes every position, so it's refused if one is empty.
-- A device joins at the first number that has never been used, and is wiped. It's refused if its label is another volume's, or that of a device that's still in this one. Failing that, it's refused as foreign if it begins with "homefs" and has any seal or tag, even if it's an old copy of a device that we removed. A label that an interrupted join or removal left doesn't stop it, and never passes for the device that has the number since.
-- Only a retiring device that holds no block can be removed, and never device 0. It has to be plugged in, since it's wiped. Rules may still name its number.
-- Joining, changing a standing and removing need no free space. Giving a device the standing that it has writes nothing.
-- A retiring device's free blocks are still counted as free, though no folder may use them.
+- A mount needs each device in its own position. It fails with `Damage` for a damaged seal, tag, roster or directory, even one in a folder whose removal was interrupted. It does so too if a file's blocks aren't the versions that its entry was saved with, even where they'd make up its earlier contents.
 - A format that's interrupted leaves the old volume whole, an empty one, or devices that can't be mounted. Those may still hold old material until they're formatted again.
-- A damaged block fails the reads that touch it. A damaged seal, tag, directory or record of the standings fails the mount, which then wipes no block, and there's no repair tool. That includes a damaged directory in a folder whose removal was interrupted. README.md gives the two kinds of zeros that may go unnoticed.
-- A mount fails with `Damage` if a file's blocks aren't the versions that its entry was saved with, even where they'd make up its earlier contents.
-- Once a mount has upgraded devices of the first format, the package that wrote them refuses them as not formatted. It couldn't keep rules 1, 6 and 7 on them.
-- Once a device has joined or changed its standing, both earlier packages refuse the volume as not formatted. Until then it stays in the second format, even if it's new.
-- No error holds a name or a path, since logs may be kept anywhere.
+- The count of mounts outlasts a format, and generations outlast an interrupted one. Generations wrap round after 65,535 formats, and then it's only the count that tells two with the same number apart.
+- A join refuses a disk whose label is another volume's, or that of a device that's still in this one, even if it holds no block. A label that an interrupted join or removal left never passes for the device that has the number since.
