@@ -144,7 +144,12 @@ fn Volume.discard(edit self, id: u64, edit removed: Removed) {
   }
 
   @tree.unlink(id)
+  spec unlinked = @tree
   node = @tree.nodes.swap_remove(id) else panic("the node was just found")
+  prove every other, kept in @tree.nodes {
+    other != id and identical(unlinked.nodes.get(other), some(kept))
+  }
+
   proof tree.removal_is_sound(old @tree, @outermost(), id, @tree)
   @release(node.permitted, node.blocks)
   proof removal_is_accounted_for(old self, id, self)

@@ -60,20 +60,41 @@ fn Volume.load_directory(edit self, folder: u64, edit loader: Loader) {
       invariant @tree.is_sound(@outermost()) and loader.agrees_with(self)
 
       place = Place { folder, position: index * slots_per_block + at }
-      child = block.entry(at) else {
+      if block.entry(at) is some(child) {
+        @load_child(child, place, access, edit loader)
+      } else {
+        spec before = self
         @tree.nodes[folder].vacant.push(place.position)
-        continue
+        proof tree.same_shape_is_sound(before.tree, @outermost(), @tree)
+        proof same_blocks_are_accounted_for(before, self)
+        prove @has_spares_of(before)
       }
-
-      spec before = @tree
-      spec id = child.id
-      is_repeated = @tree.nodes[folder].children.put(copy child.name, child.id) is not none
-      if is_repeated or not entry.is_valid_name(child.name) { fail Damage.inconsistent }
-      @tree.depths = proof_only(@tree.depths_with(child.id, folder))
-      @load_node(child, place, access, edit loader)
-      proof tree.addition_is_sound(before, @outermost(), id, folder, @tree)
     }
   }
+}
+
+// `outer` is the access of the folder that lists it.
+fn Volume.load_child(
+  edit self,
+  take child: Entry,
+  place: Place,
+  outer: Access,
+  edit loader: Loader,
+) {
+  proved require @is_changing and @tree.is_sound(@outermost())
+  proved require loader.agrees_with(self)
+  proved require @tree.nodes.get(place.folder) is some(node) and node.access() == outer
+  claim if succeeds { @tree.is_sound(@outermost()) and loader.agrees_with(self) }
+  claim if succeeds {
+    @tree.nodes.get(place.folder) is some(node) and node.access() == outer
+  }
+
+  spec id = child.id
+  is_repeated = @tree.nodes[place.folder].children.put(copy child.name, child.id) is not none
+  if is_repeated or not entry.is_valid_name(child.name) { fail Damage.inconsistent }
+  @tree.depths = proof_only(@tree.depths_with(child.id, place.folder))
+  @load_node(child, place, outer, edit loader)
+  proof tree.addition_is_sound(old @tree, @outermost(), id, place.folder, @tree)
 }
 
 fn Volume.load_node(

@@ -76,11 +76,19 @@ fn Volume.create(edit self, folder: u64, name: Str, body: Body, contents: [u8]) 
   @write_entry(place, node.entry, vacated: slot)
   proof tree.same_shape_is_sound(old @tree, @outermost(), @tree)
   spec written = self
+  spec fresh = node.blocks
   @tree.nodes.put(id, node)
   @tree.link(id, folder)
   @tree.depths = proof_only(@tree.depths_with(id, folder))
   proof tree.addition_is_sound(written.tree, @outermost(), id, folder, @tree)
-  prove @is_tagged() and @has_whole_files() and @has_no_spares()
+  prove @is_tagged() and @has_whole_files()
+  prove every address: Address { not @is_spare(address) } by {
+    if @store.tags.get(address) is some(tag) {
+      prove written.is_spare(address) == fresh.has(address)
+      cases fresh.has(address)
+    }
+  }
+
   proof trade_keeps_backlog(written, permitted, [], self)
   @is_changing = false
 }
