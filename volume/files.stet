@@ -154,9 +154,7 @@ fn Volume.replace_blocks(edit self, id: u64, first: Size, bytes: [u8], gap: Gap,
   prove @has_whole_files()
   prove every address: Address { not @is_spare(address) } by {
     if @store.tags.get(address) is some(tag) {
-      prove written.store.tags.get(address) == tag and not stale.has(address)
       prove written.is_spare(address) == fresh.has(address)
-      cases fresh.has(address)
     }
   }
 

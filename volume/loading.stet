@@ -51,9 +51,6 @@ fn Volume.load_directory(edit self, folder: u64, edit loader: Loader) {
 
   access = @tree.nodes[folder].access()
   for index in reverse 0..@tree.nodes[folder].blocks.size {
-    invariant @tree.nodes.get(folder) is some(node) and node.access() == access
-    invariant @tree.is_sound(@outermost()) and loader.agrees_with(self)
-
     block = DirectoryBlock.read(@slot_at(Place { folder, position: index * slots_per_block }))
     for at in reverse 0..slots_per_block {
       invariant @tree.nodes.get(folder) is some(node) and node.access() == access
@@ -67,7 +64,6 @@ fn Volume.load_directory(edit self, folder: u64, edit loader: Loader) {
         @tree.nodes[folder].vacant.push(place.position)
         proof tree.same_shape_is_sound(before.tree, @outermost(), @tree)
         proof same_blocks_are_accounted_for(before, self)
-        prove @has_spares_of(before)
       }
     }
   }
