@@ -39,6 +39,7 @@ README.md's "Limits" says where damage, a wrong disk or an older image can defea
 - An older `Volume` is refused before its path is looked at, and even if the call would have changed nothing.
 - A mount that fails with `Damage` doesn't stop an older `Volume`, which may still be able to read the material.
 - A mount needs each device in its own position. It fails with `Damage` for a damaged seal, tag, roster or directory, even one in a folder whose removal was interrupted. It does so too if a file's blocks aren't the versions that its entry was saved with, even where they'd make up its earlier contents.
+- A `Rack` fails any call that goes past a device's end, with `DeviceFailure`.
 - A format that's interrupted leaves the old volume whole, an empty one, or devices that can't be mounted. Those may still hold old material until they're formatted again.
 - The count of mounts outlasts a format, and generations outlast an interrupted one. Generations wrap round after 65,535 formats, and then it's only the count that tells two with the same number apart.
 - A join refuses a disk whose label is another volume's, or that of a device that's still in this one, even if it holds no block. A label that an interrupted join or removal left never passes for the device that has the number since.

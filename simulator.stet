@@ -77,13 +77,13 @@ pub Rack is Devices {
 
   fn read(edit self, device: Device, offset: Size, edit into: [u8]) {
     @count_call(device)
-    bytes = @drives[device].bytes.slice(offset, offset + into.size)
-      else fail DeviceFailure { device }
-    into.copy_from(bytes)
+    @check_range(device, offset, into.size)
+    into.copy_from(@drives[device].bytes[offset..offset + into.size])
   }
 
   fn write(edit self, device: Device, offset: Size, bytes: [u8]) {
     @count_call(device)
+    @check_range(device, offset, bytes.size)
     edit drive = @drives[device]
     drive.remember(offset, bytes.size)
     drive.bytes[offset..offset + bytes.size].copy_from(bytes)
@@ -92,6 +92,7 @@ pub Rack is Devices {
 
   fn wipe(edit self, device: Device, offset: Size, size: Size) {
     @count_call(device)
+    @check_range(device, offset, size)
     edit drive = @drives[device]
     drive.remember(offset, size)
     drive.bytes[offset..offset + size].fill(0)
@@ -112,6 +113,10 @@ fn Rack.count_call(edit self, device: Device) {
   left = @calls_until_failure else return
   if left == 0 { fail DeviceFailure { device } }
   @calls_until_failure = left - 1
+}
+
+fn Rack.check_range(self, device: Device, offset: Size, size: Size) {
+  if offset + size > @drives[device].bytes.size { fail DeviceFailure { device } }
 }
 
 fn Drive.remember(edit self, offset: Size, size: Size) {

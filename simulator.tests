@@ -75,3 +75,11 @@ test "a read that goes past a device's end fails" with Devices = Rack.new([2]) {
   expect Devices.read(0, 0, edit bytes) succeeds
   expect Devices.read(0, each(1, 5), edit bytes) fails DeviceFailure { device: 0 }
 }
+
+test "so does a write or a wipe, which changes nothing" with Devices = Rack.new([2]) {
+  Devices.write(0, 0, "ab")
+  offset = each(1, 5)
+  expect Devices.write(0, offset, "nn") fails DeviceFailure { device: 0 }
+  expect Devices.wipe(0, offset, 2) fails DeviceFailure { device: 0 }
+  expect Devices.image(0) == "ab".bytes
+}

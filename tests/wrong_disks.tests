@@ -1,6 +1,6 @@
 // A disk may be put in the wrong position while a volume is mounted.
 
-import homefs { Volume }
+import homefs { Volume, block_size }
 import ../devices { DeviceFailure, Devices }
 import ./helpers { blank_disk, holders, images, only, rack_of, raw_bytes, volume_with_songs }
 
@@ -101,4 +101,14 @@ test "another disk in position 0 stops the volume, but only until its own is bac
   expect volume.read("/iwi/songs") == "waiata".bytes
   volume.save("/iwi/new", "haka")
   expect volume.read("/iwi/new") == "haka".bytes
+}
+
+test "a disk that has been cut short, though it has its label, fails the change that runs past it" {
+  var volume = volume_of_two_communities()
+  Devices.plug(1, copy Devices.unplug(1)[..2 * block_size])
+  if each(true, false) {
+    expect volume.save("/iwi/second", "tapu") fails DeviceFailure { device: 1 }
+  } else {
+    expect volume.remove("/iwi/karakia") fails DeviceFailure { device: 1 }
+  }
 }
