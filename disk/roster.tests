@@ -24,3 +24,10 @@ test "devices that are swapped, missing, foreign, resized or blank are refused" 
   expect check([ours[0], copy ours[1][..device_size(1)]]) fails :bad_size(1)
   expect check([ours[0], List.filled(device_size(2), u8(0))]) fails :not_formatted(1)
 }
+
+test "so is a device that was formatted under the same id with another number of them" {
+  var rack = Rack.new([device_size(2), device_size(2), device_size(2)])
+  origin = Origin { volume_id: 1, device_count: 3, generation: 1 }
+  with Devices = edit rack { write_labels(origin, measure()) }
+  expect check([labeled_images(1)[0], copy rack.image(1)]) fails :wrong_count
+}

@@ -5,6 +5,7 @@ import homefs { Damage, Volume, block_size }
 import ../devices { Devices }
 import ../disk/entry { slot_size }
 import ../disk/layout
+import ../disk/transit
 import ./helpers { holders, mount_bytes, only, rack_of, raw_bytes, slot_of }
 import ./interruptions { Interruption, finishes }
 
@@ -94,6 +95,7 @@ test "a save or a stalled removal that's interrupted leaves the file whole or wi
 
   Devices.cut_power(each(0..4))
   volume = Volume.mount()
+  expect transit.entries(layout.measure()).is_empty()
   is_gone = volume.list("/iwi").is_empty()
   if is_gone {
     expect holders("songs") == [] and holders("waiata") == []
