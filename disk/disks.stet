@@ -35,7 +35,8 @@ pub fn Disks.identify(edit self, device: Device, origin: Origin, joined_in: u32)
     version: found.version,
   }
 
-  // What's left is an image from another format, whose ids may since have been given again.
+  // A label that differs only in its generation is on an image from before or after a format, and
+  // the same ids may have been given on both sides of that.
   if not is_own(found, measured, own) { fail Damage.inconsistent }
   @add(own)
   measured

@@ -8,11 +8,9 @@ pub fn Volume.format(id: u64) -> Volume fails DeviceFailure | Damage | BadDevice
   layouts = layout.measure()
   _ = Lease.acquire()  // This stops the older volumes before anything of theirs is wiped.
   generation = erasing.erase(layouts)
+  origin = Origin { volume_id: id, device_count: u8(layouts.size), generation }
   root_entry = Entry { id: root, name: "", body: :folder(none) }
   journal.fill(Disks.new(), DeviceSet.first(layouts.size), root_slot, root_entry.encode())
-  erasing.write_labels(
-    Origin { volume_id: id, device_count: u8(layouts.size), generation },
-    layouts,
-  )
+  erasing.write_labels(origin, layouts)
   Volume.mount()
 }
